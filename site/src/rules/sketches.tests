@@ -1,6 +1,8 @@
 // Small drawings for tests, written as text.
-import ./drops { Drops }
+import random
+import ./drops { Delay, Drops }
 import ./grid { Drawing, Pixel, at, pixel_count }
+import ./picture { Picture }
 
 // Puts the rows in the top left corner of a sheet that's otherwise solid ink. A # is ink.
 pub fn carved(rows: [Str]) -> Drawing {
@@ -20,4 +22,26 @@ pub fn shown(drops: Drops, width: Int, height: Int) -> List<Text> {
 fn letter(drops: Drops, pixel: Pixel) -> Text {
   drop = drops[pixel] else return "."
   if drop.paint == :red { "r" } else { "b" }
+}
+
+// A carved drawing with the buckets where the rows have an R and a B.
+pub fn sketch(rows: [Str], delay: Delay = 1) -> Picture {
+  Picture.of(carved(rows), place_of('R', rows), place_of('B', rows), delay)
+    else panic("the buckets are too close")
+}
+
+fn place_of(mark: u8, rows: [Str]) -> Pixel {
+  y = rows.find_where(line => line.has(mark)) else panic("a bucket is missing")
+  at(rows[y].find(mark) else 0, y)
+}
+
+// A picture of random specks.
+pub fn speckled(seed: Int) -> Picture {
+  var rng = random.new(seed), drawing: Drawing = [false; pixel_count]
+  density = 0.2 + rng.float() * 0.4
+  for pixel in 0..pixel_count { drawing[pixel] = rng.chance(density) }
+  loop {
+    (red, blue) = (rng.below(pixel_count), rng.below(pixel_count))
+    if Picture.of(drawing, red, blue, rng.between(1, 20)) is some(picture) { return picture }
+  }
 }
