@@ -1,0 +1,70 @@
+// The players' turns. Each one changes a single pixel, which then stays as it is.
+import ./grid { Paint, Pixel }
+import ./picture { Picture }
+
+pub const edits_each = 5
+pub const edit_count = 2 * edits_each
+
+pub type Duel {
+  pub readonly start: Picture,
+  pub readonly picture: Picture,
+  pub readonly edits: List<Pixel>,
+}
+  claim @edits.size <= edit_count
+  // No pixel is changed twice, and the picture differs from its start at just the edited pixels.
+  claim every i in 0..@edits.size {
+    every j in 0..i { @edits[i] != @edits[j] }
+  }
+  claim every pixel: Pixel {
+    (@picture.drawing[pixel] != @start.drawing[pixel]) == @edits.has(pixel)
+  }
+  claim @picture.red == @start.red
+    and @picture.blue == @start.blue
+    and @picture.delay == @start.delay
+
+pub type Refusal = over | fixed | pad
+
+pub fn Duel.new(picture: Picture) -> Duel { Duel { start: picture, picture, edits: [] } }
+
+// Whose edit the one at this position is.
+pub fn author(position: Size) -> Paint {
+  if position % 2 == 0 { :red } else { :blue }
+}
+
+pub fn Duel.is_over(self) -> Bool { @edits.size == edit_count }
+
+// Returns none after the last edit.
+pub fn Duel.turn(self) -> Paint? {
+  if @is_over() { none } else { author(@edits.size) }
+}
+
+pub fn Duel.edits_left(self, paint: Paint) -> Int {
+  made = if paint == author(0) { (@edits.size + 1) / 2 } else { @edits.size / 2 }
+  edits_each - made
+}
+
+// Why the pixel can't be changed, or none if it can.
+pub fn Duel.refusal(self, pixel: Pixel) -> Refusal? {
+  if @is_over() { return :over }
+  if @edits.has(pixel) { return :fixed }
+  if @picture.is_pad(pixel) { return :pad }
+  none
+}
+
+// Draws or erases the pixel for the player whose turn it is. Returns false if that's refused.
+pub fn Duel.play(edit self, pixel: Pixel) -> Bool {
+  claim result
+    == old (@edits.size < edit_count and not @edits.has(pixel) and not @picture.is_pad(pixel))
+  claim if result {
+    @edits == old @edits + [pixel] and @start == old @start
+  } else {
+    identical(self, old self)
+  }
+
+  claim if result { @turn() != old @turn() }
+
+  if @refusal(pixel) is not none { return false }
+  @picture = @picture.with_flip(pixel)
+  @edits.push(pixel)
+  true
+}

@@ -1,0 +1,111 @@
+// Finding the single pixels that connect large areas.
+import ./grid {
+  Drawing, Paint, Pixel, column, find, flipped, neighbors, pixel_count, row, squared_distance,
+}
+import ./picture { Picture }
+import ./reach { Area, can_reach, reach }
+
+// An area has to have this many pixels to count as large.
+pub const large_area = 12
+
+// Changing `pixel` would join `area` to what a paint's bucket can reach, or cut it off.
+pub data Leak { pixel: Pixel, paint: Paint, area: List<Pixel> }
+
+// The area is large, and is exactly the other pixels whose reachability the change would reverse.
+pub spec fn is_real(picture: Picture, leak: Leak) -> Bool {
+  not picture.is_pad(leak.pixel)
+    and leak.area.size >= large_area
+    and (every i in 1..leak.area.size { leak.area[i - 1] < leak.area[i] })
+    and every pixel: Pixel {
+      leak.area.has(pixel)
+        == (pixel != leak.pixel and is_reversed(picture, leak.paint, leak.pixel, pixel))
+    }
+}
+
+pub spec fn is_reversed(picture: Picture, paint: Paint, edited: Pixel, pixel: Pixel) -> Bool {
+  bucket = picture.bucket(paint)
+  can_reach(picture.drawing, bucket, pixel)
+    != can_reach(flipped(picture.drawing, edited), bucket, pixel)
+}
+
+// The paint's leaks, apart from any at the `fixed` pixels. A quick look at each pixel's neighbors
+// picks out the suspects, and a flood of the changed picture decides.
+pub fn find_leaks(picture: Picture, paint: Paint, fixed: [Pixel]) -> List<Leak> {
+  claim every leak in result {
+    is_real(picture, leak) and leak.paint == paint and not fixed.has(leak.pixel)
+  }
+
+  reached = reach(picture.drawing, picture.bucket(paint))
+  var leaks = List<Leak>()
+  for pixel in 0..pixel_count {
+    if picture.is_pad(pixel) or fixed.has(pixel) { continue }
+    if not is_suspect(picture.drawing, paint, reached, pixel) { continue }
+    after = reach(flipped(picture.drawing, pixel), picture.bucket(paint))
+    area = differences(reached, after, pixel)
+    if area.size >= large_area { leaks.push(Leak { pixel, paint, area }) }
+  }
+
+  leaks
+}
+
+fn differences(before: Area, after: Area, edited: Pixel) -> List<Pixel> {
+  claim every pixel: Pixel {
+    result.has(pixel) == (pixel != edited and before[pixel] != after[pixel])
+  }
+
+  claim every i in 1..result.size { result[i - 1] < result[i] }
+
+  var found = List<Pixel>()
+  for pixel in 0..pixel_count {
+    if pixel != edited and before[pixel] != after[pixel] { found.push(pixel) }
+  }
+
+  found
+}
+
+// Ink is a suspect if it lies between the paint and somewhere dry. A clear pixel is one if the
+// paint might need it to get from one of its sides to another.
+fn is_suspect(drawing: Drawing, paint: Paint, reached: Area, pixel: Pixel) -> Bool {
+  if not drawing[pixel] { return reached[pixel] and walls_around(drawing, pixel) >= 2 }
+  around = neighbors(paint, pixel)
+  around.any(next => reached[next]) and around.any(next => not reached[next] and not drawing[next])
+}
+
+// The steps to a pixel's eight neighbors, in order around it.
+const ring = [(-1, -1), (0, -1), (1, -1), (1, 0), (1, 1), (0, 1), (-1, 1), (-1, 0)]
+
+// How many separate stretches of ink, or of the sheet's edge, touch the pixel. With fewer than two,
+// either paint can go around it.
+fn walls_around(drawing: Drawing, pixel: Pixel) -> Int {
+  is_clear = ring.map(
+    ((dx, dy)) => find(column(pixel) + dx, row(pixel) + dy) is some(next) and not drawing[next]
+  )
+  var walls = 0
+  for i in 0..ring.size {
+    if is_clear[i] and not is_clear[(i + 1) % ring.size] { walls += 1 }
+  }
+
+  walls
+}
+
+// Every pixel of a thin wall opens the same area, and marking them all would bury the drawing. This
+// keeps one leak for each area, the nearest to the bucket, and puts the largest areas first.
+pub fn one_for_each_area(picture: Picture, leaks: [Leak]) -> List<Leak> {
+  claim every leak in result { leaks.has(leak) }
+
+  var kept = List<Leak>()
+  for leak in leaks.sorted_by(
+    leak => squared_distance(leak.pixel, picture.bucket(leak.paint).pixel)
+  ) {
+    if not kept.any(other => is_same_leak(other, leak)) { kept.push(leak) }
+  }
+
+  kept.sorted_by(leak => -leak.area.size)
+}
+
+// The pixels along a narrow passage each cut off a slightly different area, so those count as one.
+fn is_same_leak(a: Leak, b: Leak) -> Bool {
+  a.paint == b.paint
+    and (a.area.size - b.area.size).abs() < large_area / 2
+    and a.area.count(pixel => not b.area.has(pixel)) < large_area / 2
+}
