@@ -1,5 +1,9 @@
 // The players' turns. Each one changes a single pixel, which then stays as it is.
-import ./grid { Paint, Pixel }
+//
+// The eight pixels around it are fixed too. Otherwise any hole could be plugged from beside it, so
+// each edit would cancel the one before, and whoever went last would nearly always win.
+import ./grid { Paint, Pixel, distance }
+import ./leaks { Leak, find_leaks, is_real }
 import ./picture { Picture }
 
 pub const edits_each = 5
@@ -11,9 +15,10 @@ pub type Duel {
   pub readonly edits: List<Pixel>,
 }
   claim @edits.size <= edit_count
-  // No pixel is changed twice, and the picture differs from its start at just the edited pixels.
+  // No edit is on or beside another, and the picture differs from its start at just the edited
+  // pixels.
   claim every i in 0..@edits.size {
-    every j in 0..i { @edits[i] != @edits[j] }
+    every j in 0..i { distance(@edits[i], @edits[j]) > 1 }
   }
   claim every pixel: Pixel {
     (@picture.drawing[pixel] != @start.drawing[pixel]) == @edits.has(pixel)
@@ -43,10 +48,16 @@ pub fn Duel.edits_left(self, paint: Paint) -> Int {
   edits_each - made
 }
 
+pub fn Duel.is_fixed(self, pixel: Pixel) -> Bool {
+  claim result == any edited in @edits { distance(edited, pixel) <= 1 }
+
+  @edits.any(edited => distance(edited, pixel) <= 1)
+}
+
 // Why the pixel can't be changed, or none if it can.
 pub fn Duel.refusal(self, pixel: Pixel) -> Refusal? {
   if @is_over() { return :over }
-  if @edits.has(pixel) { return :fixed }
+  if @is_fixed(pixel) { return :fixed }
   if @picture.is_pad(pixel) { return :pad }
   none
 }
@@ -54,7 +65,7 @@ pub fn Duel.refusal(self, pixel: Pixel) -> Refusal? {
 // Draws or erases the pixel for the player whose turn it is. Returns false if that's refused.
 pub fn Duel.play(edit self, pixel: Pixel) -> Bool {
   claim result
-    == old (@edits.size < edit_count and not @edits.has(pixel) and not @picture.is_pad(pixel))
+    == old (@edits.size < edit_count and not @is_fixed(pixel) and not @picture.is_pad(pixel))
   claim if result {
     @edits == old @edits + [pixel] and @start == old @start
   } else {
@@ -67,4 +78,13 @@ pub fn Duel.play(edit self, pixel: Pixel) -> Bool {
   @picture = @picture.with_flip(pixel)
   @edits.push(pixel)
   true
+}
+
+// The leaks that a player could still use, for both paints.
+pub fn Duel.leaks(self) -> List<Leak> {
+  claim every leak in result { is_real(@picture, leak) and not @is_fixed(leak.pixel) }
+
+  var found = find_leaks(@picture, :red) + find_leaks(@picture, :blue)
+  found.retain(leak => not @is_fixed(leak.pixel))
+  found
 }

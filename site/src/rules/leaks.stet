@@ -28,17 +28,15 @@ pub spec fn is_reversed(picture: Picture, paint: Paint, edited: Pixel, pixel: Pi
     != can_reach(flipped(picture.drawing, edited), bucket, pixel)
 }
 
-// The paint's leaks, apart from any at the `fixed` pixels. A quick look at each pixel's neighbors
-// picks out the suspects, and a flood of the changed picture decides.
-pub fn find_leaks(picture: Picture, paint: Paint, fixed: [Pixel]) -> List<Leak> {
-  claim every leak in result {
-    is_real(picture, leak) and leak.paint == paint and not fixed.has(leak.pixel)
-  }
+// A quick look at each pixel's neighbors picks out the suspects, and a flood of the changed picture
+// decides.
+pub fn find_leaks(picture: Picture, paint: Paint) -> List<Leak> {
+  claim every leak in result { is_real(picture, leak) and leak.paint == paint }
 
   reached = reach(picture.drawing, picture.bucket(paint))
   var leaks = List<Leak>()
   for pixel in 0..pixel_count {
-    if picture.is_pad(pixel) or fixed.has(pixel) { continue }
+    if picture.is_pad(pixel) { continue }
     if not is_suspect(picture.drawing, paint, reached, pixel) { continue }
     after = reach(flipped(picture.drawing, pixel), picture.bucket(paint))
     area = differences(reached, after, pixel)

@@ -13,15 +13,10 @@ const two_rooms = sketch([
 ])
 
 test "every pixel of a thin wall is a leak, unless the room behind it is small" {
-  expect places(find_leaks(two_rooms, :red, [])) == [(4, 0, 12), (4, 1, 12), (4, 2, 12)]
+  expect places(find_leaks(two_rooms, :red)) == [(4, 0, 12), (4, 1, 12), (4, 2, 12)]
 
   // Blue could also cut the corner below the wall.
-  expect places(find_leaks(two_rooms, :blue, []))
-    == [(4, 0, 12), (4, 1, 12), (4, 2, 12), (4, 3, 12)]
-}
-
-test "a fixed pixel isn't flagged" {
-  expect places(find_leaks(two_rooms, :red, [at(4, 0), at(4, 2)])) == [(4, 1, 12)]
+  expect places(find_leaks(two_rooms, :blue)) == [(4, 0, 12), (4, 1, 12), (4, 2, 12), (4, 3, 12)]
 }
 
 test "a diagonal gap is a leak to plug for Blue, and a wall to open for Red" {
@@ -30,8 +25,8 @@ test "a diagonal gap is a leak to plug for Blue, and a wall to open for Red" {
     ".R...##...B.",
     "....#.......",
   ])
-  expect places(find_leaks(picture, :red, [])) == [(5, 1, 17), (4, 2, 17)]
-  expect places(find_leaks(picture, :blue, [])) == [(4, 1, 12), (5, 2, 13), (6, 2, 14)]
+  expect places(find_leaks(picture, :red)) == [(5, 1, 17), (4, 2, 17)]
+  expect places(find_leaks(picture, :blue)) == [(4, 1, 12), (5, 2, 13), (6, 2, 14)]
 }
 
 test "one leak is kept for each area, and it's the nearest to the bucket" {
@@ -44,7 +39,7 @@ test "one leak is kept for each area, and it's the nearest to the bucket" {
     ".R.#......#####",
     "...#......#####",
   ])
-  kept = one_for_each_area(picture, find_leaks(picture, :red, []) + find_leaks(picture, :blue, []))
+  kept = one_for_each_area(picture, find_leaks(picture, :red) + find_leaks(picture, :blue))
   expect places(kept) == [(3, 5, 43), (11, 2, 43)]
   expect kept.map(leak => leak.paint) == [Paint.red, Paint.blue]
 }
@@ -65,5 +60,5 @@ fn slow_leaks(picture: Picture, paint: Paint) -> List<Pixel> {
 test "no leak is missed" (seed: u32, paint: Paint) {
   set_time_limit(120s)
   picture = speckled(seed)
-  expect find_leaks(picture, paint, []).map(leak => leak.pixel) == slow_leaks(picture, paint)
+  expect find_leaks(picture, paint).map(leak => leak.pixel) == slow_leaks(picture, paint)
 }
