@@ -1,60 +1,88 @@
-// Makes up a picture of overlapping outlines, on which neither paint starts far ahead.
+// Makes up a picture of overlapping shapes, on which neither paint starts far ahead.
 import random { Rng }
 import ./fill { Fill }
-import ./grid { Drawing, Pixel, blank, column, distance, neighbors, pixel_count, row, side }
+import ./grid { Drawing, Pixel, blank, distance, neighbors, pixel_count, side }
 import ./picture { Picture }
-import ./shapes { Point, Shape, outline }
+import ./shapes { Form, Point, Shape }
 
-const attempts = 40
+const collages_to_try = 8
+const placings_to_try = 60
+const missing_pixels = 5
+
+// The rest of the sheet is ink, or is left dry to be fought over.
+const ideal_painted = 510
+const worst_flaw = 150
 
 // The same seed always gives the same picture.
 pub fn doodle(seed: Int) -> Picture {
   var rng = random.new(seed)
-  var best = attempt(edit rng), best_flaw = flaw(best)
-  for _ in 1..attempts {
-    other = attempt(edit rng)
-    if flaw(other) < best_flaw { (best, best_flaw) = (other, flaw(other)) }
+  loop {
+    collages = List.filled_by(collages_to_try, _ => collage(edit rng))
+    drawing = collages.min_by(it => blots(it)) else continue
+    placings = List.filled_by(placings_to_try, _ => place_buckets(drawing, edit rng))
+    picture = placings.filter_map(it => it).min_by(it => flaw(it)) else continue
+    if flaw(picture) <= worst_flaw { return picture }
   }
-
-  best
 }
 
-// A good start is close, and leaves about a third of the sheet dry to fight over.
 fn flaw(picture: Picture) -> Int {
   score = Fill.of(picture).score()
-  2 * (score.lead(:red) - 0).abs() + (score.red + score.blue - 380).abs()
+  3 * score.lead(:red).abs() + (score.red + score.blue - ideal_painted).abs()
 }
 
-fn attempt(edit rng: Rng) -> Picture {
-  loop {
-    drawing = scribble(edit rng)
-    red = roomy_pixel(drawing, edit rng) else continue
-    blue = roomy_pixel(drawing, edit rng) else continue
-    if distance(red, blue) < side / 2 { continue }
-    if Picture.of(drawing, red, blue, rng.between(4, 10)) is some(picture) { return picture }
-  }
-}
-
-fn scribble(edit rng: Rng) -> Drawing {
+// Pastes nine shapes over each other, like paper cutouts, and then knocks a few holes in them.
+fn collage(edit rng: Rng) -> Drawing {
+  var centers = List.filled_by(9, i => Point { x: 4 + i % 3 * 10, y: 4 + i / 3 * 10 })
+  rng.shuffle(edit centers)
   var drawing = blank
-  for shape in [Shape.box, Shape.oval, Shape.box, Shape.oval, Shape.box] {
-    (width, height) = (rng.between(8, 18), rng.between(8, 18))
-    from = Point { x: rng.between(-3, side + 2 - width), y: rng.between(-3, side + 2 - height) }
-    pixels = outline(shape, from, Point { x: from.x + width, y: from.y + height })
-    for pixel in pixels { drawing[pixel] = true }
-    for pixel in rng.sample(pixels, min(2, pixels.size)) { drawing[pixel] = false }
+  for center in centers {
+    shape = shape_near(center, edit rng)
+    for pixel in shape.body() { drawing[pixel] = false }
+    for pixel in shape.outline() { drawing[pixel] = true }
   }
 
+  var inked = List<Pixel>()
+  for pixel in 0..pixel_count {
+    if drawing[pixel] { inked.push(pixel) }
+  }
+
+  for pixel in rng.sample(inked, missing_pixels) { drawing[pixel] = false }
   drawing
 }
 
+const forms: List<Form> = [:box, :box, :oval, :oval, :diamond, :house]
+
+fn shape_near(center: Point, edit rng: Rng) -> Shape {
+  form = forms[rng.below(forms.size)]
+  width = if form == :diamond { 2 * rng.between(6, 8) } else { rng.between(9, 14) }
+  height = if form is :diamond | :oval { width } else { rng.between(9, 14) }
+  x = center.x - width / 2 + rng.between(-2, 2)
+  y = center.y - height / 2 + rng.between(-2, 2)
+  Shape { form, from: Point { x, y }, to: Point { x: x + width, y: y + height } }
+}
+
+// Counts the solid squares of four pixels, which appear where two outlines run together.
+fn blots(drawing: Drawing) -> Int {
+  var count = 0
+  for pixel in 0..pixel_count - side - 1 {
+    if [0, 1, side, side + 1].all(step => drawing[pixel + step]) { count += 1 }
+  }
+
+  count
+}
+
+fn place_buckets(drawing: Drawing, edit rng: Rng) -> Picture? {
+  (red, blue) = (try roomy_pixel(drawing, edit rng), try roomy_pixel(drawing, edit rng))
+  if distance(red, blue) < side / 2 { return none }
+  Picture.of(drawing, red, blue, rng.between(4, 10))
+}
+
+// Looks for a place where a bucket's pad would erase nothing.
 fn roomy_pixel(drawing: Drawing, edit rng: Rng) -> Pixel? {
   for _ in 0..20 {
     pixel = rng.below(pixel_count)
-    around = neighbors(:blue, pixel)
-    if around.size == 8 and not drawing[pixel] and around.all(next => not drawing[next]) {
-      return pixel
-    }
+    pad = neighbors(:blue, pixel) + [pixel]
+    if pad.size == 9 and pad.all(it => not drawing[it]) { return pixel }
   }
 
   none

@@ -1,59 +1,56 @@
-// Lines, boxes and ovals, as the pixels that they ink. Any part that's off the sheet is left out.
-import ./grid { Pixel, find }
+// Simple shapes, as the pixels that they ink. Any part that's off the sheet is left out.
+import ./grid { Pixel, column, find, pixel_count, row }
 
 pub data Point { x: Int, y: Int }
 
-pub type Shape = line | box | oval
+pub type Form = box | oval | diamond | house
 
-// The shape's outline, where `from` and `to` are a line's ends or two opposite corners.
-pub fn outline(shape: Shape, from: Point, to: Point) -> List<Pixel> {
-  points = match shape {
-    :line => line(from, to)
-    :box => box(from, to)
-    :oval => oval(from, to)
-  }
-
-  points.filter_map(point => find(point.x, point.y))
-}
+// A form that's stretched between two opposite corners.
+pub data Shape { form: Form, from: Point, to: Point }
 
 // A slanted line's pixels meet at their corners, so it stops Red and not Blue.
-fn line(from: Point, to: Point) -> List<Point> {
+pub fn line(from: Point, to: Point) -> List<Pixel> {
   steps = max((to.x - from.x).abs(), (to.y - from.y).abs())
-  if steps == 0 { return [from] }
-  List.filled_by(steps + 1, step => Point {
-    x: between(from.x, to.x, step, steps),
-    y: between(from.y, to.y, step, steps),
-  })
+  places = List.filled_by(
+    steps + 1,
+    step => find(between(from.x, to.x, step, steps), between(from.y, to.y, step, steps)),
+  )
+  places.filter_map(place => place)
 }
 
 fn between(start: Int, end: Int, step: Int, steps: Int) -> Int {
+  if steps == 0 { return start }
   start + (2 * (end - start) * step + steps).floor_div(2 * steps)
 }
 
-fn box(from: Point, to: Point) -> List<Point> {
-  (across, down) = (Point { x: to.x, y: from.y }, Point { x: from.x, y: to.y })
-  line(from, across) + line(across, to) + line(to, down) + line(down, from)
-}
-
-// The pixels that are inside the oval, and share an edge with one that's outside it.
-fn oval(from: Point, to: Point) -> List<Point> {
-  var rim = List<Point>()
-  for y in min(from.y, to.y)..=max(from.y, to.y) {
-    for x in min(from.x, to.x)..=max(from.x, to.x) {
-      is_deep = is_inside(from, to, x - 1, y)
-        and is_inside(from, to, x + 1, y)
-        and is_inside(from, to, x, y - 1)
-        and is_inside(from, to, x, y + 1)
-      if is_inside(from, to, x, y) and not is_deep { rim.push(Point { x, y }) }
-    }
+// All the pixels that the shape covers, including its outline.
+pub fn Shape.body(self) -> List<Pixel> {
+  var pixels = List<Pixel>()
+  for pixel in 0..pixel_count {
+    if @covers(column(pixel), row(pixel)) { pixels.push(pixel) }
   }
 
-  rim
+  pixels
 }
 
-// Lengths are doubled, so that the oval's center is a whole number.
-fn is_inside(from: Point, to: Point, x: Int, y: Int) -> Bool {
-  (width, height) = ((to.x - from.x).abs() + 1, (to.y - from.y).abs() + 1)
-  (dx, dy) = (2 * x - from.x - to.x, 2 * y - from.y - to.y)
-  (dx * height).pow(2) + (dy * width).pow(2) <= (width * height).pow(2)
+// The pixels that are in the shape, and share an edge with a place that isn't.
+pub fn Shape.outline(self) -> List<Pixel> {
+  @body().filter(pixel => not @surrounds(column(pixel), row(pixel)))
+}
+
+fn Shape.surrounds(self, x: Int, y: Int) -> Bool {
+  @covers(x - 1, y) and @covers(x + 1, y) and @covers(x, y - 1) and @covers(x, y + 1)
+}
+
+// Distances from the center are doubled, so that they're whole numbers.
+fn Shape.covers(self, x: Int, y: Int) -> Bool {
+  (width, height) = ((@to.x - @from.x).abs() + 1, (@to.y - @from.y).abs() + 1)
+  (across, down) = ((2 * x - @from.x - @to.x).abs(), (2 * y - @from.y - @to.y).abs())
+  if across >= width or down >= height { return false }
+  match @form {
+    :box => true
+    :oval => (across * height).pow(2) + (down * width).pow(2) <= (width * height).pow(2)
+    :diamond => across * height + down * width <= width * height
+    :house => across <= 2 * (y - min(@from.y, @to.y)) + 1
+  }
 }
