@@ -3,13 +3,13 @@ import ./duel { Duel }
 import ./fill { Fill }
 import ./grid { Paint, Pixel, neighbors, pixel_count }
 
-// A rival looks at your best answers to its `shortlist` of best edits. One that's `careless` takes
-// any from its shortlist instead.
-pub table Level | title: Str | shortlist: Int | is_careless: Bool {
-  doodler       | "Doodler"  | 12             | true
-  inker         | "Inker"    | 1              | false
-  master        | "Master"   | 12             | false
+pub table Level | title: Str {
+  doodler       | "Doodler"
+  inker         | "Inker"
+  master        | "Master"
 }
+
+const shortlist_size = 10
 
 // An edit, and how far ahead it would leave the player who makes it.
 pub data Option { pixel: Pixel, lead: Int }
@@ -36,29 +36,52 @@ fn could_matter(duel: Duel, fill: Fill, pixel: Pixel) -> Bool {
   fill.owner(pixel) is not none and around.any(next => duel.picture.drawing[next])
 }
 
-pub type Thought { duel: Duel, unchecked: List<Option>, checked: List<Option> }
-
-// `luck` is any number, which settles a careless rival's choice.
-pub fn Thought.new(duel: Duel, level: Level, luck: Size) -> Thought {
-  var shortlist = options(duel)
-  shortlist.truncate(level.shortlist)
-  if level.is_careless and not shortlist.is_empty() {
-    shortlist = [shortlist[luck % shortlist.size]]
+// The best few options. Those with the same lead are mostly along one wall, so one stands for all.
+fn shortlist(duel: Duel) -> List<Pixel> {
+  var kept = List<Option>()
+  for option in options(duel) {
+    if kept.size < shortlist_size and kept.last()?.lead != option.lead { kept.push(option) }
   }
 
-  if shortlist.size == 1 { return Thought { duel, unchecked: [], checked: shortlist } }
-  Thought { duel, unchecked: shortlist.reversed(), checked: [] }
+  kept.map(option => option.pixel)
 }
 
-pub fn Thought.is_done(self) -> Bool { @unchecked.is_empty() }
+// How the duel might go on after an edit.
+data Future { pixel: Pixel, duel: Duel }
 
-// Works out where one more edit would stand after the best answer to it.
+pub type Thought { paint: Paint, futures: List<Future> }
+
+// The Doodler takes any fair edit, as `luck` has it, and the Inker takes the one that gains most
+// now. The Master plays each of the best few out to the end, as if both players were Inkers.
+pub fn Thought.new(duel: Duel, level: Level, luck: Size) -> Thought {
+  paint = duel.turn() else return Thought { paint: :red, futures: [] }
+  best = shortlist(duel)
+  pixels: List<Pixel> = match level {
+    :doodler => [best[luck % best.size]]
+    :inker => [best[0]]
+    :master => best
+  }
+
+  Thought { paint, futures: pixels.map(pixel => Future { pixel, duel: after(duel, pixel) }) }
+}
+
+fn after(take duel: Duel, pixel: Pixel) -> Duel {
+  if not duel.play(pixel) { panic("the rival chose a pixel that can't be changed") }
+  duel
+}
+
+pub fn Thought.is_done(self) -> Bool {
+  @futures.size <= 1 or @futures.all(future => future.duel.is_over())
+}
+
+// Looks one edit further ahead in one future.
 pub fn Thought.go_on(edit self) {
-  option = @unchecked.pop() else return
-  var next = copy @duel
-  _ = next.play(option.pixel)
-  lead = options(next).first().map(answer => -answer.lead) else option.lead
-  @checked.push(Option { pixel: option.pixel, lead })
+  index = @futures.find_where(future => not future.duel.is_over()) else return
+  edit future = @futures[index]
+  future.duel = after(future.duel, options(future.duel)[0].pixel)
 }
 
-pub fn Thought.choice(self) -> Pixel? { @checked.min_by(option => -option.lead)?.pixel }
+// Returns none if the duel was already over.
+pub fn Thought.choice(self) -> Pixel? {
+  @futures.min_by(future => -Fill.of(future.duel.picture).score().lead(@paint))?.pixel
+}

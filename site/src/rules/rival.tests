@@ -1,5 +1,7 @@
-import ./grid { at }
-import ./sketches { sketch, speckled }
+import ./doodle { doodle }
+import ./grid { Drawing, at }
+import ./picture { Picture }
+import ./sketches { sketch }
 
 fn decide(duel: Duel, level: Level, luck: Size = 0) -> Pixel? {
   var thought = Thought(duel, level, luck)
@@ -13,9 +15,27 @@ test "the Inker opens the larger of two rooms" {
   expect decide(duel, :inker) == at(6, 0)
 }
 
-test "every level plays a whole duel by the rules" {
-  level = each(Level.doodler, Level.inker, Level.master)
-  var duel = Duel(speckled(3))
-  while decide(duel, level, luck: duel.edits.size) is some(pixel) { expect duel.play(pixel) }
-  expect duel.is_over()
+// Plays a whole duel, and gives Red's final lead.
+fn red_lead(picture: Picture, red: Level, blue: Level) -> Int {
+  var duel = Duel(picture)
+  while duel.turn() is some(paint) {
+    pixel = decide(duel, if paint == :red { red } else { blue }, luck: 3 + duel.edits.size)
+    expect duel.play(pixel else panic("there's no choice"))
+  }
+
+  expect decide(duel, red) is none
+  Fill.of(duel.picture).score().lead(:red)
+}
+
+test "each level does better than the one below it" {
+  set_time_limit(120s)
+  picture = doodle(1)
+  even = red_lead(picture, :inker, :inker)
+  expect red_lead(picture, :doodler, :inker) < even < red_lead(picture, :master, :inker)
+}
+
+test "the rival has an edit to make even on a blank or a solid sheet" {
+  drawing: Drawing = [each(false, true); pixel_count]
+  picture = Picture.of(drawing, at(0, 0), at(27, 27), 1) else panic("refused")
+  _ = red_lead(picture, :doodler, :inker)
 }
