@@ -1,0 +1,28 @@
+............................
+...#....................#...
+...##..................##...
+...#.#........R.......#.#...
+...#..#..............#..#...
+...#...#............#...#...
+...#....#.###.####.#....#...
+...#...###.#....#.###...#...
+...#..#....#....#....#..#...
+...###................###...
+...#....................#...
+...#....##........##....#...
+..#....#..#......#..#....#..
+..#....#..#......#..#....#..
+..#.....##........##.....#..
+..#......................#..
+#######.....####.....#######
+...#.........##.........#...
+...#......#..##..#......#...
+....##.....##..##.....##....
+......#..............#......
+.......###........###.......
+........#.########.#........
+.......#............#.......
+...B..#..............#......
+.....#................#.....
+......................#.....
+.....#................#.....

@@ -1,0 +1,28 @@
+....................#......#
+..##.................#....#.
+.#..#.................####..
+.#..#.......######..........
+..##.......#.....#..........
+..........#....B.#..........
+.........#.......#..........
+........#######..#.........#
+.....####.....####........##
+...##....#.....#..##.....#.#
+..#.......#.....#...#...#..#
+..#..##...#.....#...#..#...#
+.#...##...#.....#....##....#
+.#........#.....#....#.....#
+.#..............#....#.....#
+.####.....#.....#....##....#
+..#.......#.....#...#..#...#
+..#.......#.....#...#......#
+...##....#.....#..##.....#.#
+.....####.....####........##
+........########...........#
+..........#....#............
+....R......#...#............
+............#..#............
+####.........###.....#####..
+....#...............#.....#.
+.....#####.........#.......#
+..........##......#.........
