@@ -1,0 +1,16 @@
+// Everything that the canvas shows at one moment, as a plain value.
+import ../rules/fill { Fill }
+import ../rules/picture { Picture }
+
+pub type Wash =
+  // Pale paint, where it would end up. Pixels whose owner isn't the same in `before` stand out.
+  | preview(fill: Fill, before: Fill)
+  // Real paint, as far as it has run after some ticks.
+  | poured(fill: Fill, clock: F64)
+
+pub data Scene { picture: Picture, wash: Wash }
+
+pub fn Scene.preview(picture: Picture) -> Scene {
+  fill = Fill.of(picture)
+  Scene { picture, wash: :preview(fill, fill) }
+}
