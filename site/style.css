@@ -1,6 +1,90 @@
 @import "stet/look";
 
-/* The build works out the page's colors from this one. `stet doc PAGE-PARTS.look` has the other settings, and the classes. */
-@palette { color: #2a5bd7 }
+@palette { color: #4b3f86; buttons: ink }
 
-.sheet { width: 672px }
+:root {
+  --radius: 10px;
+  --wall: light-dark(#f3ecdd, #17141f);
+  --surface: light-dark(#fffaf0, #241f31);
+  --line: light-dark(#211c33, #4a4363);
+  --faint: light-dark(#211c331f, #ffffff24);
+  --red: #f9411f;
+  --blue: #2088f8;
+  --sheet-size: min(100dvh - 7.25rem, 100vw - 28rem, 60rem);
+}
+
+body { background: var(--wall) }
+
+/* Anything that belongs to one player takes its colors from these. */
+.paint-red { --paint: var(--red); --paint-text: light-dark(#c42a0b, #ff8f78) }
+.paint-blue { --paint: var(--blue); --paint-text: light-dark(#0b5fc0, #7dbaff) }
+
+.page {
+  width: fit-content;
+  margin-inline: auto;
+  padding: 0 1.25rem 1.25rem;
+}
+
+.page > header {
+  display: flex;
+  align-items: center;
+  gap: 0.75rem;
+  height: 5rem;
+}
+
+/* The sheet is on the left, and whatever else is on the desk goes down the right. */
+.desk {
+  display: grid;
+  grid-template-columns: max(var(--sheet-size), 22rem) 23rem;
+  grid-template-rows: auto 1fr;
+  gap: 0.875rem 1.75rem;
+  align-items: start;
+}
+
+.desk > * { grid-column: 2 }
+
+.desk > .easel {
+  grid-area: 1 / 1 / span 2;
+  border: 3px solid var(--line);
+  box-shadow: 6px 6px 0 var(--faint);
+}
+
+.sheet {
+  display: block;
+  width: 100%;
+  cursor: crosshair;
+  touch-action: none;
+  user-select: none;
+}
+
+.sheet:focus-visible { outline-offset: 5px }
+
+.panel {
+  display: grid;
+  gap: 0.875rem;
+}
+
+.tile {
+  padding: 0.875rem 1rem;
+  border: 2px solid var(--line);
+  border-radius: var(--radius);
+  background: var(--surface);
+}
+
+.tile h2 { font-size: 1.125rem }
+
+@media (max-width: 52rem) {
+  .page {
+    width: auto;
+    max-width: 36rem;
+    padding-inline: 0.625rem;
+  }
+
+  .desk {
+    grid-template: none / minmax(0, 1fr);
+    gap: 0.625rem;
+  }
+
+  .desk > *, .desk > .easel { grid-area: auto }
+  .desk > .easel { box-shadow: none }
+}

@@ -1,15 +1,9 @@
-import ./board/board { Board }
-import ./board/scene { Scene }
-import ./rules/gallery { Exhibit }
+// One Missing Pixel is a duel between two paint buckets. README.md has its rules.
+import ./duel/screen { DuelScreen }
 
 view Page() {
-  <main>
-    <h1>"One Missing Pixel"</h1>
-    <Board
-      scene={Scene.preview(Exhibit.cottage.picture())}
-      class="sheet"
-      role="img"
-      aria-label="The drawing"
-    />
-  </main>
+  <div class="page">
+    <header><h1>"One Missing Pixel"</h1></header>
+    <main><DuelScreen/></main>
+  </div>
 }

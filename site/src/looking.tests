@@ -29,3 +29,24 @@ pub fn seen_at(tab: BrowserTab, x: F64, y: F64) -> Text {
 pub fn seen_row(tab: BrowserTab, y: Int, from: Int = 0, to: Int = 28) -> Text {
   List.filled_by(to - from, i => seen_at(tab, F64(from + i) + 0.5, F64(y) + 0.17)).join("")
 }
+
+pub fn point_at(tab: BrowserTab, x: Int, y: Int) {
+  (across, down) = spot(tab, F64(x) + 0.5, F64(y) + 0.5)
+  tab.point_at(sheet(), across, down)
+}
+
+pub fn click_at(tab: BrowserTab, x: Int, y: Int) {
+  point_at(tab, x, y)
+  tab.pointer_down()
+  tab.pointer_up()
+}
+
+pub fn touch_at(tab: BrowserTab, x: Int, y: Int) {
+  (across, down) = spot(tab, F64(x) + 0.5, F64(y) + 0.5)
+  tab.finger_down(sheet(), across, down)
+}
+
+// Red's figure and then Blue's, each with any change that the aim would make.
+pub fn figures(tab: BrowserTab) -> List<Text> { tab.texts(css(".figures > *")) }
+
+pub fn turn(tab: BrowserTab) -> Text { tab.texts(css(".turn h2, .turn p")).join(" / ") }

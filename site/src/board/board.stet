@@ -2,6 +2,7 @@
 import browser
 import ../rules/grid { Paint, Pixel, find, side }
 import ./buckets { draw_bucket }
+import ./marks { draw_cursor, draw_fences, draw_numbers }
 import ./scene { Scene }
 import ./sheet { Pen, draw_ink, draw_paper, draw_ruling, draw_wash }
 
@@ -29,6 +30,9 @@ fn draw(pen: Pen, scene: Scene, zoom: Int) {
   draw_paper(pen)
   draw_wash(pen, scene.picture.drawing, scene.wash)
   draw_ruling(pen)
+  draw_fences(pen, scene.edits)
   draw_ink(pen, scene.picture.drawing)
   for paint in Paint.all { draw_bucket(pen, scene.picture.bucket(paint), scene.wash) }
+  draw_numbers(pen, scene.picture.drawing, scene.edits)
+  if scene.cursor is some(cursor) { draw_cursor(pen, cursor) }
 }

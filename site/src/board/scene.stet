@@ -1,5 +1,6 @@
 // Everything that the canvas shows at one moment, as a plain value.
 import ../rules/fill { Fill }
+import ../rules/grid { Paint, Pixel }
 import ../rules/picture { Picture }
 
 pub type Wash =
@@ -8,7 +9,10 @@ pub type Wash =
   // Real paint, as far as it has run after some ticks.
   | poured(fill: Fill, clock: F64)
 
-pub data Scene { picture: Picture, wash: Wash }
+// The cursor is in the color of the player who's aiming, and has none where it can't be used.
+pub data Cursor { pixel: Pixel, paint: Paint? }
+
+pub data Scene { picture: Picture, wash: Wash, edits: List<Pixel> = [], cursor: Cursor? = none }
 
 pub fn Scene.preview(picture: Picture) -> Scene {
   fill = Fill.of(picture)

@@ -1,0 +1,65 @@
+// The board of a duel, which takes edits from a mouse, a finger or the keyboard.
+import ../board/board { Board }
+import ../board/pointing { moved_by_key, pixel_under }
+import ../board/scene { Cursor, Scene }
+import ../rules/grid { Pixel, at, side }
+import ./game
+
+live scene = Scene {
+  picture: game.trial else game.duel.picture,
+  wash: :preview(game.trial_fill, game.fill),
+  edits: game.duel.edits,
+  cursor: game.aim.map(pixel => Cursor {
+    pixel,
+    paint: if game.trial is none { none } else { game.duel.turn() },
+  }),
+}
+
+pub view Arena() {
+  // The pixel that will be changed if the pointer is let go on it.
+  var armed: Pixel? = none
+
+  // A finger can't hover, so its first touch only aims.
+  fn press(event: PointerEvent) {
+    pixel = pixel_under(event)
+    is_meant = event.button == 0 and (not event.touch or game.aim == pixel)
+    @armed = if is_meant { pixel } else { none }
+    game.aim_at(pixel)
+  }
+
+  fn release(event: PointerEvent) {
+    if @armed is some(pixel) and pixel_under(event) == pixel {
+      game.aim_at(pixel)
+      game.play_aimed()
+    }
+
+    @armed = none
+  }
+
+  <Board
+    scene={@scene}
+    class="sheet"
+    role="application"
+    aria-label="The drawing. Aim with the arrow keys, and change a pixel with Enter."
+    tabindex="0"
+    on.pointerdown={press(event)}
+    on.pointermove={game.aim_at(pixel_under(event))}
+    on.pointerup={release(event)}
+    on.pointercancel={@armed = none}
+    on.pointerleave={if not event.touch { game.aim_at(none) }}
+    on.keydown={use_key(event)}
+  />
+}
+
+fn use_key(event: KeyEvent) {
+  from = game.aim else game.duel.edits.last() else at(side / 2, side / 2)
+  if moved_by_key(from, event) is some(pixel) {
+    game.aim_at(pixel)
+  } else if event.key is "Enter" | " " {
+    game.play_aimed()
+  } else {
+    return
+  }
+
+  event.prevent_default()
+}

@@ -1,0 +1,26 @@
+// The duel that's being played, and the pixel that's being aimed at.
+import ../rules/duel { Duel }
+import ../rules/fill { Fill }
+import ../rules/gallery { Exhibit }
+import ../rules/grid { Pixel }
+
+pub var duel = Duel(Exhibit.cottage.picture())
+pub var aim: Pixel? = none
+
+pub live fill = Fill.of(@duel.picture)
+
+// The picture as it would be after the edit that's being aimed, if that's allowed.
+pub live trial = if @aim is some(pixel) and @duel.refusal(pixel) is none {
+  some(@duel.picture.with_flip(pixel))
+} else {
+  none
+}
+
+pub live trial_fill = @trial.map(picture => Fill.of(picture)) else @fill
+
+pub fn aim_at(pixel: Pixel?) { @aim = pixel }
+
+pub fn play_aimed() {
+  pixel = @aim else return
+  if @duel.play(pixel) { @aim = none }
+}

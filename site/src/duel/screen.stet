@@ -1,0 +1,15 @@
+// The duel's board, with its score and its controls beside it.
+import ./arena { Arena }
+import ./game
+import ./scoreboard { Scoreboard }
+import ./turn { Turn }
+
+pub view DuelScreen() {
+  <div class="desk">
+    <Scoreboard/>
+    <div class="easel"><Arena/></div>
+    <div class="panel">
+      if game.duel.turn() is some(paint) { <Turn paint={paint}/> }
+    </div>
+  </div>
+}

@@ -1,0 +1,26 @@
+// The sentences that describe a duel.
+import ../rules/duel { Duel, Refusal }
+import ../rules/fill { Score }
+import ../rules/grid { Pixel, column, row }
+
+pub fn signed(number: Int) -> Text {
+  if number < 0 { "−{-number}" } else { "+{number}" }
+}
+
+pub fn place(pixel: Pixel) -> Text { "({column(pixel) + 1}, {row(pixel) + 1})" }
+
+// What changing the pixel would be, such as "Erase (4, 13)".
+pub fn order(duel: Duel, pixel: Pixel) -> Text {
+  "{if duel.picture.drawing[pixel] { "Erase" } else { "Draw" }} {place(pixel)}"
+}
+
+pub table excuse(refusal: Refusal) -> Str {
+  :over  => "There are no edits left."
+  :fixed => "That's fixed. An edit locks its pixel and the eight around it."
+  :pad   => "A bucket stands there, so it has to stay clear."
+}
+
+pub fn forecast(score: Score) -> Text {
+  winner = score.winner() else return "It would be level."
+  "{winner.title} would lead by {score.lead(winner)}."
+}
