@@ -13,7 +13,7 @@
   --sheet-size: min(100dvh - 7.25rem, 100vw - 28rem, 60rem);
 }
 
-body { background: var(--wall) }
+html, body { background: var(--wall) }
 
 /* Anything that belongs to one player takes its colors from these. */
 .paint-red { --paint: var(--red); --paint-text: light-dark(#c42a0b, #ff8f78) }

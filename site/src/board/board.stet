@@ -2,6 +2,7 @@
 import browser
 import ../rules/grid { Paint, Pixel, find, side }
 import ./buckets { draw_bucket }
+import ./leak_marks { draw_leaks }
 import ./marks { draw_cursor, draw_fences, draw_numbers }
 import ./scene { Scene }
 import ./sheet { Pen, draw_ink, draw_paper, draw_ruling, draw_wash }
@@ -33,6 +34,7 @@ fn draw(pen: Pen, scene: Scene, zoom: Int) {
   draw_fences(pen, scene.edits)
   draw_ink(pen, scene.picture.drawing)
   for paint in Paint.all { draw_bucket(pen, scene.picture.bucket(paint), scene.wash) }
+  draw_leaks(pen, scene)
   draw_numbers(pen, scene.picture.drawing, scene.edits)
   if scene.cursor is some(cursor) { draw_cursor(pen, cursor) }
 }

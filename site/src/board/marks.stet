@@ -23,19 +23,23 @@ pub fn draw_fences(pen: Pen, edits: [Pixel]) {
 }
 
 pub fn draw_numbers(pen: Pen, drawing: Drawing, edits: [Pixel]) {
+  for position, pixel in edits {
+    color = if drawing[pixel] { colors.shade(author(position), 78.0) } else { colors.ink }
+    draw_label(pen, pixel, "{position + 1}", color)
+  }
+}
+
+// Browsers won't draw a font that's under a pixel high, so this shrinks a larger one.
+pub fn draw_label(pen: Pen, pixel: Pixel, label: Str, color: Str) {
+  pen.save()
+  pen.translate(left(pixel) + 0.5, top(pixel) + 0.54)
+  pen.scale(0.03, 0.03)
   pen.text_align = :center
   pen.text_baseline = :middle
   pen.font = "bold 20px system-ui, sans-serif"
-  for position, pixel in edits {
-    pen.save()
-    pen.translate(left(pixel) + 0.5, top(pixel) + 0.54)
-
-    // Browsers won't draw a font that's under a pixel high, so this shrinks a larger one.
-    pen.scale(0.03, 0.03)
-    pen.fill_style = if drawing[pixel] { colors.shade(author(position), 78.0) } else { colors.ink }
-    pen.fill_text("{position + 1}", 0, 0)
-    pen.restore()
-  }
+  pen.fill_style = color
+  pen.fill_text(label, 0, 0)
+  pen.restore()
 }
 
 pub fn draw_cursor(pen: Pen, cursor: Cursor) {

@@ -1,7 +1,9 @@
 // Everything that the canvas shows at one moment, as a plain value.
 import ../rules/fill { Fill }
 import ../rules/grid { Paint, Pixel }
+import ../rules/leaks { Leak }
 import ../rules/picture { Picture }
+import ../rules/tips { Tip }
 
 pub type Wash =
   // Pale paint, where it would end up. Pixels whose owner isn't the same in `before` stand out.
@@ -12,9 +14,19 @@ pub type Wash =
 // The cursor is in the color of the player who's aiming, and has none where it can't be used.
 pub data Cursor { pixel: Pixel, paint: Paint? }
 
-pub data Scene { picture: Picture, wash: Wash, edits: List<Pixel> = [], cursor: Cursor? = none }
+pub data Scene {
+  picture: Picture,
+  wash: Wash,
+  edits: List<Pixel> = [],
+  leaks: List<Leak> = [],
+  tips: List<Tip> = [],
+  cursor: Cursor? = none,
+}
 
 pub fn Scene.preview(picture: Picture) -> Scene {
   fill = Fill.of(picture)
   Scene { picture, wash: :preview(fill, fill) }
 }
+
+// The letter that marks the tip at this position.
+pub fn letter(position: Size) -> Text { "{Char('A' + u8(position))}" }

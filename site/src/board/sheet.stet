@@ -58,7 +58,7 @@ fn draw_drop(pen: Pen, drawing: Drawing, pixel: Pixel, drop: Drop, clock: F64) {
   pen.fill()
 }
 
-const sides = [(0, -1), (1, 0), (0, 1), (-1, 0)]
+pub const sides = [(0, -1), (1, 0), (0, 1), (-1, 0)]
 
 // The paint also tucks under the ink beside it, to meet that ink's rounded corners.
 fn flood_pixel(pen: Pen, drawing: Drawing, pixel: Pixel) {

@@ -9,6 +9,8 @@ live scene = Scene {
   picture: game.trial else game.duel.picture,
   wash: :preview(game.trial_fill, game.fill),
   edits: game.duel.edits,
+  leaks: game.leaks,
+  tips: game.tips,
   cursor: game.aim.map(pixel => Cursor {
     pixel,
     paint: if game.trial is none { none } else { game.duel.turn() },

@@ -2,12 +2,17 @@
 import ../rules/duel { Duel }
 import ../rules/fill { Fill }
 import ../rules/gallery { Exhibit }
-import ../rules/grid { Pixel }
+import ../rules/grid { Paint, Pixel }
+import ../rules/leaks { Leak }
+import ../rules/tips { best_tips }
 
 pub var duel = Duel(Exhibit.cottage.picture())
 pub var aim: Pixel? = none
+pub var shows_leaks = true
 
 pub live fill = Fill.of(@duel.picture)
+pub live leaks: List<Leak> = if @shows_leaks and not @duel.is_over() { @duel.leaks() } else { [] }
+pub live tips = Paint.all.flat_map(player => best_tips(@duel.picture, @leaks, player))
 
 // The picture as it would be after the edit that's being aimed, if that's allowed.
 pub live trial = if @aim is some(pixel) and @duel.refusal(pixel) is none {
@@ -17,6 +22,8 @@ pub live trial = if @aim is some(pixel) and @duel.refusal(pixel) is none {
 }
 
 pub live trial_fill = @trial.map(picture => Fill.of(picture)) else @fill
+
+pub fn show_leaks(is_on: Bool) { @shows_leaks = is_on }
 
 pub fn aim_at(pixel: Pixel?) { @aim = pixel }
 

@@ -1,6 +1,7 @@
 // The duel's board, with its score and its controls beside it.
 import ./arena { Arena }
 import ./game
+import ./leak_list { LeakList }
 import ./scoreboard { Scoreboard }
 import ./turn { Turn }
 
@@ -9,7 +10,10 @@ pub view DuelScreen() {
     <Scoreboard/>
     <div class="easel"><Arena/></div>
     <div class="panel">
-      if game.duel.turn() is some(paint) { <Turn paint={paint}/> }
+      if game.duel.turn() is some(paint) {
+        <Turn paint={paint}/>
+        <LeakList/>
+      }
     </div>
   </div>
 }

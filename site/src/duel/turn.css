@@ -5,8 +5,8 @@
   gap: 0.75rem;
   height: 6.25rem;
   padding-block: 0;
-  box-shadow: inset 8px 0 0 var(--paint);
-  padding-inline-start: 1.375rem;
+  border-color: var(--paint);
+  background: color-mix(in srgb, var(--paint) 9%, var(--surface));
 }
 
 .turn > div { flex: 1 }

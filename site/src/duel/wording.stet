@@ -2,6 +2,7 @@
 import ../rules/duel { Duel, Refusal }
 import ../rules/fill { Score }
 import ../rules/grid { Pixel, column, row }
+import ../rules/leaks { Leak }
 
 pub fn signed(number: Int) -> Text {
   if number < 0 { "−{-number}" } else { "+{number}" }
@@ -12,6 +13,14 @@ pub fn place(pixel: Pixel) -> Text { "({column(pixel) + 1}, {row(pixel) + 1})" }
 // What changing the pixel would be, such as "Erase (4, 13)".
 pub fn order(duel: Duel, pixel: Pixel) -> Text {
   "{if duel.picture.drawing[pixel] { "Erase" } else { "Draw" }} {place(pixel)}"
+}
+
+pub fn consequence(duel: Duel, leak: Leak) -> Text {
+  if duel.picture.drawing[leak.pixel] {
+    "Opens {leak.area.size} pixels to {leak.paint.title}"
+  } else {
+    "Shuts {leak.paint.title} out of {leak.area.size} pixels"
+  }
 }
 
 pub table excuse(refusal: Refusal) -> Str {

@@ -38,11 +38,6 @@ pub fn distance(a: Pixel, b: Pixel) -> Int {
   max((column(a) - column(b)).abs(), (row(a) - row(b)).abs())
 }
 
-// The square of the distance as the crow flies.
-pub fn squared_distance(a: Pixel, b: Pixel) -> Int {
-  (column(a) - column(b)).pow(2) + (row(a) - row(b)).pow(2)
-}
-
 // The adjacency rule. Both paints pass through a shared edge, and Blue through a shared corner too.
 pub spec fn touches(paint: Paint, a: Pixel, b: Pixel) -> Bool {
   across = (column(a) - column(b)).abs()

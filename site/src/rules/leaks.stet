@@ -1,7 +1,5 @@
 // Finding the single pixels that connect large areas.
-import ./grid {
-  Drawing, Paint, Pixel, column, find, flipped, neighbors, pixel_count, row, squared_distance,
-}
+import ./grid { Drawing, Paint, Pixel, column, find, flipped, neighbors, pixel_count, row }
 import ./picture { Picture }
 import ./reach { Area, can_reach, reach }
 
@@ -84,26 +82,4 @@ fn walls_around(drawing: Drawing, pixel: Pixel) -> Int {
   }
 
   walls
-}
-
-// Every pixel of a thin wall opens the same area, and marking them all would bury the drawing. This
-// keeps one leak for each area, the nearest to the bucket, and puts the largest areas first.
-pub fn one_for_each_area(picture: Picture, leaks: [Leak]) -> List<Leak> {
-  claim every leak in result { leaks.has(leak) }
-
-  var kept = List<Leak>()
-  for leak in leaks.sorted_by(
-    leak => squared_distance(leak.pixel, picture.bucket(leak.paint).pixel)
-  ) {
-    if not kept.any(other => is_same_leak(other, leak)) { kept.push(leak) }
-  }
-
-  kept.sorted_by(leak => -leak.area.size)
-}
-
-// The pixels along a narrow passage each cut off a slightly different area, so those count as one.
-fn is_same_leak(a: Leak, b: Leak) -> Bool {
-  a.paint == b.paint
-    and (a.area.size - b.area.size).abs() < large_area / 2
-    and a.area.count(pixel => not b.area.has(pixel)) < large_area / 2
 }

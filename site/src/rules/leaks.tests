@@ -29,21 +29,6 @@ test "a diagonal gap is a leak to plug for Blue, and a wall to open for Red" {
   expect places(find_leaks(picture, :blue)) == [(4, 1, 12), (5, 2, 13), (6, 2, 14)]
 }
 
-test "one leak is kept for each area, and it's the nearest to the bucket" {
-  picture = sketch([
-    "...#......#####",
-    "...#.......#...",
-    "...#......##.B.",
-    "...#......##...",
-    "...#......##...",
-    ".R.#......#####",
-    "...#......#####",
-  ])
-  kept = one_for_each_area(picture, find_leaks(picture, :red) + find_leaks(picture, :blue))
-  expect places(kept) == [(3, 5, 43), (11, 2, 43)]
-  expect kept.map(leak => leak.paint) == [Paint.red, Paint.blue]
-}
-
 // This floods the picture once for every pixel, with no guess at which ones matter.
 fn slow_leaks(picture: Picture, paint: Paint) -> List<Pixel> {
   before = reach(picture.drawing, picture.bucket(paint)).count(it => it)

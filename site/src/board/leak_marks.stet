@@ -1,0 +1,79 @@
+// Marks the leaks, each in the color of the player whom it helps.
+import browser
+import math { pi, tau }
+import ../rules/grid { Paint, Pixel, column, find, row }
+import ../rules/leaks { Leak }
+import ../rules/tips { Tip, beneficiary }
+import ./colors
+import ./marks { draw_label }
+import ./scene { Scene, letter }
+import ./sheet { Pen, left, sides, top }
+
+// The best leaks have a letter and the rest a pip. One that's under the cursor shows its area
+// instead.
+pub fn draw_leaks(pen: Pen, scene: Scene) {
+  aim = scene.cursor?.pixel
+  for leak in scene.leaks {
+    if leak.pixel == aim {
+      draw_area(pen, leak)
+    } else {
+      is_shared = scene.leaks.count(other => other.pixel == leak.pixel) > 1
+      draw_pip(pen, leak.pixel, beneficiary(scene.picture, leak), is_shared)
+    }
+  }
+
+  for position, tip in scene.tips {
+    if tip.leak.pixel == aim { continue }
+    is_shared = scene.tips.count(other => other.leak.pixel == tip.leak.pixel) > 1
+    draw_tip(pen, tip, letter(position), is_shared)
+  }
+}
+
+// Red's pip is a square and Blue's is a diamond.
+fn draw_pip(pen: Pen, pixel: Pixel, player: Paint, is_shared: Bool) {
+  shift = if is_shared { 0.15 * leaning(player) } else { 0.0 }
+  pen.save()
+  pen.translate(left(pixel) + 0.5 + shift, top(pixel) + 0.5)
+  if player == :blue { pen.rotate(pi / 4.0) }
+  pen.fill_style = colors.shade(player, 58.0)
+  pen.fill_rect(-0.085, -0.085, 0.17, 0.17)
+  pen.restore()
+}
+
+fn draw_tip(pen: Pen, tip: Tip, label: Str, is_shared: Bool) {
+  pen.save()
+  if is_shared { pen.translate(0.4 * leaning(tip.player), 0) }
+  pen.begin_path()
+  pen.arc(left(tip.leak.pixel) + 0.5, top(tip.leak.pixel) + 0.5, 0.44, 0, tau)
+  pen.fill_style = colors.deep(tip.player)
+  pen.fill()
+  pen.line_width = 0.08
+  pen.stroke_style = "white"
+  pen.stroke()
+  draw_label(pen, tip.leak.pixel, label, "white")
+  pen.restore()
+}
+
+// Which way a player's mark moves when two share a pixel.
+fn leaning(player: Paint) -> F64 {
+  if player == :red { -1.0 } else { 1.0 }
+}
+
+fn draw_area(pen: Pen, leak: Leak) {
+  area = Set.of(leak.area)
+  pen.begin_path()
+  for pixel in leak.area {
+    for (dx, dy) in sides {
+      if find(column(pixel) + dx, row(pixel) + dy) is some(next) and area.has(next) { continue }
+      (x, y) = (left(pixel) + 0.5, top(pixel) + 0.5)
+      pen.move_to(x + F64(dx + dy) / 2.0, y + F64(dy + dx) / 2.0)
+      pen.line_to(x + F64(dx - dy) / 2.0, y + F64(dy - dx) / 2.0)
+    }
+  }
+
+  pen.line_cap = :square
+  pen.line_width = 0.14
+  pen.stroke_style = colors.solid(leak.paint)
+  pen.stroke()
+  pen.line_cap = :butt
+}

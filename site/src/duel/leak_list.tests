@@ -1,0 +1,46 @@
+import test_tabs { css, open_tab }
+import ../looking { click_at, figures, point_at, seen_at }
+
+with test_tabs
+
+test "each player's best leaks are listed, and choosing one aims at it" {
+  tab = open_tab("/")
+  expect tab.texts(css(".leaks li")) == [
+    "A Erase (11, 4): Opens 59 pixels to Red +125",
+    "B Draw (18, 21): Shuts Blue out of 71 pixels +72",
+    "C Erase (22, 1): Opens 26 pixels to Red +27",
+    "D Erase (7, 17): Opens 146 pixels to Blue +147",
+    "E Draw (1, 12): Shuts Red out of 28 pixels +29",
+  ]
+
+  tab.click(css(".leaks button", showing: "Shuts Blue"))
+  expect figures(tab) == ["180", "190", "−72"]
+  tab.click("Draw (18, 21)")
+  expect figures(tab) == ["180", "190"] and not tab.has_text(css(".leaks"), "Shuts Blue out of 71")
+}
+
+test "a leak's pixel has a pip in its paint's color, until it's fixed or the leaks are hidden" {
+  tab = open_tab("/")
+
+  // The sun's rim only stops Red, and the window is too small to count.
+  expect seen_at(tab, 21.5, 1.5) == "R" and seen_at(tab, 13.5, 15.5) == "#"
+  tab.click("Show leaks")
+  expect seen_at(tab, 21.5, 1.5) == "#" and tab.count(css(".leaks li")) == 0
+  tab.click("Show leaks")
+  click_at(tab, 20, 1)
+  expect seen_at(tab, 21.5, 1.5) == "#" and seen_at(tab, 23.5, 4.5) == "R"
+}
+
+test "aiming at a leak outlines the area that it connects" {
+  tab = open_tab("/")
+  expect seen_at(tab, 5.5, 11.97) == "b"
+  point_at(tab, 6, 7)
+  expect seen_at(tab, 5.5, 11.97) == "R"
+}
+
+test "a listed leak has a badge on its pixel, in the color of the player whom it helps" {
+  tab = open_tab("/")
+  expect seen_at(tab, 17.2, 20.5) == "R" and seen_at(tab, 0.2, 11.5) == "B"
+  tab.click("Show leaks")
+  expect seen_at(tab, 17.2, 20.5) == "b" and seen_at(tab, 0.2, 11.5) == "r"
+}
