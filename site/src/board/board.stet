@@ -31,7 +31,7 @@ fn draw(pen: Pen, scene: Scene, zoom: Int) {
   draw_paper(pen)
   draw_wash(pen, scene.picture.drawing, scene.wash)
   draw_ruling(pen)
-  draw_fences(pen, scene.edits)
+  if scene.wash is :preview(_, _) { draw_fences(pen, scene.edits) }
   draw_ink(pen, scene.picture.drawing)
   for paint in Paint.all { draw_bucket(pen, scene.picture.bucket(paint), scene.wash) }
   draw_leaks(pen, scene)

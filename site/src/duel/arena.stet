@@ -4,10 +4,15 @@ import ../board/pointing { moved_by_key, pixel_under }
 import ../board/scene { Cursor, Scene }
 import ../rules/grid { Pixel, at, side }
 import ./game
+import ./race
 
 live scene = Scene {
   picture: game.trial else game.duel.picture,
-  wash: :preview(game.trial_fill, game.fill),
+  wash: if game.duel.is_over() {
+    :poured(game.fill, race.clock)
+  } else {
+    :preview(game.trial_fill, game.fill)
+  },
   edits: game.duel.edits,
   leaks: game.leaks,
   tips: game.tips,

@@ -4,6 +4,7 @@ import ../rules/fill { Fill }
 import ../rules/gallery { Exhibit }
 import ../rules/grid { Paint, Pixel }
 import ../rules/leaks { Leak }
+import ../rules/recap { recap }
 import ../rules/tips { best_tips }
 
 pub var duel = Duel(Exhibit.cottage.picture())
@@ -11,6 +12,7 @@ pub var aim: Pixel? = none
 pub var shows_leaks = true
 
 pub live fill = Fill.of(@duel.picture)
+pub live moves = recap(@duel)
 pub live leaks: List<Leak> = if @shows_leaks and not @duel.is_over() { @duel.leaks() } else { [] }
 pub live tips = Paint.all.flat_map(player => best_tips(@duel.picture, @leaks, player))
 
@@ -25,7 +27,9 @@ pub live trial_fill = @trial.map(picture => Fill.of(picture)) else @fill
 
 pub fn show_leaks(is_on: Bool) { @shows_leaks = is_on }
 
-pub fn aim_at(pixel: Pixel?) { @aim = pixel }
+pub fn aim_at(pixel: Pixel?) {
+  @aim = if @duel.is_over() { none } else { pixel }
+}
 
 pub fn play_aimed() {
   pixel = @aim else return

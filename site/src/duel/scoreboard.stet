@@ -3,9 +3,14 @@ import ../rules/duel { edits_each }
 import ../rules/fill { Score }
 import ../rules/grid { Paint, pixel_count }
 import ./game
+import ./race
 import ./wording { signed }
 
-live score = game.trial_fill.score()
+live score = if game.duel.is_over() {
+  game.fill.score_at(race.tick)
+} else {
+  game.trial_fill.score()
+}
 
 pub view Scoreboard() {
   <section class="scoreboard tile" aria-label="Score">

@@ -1,7 +1,9 @@
 // The duel's board, with its score and its controls beside it.
 import ./arena { Arena }
 import ./game
+import ./history { History }
 import ./leak_list { LeakList }
+import ./result { Result }
 import ./scoreboard { Scoreboard }
 import ./turn { Turn }
 
@@ -13,6 +15,9 @@ pub view DuelScreen() {
       if game.duel.turn() is some(paint) {
         <Turn paint={paint}/>
         <LeakList/>
+      } else {
+        <Result/>
+        <History/>
       }
     </div>
   </div>

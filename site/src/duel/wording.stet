@@ -3,6 +3,7 @@ import ../rules/duel { Duel, Refusal }
 import ../rules/fill { Score }
 import ../rules/grid { Pixel, column, row }
 import ../rules/leaks { Leak }
+import ../rules/recap { Move }
 
 pub fn signed(number: Int) -> Text {
   if number < 0 { "−{-number}" } else { "+{number}" }
@@ -32,4 +33,18 @@ pub table excuse(refusal: Refusal) -> Str {
 pub fn forecast(score: Score) -> Text {
   winner = score.winner() else return "It would be level."
   "{winner.title} would lead by {score.lead(winner)}."
+}
+
+pub fn verdict(score: Score) -> Text {
+  winner = score.winner() else return "It's a draw"
+  "{winner.title} wins by {score.lead(winner).with_noun("pixel", "pixels")}"
+}
+
+pub fn hindsight(move: Move) -> Text {
+  otherwise = match move.without.winner() {
+    some(winner) => "{winner.title} would have won by {move.without.lead(winner)}"
+    none => "it would have been a draw"
+  }
+
+  "One pixel made the difference. Without edit {move.number}, {otherwise}."
 }

@@ -1,0 +1,71 @@
+import test_tabs { BrowserTab, becomes_true, css, open_tab, wait }
+import ../looking { click_at, figures, point_at, seen_row }
+
+with test_tabs
+
+// The figures here were worked out apart from the page, by a separate flood of the cottage.
+const edits = [
+  (10, 3), (6, 16), (21, 0), (0, 11), (17, 20), (3, 20), (26, 13), (14, 26), (20, 25), (1, 24),
+]
+
+fn play(count: Int) -> BrowserTab {
+  tab = open_tab("/")
+  tab.set_frame_rate(20)
+  for (x, y) in edits[..count] { click_at(tab, x, y) }
+  tab
+}
+
+test "after the last edit the paints race from nothing, and then the result is told" {
+  tab = play(10)
+  expect figures(tab) == ["0", "0"] and seen_row(tab, 6, from: 17) == "..........."
+  expect tab.texts(css(".result h2")) == ["The paints are racing…"]
+  wait(1500ms)
+  expect figures(tab)[0] != "0" and figures(tab)[1] == "0"
+  expect becomes_true(5s, () => tab.is_visible("Red wins by 112 pixels"))
+  expect figures(tab) == ["238", "126"]
+  expect tab.has_text(css(".result"), "Without edit 5, Blue would have won by 135.")
+}
+
+test "the final fill matches the preview of the last edit" {
+  set_time_limit(120s)
+  tab = play(9)
+  point_at(tab, 1, 24)
+  rows = [6, 8, 10, 15]
+  preview = rows.map(y => seen_row(tab, y).upper_ascii())
+  expect preview[1] == "RRRRR#RRR#.#RRR##RRBBBBBBBBB" and figures(tab) == ["238", "126"]
+  click_at(tab, 1, 24)
+  tab.click("Skip to the end")
+  expect rows.map(y => seen_row(tab, y)) == preview and figures(tab) == ["238", "126"]
+}
+
+test "the race can be wound to any tick, and poured again" {
+  tab = play(10)
+  tab.click("Skip to the end")
+  tab.type("Tick", "12")
+  expect figures(tab) == ["112", "0"] and tab.is_visible("Tick 12")
+  tab.click("Pour again")
+  expect figures(tab) == ["0", "0"]
+  wait(1s)
+  tab.type("Tick", "14")
+  wait(1s)
+  expect figures(tab) == ["122", "9"] and seen_row(tab, 17, from: 24) == "#..."
+  tab.click("Pour again")
+  expect becomes_true(6s, () => tab.is_visible("Tick 31")) and figures(tab) == ["238", "126"]
+}
+
+test "the edits are listed with their gains, and no more can be made" {
+  tab = play(10)
+  click_at(tab, 8, 12)
+  expect tab.texts(css(".history li")) == [
+    "1 Erased (11, 4) +125",
+    "2 Erased (7, 17) +147",
+    "3 Erased (22, 1) +27",
+    "4 Drew (1, 12) +29",
+    "5 Drew (18, 21) +219",
+    "6 Erased (4, 21) +0",
+    "7 Erased (27, 14) −1",
+    "8 Erased (15, 27) +0",
+    "9 Drew (21, 26) +0",
+    "10 Drew (2, 25) +0",
+  ]
+}
