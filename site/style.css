@@ -13,6 +13,13 @@
   --sheet-size: min(100dvh - 7.25rem, 100vw - 28rem, 60rem);
 }
 
+/* The look's gray buttons and white dialogs are too cold for this paper. */
+:root {
+  --secondary: var(--faint);
+}
+
+dialog { background: var(--surface); border: 2px solid var(--line) }
+
 html, body { background: var(--wall) }
 
 /* Anything that belongs to one player takes its colors from these. */

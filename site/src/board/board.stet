@@ -7,25 +7,38 @@ import ./marks { draw_cursor, draw_fences, draw_numbers }
 import ./scene { Scene }
 import ./sheet { Pen, draw_ink, draw_paper, draw_ruling, draw_wash }
 
-// `zoom` is how many of the canvas's pixels go across one of the picture's. CSS sizes the result.
-pub view Board(scene: Scene, zoom: Int = 48, ...canvas) {
+// CSS sets the canvas's width, and its resolution follows that.
+pub view Board(scene: Scene, ...canvas) {
   var pen: Pen? = none
 
-  task repaint {
-    restart on scene, @pen is none
+  // How many of the canvas's pixels go across one of the picture's. A whole number leaves no seams.
+  var zoom = 0
 
-    if @pen is some(pen) { draw(pen, scene, zoom) }
+  fn watch(element: HTMLCanvasElement) {
+    @pen = element.get_context("2d")
+    @zoom = zoom_for(element)
+    ResizeObserver(_ => @zoom = zoom_for(element)).observe(element)
   }
 
-  <canvas
-    width={side * zoom}
-    height={side * zoom}
-    on.mount={@pen = element.get_context("2d")}
-    ...
-  ></canvas>
+  task repaint {
+    restart on scene, @zoom
+
+    if @pen is some(pen) { draw(pen, scene, @zoom) }
+  }
+
+  <canvas style.aspect-ratio="1" on.mount={watch(element)} ...></canvas>
+}
+
+fn zoom_for(element: HTMLCanvasElement) -> Int {
+  (F64(element.client_width) * window.device_pixel_ratio / F64(side)).ceil().to_int_clamped(4, 80)
 }
 
 fn draw(pen: Pen, scene: Scene, zoom: Int) {
+  if pen.canvas.width != side * zoom {
+    pen.canvas.width = side * zoom
+    pen.canvas.height = side * zoom
+  }
+
   pen.reset_transform()
   pen.scale(zoom, zoom)
   draw_paper(pen)

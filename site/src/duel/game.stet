@@ -4,6 +4,7 @@ import ../rules/fill { Fill }
 import ../rules/gallery { Exhibit }
 import ../rules/grid { Paint, Pixel }
 import ../rules/leaks { Leak }
+import ../rules/picture { Picture }
 import ../rules/recap { recap }
 import ../rules/tips { best_tips }
 
@@ -24,6 +25,11 @@ pub live trial = if @aim is some(pixel) and @duel.refusal(pixel) is none {
 }
 
 pub live trial_fill = @trial.map(picture => Fill.of(picture)) else @fill
+
+pub fn begin(picture: Picture) {
+  @duel = Duel(picture)
+  @aim = none
+}
 
 pub fn show_leaks(is_on: Bool) { @shows_leaks = is_on }
 

@@ -69,3 +69,12 @@ test "the edits are listed with their gains, and no more can be made" {
     "10 Drew (2, 25) +0",
   ]
 }
+
+test "a new duel in the middle of the race stops it" {
+  tab = play(10)
+  wait(1s)
+  tab.click("New duel")
+  tab.click("Start")
+  wait(6s)
+  expect figures(tab) == ["180", "262"] and tab.count(css(".result")) == 0
+}

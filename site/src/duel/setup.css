@@ -1,0 +1,37 @@
+.setup { width: min(36rem, 100vw - 1.5rem); max-width: none }
+
+.pictures {
+  display: grid;
+  grid-template-columns: repeat(3, minmax(0, 1fr));
+  gap: 0.5rem;
+}
+
+.picture {
+  display: grid;
+  grid-template-columns: 100%;
+  gap: 0.25rem;
+  padding: 0.375rem;
+  border-radius: var(--radius);
+  font-size: 0.875rem;
+  font-weight: 600;
+  text-align: center;
+}
+
+.picture:hover { background: var(--faint) }
+
+.picture[aria-pressed="true"] {
+  background: var(--foreground);
+  color: var(--surface);
+}
+
+.thumbnail {
+  width: 100%;
+  border: 2px solid var(--line);
+  border-radius: 5px;
+}
+
+footer {
+  display: flex;
+  flex-wrap: wrap;
+  gap: 0.5rem;
+}
