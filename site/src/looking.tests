@@ -1,5 +1,14 @@
-// Ways for a page test to look at the canvas.
-import test_tabs { BrowserTab, css }
+// Ways for a page test to play a duel, and to look at the canvas.
+import test_tabs { BrowserTab, css, open_tab }
+
+// Opens a duel on the cottage between two people.
+pub fn open_for_two() -> BrowserTab {
+  tab = open_tab("/")
+  tab.click("New duel")
+  tab.click("A friend")
+  tab.click("Start")
+  tab
+}
 
 pub fn sheet() -> Text { css("canvas.sheet") }
 

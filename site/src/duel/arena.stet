@@ -29,7 +29,7 @@ pub view Arena() {
   // A finger can't hover, so its first touch only aims.
   fn press(event: PointerEvent) {
     pixel = pixel_under(event)
-    is_meant = event.button == 0 and (not event.touch or game.aim == pixel)
+    is_meant = game.is_persons_turn and event.button == 0 and (not event.touch or game.aim == pixel)
     @armed = if is_meant { pixel } else { none }
     game.aim_at(pixel)
   }

@@ -1,18 +1,17 @@
-import test_tabs { BrowserTab, css, open_tab, role }
-import ../looking { click_at, figures, point_at, seen_row, sheet, touch_at, turn }
+import test_tabs { BrowserTab, css, role }
+import ../looking { click_at, figures, open_for_two, point_at, seen_row, sheet, touch_at, turn }
 
 with test_tabs
 
 // These play on the cottage, where Red starts with 180 pixels and Blue with 262. The sun in its top
 // right corner has 26 pixels, and (21, 0) is part of its rim.
-fn open_cottage() -> BrowserTab { open_tab("/") }
 
 fn edits_left(tab: BrowserTab) -> List<Text> {
   ["red", "blue"].map(name => tab.name_of(css(".paint-{name} .pips")))
 }
 
 test "aiming previews an edit, and leaving the sheet puts everything back" {
-  tab = open_cottage()
+  tab = open_for_two()
   expect figures(tab) == ["180", "262"] and seen_row(tab, 2, from: 20) == "r#......"
   point_at(tab, 21, 0)
   expect figures(tab) == ["207", "+27", "262"] and seen_row(tab, 2, from: 20) == "r#RRRRRR"
@@ -22,7 +21,7 @@ test "aiming previews an edit, and leaving the sheet puts everything back" {
 }
 
 test "a click makes the edit that was previewed, and passes the turn" {
-  tab = open_cottage()
+  tab = open_for_two()
   click_at(tab, 21, 0)
   expect figures(tab) == ["207", "262"] and seen_row(tab, 2, from: 20) == "r#rrrrrr"
   expect edits_left(tab) == ["4 edits left", "5 edits left"]
@@ -32,7 +31,7 @@ test "a click makes the edit that was previewed, and passes the turn" {
 }
 
 test "a fixed pixel and a bucket's pad are refused with a reason" {
-  tab = open_cottage()
+  tab = open_for_two()
   click_at(tab, 21, 0)
   click_at(tab, each(21, 22), 0)
   expect turn(tab) == "Blue's turn / That's fixed. An edit locks its pixel and the eight around it."
@@ -42,7 +41,7 @@ test "a fixed pixel and a bucket's pad are refused with a reason" {
 }
 
 test "a press that slides off its pixel, or a right click, changes nothing" {
-  tab = open_cottage()
+  tab = open_for_two()
   point_at(tab, 21, 0)
   tab.pointer_down()
   point_at(tab, 21, 1)
@@ -52,7 +51,7 @@ test "a press that slides off its pixel, or a right click, changes nothing" {
 }
 
 test "a finger aims with one touch, and edits with a second or with the button" {
-  tab = open_cottage()
+  tab = open_for_two()
   touch_at(tab, 21, 0)
   tab.finger_up()
   expect figures(tab) == ["207", "+27", "262"]
@@ -69,7 +68,7 @@ test "a finger aims with one touch, and edits with a second or with the button" 
 }
 
 test "the arrow keys aim, stop at the edge, and Enter edits" {
-  tab = open_cottage()
+  tab = open_for_two()
   tab.focus(sheet())
   for key in ["shift+up", "shift+up", "shift+up", "shift+right", "right", "right"] {
     tab.press(key)

@@ -6,11 +6,18 @@ import ../rules/grid { Paint, Pixel }
 import ../rules/leaks { Leak }
 import ../rules/picture { Picture }
 import ../rules/recap { recap }
+import ../rules/rival { Thought }
 import ../rules/tips { best_tips }
+import ./seats { Seats }
 
 pub var duel = Duel(Exhibit.cottage.picture())
+pub var seats = Seats {}
 pub var aim: Pixel? = none
 pub var shows_leaks = true
+
+// The computer whose turn it is, if it's a computer's.
+live computer = if @duel.turn() is some(paint) { @seats.computer(paint) } else { none }
+pub live is_persons_turn = not @duel.is_over() and @computer is none
 
 pub live fill = Fill.of(@duel.picture)
 pub live moves = recap(@duel)
@@ -26,18 +33,40 @@ pub live trial = if @aim is some(pixel) and @duel.refusal(pixel) is none {
 
 pub live trial_fill = @trial.map(picture => Fill.of(picture)) else @fill
 
-pub fn begin(picture: Picture) {
+pub fn begin(picture: Picture, seats: Seats) {
   @duel = Duel(picture)
+  @seats = seats
   @aim = none
 }
 
 pub fn show_leaks(is_on: Bool) { @shows_leaks = is_on }
 
 pub fn aim_at(pixel: Pixel?) {
-  @aim = if @duel.is_over() { none } else { pixel }
+  if @is_persons_turn { @aim = pixel }
 }
 
 pub fn play_aimed() {
-  pixel = @aim else return
+  if @is_persons_turn and @aim is some(pixel) { play(pixel) }
+}
+
+fn play(pixel: Pixel) {
   if @duel.play(pixel) { @aim = none }
+}
+
+// The computer aims for a moment before it edits, so that a person can see what it's about to do.
+task play_for_computer {
+  restart on @duel, @seats
+
+  level = @computer else return
+  await sleep(400ms)
+  var thought = Thought(@duel, level, Random.below(1000))
+  while not thought.is_done() {
+    await sleep(1ms)
+    thought.go_on()
+  }
+
+  pixel = thought.choice() else return
+  @aim = pixel
+  await sleep(900ms)
+  play(pixel)
 }

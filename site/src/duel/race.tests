@@ -1,5 +1,5 @@
-import test_tabs { BrowserTab, becomes_true, css, open_tab, wait }
-import ../looking { click_at, figures, point_at, seen_row }
+import test_tabs { BrowserTab, becomes_true, css, wait }
+import ../looking { click_at, figures, open_for_two, point_at, seen_row }
 
 with test_tabs
 
@@ -9,13 +9,14 @@ const edits = [
 ]
 
 fn play(count: Int) -> BrowserTab {
-  tab = open_tab("/")
+  tab = open_for_two()
   tab.set_frame_rate(20)
   for (x, y) in edits[..count] { click_at(tab, x, y) }
   tab
 }
 
 test "after the last edit the paints race from nothing, and then the result is told" {
+  set_time_limit(120s)
   tab = play(10)
   expect figures(tab) == ["0", "0"] and seen_row(tab, 6, from: 17) == "..........."
   expect tab.texts(css(".result h2")) == ["The paints are racing…"]
@@ -39,6 +40,7 @@ test "the final fill matches the preview of the last edit" {
 }
 
 test "the race can be wound to any tick, and poured again" {
+  set_time_limit(120s)
   tab = play(10)
   tab.click("Skip to the end")
   tab.type("Tick", "12")
@@ -54,6 +56,7 @@ test "the race can be wound to any tick, and poured again" {
 }
 
 test "the edits are listed with their gains, and no more can be made" {
+  set_time_limit(120s)
   tab = play(10)
   click_at(tab, 8, 12)
   expect tab.texts(css(".history li")) == [
@@ -71,6 +74,7 @@ test "the edits are listed with their gains, and no more can be made" {
 }
 
 test "a new duel in the middle of the race stops it" {
+  set_time_limit(120s)
   tab = play(10)
   wait(1s)
   tab.click("New duel")

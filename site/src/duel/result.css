@@ -20,3 +20,9 @@
 }
 
 .replay input { min-width: 0 }
+
+.rematch {
+  display: grid;
+  grid-template-columns: 1fr 1fr;
+  gap: 0.5rem;
+}

@@ -3,6 +3,7 @@ import ../rules/grid { Paint }
 import ../rules/recap { deciding_move }
 import ./game
 import ./race
+import ./setup { random_doodle }
 import ./wording { hindsight, verdict }
 
 pub view Result() {
@@ -15,7 +16,7 @@ pub view Result() {
           class.paint-red={@score.winner() == Paint.red}
           class.paint-blue={@score.winner() == Paint.blue}
         >
-          {verdict(@score)}
+          {verdict(@score, game.seats)}
         </h2>
         if @score.winner() is some(winner) and deciding_move(game.moves, winner) is some(move) {
           <p>{hindsight(move)}</p>
@@ -26,6 +27,7 @@ pub view Result() {
     </div>
     if race.is_decided {
       <Replay/>
+      <Rematch/>
     } else {
       <button on.click={race.finish()}>"Skip to the end"</button>
     }
@@ -44,5 +46,16 @@ view Replay() {
       on.input={race.seek(value)}
     />
     <span class="muted">"Tick {max(race.tick, 0)}"</span>
+  </div>
+}
+
+view Rematch() {
+  <div class="rematch">
+    <button on.click={game.begin(game.duel.start, game.seats.swapped())}>
+      if game.seats.rival is none { "Rematch" } else { "Swap buckets" }
+    </button>
+    <button class="primary" on.click={game.begin(random_doodle(), game.seats)}>
+      "New picture"
+    </button>
   </div>
 }

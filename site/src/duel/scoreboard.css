@@ -16,6 +16,8 @@
   font-size: 0.9375rem;
 }
 
+.player h2 span { color: var(--foreground) }
+
 .figures {
   display: flex;
   align-items: baseline;

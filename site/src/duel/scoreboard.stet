@@ -30,7 +30,10 @@ view Player(paint: Paint) {
   live edits_left = game.duel.edits_left(paint)
 
   <div class="player paint-{paint.name}" class.to-play={game.duel.turn() == paint}>
-    <h2>{paint.title}</h2>
+    <h2>
+      {paint.title}
+      if game.seats.rival is not none { <span>" · {game.seats.name(paint)}"</span> }
+    </h2>
     <p class="figures">
       <strong>"{@score.of(paint)}"</strong>
       if @change != 0 { <span class="change">{signed(@change)}</span> }

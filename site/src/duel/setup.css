@@ -30,6 +30,16 @@
   border-radius: 5px;
 }
 
+.players {
+  display: flex;
+  flex-wrap: wrap;
+  justify-content: space-between;
+  gap: 0.75rem 1.5rem;
+}
+
+.players h3 { margin-bottom: 0.375rem; font-size: 0.875rem }
+.players p { margin-top: 0.375rem; font-size: 0.8125rem }
+
 footer {
   display: flex;
   flex-wrap: wrap;

@@ -4,14 +4,18 @@ import ../board/board { Board }
 import ../board/scene { Scene }
 import ../rules/doodle { doodle }
 import ../rules/gallery { Exhibit }
+import ../rules/grid { Paint }
 import ../rules/picture { Picture }
+import ../rules/rival { Level }
 import ./game
+import ./seats { Seats }
 
 pub fn random_doodle() -> Picture { doodle(Random.below(1_000_000_000)) }
 
 pub view Setup(on.start, on.close) {
   var doodle = random_doodle()
   var chosen = game.duel.start
+  var seats = game.seats
 
   fn shuffle() {
     @doodle = random_doodle()
@@ -31,13 +35,14 @@ pub view Setup(on.start, on.close) {
         <Tile title="Same again" picture={game.duel.start} chosen={edit @chosen}/>
       }
     </div>
+    <Players seats={edit @seats}/>
     <footer>
       <button on.click={shuffle()}>"Shuffle the random one"</button>
       <button class="end" on.click={on.close()}>"Cancel"</button>
       <button
         class="primary"
         on.click={
-          game.begin(@chosen)
+          game.begin(@chosen, @seats)
           on.start()
         }
       >
@@ -52,4 +57,47 @@ view Tile(title: Str, picture: Picture, edit chosen: Picture) {
     <Board scene={Scene.preview(picture)} class="thumbnail" aria-hidden="true"/>
     {title}
   </button>
+}
+
+view Players(edit seats: Seats) {
+  <div class="players">
+    <div>
+      <h3 id="opponent">"Opponent"</h3>
+      <div class="segmented" role="group" aria-labelledby="opponent">
+        for level in Level.all {
+          <button aria-pressed={@seats.rival == level} on.click={@seats.rival = level}>
+            {level.title}
+          </button>
+        }
+        <button aria-pressed={@seats.rival is none} on.click={@seats.rival = none}>
+          "A friend"
+        </button>
+      </div>
+      <p class="muted">{describe(@seats.rival)}</p>
+    </div>
+    if @seats.rival is not none {
+      <div>
+        <h3 id="side">"Your bucket"</h3>
+        <div class="segmented" role="group" aria-labelledby="side">
+          for paint in Paint.all {
+            <button aria-pressed={@seats.side == paint} on.click={@seats.side = paint}>
+              {paint.title}
+            </button>
+          }
+        </div>
+        <p class="muted">
+          if @seats.side == :red { "You edit first." } else { "You edit last." }
+        </p>
+      </div>
+    }
+  </div>
+}
+
+fn describe(rival: Level?) -> Str {
+  match rival {
+    some(:doodler) => "Easy. It plays whatever catches its eye."
+    some(:inker) => "Fair. It grabs the most that it can right now."
+    some(:master) => "Hard. It thinks through to the last edit."
+    none => "Take turns on this screen."
+  }
 }

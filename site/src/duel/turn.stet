@@ -1,23 +1,45 @@
 // Says whose turn it is, and what the edit that they're aiming would do.
-import ../rules/grid { Paint }
+import ../rules/grid { Paint, Pixel }
+import ../rules/leaks { Leak }
 import ./game
-import ./wording { excuse, forecast, order }
+import ./wording { excuse, forecast, news, order }
 
 pub view Turn(paint: Paint) {
   <section class="turn tile paint-{paint.name}" aria-label="Turn">
     <div role="status">
-      <h2>"{paint.title}'s turn"</h2>
+      <h2>{heading(paint)}</h2>
       <p>{advice()}</p>
     </div>
-    if game.trial is not none and game.aim is some(pixel) {
+    if game.is_persons_turn and game.trial is not none and game.aim is some(pixel) {
       <button class="primary" on.click={game.play_aimed()}>{order(game.duel, pixel)}</button>
     }
   </section>
 }
 
+fn heading(paint: Paint) -> Text {
+  if not game.is_persons_turn { return "{game.seats.name(paint)} is thinking…" }
+  whose = if game.seats.is_you(paint) { "Your" } else { "{paint.title}'s" }
+  "{whose} {if game.duel.edits_left(paint) == 1 { "last turn" } else { "turn" }}"
+}
+
 fn advice() -> Text {
-  pixel =
-    game.aim else return "Erase one pixel of ink, or draw one. Aim at any pixel to preview it."
+  if game.aim is some(pixel) { return advice_at(pixel) }
+  if game.moves.last() is some(move) { return news(move, game.seats) }
+  if not game.is_persons_turn { return "Red has the first edit, and Blue has the last." }
+  "Erase or draw one pixel, so that your paint floods more. Aim anywhere for a preview."
+}
+
+fn advice_at(pixel: Pixel) -> Text {
   if game.duel.refusal(pixel) is some(refusal) { return excuse(refusal) }
-  forecast(game.trial_fill.score())
+  outlook = forecast(game.trial_fill.score())
+  aimed = game.leaks.filter(leak => leak.pixel == pixel)
+  if aimed.is_empty() or not aimed.all(leak => is_moot(leak)) { return outlook }
+  "{outlook} {aimed[0].paint.title} is blocked by paint anyway."
+}
+
+// The leak changes what its paint could reach alone, but the other paint keeps it out either way.
+fn is_moot(leak: Leak) -> Bool {
+  leak.area.all(
+    pixel => game.fill.owner(pixel) != leak.paint and game.trial_fill.owner(pixel) != leak.paint
+  )
 }

@@ -1,0 +1,68 @@
+import test_tabs { BrowserTab, becomes_true, css, open_tab, wait }
+import ../looking { click_at, figures, point_at, sheet, turn }
+
+with test_tabs
+
+fn begin_against(tab: BrowserTab, rival: Str, side: Str) {
+  for button in ["New duel", rival, side, "Start"] { tab.click(button) }
+}
+
+test "the computer shows its edit, makes it, and says what it did" {
+  tab = open_tab("/")
+  expect tab.texts(css(".player h2")) == ["Red · You", "Blue · The Inker"]
+  click_at(tab, 21, 0)
+  expect turn(tab) == "The Inker is thinking… / You erased (22, 1), a swing of 27 to Red."
+  wait(800ms)
+  expect figures(tab) == ["207", "409", "+147"]
+  wait(800ms)
+  expect figures(tab) == ["207", "409"]
+  expect turn(tab) == "Your turn / The Inker erased (7, 17), a swing of 147 to Blue."
+}
+
+test "a person can't edit in the computer's turn, even with a press that outlasts it" {
+  tab = open_tab("/")
+  click_at(tab, 21, 0)
+  click_at(tab, 10, 3)
+  wait(800ms)
+  tab.press_in(sheet(), "enter")
+  expect tab.name_of(css(".paint-blue .pips")) == "5 edits left"
+  point_at(tab, 10, 3)
+  tab.pointer_down()
+  wait(1s)
+  tab.pointer_up()
+  expect figures(tab) == ["207", "409"] and tab.name_of(css(".paint-red .pips")) == "4 edits left"
+}
+
+test "a new duel stops the computer's thinking about the last one" {
+  tab = open_tab("/")
+  click_at(tab, 21, 0)
+  wait(each(100ms, 800ms))
+  begin_against(tab, "Inker", "Red")
+  wait(3s)
+  expect figures(tab) == ["180", "262"] and turn(tab).starts_with("Your turn")
+}
+
+test "a whole duel can be played as Blue, and then again with the buckets swapped" {
+  set_time_limit(120s)
+  tab = open_tab("/")
+  tab.set_frame_rate(10)
+  begin_against(tab, each("Doodler", "Master"), "Blue")
+  for x in [7, 9, 17, 19, 21] {
+    expect becomes_true(10s, () => turn(tab).starts_with("Your"))
+    expect turn(tab).starts_with("Your last turn") == (x == 21)
+    click_at(tab, x, 26)
+  }
+
+  tab.click("Skip to the end")
+  expect tab.texts(css(".result h2"))[0].starts_with("The ") and tab.count(css(".history li")) == 10
+  tab.click("Swap buckets")
+  expect figures(tab) == ["180", "262"] and tab.texts(css(".player h2"))[0] == "Red · You"
+}
+
+test "a leak that the other paint blocks is explained" {
+  tab = open_tab("/")
+  point_at(tab, 27, 13)
+  expect turn(tab).ends_with("Red is blocked by paint anyway.")
+  point_at(tab, 21, 0)
+  expect turn(tab) == "Your turn / Blue would lead by 55."
+}
