@@ -39,6 +39,9 @@ html, body { background: var(--wall) }
   height: 5rem;
 }
 
+.page > header h1 { margin: 0 auto 0 0 }
+.page [role="tabpanel"] { padding: 0 }
+
 /* The sheet is on the left, and whatever else is on the desk goes down the right. */
 .desk {
   display: grid;

@@ -7,14 +7,16 @@ import ../rules/gallery { Exhibit }
 import ../rules/grid { Paint }
 import ../rules/picture { Picture }
 import ../rules/rival { Level }
+import ../studio/sketchbook
 import ./game
 import ./seats { Seats }
 
 pub fn random_doodle() -> Picture { doodle(Random.below(1_000_000_000)) }
 
-pub view Setup(on.start, on.close) {
-  var doodle = random_doodle()
-  var chosen = game.duel.start
+pub view Setup(offer: Picture, on.start, on.close) {
+  // A picture that has no tile of its own takes the random one's.
+  var doodle = if has_tile(offer) { random_doodle() } else { offer }
+  var chosen = offer
   var seats = game.seats
 
   fn shuffle() {
@@ -22,22 +24,22 @@ pub view Setup(on.start, on.close) {
     @chosen = @doodle
   }
 
-  live is_exhibit = Exhibit.all.any(exhibit => exhibit.picture() == game.duel.start)
-
   <dialog.Dialog class="setup" aria-label="New duel" on.close={on.close()}>
     <h2>"New duel"</h2>
     <div class="pictures" role="group" aria-label="Picture">
       for exhibit in Exhibit.all {
         <Tile title={exhibit.title} picture={exhibit.picture()} chosen={edit @chosen}/>
       }
-      <Tile title="Random" picture={@doodle} chosen={edit @chosen}/>
-      if not @is_exhibit {
-        <Tile title="Same again" picture={game.duel.start} chosen={edit @chosen}/>
-      }
+      <Tile
+        title={if @doodle == offer { "Same again" } else { "Random" }}
+        picture={@doodle}
+        chosen={edit @chosen}
+      />
+      <Tile title="Your drawing" picture={sketchbook.picture} chosen={edit @chosen}/>
     </div>
     <Players seats={edit @seats}/>
     <footer>
-      <button on.click={shuffle()}>"Shuffle the random one"</button>
+      <button on.click={shuffle()}>"New random picture"</button>
       <button class="end" on.click={on.close()}>"Cancel"</button>
       <button
         class="primary"
@@ -50,6 +52,10 @@ pub view Setup(on.start, on.close) {
       </button>
     </footer>
   </dialog.Dialog>
+}
+
+fn has_tile(picture: Picture) -> Bool {
+  picture == sketchbook.picture or Exhibit.all.any(exhibit => exhibit.picture() == picture)
 }
 
 view Tile(title: Str, picture: Picture, edit chosen: Picture) {

@@ -26,7 +26,7 @@ test "shuffling picks a new random picture, which can then be played again" {
   tab = open_tab("/")
   tab.click("New duel")
   expect not tab.is_visible("Same again")
-  tab.click("Shuffle the random one")
+  tab.click("New random picture")
   expect tab.texts(css(".picture[aria-pressed=true]")) == ["Random"]
   tab.click("Start")
   opening = figures(tab)

@@ -1,0 +1,98 @@
+import test_tabs { BrowserTab, css, open_tab }
+import ../looking { figures, point_at, seen_row, sheet, spot, touch_at }
+
+with test_tabs
+
+// The blank sheet has Red's bucket at (3, 24) and Blue's at (24, 3).
+fn open_blank() -> BrowserTab {
+  tab = open_tab("/")
+  tab.click("Draw")
+  tab.click("Clear")
+  tab
+}
+
+fn drag(tab: BrowserTab, path: [(Int, Int)]) {
+  for i, (x, y) in path {
+    point_at(tab, x, y)
+    if i == 0 { tab.pointer_down() }
+  }
+
+  tab.pointer_up()
+  tab.hover(css("h1"))
+}
+
+fn ink_in_row(tab: BrowserTab, y: Int) -> Text {
+  seen_row(tab, y, to: 8).replace("r", ".").replace("b", ".")
+}
+
+fn balance(tab: BrowserTab) -> Text { tab.texts(css(".balance h2"))[0] }
+
+test "a wall across the sheet splits it, and can be dueled on" {
+  tab = open_blank()
+  drag(tab, [(0, 10), (27, 10)])
+  expect balance(tab) == "Red 476, Blue 280"
+  tab.click("Duel on this drawing")
+  expect tab.texts(css(".picture[aria-pressed=true]")) == ["Your drawing"]
+  tab.click("Start")
+  expect figures(tab) == ["476", "280"]
+}
+
+test "a shape follows the drag, and leaves nothing of its earlier sizes" {
+  tab = open_blank()
+  tab.click("Box")
+  drag(tab, [(1, 1), (7, 7), (4, 3)])
+  expect [1, 2, 3, 7].map(y => ink_in_row(tab, y))
+    == [".####...", ".#..#...", ".####...", "........"]
+}
+
+test "a stroke is one step to undo and redo" {
+  tab = open_blank()
+  drag(tab, [(1, 1), (3, 1), (5, 1)])
+  tab.click("Eraser")
+  drag(tab, [(3, 1)])
+  expect ink_in_row(tab, 1) == ".##.##.."
+  tab.press("ctrl+z")
+  expect ink_in_row(tab, 1) == ".#####.."
+  tab.click("Undo")
+  expect ink_in_row(tab, 1) == "........"
+  tab.click("Redo")
+  expect ink_in_row(tab, 1) == ".#####.."
+}
+
+test "a bucket can be dragged, and draws no ink on its way" {
+  tab = open_blank()
+  drag(tab, [(0, 10), (27, 10)])
+  drag(tab, [(24, 3), (24, 15)])
+  drag(tab, [(3, 24), (3, 12), (3, 4)])
+  expect balance(tab) == "Red 280, Blue 476"
+}
+
+test "an interrupted touch draws nothing, and a second finger is ignored" {
+  tab = open_blank()
+  touch_at(tab, 1, 1)
+  tab.cancel_touch()
+  touch_at(tab, 3, 1)
+  (across, down) = spot(tab, 6.5, 1.5)
+  tab.finger_down(sheet(), across, down, finger: 2)
+  tab.finger_up(finger: 2)
+  tab.finger_up()
+  expect ink_in_row(tab, 1) == "...#...."
+}
+
+test "the keyboard draws between two presses of Enter, unless Escape calls it off" {
+  tab = open_blank()
+  tab.focus(sheet())
+  for key in ["shift+left", "shift+left", "enter", "left", "escape"] { tab.press(key) }
+  for key in ["enter", "right", "right", "enter", "shift+down"] { tab.press(key) }
+  expect ink_in_row(tab, 14) == "...###.."
+}
+
+test "the duel's picture can be taken up, and its delay changed" {
+  tab = open_blank()
+  tab.click("Start from the duel's picture")
+  expect balance(tab) == "Red 180, Blue 262" and tab.is_visible("Blue pours 13 ticks late")
+  tab.type("Blue's delay", "20")
+  expect balance(tab) == "Red 207, Blue 170"
+  tab.click("Choose the fairest delay")
+  expect balance(tab) == "Red 188, Blue 189" and tab.is_visible("Blue pours 15 ticks late")
+}
