@@ -1,11 +1,18 @@
 // One Missing Pixel is a duel between two paint buckets. README.md has its rules.
+import icons { Icon }
+import site
 import widgets/tabs
+import widgets/toasts
+import widgets/tooltips
 import ./duel/game
 import ./duel/screen { DuelScreen }
 import ./duel/setup { Setup }
 import ./rules/picture { Picture }
+import ./sharing
 import ./studio/sketchbook
 import ./studio/studio { Studio }
+
+const config = site.Config { base: "./" }
 
 table Screen | title: Str {
   duel       | "Duel"
@@ -17,6 +24,10 @@ view Page() {
 
   // While the dialog for a new duel is open, this is the picture that it offers first.
   var offer: Picture? = none
+
+  live picture = if @screen == :studio { sketchbook.picture } else { game.duel.start }
+
+  task open_link { sharing.follow_link() }
 
   <div class="page">
     <header>
@@ -30,6 +41,14 @@ view Page() {
       >
         view label(item) { {item.title} }
       </tabs.Tabs>
+      <button
+        class="icon"
+        aria-label="Copy a link to this picture"
+        data-tip="Copy a link to this picture"
+        on.click={sharing.copy_link(@picture)}
+      >
+        <Icon name={icons.link}/>
+      </button>
       <button on.click={@offer = game.duel.start}>"New duel"</button>
     </header>
     <main>
@@ -50,5 +69,7 @@ view Page() {
         on.close={@offer = none}
       />
     }
+    <toasts.ToastList/>
+    <tooltips.Tooltips/>
   </div>
 }

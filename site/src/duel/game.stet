@@ -1,4 +1,5 @@
 // The duel that's being played, and the pixel that's being aimed at.
+import storage
 import ../rules/duel { Duel }
 import ../rules/fill { Fill }
 import ../rules/gallery { Exhibit }
@@ -8,10 +9,14 @@ import ../rules/picture { Picture }
 import ../rules/recap { recap }
 import ../rules/rival { Thought }
 import ../rules/tips { best_tips }
+import ./saved { SavedDuel }
 import ./seats { Seats }
 
-pub var duel = Duel(Exhibit.cottage.picture())
-pub var seats = Seats {}
+// Each tab plays its own duel, and a reload resumes the one that was played last.
+live saved = storage.slot("duel", SavedDuel {})
+
+pub var duel = @saved.value.resume() else Duel(Exhibit.cottage.picture())
+pub var seats = @saved.value.seats
 pub var aim: Pixel? = none
 pub var shows_leaks = true
 
@@ -36,7 +41,7 @@ pub live trial_fill = @trial.map(picture => Fill.of(picture)) else @fill
 pub fn begin(picture: Picture, seats: Seats) {
   @duel = Duel(picture)
   @seats = seats
-  @aim = none
+  move_on()
 }
 
 pub fn show_leaks(is_on: Bool) { @shows_leaks = is_on }
@@ -50,7 +55,12 @@ pub fn play_aimed() {
 }
 
 fn play(pixel: Pixel) {
-  if @duel.play(pixel) { @aim = none }
+  if @duel.play(pixel) { move_on() }
+}
+
+fn move_on() {
+  @aim = none
+  @saved.set(SavedDuel.of(@duel, @seats))
 }
 
 // The computer aims for a moment before it edits, so that a person can see what it's about to do.

@@ -1,5 +1,7 @@
 // The picture that's being drawn by hand, with its undo history and the stroke that's under way.
+import storage
 import extra/undo { History }
+import ../rules/code { decode, encode }
 import ../rules/draft { Draft, Tool }
 import ../rules/grid { Paint, at, blank, find }
 import ../rules/picture { Picture }
@@ -8,7 +10,9 @@ import ../rules/shapes { Point }
 // A stroke that starts on a bucket carries it, whatever the tool.
 data Stroke { before: Draft, tool: Tool, bucket: Paint?, path: List<Point> = [] }
 
-pub var draft = first_draft()
+live saved = storage.slot("drawing", "", on.outside_change: follow_other_tab())
+
+pub var draft = saved_draft()
 pub var tool = Tool.pencil
 var stroke: Stroke? = none
 var history = History<Draft>.new(max_steps: 200)
@@ -17,6 +21,19 @@ pub live picture = @draft.picture()
 pub live is_drawing = @stroke is not none
 pub live can_undo = @history.can_undo()
 pub live can_redo = @history.can_redo()
+
+fn saved_draft() -> Draft {
+  decode(@saved.value).map(it => Draft.of(it)) else first_draft()
+}
+
+// The history goes too, or Undo would erase the other tab's work.
+fn follow_other_tab() {
+  @stroke = none
+  @history.clear()
+  @draft = saved_draft()
+}
+
+fn save() { @saved.set(encode(@draft.picture())) }
 
 fn first_draft() -> Draft {
   var first =
@@ -52,6 +69,7 @@ pub fn extend_stroke(point: Point) {
 pub fn end_stroke() {
   ended = @stroke.take() else return
   if ended.before != @draft { @history.record(ended.before) }
+  save()
 }
 
 pub fn cancel_stroke() {
@@ -62,6 +80,7 @@ pub fn cancel_stroke() {
 fn change(make_change: fn(edit Draft)) {
   cancel_stroke()
   @history.change(edit @draft, (edit it) => make_change(edit it))
+  save()
 }
 
 pub fn clear() { change((edit it) => it.clear()) }
@@ -71,9 +90,11 @@ pub fn start_from(other: Picture) { change((edit it) => it = Draft.of(other)) }
 
 pub fn step_back() {
   if @is_drawing { cancel_stroke() } else { @history.undo(edit @draft) }
+  save()
 }
 
 pub fn step_forward() {
   cancel_stroke()
   @history.redo(edit @draft)
+  save()
 }

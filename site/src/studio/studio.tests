@@ -96,3 +96,15 @@ test "the duel's picture can be taken up, and its delay changed" {
   tab.click("Choose the fairest delay")
   expect balance(tab) == "Red 188, Blue 189" and tab.is_visible("Blue pours 15 ticks late")
 }
+
+test "the drawing outlasts a reload, and follows another tab" {
+  tab = open_blank()
+  drag(tab, [(1, 1), (3, 1)])
+  other = open_tab("/")
+  other.click("Draw")
+  drag(other, [(5, 1)])
+  expect ink_in_row(tab, 1) == ".###.#.." and tab.is_disabled("Undo")
+  tab.reload()
+  tab.click("Draw")
+  expect ink_in_row(tab, 1) == ".###.#.."
+}

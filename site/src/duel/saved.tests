@@ -1,0 +1,32 @@
+import test_tabs { css, open_blank_tab, open_tab, wait }
+import ../looking { click_at, figures, open_for_two, turn }
+import ../rules/gallery { Exhibit }
+
+test "a reload keeps the edits and the players" with test_tabs {
+  tab = open_for_two()
+  click_at(tab, 21, 0)
+  tab.reload()
+  wait(3s)
+  expect figures(tab) == ["207", "262"] and turn(tab).starts_with("Blue's turn")
+}
+
+test "the computer goes on with its turn after a reload" with test_tabs {
+  tab = open_tab("/")
+  click_at(tab, 21, 0)
+  tab.reload()
+  wait(3s)
+  expect figures(tab) == ["207", "409"]
+}
+
+test "a save that can't be read gives way to a new duel" with test_tabs {
+  tab = open_blank_tab()
+  tab.store(:local, "duel", "\{\"picture\": \"nonsense\", \"edits\": [1]}")
+  tab.visit("/")
+  expect figures(tab) == ["180", "262"]
+}
+
+test "a save whose edits break the rules isn't resumed" {
+  picture = encode(Exhibit.cat.picture())
+  expect SavedDuel { picture, edits: [0, 2] }.resume()?.edits == [0, 2]
+  expect SavedDuel { picture, edits: [0, 1] }.resume() is none
+}
