@@ -35,11 +35,12 @@ html, body { background: var(--wall) }
 .page > header {
   display: flex;
   align-items: center;
-  gap: 0.75rem;
+  gap: 0.5rem;
   height: 5rem;
 }
 
 .page > header h1 { margin: 0 auto 0 0 }
+.page [role="tablist"] { margin-inline-end: 0.75rem; border: 0; box-shadow: none }
 .page [role="tabpanel"] { padding: 0 }
 
 /* The sheet is on the left, and whatever else is on the desk goes down the right. */
@@ -89,6 +90,16 @@ html, body { background: var(--wall) }
     max-width: 36rem;
     padding-inline: 0.625rem;
   }
+
+  .page > header {
+    flex-wrap: wrap;
+    gap: 0.25rem 0.5rem;
+    height: auto;
+    padding-block: 0.75rem 0.5rem;
+  }
+
+  .page > header h1 { flex: 1 0 100% }
+  .page [role="tablist"] { margin-inline-end: auto }
 
   .desk {
     grid-template: none / minmax(0, 1fr);

@@ -7,10 +7,12 @@ import widgets/tooltips
 import ./duel/game
 import ./duel/screen { DuelScreen }
 import ./duel/setup { Setup }
+import ./help { Help }
 import ./rules/picture { Picture }
 import ./sharing
 import ./studio/sketchbook
 import ./studio/studio { Studio }
+import ./wordmark { Wordmark }
 
 const config = site.Config { base: "./" }
 
@@ -21,6 +23,7 @@ table Screen | title: Str {
 
 view Page() {
   var screen = Screen.duel
+  var shows_help = false
 
   // While the dialog for a new duel is open, this is the picture that it offers first.
   var offer: Picture? = none
@@ -31,7 +34,7 @@ view Page() {
 
   <div class="page">
     <header>
-      <h1>"One Missing Pixel"</h1>
+      <h1><Wordmark/></h1>
       <tabs.Tabs
         id="screens"
         aria-label="Screens"
@@ -49,7 +52,15 @@ view Page() {
       >
         <Icon name={icons.link}/>
       </button>
-      <button on.click={@offer = game.duel.start}>"New duel"</button>
+      <button
+        class="icon"
+        aria-label="How to play"
+        data-tip="How to play"
+        on.click={@shows_help = true}
+      >
+        <Icon name={icons.circle_question_mark}/>
+      </button>
+      <button class="new-duel" on.click={@offer = game.duel.start}>"New duel"</button>
     </header>
     <main>
       <tabs.Panel id="screens">
@@ -69,6 +80,7 @@ view Page() {
         on.close={@offer = none}
       />
     }
+    if @shows_help { <Help on.close={@shows_help = false}/> }
     <toasts.ToastList/>
     <tooltips.Tooltips/>
   </div>

@@ -1,0 +1,12 @@
+/* Each width is a whole number of screen pixels for each of the art's 69. */
+.wordmark {
+  display: block;
+  width: 345px;
+  shape-rendering: crispEdges;
+}
+
+.paint-red, .paint-blue { fill: var(--paint) }
+
+@media (max-width: 52rem) {
+  .wordmark { width: 207px }
+}
