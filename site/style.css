@@ -11,15 +11,12 @@
   --red: #f9411f;
   --blue: #2088f8;
   --sheet-size: min(100dvh - 7.25rem, 100vw - 28rem, 60rem);
-}
 
-/* The look's gray buttons and white dialogs are too cold for this paper. */
-:root {
+  /* The look's gray buttons are too cold for this paper. */
   --secondary: var(--faint);
 }
 
 dialog { background: var(--surface); border: 2px solid var(--line) }
-
 html, body { background: var(--wall) }
 
 /* Anything that belongs to one player takes its colors from these. */
@@ -56,7 +53,7 @@ html, body { background: var(--wall) }
 
 .desk > .easel {
   grid-area: 1 / 1 / span 2;
-  border: 3px solid var(--line);
+  border: 3px solid light-dark(#211c33, #8d84b0);
   box-shadow: 6px 6px 0 var(--faint);
 }
 
@@ -82,7 +79,8 @@ html, body { background: var(--wall) }
   background: var(--surface);
 }
 
-.tile h2 { font-size: 1.125rem }
+:where(.tile) :is(h2, p) { margin: 0 }
+:where(.tile) h2 { font-size: 1.125rem }
 
 @media (max-width: 52rem) {
   .page {

@@ -60,7 +60,7 @@ view Page() {
       >
         <Icon name={icons.circle_question_mark}/>
       </button>
-      <button class="new-duel" on.click={@offer = game.duel.start}>"New duel"</button>
+      <button on.click={@offer = game.duel.start}>"New duel"</button>
     </header>
     <main>
       <tabs.Panel id="screens">

@@ -13,20 +13,30 @@ pub view Help(on.close) {
     <div class="paints">
       <figure>
         <Demo paint={:red}/>
-        <figcaption><b class="paint-red">"Red"</b> " pours first, but only spreads through edges."</figcaption>
+        <figcaption>
+          <b class="paint-red">"Red"</b> " pours first, but only spreads through edges."
+        </figcaption>
       </figure>
       <figure>
         <Demo paint={:blue}/>
-        <figcaption><b class="paint-blue">"Blue"</b> " pours later, but slips through corners too."</figcaption>
+        <figcaption>
+          <b class="paint-blue">"Blue"</b> " pours later, but slips through corners too."
+        </figcaption>
       </figure>
     </div>
     <ol>
-      <li>"Take turns to erase or draw one pixel, {edits_each} times each. The pale colors show where the paint would go."</li>
+      <li>
+        "Take turns to erase or draw one pixel, {edits_each} times each. The pale colors show where the paint would go."
+      </li>
       <li>"A changed pixel is fixed, along with the eight around it."</li>
-      <li>"Then both paints race, a pixel a tick. Each stops at ink or the other paint, and Red wins a dead heat. Whoever covers more wins."</li>
+      <li>
+        "Then both paints race, a pixel a tick. Each stops at ink or the other paint, and Red wins a dead heat. Whoever covers more wins."
+      </li>
     </ol>
     <p>
-      "A " <b>"leak"</b> " is a pixel that would change what a bucket can reach by {large_area} pixels or more. Its mark has the color of the player whom it helps."
+      "A "
+      <b>"leak"</b>
+      " is a pixel that would change what a bucket can reach by {large_area} pixels or more. Its mark has the color of the player whom it helps."
     </p>
     <p class="muted">
       "On a touch screen, tap once to preview and again to edit. With a keyboard, go to the drawing, aim with the arrows and press Enter."
@@ -39,7 +49,11 @@ const demo_side = 9
 
 fn diamond() -> Drawing {
   var drawing = blank
-  for pixel in Shape { form: :diamond, from: Point { x: 1, y: 1 }, to: Point { x: 7, y: 7 } }.outline() {
+  for pixel in Shape {
+    form: :diamond,
+    from: Point { x: 1, y: 1 },
+    to: Point { x: 7, y: 7 },
+  }.outline() {
     drawing[pixel] = true
   }
 
@@ -55,7 +69,14 @@ view Demo(paint: Paint) {
     for y in 0..demo_side {
       for x in 0..demo_side {
         if drops[at(x, y)] is some(drop) {
-          <rect class="drop" x={x} y={y} width="1" height="1" style.animation-delay="{(drop.tick + 2) * 300}ms"/>
+          <rect
+            class="drop"
+            x={x}
+            y={y}
+            width="1"
+            height="1"
+            style.animation-delay="{(drop.tick + 2) * 300}ms"
+          />
         } else if drawing[at(x, y)] {
           <rect class="ink" x={x} y={y} width="1" height="1"/>
         }

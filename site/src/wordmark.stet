@@ -23,7 +23,12 @@ fn squares(mark: u8) -> Text {
 }
 
 pub view Wordmark() {
-  <svg class="wordmark" viewBox="0 0 {art[0].size} {art.size}" role="img" aria-label="One Missing Pixel">
+  <svg
+    class="wordmark"
+    viewBox="0 0 {art[0].size} {art.size}"
+    role="img"
+    aria-label="One Missing Pixel"
+  >
     <path d={squares('#')} fill="currentColor"/>
     <path class="paint-red" d={squares('r')}/>
     <path class="paint-blue" d={squares('b')}/>

@@ -82,6 +82,8 @@
 
 @media (max-width: 52rem) {
   .scoreboard { padding-block: 0.625rem; gap: 0.5rem }
+  .player { gap: 0 }
+  .tug { height: 0.5rem }
   .figures strong { font-size: 1.875rem }
   .habit { font-size: 0.75rem }
 }

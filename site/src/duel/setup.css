@@ -9,6 +9,7 @@
 .picture {
   display: grid;
   grid-template-columns: 100%;
+  align-content: start;
   gap: 0.25rem;
   padding: 0.375rem;
   border-radius: var(--radius);
@@ -44,4 +45,9 @@ footer {
   display: flex;
   flex-wrap: wrap;
   gap: 0.5rem;
+}
+
+@media (max-width: 30rem) {
+  .pictures { gap: 0.125rem }
+  .picture { font-size: 0.75rem }
 }

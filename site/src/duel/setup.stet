@@ -1,4 +1,5 @@
 // The dialog in which a new duel is set up.
+import icons { Icon }
 import widgets/dialog
 import ../board/board { Board }
 import ../board/scene { Scene }
@@ -39,7 +40,7 @@ pub view Setup(offer: Picture, on.start, on.close) {
     </div>
     <Players seats={edit @seats}/>
     <footer>
-      <button on.click={shuffle()}>"New random picture"</button>
+      <button on.click={shuffle()}><Icon name={icons.dices}/>"Shuffle"</button>
       <button class="end" on.click={on.close()}>"Cancel"</button>
       <button
         class="primary"

@@ -26,7 +26,7 @@ test "shuffling picks a new random picture, which can then be played again" {
   tab = open_tab("/")
   tab.click("New duel")
   expect not tab.is_visible("Same again")
-  tab.click("New random picture")
+  tab.click("Shuffle")
   expect tab.texts(css(".picture[aria-pressed=true]")) == ["Random"]
   tab.click("Start")
   opening = figures(tab)

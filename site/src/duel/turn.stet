@@ -1,4 +1,5 @@
 // Says whose turn it is, and what the edit that they're aiming would do.
+import ../rules/duel { edits_each }
 import ../rules/grid { Paint, Pixel }
 import ../rules/leaks { Leak }
 import ./game
@@ -26,7 +27,8 @@ fn advice() -> Text {
   if game.aim is some(pixel) { return advice_at(pixel) }
   if game.moves.last() is some(move) { return news(move, game.seats) }
   if not game.is_persons_turn { return "Red has the first edit, and Blue has the last." }
-  "Erase or draw one pixel, so that your paint floods more. Aim anywhere for a preview."
+  "Erase or draw one pixel to give your paint more room. Aim anywhere for a preview. "
+    + "After {edits_each} edits each, the buckets pour."
 }
 
 fn advice_at(pixel: Pixel) -> Text {

@@ -1,7 +1,7 @@
 // Makes up a picture of overlapping shapes, on which neither paint starts far ahead.
 import random { Rng }
 import ./fill { Fill }
-import ./grid { Drawing, Pixel, blank, distance, neighbors, pixel_count, side }
+import ./grid { Drawing, Pixel, at, blank, distance, neighbors, pixel_count, side }
 import ./picture { Picture }
 import ./shapes { Form, Point, Shape }
 
@@ -30,17 +30,28 @@ fn flaw(picture: Picture) -> Int {
   3 * score.lead(:red).abs() + (score.red + score.blue - ideal_painted).abs()
 }
 
-// Pastes nine shapes over each other, like paper cutouts, and then knocks a few holes in them.
+const forms: List<Form> = [:box, :box, :oval, :oval, :diamond, :house]
+
+// Pastes shapes over each other like paper cutouts, down the left and the middle of the sheet. The
+// right is a mirror of the left, which makes the jumble look like a church window.
 fn collage(edit rng: Rng) -> Drawing {
-  var centers = List.filled_by(9, i => Point { x: 4 + i % 3 * 10, y: 4 + i / 3 * 10 })
+  var centers = List.filled_by(forms.size, i => Point { x: 4 + i % 2 * 10, y: 4 + i / 2 * 10 })
   rng.shuffle(edit centers)
   var drawing = blank
-  for center in centers {
-    shape = shape_near(center, edit rng)
+  for i, center in centers {
+    shape = shape_near(center, forms[i], edit rng)
     for pixel in shape.body() { drawing[pixel] = false }
     for pixel in shape.outline() { drawing[pixel] = true }
   }
 
+  for y in 0..side {
+    for x in 0..side / 2 { drawing[at(side - 1 - x, y)] = drawing[at(x, y)] }
+  }
+
+  with_holes(drawing, edit rng)
+}
+
+fn with_holes(take drawing: Drawing, edit rng: Rng) -> Drawing {
   var inked = List<Pixel>()
   for pixel in 0..pixel_count {
     if drawing[pixel] { inked.push(pixel) }
@@ -50,13 +61,10 @@ fn collage(edit rng: Rng) -> Drawing {
   drawing
 }
 
-const forms: List<Form> = [:box, :box, :oval, :oval, :diamond, :house]
-
-fn shape_near(center: Point, edit rng: Rng) -> Shape {
-  form = forms[rng.below(forms.size)]
-  width = if form == :diamond { 2 * rng.between(6, 8) } else { rng.between(9, 14) }
+fn shape_near(center: Point, form: Form, edit rng: Rng) -> Shape {
+  width = if form == :diamond { 2 * rng.between(6, 8) } else { rng.between(10, 15) }
   height = if form is :diamond | :oval { width } else { rng.between(9, 14) }
-  x = center.x - width / 2 + rng.between(-2, 2)
+  x = center.x - width / 2 + rng.between(-2, 0)
   y = center.y - height / 2 + rng.between(-2, 2)
   Shape { form, from: Point { x, y }, to: Point { x: x + width, y: y + height } }
 }
