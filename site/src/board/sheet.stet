@@ -28,12 +28,14 @@ pub fn draw_wash(pen: Pen, drawing: Drawing, wash: Wash) {
   for pixel in 0..pixel_count {
     match wash {
       :preview(fill, before) => draw_preview(pen, drawing, pixel, fill, before)
-      :poured(fill, clock) => if fill.drops[pixel] is some(drop) {
+      :poured(fill, clock) => if fill.drop_at(pixel, next_tick(clock)) is some(drop) {
         draw_drop(pen, drawing, pixel, drop, clock)
       }
     }
   }
 }
+
+fn next_tick(clock: F64) -> Int { clock.ceil().to_int() else panic("the clock isn't a number") }
 
 fn draw_preview(pen: Pen, drawing: Drawing, pixel: Pixel, fill: Fill, before: Fill) {
   if fill.drops[pixel] is some(drop) {
@@ -49,7 +51,6 @@ fn draw_preview(pen: Pen, drawing: Drawing, pixel: Pixel, fill: Fill, before: Fi
 // A drop swells during the tick before it lands, and glistens for a few ticks afterward.
 fn draw_drop(pen: Pen, drawing: Drawing, pixel: Pixel, drop: Drop, clock: F64) {
   age = clock - F64(drop.tick)
-  if age <= -1.0 { return }
   pen.fill_style = colors.banded(drop, 55.0 + 20.0 * (1.0 - age / 3.0).clamp(0.0, 1.0))
   if age >= 0.0 { return flood_pixel(pen, drawing, pixel) }
   width = 1.0 + age

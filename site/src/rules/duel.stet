@@ -2,7 +2,7 @@
 //
 // The eight pixels around it are fixed too. Otherwise any hole could be plugged from beside it, so
 // each edit would cancel the one before, and whoever went last would nearly always win.
-import ./grid { Paint, Pixel, distance }
+import ./grid { Paint, Pixel, distance, flipped }
 import ./leaks { Leak, find_leaks, is_real }
 import ./picture { Picture }
 
@@ -72,6 +72,8 @@ pub fn Duel.play(edit self, pixel: Pixel) -> Bool {
     identical(self, old self)
   }
 
+  // The edit is the one that was previewed.
+  claim if result { @picture.drawing == flipped(old @picture.drawing, pixel) }
   claim if result { @turn() != old @turn() }
 
   if @refusal(pixel) is not none { return false }

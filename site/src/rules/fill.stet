@@ -1,8 +1,9 @@
 // The race between a picture's two paints, from its first tick to its last.
-import ./drops { Drops, has_spread, never_crosses_ink, obeys_adjacency, starts_at }
+import ./drops { Drop, Drops, has_spread, never_crosses_ink, obeys_adjacency, starts_at }
 import ./flood { pour }
 import ./grid { Paint, Pixel, pixel_count }
 import ./picture { Picture }
+import ./reach { can_reach, stays_in_reach }
 
 pub type Fill { pub readonly drops: Drops, pub readonly last_tick: Int }
   claim every pixel: Pixel {
@@ -15,7 +16,16 @@ pub fn Fill.of(picture: Picture) -> Fill {
   claim starts_at(buckets, result.drops) and obeys_adjacency(buckets, result.drops)
   claim every pixel: Pixel { has_spread(picture.drawing, result.drops, pixel) }
 
+  // No paint ever turns up in a place that's sealed off from its bucket.
+  claim every pixel: Pixel {
+    if result.drops[pixel] is some(drop) {
+      can_reach(picture.drawing, picture.bucket(drop.paint), pixel)
+    }
+  }
+
   drops = pour(picture.drawing, [picture.bucket(:red), picture.bucket(:blue)])
+  proof stays_in_reach(picture.drawing, buckets, picture.bucket(:red), drops)
+  proof stays_in_reach(picture.drawing, buckets, picture.bucket(:blue), drops)
   var last_tick = 0
   for pixel in 0..pixel_count {
     if drops[pixel] is some(drop) { last_tick = max(last_tick, drop.tick) }
@@ -27,15 +37,17 @@ pub fn Fill.of(picture: Picture) -> Fill {
 // Who ends up with the pixel, which is what the preview shows.
 pub fn Fill.owner(self, pixel: Pixel) -> Paint? { @drops[pixel]?.paint }
 
-// Who has the pixel partway through the race.
-pub fn Fill.owner_at(self, pixel: Pixel, tick: Int) -> Paint? {
+// What's on the pixel partway through the race. The canvas and the score both go by this.
+pub fn Fill.drop_at(self, pixel: Pixel, tick: Int) -> Drop? {
   // A pixel never changes hands, and the race ends on the preview.
-  claim result is none or result == @owner(pixel)
-  claim if tick >= @last_tick { result == @owner(pixel) }
+  claim result is none or result?.paint == @owner(pixel)
+  claim if tick >= @last_tick { result?.paint == @owner(pixel) }
 
   drop = try @drops[pixel]
-  if drop.tick <= tick { drop.paint } else { none }
+  if drop.tick <= tick { drop } else { none }
 }
+
+pub fn Fill.owner_at(self, pixel: Pixel, tick: Int) -> Paint? { @drop_at(pixel, tick)?.paint }
 
 pub data Score { red: Size, blue: Size }
 

@@ -35,6 +35,8 @@ pub fn find(x: Int, y: Int) -> Pixel? { at(try Coordinate.of(x), try Coordinate.
 
 // How many steps it is from one pixel to another, if diagonal steps are allowed.
 pub fn distance(a: Pixel, b: Pixel) -> Int {
+  claim (result <= 1) == (a == b or touches(:blue, a, b))
+
   max((column(a) - column(b)).abs(), (row(a) - row(b)).abs())
 }
 

@@ -32,6 +32,8 @@ pub fn Picture.of(drawing: Drawing, red: Pixel, blue: Pixel, delay: Delay) -> Pi
 }
 
 pub fn Picture.bucket(self, paint: Paint) -> Bucket {
+  claim result.paint == paint and (result.delay > 0) == (paint == :blue)
+
   match paint {
     :red => Bucket { paint, pixel: @red }
     :blue => Bucket { paint, pixel: @blue, delay: @delay }

@@ -1,4 +1,4 @@
-// Why a flood from one bucket paints exactly the pixels that there's a way to.
+// Why paint only gets to pixels that there's a way to, and gets to them all if it pours alone.
 part of reach
 
 spec fn is_poured(drawing: Drawing, buckets: [Bucket], drops: Drops) -> Bool {
@@ -15,13 +15,12 @@ proof fn fills_its_reach(drawing: Drawing, bucket: Bucket, drops: Drops) {
   }
 
   prove every pixel: Pixel {
-    if drops[pixel] is some(drop) {
-      drop.paint == bucket.paint and is_within(drawing, bucket, pixel, drop.tick)
-    }
+    if drops[pixel] is some(drop) { drop.paint == bucket.paint }
   } by {
-    if drops[pixel] is some(drop) { traces_back(drawing, bucket, drops, drop.tick) }
+    if drops[pixel] is some(drop) { has_one_color(drawing, bucket, drops, drop.tick) }
   }
 
+  stays_in_reach(drawing, [bucket], bucket, drops)
   prove every steps: Int {
     every pixel: Pixel {
       if is_within(drawing, bucket, pixel, steps) { drops[pixel] is not none }
@@ -31,18 +30,16 @@ proof fn fills_its_reach(drawing: Drawing, bucket: Bucket, drops: Drops) {
   }
 }
 
-// Going from each drop to its parent leads back to the bucket.
-proof fn traces_back(drawing: Drawing, bucket: Bucket, drops: Drops, tick: Int) {
+// Each drop has its parent's color, and so the bucket's.
+proof fn has_one_color(drawing: Drawing, bucket: Bucket, drops: Drops, tick: Int) {
   require is_poured(drawing, [bucket], drops)
   claim every pixel: Pixel {
-    if drops[pixel] is some(drop) and drop.tick == tick {
-      drop.paint == bucket.paint and is_within(drawing, bucket, pixel, tick)
-    }
+    if drops[pixel] is some(drop) and drop.tick == tick { drop.paint == bucket.paint }
   }
 
   decreases tick
 
-  if tick > 0 { traces_back(drawing, bucket, drops, tick - 1) }
+  if tick > 0 { has_one_color(drawing, bucket, drops, tick - 1) }
   prove every pixel: Pixel {
     if drops[pixel] is some(drop) and drop.tick == tick and pixel != bucket.pixel {
       tick > 0 and has_parent(drops, pixel, drop)
@@ -68,4 +65,46 @@ proof fn follows_every_way(drawing: Drawing, bucket: Bucket, drops: Drops, steps
   decreases steps
 
   if steps > 0 { follows_every_way(drawing, bucket, drops, steps - 1) }
+}
+
+// In a race too, a paint that has only one bucket stays within that bucket's reach.
+pub proof fn stays_in_reach(drawing: Drawing, buckets: [Bucket], bucket: Bucket, drops: Drops) {
+  require is_poured(drawing, buckets, drops)
+  require every other in buckets { other.paint != bucket.paint or other.pixel == bucket.pixel }
+  claim every pixel: Pixel {
+    if drops[pixel] is some(drop) and drop.paint == bucket.paint {
+      can_reach(drawing, bucket, pixel)
+    }
+  }
+
+  prove every pixel: Pixel {
+    if drops[pixel] is some(drop) and drop.paint == bucket.paint {
+      is_within(drawing, bucket, pixel, drop.tick)
+    }
+  } by {
+    if drops[pixel] is some(drop) { leads_home(drawing, buckets, bucket, drops, drop.tick) }
+  }
+}
+
+// Going from each drop to its parent leads back to the bucket.
+proof fn leads_home(drawing: Drawing, buckets: [Bucket], bucket: Bucket, drops: Drops, tick: Int) {
+  require is_poured(drawing, buckets, drops)
+  require every other in buckets { other.paint != bucket.paint or other.pixel == bucket.pixel }
+  claim every pixel: Pixel {
+    if drops[pixel] is some(drop) and drop.paint == bucket.paint and drop.tick == tick {
+      is_within(drawing, bucket, pixel, tick)
+    }
+  }
+
+  decreases tick
+
+  if tick > 0 { leads_home(drawing, buckets, bucket, drops, tick - 1) }
+  prove every pixel: Pixel {
+    if drops[pixel] is some(drop)
+        and drop.paint == bucket.paint
+        and drop.tick == tick
+        and pixel != bucket.pixel {
+      tick > 0 and has_parent(drops, pixel, drop)
+    }
+  }
 }
