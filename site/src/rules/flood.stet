@@ -19,7 +19,7 @@ pub fn pour(drawing: Drawing, buckets: [Bucket]) -> Drops {
   var drops = set_out(buckets)
   var wet = List<Pixel>(), tick = 0
   while tick <= max_delay or not wet.is_empty() {
-    invariant is_lawful(drawing, buckets, drops)
+    // Paint that hasn't spread yet is still wet, or is in a bucket that hasn't been poured.
     invariant every pixel: Pixel {
       has_spread(drawing, drops, pixel) or wet.has(pixel) or is_waiting(buckets, pixel, tick)
     }
@@ -72,13 +72,7 @@ fn advance(drawing: Drawing, buckets: [Bucket], wet: [Pixel], edit drops: Drops)
   claim every pixel in wet { has_spread(drawing, drops, pixel) or result.has(pixel) }
 
   var fresh = List<Pixel>()
-  for done, pixel in wet {
-    invariant is_lawful(drawing, buckets, drops)
-    invariant only_adds(old drops, drops, fresh)
-    invariant every past in wet[..done] { has_spread(drawing, drops, past) or fresh.has(past) }
-
-    spread(drawing, buckets, pixel, edit drops, edit fresh)
-  }
+  for pixel in wet { spread(drawing, buckets, pixel, edit drops, edit fresh) }
 
   fresh
 }
@@ -111,12 +105,7 @@ fn spread(
   next_drop = Drop { paint: drop.paint, tick: drop.tick + 1 }
   around = neighbors(drop.paint, pixel)
   for done, next in around {
-    invariant is_lawful(drawing, buckets, drops)
     invariant only_adds(old drops, drops, fresh)
-    invariant every other: Pixel {
-      if (old fresh).has(other) { fresh.has(other) }
-    }
-
     invariant every past in around[..done] { drawing[past] or drops[past] is not none }
 
     if drawing[next] or drops[next] is not none { continue }

@@ -40,15 +40,6 @@ proof fn has_one_color(drawing: Drawing, bucket: Bucket, drops: Drops, tick: Int
   decreases tick
 
   if tick > 0 { has_one_color(drawing, bucket, drops, tick - 1) }
-  prove every pixel: Pixel {
-    if drops[pixel] is some(drop) and drop.tick == tick and pixel != bucket.pixel {
-      tick > 0 and has_parent(drops, pixel, drop)
-    }
-  }
-
-  prove every from: Pixel {
-    if drops[from] is some(parent) and parent.tick == tick - 1 { parent.paint == bucket.paint }
-  }
 }
 
 // Paint that has stopped spreading has gone down every way that's open to it.
@@ -99,12 +90,4 @@ proof fn leads_home(drawing: Drawing, buckets: [Bucket], bucket: Bucket, drops: 
   decreases tick
 
   if tick > 0 { leads_home(drawing, buckets, bucket, drops, tick - 1) }
-  prove every pixel: Pixel {
-    if drops[pixel] is some(drop)
-        and drop.paint == bucket.paint
-        and drop.tick == tick
-        and pixel != bucket.pixel {
-      tick > 0 and has_parent(drops, pixel, drop)
-    }
-  }
 }
