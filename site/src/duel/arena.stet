@@ -26,10 +26,10 @@ pub view Arena() {
   // The pixel that will be changed if the pointer is let go on it.
   var armed: Pixel? = none
 
-  // A finger can't hover, so its first touch only aims.
   fn press(event: PointerEvent) {
     pixel = pixel_under(event)
-    is_meant = game.is_persons_turn and event.button == 0 and (not event.touch or game.aim == pixel)
+    is_meant =
+      game.is_persons_turn and event.button == 0 and (can_hover(event) or game.aim == pixel)
     @armed = if is_meant { pixel } else { none }
     game.aim_at(pixel)
   }
@@ -53,10 +53,13 @@ pub view Arena() {
     on.pointermove={game.aim_at(pixel_under(event))}
     on.pointerup={release(event)}
     on.pointercancel={@armed = none}
-    on.pointerleave={if not event.touch { game.aim_at(none) }}
+    on.pointerleave={if can_hover(event) { game.aim_at(none) }}
     on.keydown={use_key(event)}
   />
 }
+
+// A finger can't hover, and nor can many pens, so their first touch only aims.
+fn can_hover(event: PointerEvent) -> Bool { not event.touch and not event.pen }
 
 fn use_key(event: KeyEvent) {
   from = game.aim else game.duel.edits.last() else at(side / 2, side / 2)

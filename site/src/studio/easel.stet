@@ -38,6 +38,7 @@ pub view Easel() {
       @cursor = pixel
       sketchbook.extend_stroke(point_of(pixel))
     } else if event.key is "Enter" | " " {
+      if event.repeat { return event.prevent_default() }
       @cursor = here
       if sketchbook.is_drawing {
         sketchbook.end_stroke()

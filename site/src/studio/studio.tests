@@ -108,3 +108,14 @@ test "the drawing outlasts a reload, and follows another tab" {
   tab.click("Draw")
   expect ink_in_row(tab, 1) == ".###.#.."
 }
+
+test "holding Enter puts the tool down once" {
+  tab = open_blank()
+  tab.focus(sheet())
+  for key in ["shift+left", "shift+left"] { tab.press(key) }
+  tab.key_down("enter")
+  tab.key_repeat("enter")
+  tab.key_up("enter")
+  for key in ["right", "enter", "shift+down"] { tab.press(key) }
+  expect ink_in_row(tab, 14) == "....##.."
+}
