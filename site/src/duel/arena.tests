@@ -1,5 +1,7 @@
 import test_tabs { BrowserTab, css, role }
-import ../looking { click_at, figures, open_for_two, point_at, seen_row, sheet, touch_at, turn }
+import ../looking {
+  click_at, figures, open_for_two, point_at, seen_at, seen_row, sheet, touch_at, turn,
+}
 
 with test_tabs
 
@@ -78,4 +80,34 @@ test "the arrow keys aim, stop at the edge, and Enter edits" {
   tab.press("enter")
   tab.press("enter")
   expect figures(tab) == ["207", "262"] and edits_left(tab) == ["4 edits left", "5 edits left"]
+}
+
+test "the bar shows each paint's share of the sheet" {
+  tab = open_for_two()
+  whole = tab.bounding_box(css(".tug")).width
+  shares = tab.bounding_boxes(css(".tug span")).map(part => (part.width / whole * 784.0).round())
+  expect shares == [180.0, 262.0]
+}
+
+// The colors along the top of the fence that an edit at (x, y) would have.
+fn fence_above(tab: BrowserTab, x: Int, y: Int) -> Text {
+  List
+    .filled_by(10, i => seen_at(tab, F64(x) + F64(i) / 10.0, F64(y) - 0.95))
+    .join("")
+    .upper_ascii()
+}
+
+test "each edit is fenced off in its player's color" {
+  tab = open_for_two()
+  expect fence_above(tab, 18, 25) == ".........."
+  click_at(tab, 18, 25)
+  click_at(tab, 24, 25)
+  expect fence_above(tab, 18, 25).has('R') and not fence_above(tab, 18, 25).has('B')
+  expect fence_above(tab, 24, 25).has('B') and not fence_above(tab, 24, 25).has('R')
+}
+
+test "an aim that would take paint away shows where" {
+  tab = open_for_two()
+  point_at(tab, 17, 20)
+  expect seen_at(tab, 8.5, 14.5) == "b" and seen_row(tab, 14, from: 7, to: 10) == "..."
 }
