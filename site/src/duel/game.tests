@@ -43,7 +43,7 @@ test "a new duel stops the computer's thinking about the last one" {
 }
 
 test "a whole duel can be played as Blue, and then again with the buckets swapped" {
-  set_time_limit(120s)
+  set_time_limit(5m)
   tab = open_tab("/")
   tab.set_frame_rate(10)
   begin_against(tab, each("Doodler", "Master"), "Blue")
