@@ -44,3 +44,18 @@ test "a listed leak has a badge on its pixel, in the color of the player whom it
   tab.click("Show leaks")
   expect seen_at(tab, 17.2, 20.5) == "b" and seen_at(tab, 0.2, 11.5) == "r"
 }
+
+test "a hole for Red that only pays Blue has a blue mark" {
+  tab = open_tab("/")
+  expect seen_at(tab, 21.5, 1.5) == "R" and seen_at(tab, 25.5, 5.5) == "B"
+  point_at(tab, 25, 5)
+  expect figures(tab) == ["180", "289", "+27"]
+}
+
+test "a leak that would cost Red pixels has a blue mark" {
+  tab = open_tab("/")
+  for button in ["New duel", "Fish", "Start"] { tab.click(button) }
+  expect figures(tab) == ["222", "349"] and seen_at(tab, 17.5, 7.5) == "B"
+  point_at(tab, 17, 7)
+  expect figures(tab) == ["195", "−27", "377", "+28"]
+}
