@@ -3,7 +3,7 @@ import browser
 import math { pi, tau }
 import ../rules/grid { Paint, Pixel, column, find, row }
 import ../rules/leaks { Leak }
-import ../rules/tips { Tip, beneficiary }
+import ../rules/tips { Tip }
 import ./colors
 import ./marks { draw_label }
 import ./scene { Scene, letter }
@@ -13,12 +13,12 @@ import ./sheet { Pen, left, sides, top }
 // instead.
 pub fn draw_leaks(pen: Pen, scene: Scene) {
   aim = scene.cursor?.pixel
-  for leak in scene.leaks {
-    if leak.pixel == aim {
-      draw_area(pen, leak)
-    } else {
-      is_shared = scene.leaks.count(other => other.pixel == leak.pixel) > 1
-      draw_pip(pen, leak.pixel, beneficiary(scene.picture, leak), is_shared)
+  for mark in scene.marks {
+    if mark.pixel == aim {
+      for leak in mark.leaks { draw_area(pen, leak) }
+    } else if mark.player is some(player) {
+      is_shared = scene.marks.count(other => other.pixel == mark.pixel) > 1
+      draw_pip(pen, mark.pixel, player, is_shared)
     }
   }
 

@@ -1,8 +1,8 @@
 // Everything that the canvas shows at one moment, as a plain value.
 import ../rules/fill { Fill }
 import ../rules/grid { Paint, Pixel }
-import ../rules/leaks { Leak }
 import ../rules/picture { Picture }
+import ../rules/survey { Mark }
 import ../rules/tips { Tip }
 
 pub type Wash =
@@ -18,7 +18,7 @@ pub data Scene {
   picture: Picture,
   wash: Wash,
   edits: List<Pixel> = [],
-  leaks: List<Leak> = [],
+  marks: List<Mark> = [],
   tips: List<Tip> = [],
   cursor: Cursor? = none,
 }

@@ -14,7 +14,7 @@ live scene = Scene {
     :preview(game.trial_fill, game.fill)
   },
   edits: game.duel.edits,
-  leaks: game.leaks,
+  marks: game.marks,
   tips: game.tips,
   cursor: game.aim.map(pixel => Cursor {
     pixel,

@@ -4,10 +4,10 @@ import ../rules/duel { Duel }
 import ../rules/fill { Fill }
 import ../rules/gallery { Exhibit }
 import ../rules/grid { Paint, Pixel }
-import ../rules/leaks { Leak }
 import ../rules/picture { Picture }
 import ../rules/recap { recap }
 import ../rules/rival { Thought }
+import ../rules/survey { Mark, Survey }
 import ../rules/tips { best_tips }
 import ./saved { SavedDuel }
 import ./seats { Seats }
@@ -26,7 +26,9 @@ pub live is_persons_turn = not @duel.is_over() and @computer is none
 
 pub live fill = Fill.of(@duel.picture)
 pub live moves = recap(@duel)
-pub live leaks: List<Leak> = if @shows_leaks and not @duel.is_over() { @duel.leaks() } else { [] }
+live survey = if @shows_leaks and not @duel.is_over() { some(Survey.of(@duel)) } else { none }
+pub live marks: List<Mark> = @survey?.marks else []
+pub live leaks = @marks.flat_map(mark => mark.leaks)
 pub live tips = Paint.all.flat_map(player => best_tips(@duel.picture, @leaks, player))
 
 // The picture as it would be after the edit that's being aimed, if that's allowed.

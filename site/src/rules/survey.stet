@@ -1,0 +1,51 @@
+// The marks on a picture's leaks, and whom each one's edit would help.
+import ./duel { Duel }
+import ./fill { Fill }
+import ./grid { Paint, Pixel }
+import ./leaks { Leak, is_real }
+import ./picture { Picture }
+import ./tips { beneficiary }
+
+// Almost any edit wins or loses its own pixel, so it takes more than that to help a player.
+pub const least_gain = 2
+
+// What changing the pixel would add to the player's lead in the preview.
+pub spec fn gain_of(picture: Picture, pixel: Pixel, player: Paint) -> Int {
+  if picture.is_pad(pixel) { return 0 }
+  Fill.of(picture.with_flip(pixel)).score().lead(player) - Fill.of(picture).score().lead(player)
+}
+
+// A pixel that's a leak for one paint or for both. A neutral mark has no player.
+pub data Mark { pixel: Pixel, leaks: List<Leak>, player: Paint? }
+
+pub type Survey { pub readonly picture: Picture, pub readonly marks: List<Mark> }
+  // Each mark is on a real leak.
+  claim every mark in @marks {
+    not mark.leaks.is_empty()
+      and every leak in mark.leaks { leak.pixel == mark.pixel and is_real(@picture, leak) }
+  }
+  // A mark is a player's exactly when that player would gain by its edit.
+  claim every mark in @marks {
+    every player: Paint {
+      (mark.player == player) == (gain_of(@picture, mark.pixel, player) >= least_gain)
+    }
+  }
+  // No pixel has two marks.
+  claim every i in 0..@marks.size {
+    every j in 0..i { @marks[j].pixel != @marks[i].pixel }
+  }
+
+pub fn Survey.of(duel: Duel) -> Survey {
+  claim result.picture == duel.picture
+  claim every mark in result.marks { not duel.is_fixed(mark.pixel) }
+  claim every leak in duel.leaks() {
+    any mark in result.marks { mark.leaks.has(leak) }
+  }
+
+  var marks = List<Mark>()
+  for leak in duel.leaks() {
+    marks.push(Mark { pixel: leak.pixel, leaks: [leak], player: beneficiary(duel.picture, leak) })
+  }
+
+  Survey { picture: duel.picture, marks }
+}
