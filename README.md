@@ -13,8 +13,10 @@ It's written in Stet, whose pages are experimental. It has only been tried in Ch
 
 - **Aim** at a pixel to see what changing it would do, and **click** to change it. On a touch screen,
   tap once to aim and again to edit. With a keyboard, use the arrows (Shift goes further) and Enter.
-- **Leaks** are the single pixels that connect large areas. Each has a dot in the color of the player
-  whom it helps, and the best have letters. You can turn them off.
+- **Leaks** are the single pixels that connect large areas. Each has one mark: a red square if its
+  edit would gain Red 2 or more, a blue diamond if it would gain Blue that, and a gray dash if neither
+  would. An edit's *gain* is what it adds to a player's lead in the preview. The best leaks have
+  letters. You can turn them all off.
 - **New duel** has four pictures, endless random ones, three computer opponents and play for two.
 - **Draw** is for your own picture. Drag the buckets, and choose how late Blue pours. The link button
   copies an address that holds the whole picture.
@@ -34,7 +36,8 @@ The brief is SPEC.md. These choices were made where it's silent:
 - Paint moves a pixel a tick, and stops at ink or the other paint. Red wins a dead heat, and a bucket
   always keeps its own pixel.
 - A bucket's *reach* is what it could paint alone, and a leak changes that by 12 pixels or more. The
-  other paint may still get there first, so the list of leaks also says what each would gain.
+  other paint may still get there first, so a mark goes by its edit's gain, and not by whose reach
+  changes.
 
 ### Proved
 
@@ -49,6 +52,8 @@ These hold for every picture and every order of edits, on any call that returns:
 - A flagged leak is real. Its area is exactly the other pixels whose reach it would change, where
   reach is defined by paths and not by the flood, and there are at least 12. It's never fixed or on a
   pad.
+- Each leak that was found has one mark, even if it's a leak for both paints. The mark is a player's
+  exactly when its edit would gain that player 2 or more.
 - An edit changes just its own pixel, and passes the turn. It's refused exactly when the duel is over,
   or the pixel is fixed or on a pad. No later edit is on or beside it.
 

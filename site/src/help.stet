@@ -1,5 +1,6 @@
 // How to play, with a small flood of each paint to show the difference between them.
 import widgets/dialog
+import ./board/legend { Legend }
 import ./rules/drops { Bucket }
 import ./rules/duel { edits_each }
 import ./rules/flood { pour }
@@ -36,8 +37,9 @@ pub view Help(on.close) {
     <p>
       "A "
       <b>"leak"</b>
-      " is a pixel that would change what a bucket can reach by {large_area} pixels or more. Its mark has the color of the player whom it helps."
+      " is a pixel that would change what a bucket can reach by {large_area} pixels or more. The other paint may get there first, so its mark shows whose lead the edit would add to."
     </p>
+    <Legend/>
     <p class="muted">
       "On a touch screen, tap once to preview and again to edit. With a keyboard, go to the drawing, aim with the arrows and press Enter."
     </p>

@@ -6,6 +6,9 @@ pub const paper = "#fffaf0"
 pub const ink = "#211c33"
 pub const rule_line = "rgb(33 28 51 / 0.07)"
 
+// A middling gray, which shows on ink and on both paints.
+pub const neutral = "#757575"
+
 // The paint at a lightness from 0 to 100.
 pub fn shade(paint: Paint, lightness: F64) -> Text {
   hue = if paint == :red { 9 } else { 211 }

@@ -1,8 +1,9 @@
-// Marks the leaks, each in the color of the player whom it helps.
+// Marks the leaks, each in the color of the player who would gain by it, or else in gray.
 import browser
 import math { pi, tau }
 import ../rules/grid { Paint, Pixel, column, find, row }
 import ../rules/leaks { Leak }
+import ../rules/survey { Mark }
 import ../rules/tips { Tip }
 import ./colors
 import ./marks { draw_label }
@@ -16,9 +17,8 @@ pub fn draw_leaks(pen: Pen, scene: Scene) {
   for mark in scene.marks {
     if mark.pixel == aim {
       for leak in mark.leaks { draw_area(pen, leak) }
-    } else if mark.player is some(player) {
-      is_shared = scene.marks.count(other => other.pixel == mark.pixel) > 1
-      draw_pip(pen, mark.pixel, player, is_shared)
+    } else {
+      draw_pip(pen, mark)
     }
   }
 
@@ -29,14 +29,19 @@ pub fn draw_leaks(pen: Pen, scene: Scene) {
   }
 }
 
-// Red's pip is a square and Blue's is a diamond.
-fn draw_pip(pen: Pen, pixel: Pixel, player: Paint, is_shared: Bool) {
-  shift = if is_shared { 0.15 * leaning(player) } else { 0.0 }
+// Red's pip is a square, Blue's is a diamond, and a neutral one is a dash.
+fn draw_pip(pen: Pen, mark: Mark) {
   pen.save()
-  pen.translate(left(pixel) + 0.5 + shift, top(pixel) + 0.5)
-  if player == :blue { pen.rotate(pi / 4.0) }
-  pen.fill_style = colors.shade(player, 58.0)
-  pen.fill_rect(-0.085, -0.085, 0.17, 0.17)
+  pen.translate(left(mark.pixel) + 0.5, top(mark.pixel) + 0.5)
+  if mark.player is some(player) {
+    if player == :blue { pen.rotate(pi / 4.0) }
+    pen.fill_style = colors.shade(player, 58.0)
+    pen.fill_rect(-0.085, -0.085, 0.17, 0.17)
+  } else {
+    pen.fill_style = colors.neutral
+    pen.fill_rect(-0.11, -0.045, 0.22, 0.09)
+  }
+
   pen.restore()
 }
 

@@ -1,4 +1,5 @@
 // Each player's best leaks. Choosing one aims at it.
+import ../board/legend { Legend }
 import ../board/scene { letter }
 import ../rules/tips { Tip }
 import ./game
@@ -19,13 +20,17 @@ pub view LeakList() {
         />
       </label>
     </header>
+    if game.shows_leaks {
+      <p class="muted">"Marks show the single pixels that connect large areas."</p>
+      <Legend/>
+    }
     <p class="muted">
       if not game.shows_leaks {
         "You're finding them by eye."
       } else if game.tips.is_empty() {
         "No leak would gain anything now. Look for a shortcut that wins a race."
       } else {
-        "Dots mark the single pixels that connect large areas. These would add most to each side's lead."
+        "These would add most to each side's lead."
       }
     </p>
     <ul>

@@ -1,5 +1,5 @@
-import test_tabs { css, open_tab }
-import ../looking { click_at, figures, point_at, seen_at }
+import test_tabs { BrowserTab, css, open_tab, role }
+import ../looking { click_at, figures, point_at, seen_at, sheet, spot }
 
 with test_tabs
 
@@ -19,7 +19,7 @@ test "each player's best leaks are listed, and choosing one aims at it" {
   expect figures(tab) == ["180", "190"] and not tab.has_text(css(".leaks"), "Shuts Blue out of 71")
 }
 
-test "a leak's pixel has a pip in its paint's color, until it's fixed or the leaks are hidden" {
+test "a leak's pixel has a pip, until it's fixed or the leaks are hidden" {
   tab = open_tab("/")
 
   // The sun's rim only stops Red, and the window is too small to count.
@@ -58,4 +58,45 @@ test "a leak that would cost Red pixels has a blue mark" {
   expect figures(tab) == ["222", "349"] and seen_at(tab, 17.5, 7.5) == "B"
   point_at(tab, 17, 7)
   expect figures(tab) == ["195", "−27", "377", "+28"]
+}
+
+// The pip at a place: R, B or - for a gray one, or else a space.
+fn pip_at(tab: BrowserTab, x: F64, y: F64) -> Text {
+  (across, down) = spot(tab, x, y)
+  color = tab.color_at(sheet(), across, down)
+  if [color.r, color.g, color.b].all(level => 100 < level < 135) { return "-" }
+  seen = seen_at(tab, x, y)
+  if seen is "R" | "B" { seen } else { " " }
+}
+
+fn pips_in_row(tab: BrowserTab, y: Int) -> Text {
+  List.filled_by(28, x => pip_at(tab, F64(x) + 0.5, F64(y) + 0.5)).join("")
+}
+
+test "a leak that neither player gains by has a gray pip, on ink or on paint" {
+  tab = open_tab("/")
+  expect pips_in_row(tab, 12) == "B   -------------         --"
+  expect pip_at(tab, 16.5, 20.5) == "-" and pip_at(tab, 27.5, 13.5) == "-"
+  expect pip_at(tab, 13.5, 15.5) == " "
+}
+
+test "a leak for both paints has one pip, in the middle of its pixel" {
+  tab = open_tab("/")
+  expect [9.35, 9.5, 9.68].map(x => pip_at(tab, x, 16.5)) == [" ", "B", " "]
+  expect [8.35, 8.5, 8.68].map(x => pip_at(tab, x, 16.5)) == [" ", "B", " "]
+  expect pips_in_row(tab, 22) == "RRRBBBB   BBBBBBBBBBBBBBBBBB"
+}
+
+test "the panel and the help say what the three marks mean" {
+  tab = open_tab("/")
+  legend = "Who'd gain 2 or more: Red Blue Neither"
+  expect tab.texts(css(".leaks .legend")) == [legend]
+  for shape in ["Red square", "Blue diamond", "Gray dash"] {
+    expect tab.is_visible(role(:img, shape))
+  }
+
+  tab.click("Show leaks")
+  expect tab.count(css(".legend")) == 0
+  tab.click("How to play")
+  expect tab.texts(css(".help .legend")) == [legend]
 }

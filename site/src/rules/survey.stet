@@ -1,10 +1,9 @@
 // The marks on a picture's leaks, and whom each one's edit would help.
 import ./duel { Duel }
 import ./fill { Fill }
-import ./grid { Paint, Pixel }
+import ./grid { Paint, Pixel, pixel_count }
 import ./leaks { Leak, is_real }
 import ./picture { Picture }
-import ./tips { beneficiary }
 
 // Almost any edit wins or loses its own pixel, so it takes more than that to help a player.
 pub const least_gain = 2
@@ -42,9 +41,24 @@ pub fn Survey.of(duel: Duel) -> Survey {
     any mark in result.marks { mark.leaks.has(leak) }
   }
 
+  found = duel.leaks()
+  lead = Fill.of(duel.picture).score().lead(:red)
   var marks = List<Mark>()
-  for leak in duel.leaks() {
-    marks.push(Mark { pixel: leak.pixel, leaks: [leak], player: beneficiary(duel.picture, leak) })
+  for pixel in 0..pixel_count {
+    invariant every mark in marks { mark.pixel < pixel }
+    invariant every leak in found {
+      if leak.pixel < pixel {
+        any mark in marks { mark.leaks.has(leak) }
+      }
+    }
+
+    leaks = found.filter(leak => leak.pixel == pixel)
+    if leaks.is_empty() { continue }
+
+    // What one player gains, the other loses.
+    swing = Fill.of(duel.picture.with_flip(pixel)).score().lead(:red) - lead
+    player: Paint? = if swing.abs() < least_gain { none } else if swing > 0 { :red } else { :blue }
+    marks.push(Mark { pixel, leaks, player })
   }
 
   Survey { picture: duel.picture, marks }
