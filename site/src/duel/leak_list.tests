@@ -1,5 +1,6 @@
 import test_tabs { BrowserTab, css, open_tab, role }
-import ../looking { click_at, figures, point_at, seen_at, sheet, spot }
+import ../looking { click_at, figures, open_for_two, point_at, seen_at, sheet, spot }
+import ../rules/sketches { close_race }
 
 with test_tabs
 
@@ -99,4 +100,34 @@ test "the panel and the help say what the three marks mean" {
   expect tab.count(css(".legend")) == 0
   tab.click("How to play")
   expect tab.texts(css(".help .legend")) == [legend]
+}
+
+fn gains(tab: BrowserTab, side: Str) -> List<Text> { tab.texts(css(".leaks li .paint-{side} b")) }
+
+fn choose_first(tab: BrowserTab, side: Str) {
+  tab.click(css(".leaks li .paint-{side}", showing: gains(tab, side)[0]))
+}
+
+test "a side's first row is its best leak, even one that's only a leak for the other paint" {
+  tab = open_for_two()
+  for (x, y) in [(10, 3), (6, 16), (12, 12)] { click_at(tab, x, y) }
+  expect figures(tab) == ["294", "145"]
+  expect gains(tab, "red").first() == "+62" and gains(tab, "blue").first() == "+147"
+  choose_first(tab, "blue")
+  expect figures(tab) == ["294", "292", "+147"]
+}
+
+test "a side has a row if any marked pixel would gain it something" {
+  tab = open_tab("/")
+  for button in ["New duel", "Sailboat", "A friend", "Start"] { tab.click(button) }
+  for (x, y) in [(1, 20), (8, 10)] { click_at(tab, x, y) }
+  expect figures(tab) == ["196", "377"] and gains(tab, "blue").first() == "+13"
+}
+
+test "a row never speaks for the other side" {
+  tab = open_tab("/?picture={close_race}")
+  expect figures(tab) == ["253", "222"]
+  expect tab.texts(css(".leaks li")).first() == "A Draw (3, 11): Turns the race Red's way +105"
+  choose_first(tab, "red")
+  expect figures(tab) == ["270", "+17", "134", "−88"]
 }

@@ -45,3 +45,6 @@ pub fn speckled(seed: Int) -> Picture {
     if Picture.of(drawing, red, blue, rng.between(1, 20)) is some(picture) { return picture }
   }
 }
+
+// The code of a picture whose best edits win a race, and don't open or shut an area for the winner.
+pub const close_race = "604-393-9-00040200204000000108000800014000200004000240002000040002400020000400027b00e02f7cff4301000808204000000204002046000092040020500001050a282840416c01e803080001400020000800010001080020400000040200c03000"
