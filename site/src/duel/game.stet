@@ -8,7 +8,7 @@ import ../rules/picture { Picture }
 import ../rules/recap { recap }
 import ../rules/rival { Thought }
 import ../rules/survey { Mark, Survey }
-import ../rules/tips { best_tips }
+import ../rules/tips { Tip, best_tips }
 import ./saved { SavedDuel }
 import ./seats { Seats }
 
@@ -29,7 +29,8 @@ pub live moves = recap(@duel)
 live survey = if @shows_leaks and not @duel.is_over() { some(Survey.of(@duel)) } else { none }
 pub live marks: List<Mark> = @survey?.marks else []
 pub live leaks = @marks.flat_map(mark => mark.leaks)
-pub live tips = Paint.all.flat_map(player => best_tips(@duel.picture, @leaks, player))
+pub live tips: List<Tip> =
+  @survey.map(survey => Paint.all.flat_map(player => best_tips(survey, player))) else []
 
 // The picture as it would be after the edit that's being aimed, if that's allowed.
 pub live trial = if @aim is some(pixel) and @duel.refusal(pixel) is none {

@@ -3,6 +3,7 @@ import ./fill { Fill }
 import ./grid { Paint }
 import ./leaks { Leak }
 import ./picture { Picture }
+import ./survey { Survey, gain_of, least_gain }
 
 const tips_each = 3
 
@@ -10,18 +11,42 @@ const tips_each = 3
 pub data Tip { leak: Leak, player: Paint, gain: Int }
 
 // Erasing a leak helps its paint, and drawing one helps the other.
-pub fn beneficiary(picture: Picture, leak: Leak) -> Paint {
+fn beneficiary(picture: Picture, leak: Leak) -> Paint {
   if picture.drawing[leak.pixel] { leak.paint } else { leak.paint.other() }
 }
 
 // The player's best few leaks. Every pixel of a thin wall opens the same area, so only the one that
 // gains most is kept.
-pub fn best_tips(picture: Picture, leaks: [Leak], player: Paint) -> List<Tip> {
-  claim every tip in result { leaks.has(tip.leak) }
+pub fn best_tips(survey: Survey, player: Paint) -> List<Tip> {
+  // Each tip is one of the marked leaks, and gains the player what it says.
+  claim every tip in result {
+    any mark in survey.marks { mark.leaks.has(tip.leak) }
+  }
 
+  claim every tip in result {
+    tip.player == player
+      and tip.gain == gain_of(survey.picture, tip.leak.pixel, player)
+      and tip.gain >= least_gain
+  }
+
+  // No marked pixel would gain the player more than the first tip says.
+  claim every mark in survey.marks {
+    gain = gain_of(survey.picture, mark.pixel, player)
+    gain < least_gain or (not result.is_empty() and gain <= result[0].gain)
+  }
+
+  // The best come first, and no pixel comes twice.
+  claim result.size <= tips_each
+  claim every i in 0..result.size {
+    every j in 0..i {
+      result[j].gain >= result[i].gain and result[j].leak.pixel != result[i].leak.pixel
+    }
+  }
+
+  picture = survey.picture
   lead = Fill.of(picture).score().lead(player)
   var tips = List<Tip>()
-  for leak in leaks {
+  for leak in survey.marks.flat_map(mark => mark.leaks) {
     if beneficiary(picture, leak) != player { continue }
     gain = Fill.of(picture.with_flip(leak.pixel)).score().lead(player) - lead
     if gain > 0 { tips.push(Tip { leak, player, gain }) }

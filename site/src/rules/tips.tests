@@ -1,10 +1,9 @@
+import ./duel { Duel }
 import ./grid { at }
-import ./leaks { find_leaks }
 import ./sketches { sketch }
 
 fn summary(picture: Picture, player: Paint) -> List<(Int, Int, Int)> {
-  leaks = find_leaks(picture, :red) + find_leaks(picture, :blue)
-  best_tips(picture, leaks, player)
+  best_tips(Survey.of(Duel(picture)), player)
     .map(tip => (Int(tip.leak.pixel), Int(tip.leak.area.size), tip.gain))
 }
 
