@@ -38,6 +38,9 @@ The brief is SPEC.md. These choices were made where it's silent:
 - A bucket's *reach* is what it could paint alone, and a leak changes that by 12 pixels or more. The
   other paint may still get there first, so a mark goes by its edit's gain, and not by whose reach
   changes.
+- The list gives each side its best three leaks at most, and one row stands for pixels that open or
+  shut much the same area. If what a leak opens or shuts sounds good for the other side, its row reads
+  "Turns the race Red's way", or Blue's.
 
 ### Proved
 
@@ -54,6 +57,9 @@ These hold for every picture and every order of edits, on any call that returns:
   pad.
 - Each leak that was found has one mark, even if it's a leak for both paints. The mark is a player's
   exactly when its edit would gain that player 2 or more.
+- Each row of the list, and so each letter, is a marked leak that gains its side what it says, and at
+  least 2. If any marked pixel gains a side 2 or more, that side's first row gains as much as any does.
+  A side has three rows at most, best first, and no pixel is listed twice.
 - An edit changes just its own pixel, and passes the turn. It's refused exactly when the duel is over,
   or the pixel is fixed or on a pad. No later edit is on or beside it.
 
@@ -64,8 +70,8 @@ These hold for every picture and every order of edits, on any call that returns:
 - That no leak is missed, by comparison with a flood for every pixel.
 - All that the page shows and does: the canvas, the figures, the pointer, touch, the keys, saving and
   links. Page tests read these back in Chromium. A pen's input isn't tested.
-- The computer's play, the random pictures, the drawing tools, the choice of the best leaks, and the
-  account of each edit's gain.
+- Which leaks get a side's second and third rows, and each row's sentence.
+- The computer's play, the random pictures, the drawing tools, and the account of each edit's gain.
 
 To check it all, run `stet prove --thorough` and then `stet test --thorough --scripts`.
 

@@ -1,7 +1,7 @@
 // Marks the leaks, each in the color of the player who would gain by it, or else in gray.
 import browser
 import math { pi, tau }
-import ../rules/grid { Paint, Pixel, column, find, row }
+import ../rules/grid { column, find, row }
 import ../rules/leaks { Leak }
 import ../rules/survey { Mark }
 import ../rules/tips { Tip }
@@ -23,9 +23,7 @@ pub fn draw_leaks(pen: Pen, scene: Scene) {
   }
 
   for position, tip in scene.tips {
-    if tip.leak.pixel == aim { continue }
-    is_shared = scene.tips.count(other => other.leak.pixel == tip.leak.pixel) > 1
-    draw_tip(pen, tip, letter(position), is_shared)
+    if tip.leak.pixel != aim { draw_tip(pen, tip, letter(position)) }
   }
 }
 
@@ -45,9 +43,7 @@ fn draw_pip(pen: Pen, mark: Mark) {
   pen.restore()
 }
 
-fn draw_tip(pen: Pen, tip: Tip, label: Str, is_shared: Bool) {
-  pen.save()
-  if is_shared { pen.translate(0.4 * leaning(tip.player), 0) }
+fn draw_tip(pen: Pen, tip: Tip, label: Str) {
   pen.begin_path()
   pen.arc(left(tip.leak.pixel) + 0.5, top(tip.leak.pixel) + 0.5, 0.44, 0, tau)
   pen.fill_style = colors.deep(tip.player)
@@ -56,12 +52,6 @@ fn draw_tip(pen: Pen, tip: Tip, label: Str, is_shared: Bool) {
   pen.stroke_style = "white"
   pen.stroke()
   draw_label(pen, tip.leak.pixel, label, "white")
-  pen.restore()
-}
-
-// Which way a player's mark moves when two share a pixel.
-fn leaning(player: Paint) -> F64 {
-  if player == :red { -1.0 } else { 1.0 }
 }
 
 fn draw_area(pen: Pen, leak: Leak) {

@@ -28,7 +28,7 @@ pub live fill = Fill.of(@duel.picture)
 pub live moves = recap(@duel)
 live survey = if @shows_leaks and not @duel.is_over() { some(Survey.of(@duel)) } else { none }
 pub live marks: List<Mark> = @survey?.marks else []
-pub live leaks = @marks.flat_map(mark => mark.leaks)
+
 pub live tips: List<Tip> =
   @survey.map(survey => Paint.all.flat_map(player => best_tips(survey, player))) else []
 

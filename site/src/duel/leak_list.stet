@@ -1,6 +1,7 @@
 // Each player's best leaks. Choosing one aims at it.
 import ../board/legend { Legend }
 import ../board/scene { letter }
+import ../rules/survey { least_gain }
 import ../rules/tips { Tip }
 import ./game
 import ./wording { consequence, order, signed }
@@ -28,7 +29,7 @@ pub view LeakList() {
       if not game.shows_leaks {
         "You're finding them by eye."
       } else if game.tips.is_empty() {
-        "No leak would gain anything now. Look for a shortcut that wins a race."
+        "No leak would gain {least_gain} or more now. Look for a shortcut that wins a race."
       } else {
         "These would add most to each side's lead."
       }
@@ -50,7 +51,7 @@ view TipRow(tip: Tip, label: Str) {
     <i>"{label} "</i>
     <span>
       <span class="sr-only">"{order(game.duel, tip.leak.pixel)}: "</span>
-      "{consequence(game.duel, tip.leak)} "
+      "{consequence(game.duel, tip)} "
     </span>
     <b>{signed(tip.gain)}</b>
   </button>

@@ -12,6 +12,7 @@ test "each player's best leaks are listed, and choosing one aims at it" {
     "C Erase (22, 1): Opens 26 pixels to Red +27",
     "D Erase (7, 17): Opens 146 pixels to Blue +147",
     "E Draw (1, 12): Shuts Red out of 28 pixels +29",
+    "F Erase (26, 6): Turns the race Blue's way +27",
   ]
 
   tab.click(css(".leaks button", showing: "Shuts Blue"))
@@ -48,7 +49,10 @@ test "a listed leak has a badge on its pixel, in the color of the player whom it
 
 test "a hole for Red that only pays Blue has a blue mark" {
   tab = open_tab("/")
-  expect seen_at(tab, 21.5, 1.5) == "R" and seen_at(tab, 25.5, 5.5) == "B"
+
+  // (26, 6) has a letter, so this looks to one side of that.
+  expect seen_at(tab, 21.5, 1.5) == "R" and seen_at(tab, 25.2, 5.5) == "B"
+  expect seen_at(tab, 26.5, 5.5) == "B"
   point_at(tab, 25, 5)
   expect figures(tab) == ["180", "289", "+27"]
 }
@@ -105,13 +109,15 @@ test "the panel and the help say what the three marks mean" {
 fn gains(tab: BrowserTab, side: Str) -> List<Text> { tab.texts(css(".leaks li .paint-{side} b")) }
 
 fn choose_first(tab: BrowserTab, side: Str) {
-  tab.click(css(".leaks li .paint-{side}", showing: gains(tab, side)[0]))
+  rows = ".leaks li .paint-{side}"
+  tab.click(css(rows, text: tab.texts(css(rows))[0]))
 }
 
 test "a side's first row is its best leak, even one that's only a leak for the other paint" {
   tab = open_for_two()
   for (x, y) in [(10, 3), (6, 16), (12, 12)] { click_at(tab, x, y) }
   expect figures(tab) == ["294", "145"]
+  expect seen_at(tab, 27.5, 22.5) == "B"
   expect gains(tab, "red").first() == "+62" and gains(tab, "blue").first() == "+147"
   choose_first(tab, "blue")
   expect figures(tab) == ["294", "292", "+147"]
@@ -130,4 +136,11 @@ test "a row never speaks for the other side" {
   expect tab.texts(css(".leaks li")).first() == "A Draw (3, 11): Turns the race Red's way +105"
   choose_first(tab, "red")
   expect figures(tab) == ["270", "+17", "134", "−88"]
+}
+
+test "the panel says so when no leak would gain anything" {
+  tab = open_tab("/")
+  for button in ["Draw", "Clear", "New duel", "Your drawing", "Start"] { tab.click(button) }
+  expect tab.count(css(".leaks li")) == 0
+  expect tab.has_text(css(".leaks"), "No leak would gain 2 or more now.")
 }

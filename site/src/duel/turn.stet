@@ -34,7 +34,7 @@ fn advice() -> Text {
 fn advice_at(pixel: Pixel) -> Text {
   if game.duel.refusal(pixel) is some(refusal) { return excuse(refusal) }
   outlook = forecast(game.trial_fill.score())
-  aimed = game.leaks.filter(leak => leak.pixel == pixel)
+  aimed = game.marks.filter(mark => mark.pixel == pixel).flat_map(mark => mark.leaks)
   if aimed.is_empty() or not aimed.all(leak => is_moot(leak)) { return outlook }
   "{outlook} {aimed[0].paint.title} is blocked by paint anyway."
 }

@@ -2,8 +2,8 @@
 import ../rules/duel { Duel, Refusal }
 import ../rules/fill { Score }
 import ../rules/grid { Pixel, column, row }
-import ../rules/leaks { Leak }
 import ../rules/recap { Move }
+import ../rules/tips { Tip, speaks_for }
 import ./seats { Seats }
 
 pub fn signed(number: Int) -> Text {
@@ -17,8 +17,11 @@ pub fn order(duel: Duel, pixel: Pixel) -> Text {
   "{if duel.picture.drawing[pixel] { "Erase" } else { "Draw" }} {place(pixel)}"
 }
 
-pub fn consequence(duel: Duel, leak: Leak) -> Text {
-  if duel.picture.drawing[leak.pixel] {
+pub fn consequence(duel: Duel, tip: Tip) -> Text {
+  leak = tip.leak
+  if speaks_for(duel.picture, leak) != tip.player {
+    "Turns the race {tip.player.title}'s way"
+  } else if duel.picture.drawing[leak.pixel] {
     "Opens {leak.area.size} pixels to {leak.paint.title}"
   } else {
     "Shuts {leak.paint.title} out of {leak.area.size} pixels"

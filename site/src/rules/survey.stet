@@ -14,8 +14,9 @@ pub spec fn gain_of(picture: Picture, pixel: Pixel, player: Paint) -> Int {
   Fill.of(picture.with_flip(pixel)).score().lead(player) - Fill.of(picture).score().lead(player)
 }
 
-// A pixel that's a leak for one paint or for both. A neutral mark has no player.
-pub data Mark { pixel: Pixel, leaks: List<Leak>, player: Paint? }
+// A pixel that's a leak for one paint or for both. A neutral mark has no player, and `gain` is
+// what its edit would add to one side's lead.
+pub data Mark { pixel: Pixel, leaks: List<Leak>, player: Paint?, gain: Int }
 
 pub type Survey { pub readonly picture: Picture, pub readonly marks: List<Mark> }
   // Each mark is on a real leak.
@@ -28,6 +29,9 @@ pub type Survey { pub readonly picture: Picture, pub readonly marks: List<Mark> 
     every player: Paint {
       (mark.player == player) == (gain_of(@picture, mark.pixel, player) >= least_gain)
     }
+  }
+  claim every mark in @marks {
+    if mark.player is some(player) { mark.gain == gain_of(@picture, mark.pixel, player) }
   }
   // No pixel has two marks.
   claim every i in 0..@marks.size {
@@ -58,7 +62,7 @@ pub fn Survey.of(duel: Duel) -> Survey {
     // What one player gains, the other loses.
     swing = Fill.of(duel.picture.with_flip(pixel)).score().lead(:red) - lead
     player: Paint? = if swing.abs() < least_gain { none } else if swing > 0 { :red } else { :blue }
-    marks.push(Mark { pixel, leaks, player })
+    marks.push(Mark { pixel, leaks, player, gain: swing.abs() })
   }
 
   Survey { picture: duel.picture, marks }

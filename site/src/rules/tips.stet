@@ -1,17 +1,17 @@
 // Picks out the leaks that are worth a player's attention.
-import ./fill { Fill }
 import ./grid { Paint }
 import ./leaks { Leak }
 import ./picture { Picture }
-import ./survey { Survey, gain_of, least_gain }
+import ./survey { Mark, Survey, gain_of, least_gain }
 
 const tips_each = 3
 
 // A leak, the player whom it helps, and how much it would add to their lead.
 pub data Tip { leak: Leak, player: Paint, gain: Int }
 
-// Erasing a leak helps its paint, and drawing one helps the other.
-fn beneficiary(picture: Picture, leak: Leak) -> Paint {
+// Whom a leak sounds good for: its paint if it opens an area, and the other if it shuts one. The
+// race may go the other way.
+pub fn speaks_for(picture: Picture, leak: Leak) -> Paint {
   if picture.drawing[leak.pixel] { leak.paint } else { leak.paint.other() }
 }
 
@@ -44,21 +44,59 @@ pub fn best_tips(survey: Survey, player: Paint) -> List<Tip> {
   }
 
   picture = survey.picture
-  lead = Fill.of(picture).score().lead(player)
-  var tips = List<Tip>()
-  for leak in survey.marks.flat_map(mark => mark.leaks) {
-    if beneficiary(picture, leak) != player { continue }
-    gain = Fill.of(picture.with_flip(leak.pixel)).score().lead(player) - lead
-    if gain > 0 { tips.push(Tip { leak, player, gain }) }
-  }
+  helpful = survey.marks.filter(mark => mark.player == player)
+  spec unsorted = helpful
+  ranked = helpful.sorted_by(mark => rank(picture, mark))
+  proof permutation_distinct(unsorted, ranked, mark => mark.pixel)
+  kept = thinned(picture, ranked)
+  prove every mark in kept { survey.marks.has(mark) and mark.player == player }
+  kept.map(mark => Tip { leak: main_leak(picture, mark), player, gain: mark.gain })
+}
 
-  var kept = List<Tip>()
-  for tip in tips.sorted_by(tip => -tip.gain) {
-    is_new = not kept.any(other => is_same_area(other.leak, tip.leak))
-    if is_new and kept.size < tips_each { kept.push(tip) }
+// The first few marks, without any that's like an earlier one.
+fn thinned(picture: Picture, ranked: [Mark]) -> List<Mark> {
+  proved require is_ranked(ranked)
+  claim is_ranked(result) and result.size <= tips_each
+  claim result.first() == ranked.first()
+  claim every mark in result { ranked.has(mark) }
+
+  var kept = List<Mark>()
+  for done, mark in ranked {
+    invariant kept.first() == ranked[..done].first()
+    invariant every other in kept { ranked[..done].has(other) }
+    invariant is_ranked(kept)
+
+    if kept.size < tips_each and not kept.any(other => are_alike(picture, other, mark)) {
+      kept.push(mark)
+    }
   }
 
   kept
+}
+
+spec fn is_ranked(marks: [Mark]) -> Bool {
+  every i in 0..marks.size {
+    every j in 0..i {
+      marks[j].gain >= marks[i].gain and marks[j].pixel != marks[i].pixel
+    }
+  }
+}
+
+// The leak that a mark's tip tells of, which speaks for its player if either one does.
+fn main_leak(picture: Picture, mark: Mark) -> Leak {
+  mark.leaks.first_where(leak => speaks_for(picture, leak) == mark.player) else mark.leaks[0]
+}
+
+// Among equal gains, a leak that speaks for its player comes first, and then one of Red's paint.
+fn rank(picture: Picture, mark: Mark) -> (Int, Bool, Int) {
+  leak = main_leak(picture, mark)
+  (-mark.gain, speaks_for(picture, leak) != mark.player, Int(leak.paint))
+}
+
+// One of the two opens or shuts the area that the other's tip tells of.
+fn are_alike(picture: Picture, a: Mark, b: Mark) -> Bool {
+  a.leaks.any(leak => is_same_area(leak, main_leak(picture, b)))
+    or b.leaks.any(leak => is_same_area(leak, main_leak(picture, a)))
 }
 
 // The pixels along a narrow passage each cut off a slightly different area, so those count as one.
