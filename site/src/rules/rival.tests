@@ -1,7 +1,9 @@
+import ./code { decode }
 import ./doodle { doodle }
+import ./fill { Score }
 import ./grid { Drawing, at }
 import ./picture { Picture }
-import ./sketches { sketch }
+import ./sketches { close_race, sketch }
 
 fn decide(duel: Duel, level: Level, luck: Size = 0) -> Pixel? {
   var thought = Thought(duel, level, luck)
@@ -38,4 +40,12 @@ test "the rival has an edit to make even on a blank or a solid sheet" {
   drawing: Drawing = [each(false, true); pixel_count]
   picture = Picture.of(drawing, at(0, 0), at(27, 27), 1) else panic("refused")
   _ = red_lead(picture, :doodler, :inker)
+}
+
+test "the Inker and the Master find a last edit that wins from open paper" {
+  var duel = Duel(decode(close_race) else panic("refused"))
+  places = [(8, 22), (12, 18), (14, 16), (12, 13), (14, 12), (6, 22), (8, 24), (7, 11), (18, 1)]
+  for (x, y) in places { expect duel.play(at(x - 1, y - 1)) }
+  expect decide(duel, each(Level.inker, Level.master)) == at(13, 13)
+  expect duel.play(at(13, 13)) and Fill.of(duel.picture).score() == Score { red: 242, blue: 305 }
 }
