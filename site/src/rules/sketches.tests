@@ -36,9 +36,9 @@ fn place_of(mark: u8, rows: [Str]) -> Pixel {
 }
 
 // A picture of random specks.
-pub fn speckled(seed: Int) -> Picture {
+pub fn speckled(seed: Int, least_ink: F64 = 0.2, ink_spread: F64 = 0.4) -> Picture {
   var rng = random.new(seed), drawing: Drawing = [false; pixel_count]
-  density = 0.2 + rng.float() * 0.4
+  density = least_ink + rng.float() * ink_spread
   for pixel in 0..pixel_count { drawing[pixel] = rng.chance(density) }
   loop {
     (red, blue) = (rng.below(pixel_count), rng.below(pixel_count))
