@@ -41,6 +41,9 @@ The brief is SPEC.md. These choices were made where it's silent:
 - The list gives each side its best three leaks at most, and one row stands for pixels that open or
   shut much the same area. If what a leak opens or shuts sounds good for the other side, its row reads
   "Turns the race Red's way", or Blue's.
+- The Inker tries every allowed edit and makes the one that gains most, or on a tie the first in reading
+  order. So does the Master on the duel's last edit. Before that, it plays a few promising edits out to
+  the end. The Doodler picks one of those few at random.
 
 ### Proved
 
@@ -62,6 +65,8 @@ These hold for every picture and every order of edits, on any call that returns:
   A side has three rows at most, best first, and no pixel is listed twice.
 - An edit changes just its own pixel, and passes the turn. It's refused exactly when the duel is over,
   or the pixel is fixed or on a pad. No later edit is on or beside it.
+- Once the Inker has finished thinking, the edit that it chooses is allowed, and no allowed edit gains
+  more. The same goes for the Master on the duel's last edit.
 
 ### Only tested
 
@@ -71,7 +76,9 @@ These hold for every picture and every order of edits, on any call that returns:
 - All that the page shows and does: the canvas, the figures, the pointer, touch, the keys, saving and
   links. Page tests read these back in Chromium. A pen's input isn't tested.
 - Which leaks get a side's second and third rows, and each row's sentence.
-- The computer's play, the random pictures, the drawing tools, and the account of each edit's gain.
+- That the page lets the computer finish thinking and then makes its edit, and how the Doodler and the
+  Master choose their other edits.
+- The random pictures, the drawing tools, and the account of each edit's gain.
 
 To check it all, run `stet prove --thorough` and then `stet test --thorough --scripts`.
 

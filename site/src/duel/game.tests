@@ -1,5 +1,6 @@
 import test_tabs { BrowserTab, becomes_true, css, open_tab, wait }
 import ../looking { click_at, figures, point_at, sheet, turn }
+import ../rules/sketches { close_race }
 
 with test_tabs
 
@@ -65,4 +66,18 @@ test "a leak that the other paint blocks is explained" {
   expect turn(tab).ends_with("Red is blocked by paint anyway.")
   point_at(tab, 21, 0)
   expect turn(tab) == "Your turn / Blue would lead by 55."
+}
+
+test "the Inker wins a duel with its last edit" {
+  set_time_limit(120s)
+  tab = open_tab("/?picture={close_race}")
+  tab.set_frame_rate(10)
+  for (x, y) in [(7, 21), (13, 15), (13, 11), (7, 23), (17, 0)] {
+    click_at(tab, x, y)
+    wait(1500ms)
+  }
+
+  tab.click("Skip to the end")
+  expect figures(tab) == ["242", "305"]
+  expect tab.texts(css(".result h2")) == ["The Inker wins by 63 pixels"]
 }

@@ -83,3 +83,9 @@ pub fn Fill.score_at(self, tick: Int) -> Score {
 }
 
 pub fn Fill.score(self) -> Score { @score_at(@last_tick) }
+
+// What changing the pixel would add to the player's lead in the preview.
+pub spec fn gain_of(picture: Picture, pixel: Pixel, player: Paint) -> Int {
+  if picture.is_pad(pixel) { return 0 }
+  Fill.of(picture.with_flip(pixel)).score().lead(player) - Fill.of(picture).score().lead(player)
+}

@@ -1,7 +1,8 @@
 // The computer's choice of pixel. It thinks a little at a time, so that the page stays lively.
-import ./duel { Duel }
+import ./duel { Duel, edit_count }
 import ./fill { Fill }
 import ./grid { Paint, Pixel, neighbors, pixel_count }
+import ./search { Search, is_best }
 
 pub table Level | title: Str {
   doodler       | "Doodler"
@@ -21,7 +22,7 @@ pub fn options(duel: Duel) -> List<Option> {
   var found = List<Option>()
   for pixel in 0..pixel_count {
     if duel.refusal(pixel) is not none { continue }
-    if found.is_empty() or could_matter(duel, fill, pixel) {
+    if found.is_empty() or is_promising(duel, fill, pixel) {
       found.push(Option { pixel, lead: Fill.of(duel.picture.with_flip(pixel)).score().lead(paint) })
     }
   }
@@ -29,8 +30,9 @@ pub fn options(duel: Duel) -> List<Option> {
   found.sorted_by(option => -option.lead)
 }
 
-// Paint flows around a lone dot, and never finds a hole that it doesn't touch.
-fn could_matter(duel: Duel, fill: Fill, pixel: Pixel) -> Bool {
+// A quick guess, which leaves out lone dots. Those seldom gain much, but can, so the best edit
+// takes a Search.
+fn is_promising(duel: Duel, fill: Fill, pixel: Pixel) -> Bool {
   around = neighbors(:blue, pixel)
   if duel.picture.drawing[pixel] { return around.any(next => fill.owner(next) is not none) }
   fill.owner(pixel) is not none and around.any(next => duel.picture.drawing[next])
@@ -49,20 +51,29 @@ fn shortlist(duel: Duel) -> List<Pixel> {
 // How the duel might go on after an edit.
 data Future { pixel: Pixel, duel: Duel }
 
-pub type Thought { paint: Paint, futures: List<Future> }
+pub type Thought { paint: Paint, futures: List<Future> = [], search: Search? = none }
 
-// The Doodler takes any fair edit, as `luck` has it, and the Inker takes the one that gains most
-// now. The Master plays each of the best few out to the end, as if both players were Inkers.
+// The Inker takes the edit that gains most now, and so does the Master when no other will follow.
+// Until then the Master plays each of the best few out to the end, with both players taking their
+// first option. The Doodler takes any fair edit, as `luck` has it.
 pub fn Thought.new(duel: Duel, level: Level, luck: Size) -> Thought {
-  paint = duel.turn() else return Thought { paint: :red, futures: [] }
-  best = shortlist(duel)
-  pixels: List<Pixel> = match level {
-    :doodler => [best[luck % best.size]]
-    :inker => [best[0]]
-    :master => best
+  claim if level == :inker or (level == :master and duel.edits.size == edit_count - 1) {
+    duel.is_over() or result.seeks_best(duel)
   }
 
+  paint = duel.turn() else return Thought { paint: :red }
+  is_last_edit = duel.edits.size == edit_count - 1
+  if level == :inker or (level == :master and is_last_edit) {
+    return Thought { paint, search: Search.of(duel) }
+  }
+
+  best = shortlist(duel)
+  pixels: List<Pixel> = if level == :doodler { [best[luck % best.size]] } else { best }
   Thought { paint, futures: pixels.map(pixel => Future { pixel, duel: after(duel, pixel) }) }
+}
+
+spec fn Thought.seeks_best(self, duel: Duel) -> Bool {
+  @search is some(search) and identical(search.duel, duel)
 }
 
 fn after(take duel: Duel, pixel: Pixel) -> Duel {
@@ -71,11 +82,15 @@ fn after(take duel: Duel, pixel: Pixel) -> Duel {
 }
 
 pub fn Thought.is_done(self) -> Bool {
+  if @search is some(search) { return search.is_done() }
   @futures.size <= 1 or @futures.all(future => future.duel.is_over())
 }
 
-// Looks one edit further ahead in one future.
+// Tries a few more pixels, or looks one edit further ahead in one future.
 pub fn Thought.go_on(edit self) {
+  claim if old @search is some(search) { @seeks_best(search.duel) }
+
+  if edit @search is some(search) { return search.go_on() }
   index = @futures.find_where(future => not future.duel.is_over()) else return
   edit future = @futures[index]
   future.duel = after(future.duel, options(future.duel)[0].pixel)
@@ -83,5 +98,10 @@ pub fn Thought.go_on(edit self) {
 
 // Returns none if the duel was already over.
 pub fn Thought.choice(self) -> Pixel? {
+  claim if @is_done() and @search is some(search) and result is some(pixel) {
+    is_best(search.duel, pixel)
+  }
+
+  if @search is some(search) { return search.best() }
   @futures.min_by(future => -Fill.of(future.duel.picture).score().lead(@paint))?.pixel
 }

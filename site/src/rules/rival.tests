@@ -84,3 +84,13 @@ test "no allowed edit beats the Inker's, or the Master's last of the duel" (seed
     expect lead_if_played(duel, decide(duel, :master) else panic("there's no choice")) == best
   }
 }
+
+test "the Inker thinks a little at a time" {
+  var thought = Thought(Duel(doodle(1)), :inker, 0), steps = 0
+  while not thought.is_done() {
+    thought.go_on()
+    steps += 1
+  }
+
+  expect steps >= 7
+}

@@ -1,18 +1,12 @@
 // The marks on a picture's leaks, and whom each one's edit would help.
 import ./duel { Duel }
-import ./fill { Fill }
+import ./fill { Fill, gain_of }
 import ./grid { Paint, Pixel, pixel_count }
 import ./leaks { Leak, is_real }
 import ./picture { Picture }
 
 // Almost any edit wins or loses its own pixel, so it takes more than that to help a player.
 pub const least_gain = 2
-
-// What changing the pixel would add to the player's lead in the preview.
-pub spec fn gain_of(picture: Picture, pixel: Pixel, player: Paint) -> Int {
-  if picture.is_pad(pixel) { return 0 }
-  Fill.of(picture.with_flip(pixel)).score().lead(player) - Fill.of(picture).score().lead(player)
-}
 
 // A pixel that's a leak for one paint or for both. A neutral mark has no player, and `gain` is
 // what its edit would add to one side's lead.

@@ -1,8 +1,9 @@
 // Picks out the leaks that are worth a player's attention.
+import ./fill { gain_of }
 import ./grid { Paint }
 import ./leaks { Leak }
 import ./picture { Picture }
-import ./survey { Mark, Survey, gain_of, least_gain }
+import ./survey { Mark, Survey, least_gain }
 
 const tips_each = 3
 
