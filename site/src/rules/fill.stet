@@ -55,7 +55,11 @@ pub fn Score.of(self, paint: Paint) -> Size {
   if paint == :red { @red } else { @blue }
 }
 
-pub fn Score.lead(self, paint: Paint) -> Int { Int(@of(paint)) - @of(paint.other()) }
+pub fn Score.lead(self, paint: Paint) -> Int {
+  claim result == if paint == :red { @red - @blue } else { @blue - @red }
+
+  Int(@of(paint)) - @of(paint.other())
+}
 
 // Returns none for a draw.
 pub fn Score.winner(self) -> Paint? {
@@ -82,7 +86,12 @@ pub fn Fill.score_at(self, tick: Int) -> Score {
   score
 }
 
-pub fn Fill.score(self) -> Score { @score_at(@last_tick) }
+pub fn Fill.score(self) -> Score {
+  claim result.red == range_list(0, pixel_count).count(pixel => @owner(pixel) == Paint.red)
+  claim result.blue == range_list(0, pixel_count).count(pixel => @owner(pixel) == Paint.blue)
+
+  @score_at(@last_tick)
+}
 
 // What changing the pixel would add to the player's lead in the preview.
 pub spec fn gain_of(picture: Picture, pixel: Pixel, player: Paint) -> Int {

@@ -98,9 +98,7 @@ pub fn Thought.go_on(edit self) {
 
 // Returns none if the duel was already over.
 pub fn Thought.choice(self) -> Pixel? {
-  claim if @is_done() and @search is some(search) and result is some(pixel) {
-    is_best(search.duel, pixel)
-  }
+  claim if @is_done() and @search is some(search) { is_best(search.duel, result) }
 
   if @search is some(search) { return search.best() }
   @futures.min_by(future => -Fill.of(future.duel.picture).score().lead(@paint))?.pixel

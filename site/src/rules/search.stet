@@ -7,9 +7,12 @@ import ./grid { Paint, Pixel, pixel_count, side }
 // Each pixel costs a flood, so they're tried a few rows at a time.
 const pixels_a_step = 4 * side
 
-// The edit is allowed, and no allowed edit would gain more for the player whose turn it is.
-pub spec fn is_best(duel: Duel, pixel: Pixel) -> Bool {
-  duel.turn() is some(player) and duel.refusal(pixel) is none and every other: Pixel {
+// The edit is allowed, and no allowed edit would gain more for the player whose turn it is. There's
+// only no choice if no edit is allowed.
+pub spec fn is_best(duel: Duel, choice: Pixel?) -> Bool {
+  pixel = choice else return every other: Pixel { duel.refusal(other) is not none }
+  player = duel.turn() else return false
+  duel.refusal(pixel) is none and every other: Pixel {
     if duel.refusal(other) is none {
       gain_of(duel.picture, other, player) <= gain_of(duel.picture, pixel, player)
     }
@@ -69,13 +72,7 @@ pub fn Search.go_on(edit self) {
 }
 
 pub fn Search.best(self) -> Pixel? {
-  claim if @is_done() {
-    if result is some(pixel) {
-      is_best(@duel, pixel)
-    } else {
-      every pixel: Pixel { @duel.refusal(pixel) is not none }
-    }
-  }
+  claim if @is_done() { is_best(@duel, result) }
 
   @leader?.pixel
 }
