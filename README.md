@@ -86,7 +86,7 @@ To check it all, run `stet prove --thorough` and then `stet test --thorough --sc
 
 | In site/src | What's there |
 |-|-|
-| rules/ | The game, with no vars or views. Start at drops.stet, which states the paints' rules, then flood, leaks and duel |
+| rules/ | The game, with no vars or views. Start at drops.stet, which states the paints' rules, then flood, leaks and duel. The marks come from survey, the list from tips, and the computer's edits from rival and search |
 | board/ | Draws a scene on a canvas |
 | duel/ | The duel's state, its race and its panels |
 | studio/ | The screen for drawing |

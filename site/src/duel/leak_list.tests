@@ -78,11 +78,13 @@ fn pips_in_row(tab: BrowserTab, y: Int) -> Text {
   List.filled_by(28, x => pip_at(tab, F64(x) + 0.5, F64(y) + 0.5)).join("")
 }
 
-test "a leak that neither player gains by has a gray pip, on ink or on paint" {
+test "a leak that neither player gains by has a gray pip, on ink or on either paint" {
   tab = open_tab("/")
   expect pips_in_row(tab, 12) == "B   -------------         --"
   expect pip_at(tab, 16.5, 20.5) == "-" and pip_at(tab, 27.5, 13.5) == "-"
   expect pip_at(tab, 13.5, 15.5) == " "
+  tab.visit("/?picture={close_race}")
+  expect pip_at(tab, 9.5, 12.5) == "-" and seen_at(tab, 9.5, 12.2) == "r"
 }
 
 test "a leak for both paints has one pip, in the middle of its pixel" {

@@ -102,6 +102,7 @@ fn are_alike(picture: Picture, a: Mark, b: Mark) -> Bool {
 
 // The pixels along a narrow passage each cut off a slightly different area, so those count as one.
 fn is_same_area(a: Leak, b: Leak) -> Bool {
+  if a.paint != b.paint { return false }
   shared = a.area.count(pixel => b.area.has(pixel))
-  a.paint == b.paint and 4 * shared >= 3 * max(a.area.size, b.area.size)
+  4 * shared >= 3 * max(a.area.size, b.area.size)
 }
