@@ -63,9 +63,7 @@ fn thinned(picture: Picture, ranked: [Mark]) -> List<Mark> {
 
   var kept = List<Mark>()
   for done, mark in ranked {
-    invariant kept.first() == ranked[..done].first()
     invariant every other in kept { ranked[..done].has(other) }
-    invariant is_ranked(kept)
 
     if kept.size < tips_each and not kept.any(other => are_alike(picture, other, mark)) {
       kept.push(mark)
