@@ -9,6 +9,8 @@ pub type Fill { pub readonly drops: Drops, pub readonly last_tick: Int }
   claim every pixel: Pixel {
     if @drops[pixel] is some(drop) { drop.tick <= @last_tick }
   }
+  // The race doesn't run on after its last drop.
+  claim any pixel: Pixel { @drops[pixel] is some(drop) and drop.tick == @last_tick }
 
 pub fn Fill.of(picture: Picture) -> Fill {
   spec buckets = [picture.bucket(:red), picture.bucket(:blue)]
@@ -27,7 +29,10 @@ pub fn Fill.of(picture: Picture) -> Fill {
   proof stays_in_reach(picture.drawing, buckets, picture.bucket(:red), drops)
   proof stays_in_reach(picture.drawing, buckets, picture.bucket(:blue), drops)
   var last_tick = 0
+  prove drops[picture.red] is some(drop) and drop.tick == 0
   for pixel in 0..pixel_count {
+    invariant any last: Pixel { drops[last] is some(drop) and drop.tick == last_tick }
+
     if drops[pixel] is some(drop) { last_tick = max(last_tick, drop.tick) }
   }
 
@@ -35,7 +40,11 @@ pub fn Fill.of(picture: Picture) -> Fill {
 }
 
 // Who ends up with the pixel, which is what the preview shows.
-pub fn Fill.owner(self, pixel: Pixel) -> Paint? { @drops[pixel]?.paint }
+pub fn Fill.owner(self, pixel: Pixel) -> Paint? {
+  claim if @drops[pixel] is some(drop) { result == drop.paint } else { result is none }
+
+  @drops[pixel]?.paint
+}
 
 // What's on the pixel partway through the race. The canvas and the score both go by this.
 pub fn Fill.drop_at(self, pixel: Pixel, tick: Int) -> Drop? {
@@ -43,15 +52,32 @@ pub fn Fill.drop_at(self, pixel: Pixel, tick: Int) -> Drop? {
   claim result is none or result?.paint == @owner(pixel)
   claim if tick >= @last_tick { result?.paint == @owner(pixel) }
 
+  // Paint is there from its own tick on, and never before.
+  claim if @drops[pixel] is some(drop) and tick >= drop.tick {
+    result == drop
+  } else {
+    result is none
+  }
+
   drop = try @drops[pixel]
   if drop.tick <= tick { drop } else { none }
 }
 
-pub fn Fill.owner_at(self, pixel: Pixel, tick: Int) -> Paint? { @drop_at(pixel, tick)?.paint }
+pub fn Fill.owner_at(self, pixel: Pixel, tick: Int) -> Paint? {
+  claim if @drops[pixel] is some(drop) and tick >= drop.tick {
+    result == drop.paint
+  } else {
+    result is none
+  }
+
+  @drop_at(pixel, tick)?.paint
+}
 
 pub data Score { red: Size, blue: Size }
 
 pub fn Score.of(self, paint: Paint) -> Size {
+  claim (paint == :red and result == @red) or (paint == :blue and result == @blue)
+
   if paint == :red { @red } else { @blue }
 }
 
@@ -63,6 +89,9 @@ pub fn Score.lead(self, paint: Paint) -> Int {
 
 // Returns none for a draw.
 pub fn Score.winner(self) -> Paint? {
+  claim every paint: Paint { (result == paint) == (@lead(paint) > 0) }
+  claim (result is none) == (@red == @blue)
+
   if @red == @blue { none } else if @red > @blue { :red } else { :blue }
 }
 
@@ -91,6 +120,17 @@ pub fn Fill.score(self) -> Score {
   claim result.blue == range_list(0, pixel_count).count(pixel => @owner(pixel) == Paint.blue)
 
   @score_at(@last_tick)
+}
+
+// Whoever ends up with more pixels wins, and it's only a draw if both have as many.
+pub proof fn most_pixels_win(fill: Fill) {
+  spec red = range_list(0, pixel_count).count(pixel => fill.owner(pixel) == Paint.red)
+  spec blue = range_list(0, pixel_count).count(pixel => fill.owner(pixel) == Paint.blue)
+  claim match fill.score().winner() {
+    some(:red) => red > blue
+    some(:blue) => blue > red
+    none => red == blue
+  }
 }
 
 // What changing the pixel would add to the player's lead in the preview.
