@@ -5,7 +5,8 @@ pub const max_delay = 20
 
 pub type Delay = Int where 0 <= it <= max_delay
 
-pub data Bucket { paint: Paint, pixel: Pixel, delay: Delay = 0 }
+// Only Blue ever has to wait.
+pub data Bucket { paint: Paint, pixel: Pixel, delay: Delay = 0 } where paint == :blue or delay == 0
 
 // Which paint took a pixel, and at which tick of the race.
 pub data Drop { paint: Paint, tick: Int }
@@ -16,6 +17,12 @@ pub type Drops = [Drop?; pixel_count]
 pub spec fn are_apart(buckets: [Bucket]) -> Bool {
   every i in 0..buckets.size {
     every j in 0..i { buckets[i].pixel != buckets[j].pixel }
+  }
+}
+
+pub spec fn has_red_first(buckets: [Bucket]) -> Bool {
+  every i in 0..buckets.size {
+    every j in 0..i { buckets[j].paint == :red or buckets[i].paint == :blue }
   }
 }
 
@@ -58,6 +65,20 @@ pub spec fn has_spread(drawing: Drawing, drops: Drops, pixel: Pixel) -> Bool {
   if drops[pixel] is some(drop) {
     every next: Pixel {
       if touches(drop.paint, pixel, next) and not drawing[next] { drops[next] is not none }
+    }
+  }
+}
+
+// This pixel's paint is at each neighbor a tick later, so whatever took that neighbor was there at
+// least as soon. In a dead heat with Red, it's Red. Only a bucket keeps its pixel without a race.
+pub spec fn yields_only_to_first(buckets: [Bucket], drops: Drops, pixel: Pixel) -> Bool {
+  if drops[pixel] is some(drop) {
+    every next: Pixel {
+      if touches(drop.paint, pixel, next) and drops[next] is some(taken) {
+        is_source(buckets, next)
+          or taken.tick < drop.tick + 1
+          or (taken.tick == drop.tick + 1 and (taken.paint == :red or drop.paint == :blue))
+      }
     }
   }
 }

@@ -1,5 +1,7 @@
 // The race between a picture's two paints, from its first tick to its last.
-import ./drops { Drop, Drops, has_spread, never_crosses_ink, obeys_adjacency, starts_at }
+import ./drops {
+  Drop, Drops, has_spread, never_crosses_ink, obeys_adjacency, starts_at, yields_only_to_first,
+}
 import ./flood { pour }
 import ./grid { Paint, Pixel, pixel_count }
 import ./picture { Picture }
@@ -17,6 +19,9 @@ pub fn Fill.of(picture: Picture) -> Fill {
   claim never_crosses_ink(picture.drawing, result.drops)
   claim starts_at(buckets, result.drops) and obeys_adjacency(buckets, result.drops)
   claim every pixel: Pixel { has_spread(picture.drawing, result.drops, pixel) }
+
+  // The paint that arrives first gets a pixel, and Red wins a dead heat.
+  claim every pixel: Pixel { yields_only_to_first(buckets, result.drops, pixel) }
 
   // No paint ever turns up in a place that's sealed off from its bucket.
   claim every pixel: Pixel {

@@ -33,6 +33,11 @@ pub fn Picture.of(drawing: Drawing, red: Pixel, blue: Pixel, delay: Delay) -> Pi
 
 pub fn Picture.bucket(self, paint: Paint) -> Bucket {
   claim result.paint == paint and (result.delay > 0) == (paint == :blue)
+  claim if paint == :red {
+    result.pixel == @red
+  } else {
+    result.pixel == @blue and result.delay == @delay
+  }
 
   match paint {
     :red => Bucket { paint, pixel: @red }
