@@ -4,6 +4,7 @@ import ./drops {
 }
 import ./flood { pour }
 import ./grid { Paint, Pixel, pixel_count }
+import ./one_fill { obeys_every_rule }
 import ./picture { Picture }
 import ./reach { can_reach, stays_in_reach }
 
@@ -22,6 +23,9 @@ pub fn Fill.of(picture: Picture) -> Fill {
 
   // The paint that arrives first gets a pixel, and Red wins a dead heat.
   claim every pixel: Pixel { yields_only_to_first(buckets, result.drops, pixel) }
+
+  // Those are all the rules, and no other fill obeys them.
+  claim obeys_every_rule(picture.drawing, buckets, result.drops)
 
   // No paint ever turns up in a place that's sealed off from its bucket.
   claim every pixel: Pixel {
