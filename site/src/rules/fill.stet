@@ -34,6 +34,9 @@ pub fn Fill.of(picture: Picture) -> Fill {
     }
   }
 
+  claim terminates
+  claim never panics
+
   drops = pour(picture.drawing, [picture.bucket(:red), picture.bucket(:blue)])
   proof stays_in_reach(picture.drawing, buckets, picture.bucket(:red), drops)
   proof stays_in_reach(picture.drawing, buckets, picture.bucket(:blue), drops)

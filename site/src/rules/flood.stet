@@ -5,6 +5,8 @@ import ./drops {
 }
 import ./grid { Drawing, Pixel, neighbors, pixel_count }
 
+const most_ticks = max_delay + 1 + pixel_count
+
 // Each paint moves one step a tick from the time that it's poured, and stops at ink or other paint.
 // A bucket always keeps its own pixel, and Red wins a dead heat.
 pub fn pour(drawing: Drawing, buckets: [Bucket]) -> Drops {
@@ -16,6 +18,8 @@ pub fn pour(drawing: Drawing, buckets: [Bucket]) -> Drops {
   claim obeys_adjacency(buckets, result)
   claim every pixel: Pixel { has_spread(drawing, result, pixel) }
   claim every pixel: Pixel { yields_only_to_first(buckets, result, pixel) }
+  claim terminates
+  claim never panics
 
   var drops = set_out(buckets)
   var wet = List<Pixel>(), tick = 0
@@ -30,6 +34,11 @@ pub fn pour(drawing: Drawing, buckets: [Bucket]) -> Drops {
     invariant tick >= 0 and (tick > 0 or wet.is_empty())
     invariant is_front(drops, wet, tick)
     invariant is_up_to(buckets, drops, 2 * tick + 1)
+
+    // Once every bucket has been poured, each tick uses up a pixel.
+    invariant tick + bare_count(drops) + wet.size <= most_ticks
+    invariant bare_count(drops) + wet.size <= pixel_count
+    decreases most_ticks - tick
 
     wet.extend(poured_at(buckets, tick))
     wet = advance(drawing, buckets, wet, edit drops, proof_only(tick))
@@ -52,6 +61,8 @@ spec fn is_waiting(buckets: [Bucket], pixel: Pixel, tick: Int) -> Bool {
 spec fn is_settled(drawing: Drawing, buckets: [Bucket], drops: Drops, pixel: Pixel) -> Bool {
   has_spread(drawing, drops, pixel) and yields_only_to_first(buckets, drops, pixel)
 }
+
+spec fn bare_count(drops: Drops) -> Int { drops.count(drop => drop is none) }
 
 // Each tick has two beats, Red's and then Blue's. The flood paints in the order of those.
 spec fn beat(drops: Drops, pixel: Pixel) -> Int {
@@ -111,9 +122,11 @@ fn advance(
   tick: ProofOnly<Int>,
 ) -> List<Pixel> {
   proved require is_lawful(drawing, buckets, drops)
-  proved require tick >= 0 and is_front(drops, wet, tick) and is_up_to(buckets, drops, 2 * tick + 1)
+  proved require 0 <= tick <= most_ticks
+  proved require is_front(drops, wet, tick) and is_up_to(buckets, drops, 2 * tick + 1)
   claim is_lawful(drawing, buckets, drops)
   claim only_adds(old drops, drops, result)
+  claim bare_count(drops) + result.size == bare_count(old drops)
   claim every pixel in wet { is_settled(drawing, buckets, drops, pixel) }
   claim is_front(drops, result, tick + 1) and is_up_to(buckets, drops, 2 * tick + 3)
 
@@ -122,6 +135,7 @@ fn advance(
     invariant is_lawful(drawing, buckets, drops)
     invariant only_adds(old drops, drops, fresh)
     invariant every past in wet[..done] { is_settled(drawing, buckets, drops, past) }
+    invariant bare_count(drops) + fresh.size == bare_count(old drops)
     invariant is_front(drops, fresh, tick + 1)
     invariant every other in fresh { not is_source(buckets, other) }
     invariant is_up_to(
@@ -151,9 +165,10 @@ fn spread(
   edit drops: Drops,
   edit fresh: List<Pixel>,
 ) {
-  proved require is_lawful(drawing, buckets, drops)
+  proved require is_lawful(drawing, buckets, drops) and beat(drops, pixel) <= 2 * most_ticks + 1
   claim is_lawful(drawing, buckets, drops)
   claim only_adds(old drops, drops, fresh)
+  claim bare_count(drops) + fresh.size == old (bare_count(drops) + fresh.size)
   claim every other: Pixel {
     if (old fresh).has(other) { fresh.has(other) }
   }
@@ -175,6 +190,7 @@ fn spread(
   around = neighbors(drop.paint, pixel)
   for done, next in around {
     invariant only_adds(old drops, drops, fresh)
+    invariant bare_count(drops) + fresh.size == old (bare_count(drops) + fresh.size)
     invariant (old fresh).is_prefix_of(fresh)
     invariant every i in old fresh.size..fresh.size {
       (old drops)[fresh[i]] is none and drops[fresh[i]] is not none
