@@ -85,6 +85,9 @@ pub fn Duel.play(edit self, pixel: Pixel) -> Bool {
 // The leaks that a player could still use, for both paints.
 pub fn Duel.leaks(self) -> List<Leak> {
   claim every leak in result { is_real(@picture, leak) and not @is_fixed(leak.pixel) }
+  claim every leak: Leak {
+    if is_real(@picture, leak) and not @is_fixed(leak.pixel) { result.has(leak) }
+  }
 
   var found = find_leaks(@picture, :red) + find_leaks(@picture, :blue)
   found.retain(leak => not @is_fixed(leak.pixel))

@@ -1,7 +1,10 @@
 // Finding the single pixels that connect large areas.
-import ./grid { Drawing, Paint, Pixel, column, find, flipped, neighbors, pixel_count, row }
+import ./drops { Bucket }
+import ./grid { Drawing, Paint, Pixel, column, find, flipped, neighbors, pixel_count, row, touches }
 import ./picture { Picture }
-import ./reach { Area, can_reach, reach }
+import ./reach { Area, can_reach, holds_in, is_reach, reach }
+
+part leaks_proof
 
 // An area has to have this many pixels to count as large.
 pub const large_area = 12
@@ -31,13 +34,27 @@ pub spec fn is_reversed(picture: Picture, paint: Paint, edited: Pixel, pixel: Pi
 pub fn find_leaks(picture: Picture, paint: Paint) -> List<Leak> {
   claim every leak in result { is_real(picture, leak) and leak.paint == paint }
 
+  // None is missed.
+  claim every leak: Leak {
+    if is_real(picture, leak) and leak.paint == paint { result.has(leak) }
+  }
+
   reached = reach(picture.drawing, picture.bucket(paint))
   var leaks = List<Leak>()
   for pixel in 0..pixel_count {
+    invariant every leak: Leak {
+      if is_real(picture, leak) and leak.paint == paint and leak.pixel < pixel { leaks.has(leak) }
+    }
+
     if picture.is_pad(pixel) { continue }
-    if not is_suspect(picture.drawing, paint, reached, pixel) { continue }
+    if not is_suspect(picture.drawing, paint, reached, pixel) {
+      proof clears_the_rest(picture, paint, reached, pixel)
+      continue
+    }
+
     after = reach(flipped(picture.drawing, pixel), picture.bucket(paint))
     area = differences(reached, after, pixel)
+    proof has_one_area(picture, paint, pixel, area)
     if area.size >= large_area { leaks.push(Leak { pixel, paint, area }) }
   }
 

@@ -1,5 +1,7 @@
+import ./duel { edit_count }
+import ./gallery { Exhibit }
 import ./grid { at }
-import ./sketches { sketch, speckled }
+import ./sketches { random_duel, sketch, speckled }
 
 fn places(leaks: [Leak]) -> List<(Int, Int, Int)> {
   leaks.map(leak => (Int(column(leak.pixel)), Int(row(leak.pixel)), Int(leak.area.size)))
@@ -46,4 +48,17 @@ test "no leak is missed" (seed: u32, paint: Paint) {
   set_time_limit(120s)
   picture = speckled(seed)
   expect find_leaks(picture, paint).map(leak => leak.pixel) == slow_leaks(picture, paint)
+}
+
+test "no leak is missed in the gallery's outlines" {
+  set_time_limit(120s)
+  (picture, paint) = (each(Exhibit.all).picture(), each(Paint.all))
+  expect find_leaks(picture, paint).map(leak => leak.pixel) == slow_leaks(picture, paint)
+}
+
+test "no leak that can still be used is missed after edits" (seed: u32, edits: u8, paint: Paint) {
+  set_time_limit(120s)
+  duel = random_duel(seed, 1 + edits % (edit_count - 1))
+  expect duel.leaks().filter(leak => leak.paint == paint).map(leak => leak.pixel)
+    == slow_leaks(duel.picture, paint).filter(pixel => duel.refusal(pixel) is none)
 }

@@ -14,6 +14,10 @@ proof fn fills_its_reach(drawing: Drawing, bucket: Bucket, drops: Drops) {
     (drops[pixel] is not none) == can_reach(drawing, bucket, pixel)
   }
 
+  claim every pixel: Pixel {
+    if drops[pixel] is some(drop) { drop.paint == bucket.paint }
+  }
+
   prove every pixel: Pixel {
     if drops[pixel] is some(drop) { drop.paint == bucket.paint }
   } by {
@@ -90,4 +94,42 @@ proof fn leads_home(drawing: Drawing, buckets: [Bucket], bucket: Bucket, drops: 
   decreases tick
 
   if tick > 0 { leads_home(drawing, buckets, bucket, drops, tick - 1) }
+}
+
+// No way from the bucket leads out of an area that holds its paint in.
+proof fn stays_held_in(drawing: Drawing, bucket: Bucket) {
+  claim every area: Area {
+    if holds_in(drawing, bucket, area) {
+      every pixel: Pixel {
+        if can_reach(drawing, bucket, pixel) { area[pixel] }
+      }
+    }
+  }
+
+  prove every area: Area {
+    if holds_in(drawing, bucket, area) {
+      every pixel: Pixel {
+        if can_reach(drawing, bucket, pixel) { area[pixel] }
+      }
+    }
+  } by {
+    prove every steps: Int {
+      every pixel: Pixel {
+        if is_within(drawing, bucket, pixel, steps) { area[pixel] }
+      }
+    } by {
+      cannot_leave(drawing, bucket, area, steps)
+    }
+  }
+}
+
+proof fn cannot_leave(drawing: Drawing, bucket: Bucket, area: Area, steps: Int) {
+  require holds_in(drawing, bucket, area)
+  claim every pixel: Pixel {
+    if is_within(drawing, bucket, pixel, steps) { area[pixel] }
+  }
+
+  decreases steps
+
+  if steps > 0 { cannot_leave(drawing, bucket, area, steps - 1) }
 }

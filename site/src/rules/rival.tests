@@ -1,11 +1,10 @@
-import random
 import ./code { decode }
 import ./doodle { doodle }
 import ./duel { edit_count }
 import ./fill { Score }
 import ./grid { Drawing, at }
 import ./picture { Picture }
-import ./sketches { close_race, sketch, speckled }
+import ./sketches { close_race, random_duel, sketch }
 
 fn decide(duel: Duel, level: Level, luck: Size = 0) -> Pixel? {
   var thought = Thought(duel, level, luck)
@@ -50,19 +49,6 @@ test "the Inker and the Master find a last edit that wins from open paper" {
   for (x, y) in places { expect duel.play(at(x - 1, y - 1)) }
   expect decide(duel, each(Level.inker, Level.master)) == at(13, 13)
   expect duel.play(at(13, 13)) and Fill.of(duel.picture).score() == Score { red: 242, blue: 305 }
-}
-
-// A duel after some random edits, on a picture of outlines, of many specks or of very few.
-fn random_duel(seed: Int, edits: Int) -> Duel {
-  var rng = random.new(seed)
-  var duel = Duel(match seed % 3 {
-    0 => doodle(seed)
-    1 => speckled(seed)
-    else => speckled(seed, least_ink: 0.0, ink_spread: 0.05)
-  })
-
-  while duel.edits.size < edits { _ = duel.play(rng.below(pixel_count)) }
-  duel
 }
 
 // The lead that the player would have after the edit, or none if it's refused.

@@ -1,6 +1,8 @@
 // Small drawings for tests, written as text.
 import random
+import ./doodle { doodle }
 import ./drops { Delay, Drops }
+import ./duel { Duel }
 import ./grid { Drawing, Pixel, at, pixel_count }
 import ./picture { Picture }
 
@@ -44,6 +46,19 @@ pub fn speckled(seed: Int, least_ink: F64 = 0.2, ink_spread: F64 = 0.4) -> Pictu
     (red, blue) = (rng.below(pixel_count), rng.below(pixel_count))
     if Picture.of(drawing, red, blue, rng.between(1, 20)) is some(picture) { return picture }
   }
+}
+
+// A duel after some random edits, on a picture of outlines, of many specks or of very few.
+pub fn random_duel(seed: Int, edits: Int) -> Duel {
+  var rng = random.new(seed)
+  var duel = Duel(match seed % 3 {
+    0 => doodle(seed)
+    1 => speckled(seed)
+    else => speckled(seed, least_ink: 0.0, ink_spread: 0.05)
+  })
+
+  while duel.edits.size < edits { _ = duel.play(rng.below(pixel_count)) }
+  duel
 }
 
 // The code of a picture whose best edits win a race, and don't open or shut an area for the winner.

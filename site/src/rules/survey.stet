@@ -39,6 +39,13 @@ pub fn Survey.of(duel: Duel) -> Survey {
     any mark in result.marks { mark.leaks.has(leak) }
   }
 
+  // No leak that a player could use is left without a mark.
+  claim every leak: Leak {
+    if is_real(duel.picture, leak) and not duel.is_fixed(leak.pixel) {
+      any mark in result.marks { mark.leaks.has(leak) }
+    }
+  }
+
   found = duel.leaks()
   lead = Fill.of(duel.picture).score().lead(:red)
   var marks = List<Mark>()

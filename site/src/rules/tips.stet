@@ -1,7 +1,8 @@
 // Picks out the leaks that are worth a player's attention.
+import ./duel { Duel }
 import ./fill { gain_of }
 import ./grid { Paint }
-import ./leaks { Leak }
+import ./leaks { Leak, is_real }
 import ./picture { Picture }
 import ./survey { Mark, Survey, least_gain }
 
@@ -52,6 +53,14 @@ pub fn best_tips(survey: Survey, player: Paint) -> List<Tip> {
   kept = thinned(picture, ranked)
   prove every mark in kept { survey.marks.has(mark) and mark.player == player }
   kept.map(mark => Tip { leak: main_leak(picture, mark), player, gain: mark.gain })
+}
+
+// No leak that a player could use would gain them more than their first tip says.
+pub proof fn no_leak_beats_the_first_tip(duel: Duel, player: Paint, leak: Leak) {
+  require is_real(duel.picture, leak) and not duel.is_fixed(leak.pixel)
+  require gain_of(duel.picture, leak.pixel, player) >= least_gain
+  claim best_tips(Survey.of(duel), player).first() is some(tip)
+    and tip.gain >= gain_of(duel.picture, leak.pixel, player)
 }
 
 // The first few marks, without any that's like an earlier one.
