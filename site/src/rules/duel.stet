@@ -2,9 +2,11 @@
 //
 // The eight pixels around it are fixed too. Otherwise any hole could be plugged from beside it, so
 // each edit would cancel the one before, and whoever went last would nearly always win.
-import ./grid { Paint, Pixel, distance, flipped }
+import ./grid { Paint, Pixel, at, column, distance, flipped, row, side }
 import ./leaks { Leak, find_leaks, is_real }
 import ./picture { Picture }
+
+part duel_proof
 
 pub const edits_each = 5
 pub const edit_count = 2 * edits_each
@@ -29,7 +31,11 @@ pub type Duel {
 
 pub type Refusal = over | fixed | pad
 
-pub fn Duel.new(picture: Picture) -> Duel { Duel { start: picture, picture, edits: [] } }
+pub fn Duel.new(picture: Picture) -> Duel {
+  claim result.start == picture and result.picture == picture and result.edits.is_empty()
+
+  Duel { start: picture, picture, edits: [] }
+}
 
 // Whose edit the one at this position is.
 pub fn author(position: Size) -> Paint {
@@ -40,10 +46,18 @@ pub fn Duel.is_over(self) -> Bool { @edits.size == edit_count }
 
 // Returns none after the last edit.
 pub fn Duel.turn(self) -> Paint? {
+  // Red edits first, and Blue last.
+  claim if @edits.is_empty() { result == Paint.red }
+  claim if @edits.size == edit_count - 1 { result == Paint.blue }
+  claim (result is none) == (@edits.size == edit_count)
+
   if @is_over() { none } else { author(@edits.size) }
 }
 
 pub fn Duel.edits_left(self, paint: Paint) -> Int {
+  claim if @edits.is_empty() { result == edits_each }
+  claim if @is_over() { result == 0 }
+
   made = if paint == author(0) { (@edits.size + 1) / 2 } else { @edits.size / 2 }
   edits_each - made
 }
@@ -75,6 +89,12 @@ pub fn Duel.play(edit self, pixel: Pixel) -> Bool {
   // The edit is the one that was previewed.
   claim if result { @picture.drawing == flipped(old @picture.drawing, pixel) }
   claim if result { @turn() != old @turn() }
+
+  // It uses up one of its own player's edits.
+  claim every paint: Paint {
+    @edits_left(paint)
+      == (old self).edits_left(paint) - if result and old @turn() == paint { 1 } else { 0 }
+  }
 
   if @refusal(pixel) is not none { return false }
   @picture = @picture.with_flip(pixel)

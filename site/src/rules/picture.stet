@@ -1,6 +1,6 @@
 // A drawing with both buckets standing on it, ready to pour.
 import ./drops { Bucket, Delay }
-import ./grid { Drawing, Paint, Pixel, distance, flipped, pixel_count }
+import ./grid { Drawing, Paint, Pixel, distance, flipped, pixel_count, touches }
 
 // A bucket stands on a clear pad of three pixels by three, so that it can't be inked in cheaply.
 pub const pad_width = 3
@@ -18,7 +18,11 @@ pub type Picture {
   // Blue always pours later than Red.
   claim @delay > 0
 
-pub fn is_on_pad(bucket: Pixel, pixel: Pixel) -> Bool { distance(bucket, pixel) <= pad_width / 2 }
+pub fn is_on_pad(bucket: Pixel, pixel: Pixel) -> Bool {
+  claim result == (pixel == bucket or touches(:blue, bucket, pixel))
+
+  distance(bucket, pixel) <= pad_width / 2
+}
 
 // Clears the ink from both pads. Returns none if the pads overlap, or if Blue wouldn't be late.
 pub fn Picture.of(drawing: Drawing, red: Pixel, blue: Pixel, delay: Delay) -> Picture? {
@@ -46,6 +50,8 @@ pub fn Picture.bucket(self, paint: Paint) -> Bucket {
 }
 
 pub fn Picture.is_pad(self, pixel: Pixel) -> Bool {
+  claim result == (distance(@red, pixel) <= 1 or distance(@blue, pixel) <= 1)
+
   is_on_pad(@red, pixel) or is_on_pad(@blue, pixel)
 }
 
