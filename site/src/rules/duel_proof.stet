@@ -5,8 +5,7 @@ part of duel
 const squares_across = side / 3
 
 pub proof fn has_an_edit_until_over(duel: Duel) {
-  require not duel.is_over()
-  claim any pixel: Pixel { duel.refusal(pixel) is none }
+  claim duel.is_over() or any pixel: Pixel { duel.refusal(pixel) is none }
 
   taken = (duel.edits + [duel.picture.red, duel.picture.blue]).map(pixel => square_of(pixel))
   squares = range_list(0, edit_count + 2)
@@ -18,7 +17,7 @@ pub proof fn has_an_edit_until_over(duel: Duel) {
 
     prove every pixel in duel.edits { taken.has(square_of(pixel)) }
     prove taken.has(square_of(duel.picture.red)) and taken.has(square_of(duel.picture.blue))
-    prove duel.refusal(middle) is none
+    prove duel.is_over() or duel.refusal(middle) is none
   } else {
     pigeonhole(squares, square => square, taken)
   }

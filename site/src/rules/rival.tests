@@ -6,12 +6,6 @@ import ./grid { Drawing, at }
 import ./picture { Picture }
 import ./sketches { close_race, random_duel, sketch }
 
-fn decide(duel: Duel, level: Level, luck: Size = 0) -> Pixel? {
-  var thought = Thought(duel, level, luck)
-  while not thought.is_done() { thought.go_on() }
-  thought.choice()
-}
-
 test "the Inker opens the larger of two rooms" {
   duel = Duel(sketch(["..#...#....##...", "###.R.#....##.B.", "###...#....##..."]))
   expect options(duel).first()?.lead == 13

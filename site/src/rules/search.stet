@@ -7,14 +7,16 @@ import ./grid { Paint, Pixel, pixel_count, side }
 // Each pixel costs a flood, so they're tried a few rows at a time.
 const pixels_a_step = 4 * side
 
-// The edit is allowed, and no allowed edit would gain more for the player whose turn it is. There's
-// only no choice if no edit is allowed.
+// The edit is allowed, no allowed edit would gain more for the player whose turn it is, and none
+// before it in reading order would gain as much. There's only no choice if no edit is allowed.
 pub spec fn is_best(duel: Duel, choice: Pixel?) -> Bool {
   pixel = choice else return every other: Pixel { duel.refusal(other) is not none }
   player = duel.turn() else return false
   duel.refusal(pixel) is none and every other: Pixel {
     if duel.refusal(other) is none {
       gain_of(duel.picture, other, player) <= gain_of(duel.picture, pixel, player)
+        and (other >= pixel
+          or gain_of(duel.picture, other, player) < gain_of(duel.picture, pixel, player))
     }
   }
 }
@@ -34,10 +36,12 @@ pub type Search {
 spec fn leads(duel: Duel, player: Paint, leader: Candidate?, tried: Int) -> Bool {
   if leader is some(it) {
     duel.refusal(it.pixel) is none
+      and it.pixel < tried
       and it.gain == gain_of(duel.picture, it.pixel, player)
       and every pixel: Pixel {
         if pixel < tried and duel.refusal(pixel) is none {
           gain_of(duel.picture, pixel, player) <= it.gain
+            and (pixel >= it.pixel or gain_of(duel.picture, pixel, player) < it.gain)
         }
       }
   } else {
@@ -54,8 +58,11 @@ pub fn Search.of(duel: Duel) -> Search? {
 
 pub fn Search.is_done(self) -> Bool { @tried == pixel_count }
 
+pub spec fn Search.steps_left(self) -> Int { (pixel_count - @tried).ceil_div(pixels_a_step) }
+
 pub fn Search.go_on(edit self) {
   claim identical(@duel, old @duel)
+  claim @steps_left() == max(old @steps_left() - 1, 0)
 
   lead = Fill.of(@duel.picture).score().lead(@player)
   end = min(@tried + pixels_a_step, pixel_count)
