@@ -1,6 +1,6 @@
 // A duel in the form that the browser keeps, so that a reload doesn't lose it.
 import json { Json }
-import ../rules/code { decode, encode }
+import ../rules/code { decode, encode, is_code_of }
 import ../rules/duel { Duel }
 import ../rules/grid { Pixel }
 import ./seats { Seats }
@@ -8,14 +8,38 @@ import ./seats { Seats }
 pub data SavedDuel { picture: Text = "", edits: List<Pixel> = [], seats: Seats = Seats {} }
 pub SavedDuel is Json
 
+spec fn SavedDuel.is_save_of(self, duel: Duel) -> Bool {
+  is_code_of(duel.start, @picture) and @edits == duel.edits
+}
+
+// A save that's written as JSON and read again gives back its duel and its players.
+pub proof fn gives_back_its_duel(duel: Duel, seats: Seats) {
+  claim json.try_decode<SavedDuel>(json.encode(SavedDuel.of(duel, seats))) is some(saved)
+    and saved.resume() == duel
+    and saved.seats == seats
+}
+
 pub fn SavedDuel.of(duel: Duel, seats: Seats) -> SavedDuel {
+  claim result.is_save_of(duel) and result.seats == seats
+
   SavedDuel { picture: encode(duel.start), edits: duel.edits, seats }
 }
 
 // The edits are played again, so even a save that was tampered with can't break the rules.
 pub fn SavedDuel.resume(self) -> Duel? {
+  claim every played: Duel {
+    if @is_save_of(played) { result == played }
+  }
+
+  claim never panics
+
   var duel = Duel(try decode(@picture))
-  for pixel in @edits {
+  for done, pixel in @edits {
+    invariant duel.edits == @edits[..done]
+    invariant every played: Duel {
+      if @is_save_of(played) { duel.start == played.start }
+    }
+
     if not duel.play(pixel) { return none }
   }
 

@@ -1,6 +1,7 @@
 import test_tabs { css, open_blank_tab, open_tab, wait }
 import ../looking { click_at, figures, open_for_two, turn }
 import ../rules/gallery { Exhibit }
+import ../rules/sketches { close_race }
 
 test "a reload keeps the edits and the players" with test_tabs {
   tab = open_for_two()
@@ -16,6 +17,19 @@ test "the computer goes on with its turn after a reload" with test_tabs {
   tab.reload()
   wait(3s)
   expect figures(tab) == ["207", "409"]
+}
+
+test "a save from an earlier visit opens with its picture, edits and players" with test_tabs {
+  tab = open_blank_tab()
+  seats = `{"rival": "master", "side": "blue"}`
+  tab.store(
+    :local,
+    "duel",
+    "\{\"picture\": \"{close_race}\", \"edits\": [282], \"seats\": {seats}}",
+  )
+  tab.visit("/")
+  expect figures(tab) == ["270", "134"]
+    and turn(tab).starts_with("Your turn / The Master drew (3, 11)")
 }
 
 test "a save that can't be read gives way to a new duel" with test_tabs {

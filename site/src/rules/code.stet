@@ -1,13 +1,36 @@
 // A picture as a short text, for links and for saving.
 import codec
 import ./drops { Delay }
-import ./grid { Pixel, blank, pixel_count }
+import ./grid { Drawing, Pixel, blank, pixel_count }
 import ./picture { Picture }
 
 // The buckets' pixels, Blue's delay and a bit for each pixel of ink, with dashes between them.
+pub spec fn is_code_of(picture: Picture, code: [u8]) -> Bool {
+  [red, blue, delay, hex] = code.parts('-') else return false
+  parsed_int(red) == Int(picture.red)
+    and parsed_int(blue) == Int(picture.blue)
+    and parsed_int(delay) == Int(picture.delay)
+    and codec.hex_decoded(hex) is some(bytes)
+    and bytes.size == pixel_count / 8
+    and every pixel: Pixel {
+      has_bit(bytes[pixel / 8], pixel % 8) == picture.drawing[pixel]
+    }
+}
+
+spec fn has_bit(byte: u8, bit: Int) -> Bool { 0 <= bit < 8 and (byte >> bit) & 1 == 1 }
+
+pub proof fn gives_back_its_picture(picture: Picture) { claim decode(encode(picture)) == picture }
+
 pub fn encode(picture: Picture) -> Text {
+  claim is_code_of(picture, result)
+
   var bytes = List.filled(pixel_count / 8, u8(0))
   for pixel, is_ink in picture.drawing {
+    invariant bytes.size == pixel_count / 8
+    invariant every other: Pixel {
+      has_bit(bytes[other / 8], other % 8) == (other < pixel and picture.drawing[other])
+    }
+
     if is_ink { bytes[pixel / 8] |= u8(1) << (pixel % 8) }
   }
 
@@ -16,6 +39,12 @@ pub fn encode(picture: Picture) -> Text {
 
 // Returns none for any text that isn't a picture's code.
 pub fn decode(code: Str) -> Picture? {
+  claim every picture: Picture {
+    if is_code_of(picture, code) { result == picture }
+  }
+
+  claim never panics
+
   [red, blue, delay, hex] = code.split('-').list() else return none
   bytes = try codec.from_hex(hex)
   if bytes.size != pixel_count / 8 { return none }

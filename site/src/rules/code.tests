@@ -1,8 +1,16 @@
+import ./grid { at, flipped }
 import ./sketches { speckled }
 
 test "a picture's code reads back as that picture" (seed: u32) {
   picture = speckled(seed)
   expect decode(encode(picture)) == picture
+}
+
+// A round trip would still pass if both halves changed, and old links would then open wrongly.
+test "a code keeps its spelling" {
+  drawing = flipped(flipped(flipped(blank, at(0, 0)), at(13, 0)), at(27, 27))
+  picture = Picture.of(drawing, at(2, 5), at(20, 3), 7) else panic("refused")
+  expect encode(picture) == "142-104-7-0120{"00".repeat(95)}80"
 }
 
 test "a damaged code is refused" {

@@ -26,6 +26,13 @@ pub fn is_on_pad(bucket: Pixel, pixel: Pixel) -> Bool {
 
 // Clears the ink from both pads. Returns none if the pads overlap, or if Blue wouldn't be late.
 pub fn Picture.of(drawing: Drawing, red: Pixel, blue: Pixel, delay: Delay) -> Picture? {
+  claim (result is none) == (distance(red, blue) < pad_width or delay == 0)
+  claim if result is some(it) {
+    it.red == red and it.blue == blue and it.delay == delay and every pixel: Pixel {
+      it.drawing[pixel] == (drawing[pixel] and not it.is_pad(pixel))
+    }
+  }
+
   if distance(red, blue) < pad_width or delay == 0 { return none }
   var cleared = copy drawing
   for pixel in 0..pixel_count {
