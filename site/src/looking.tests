@@ -1,5 +1,5 @@
 // Ways for a page test to play a duel, and to look at the canvas.
-import test_tabs { BrowserTab, css, open_tab }
+import test_tabs { BrowserTab, TestColor, css, open_tab }
 
 // Opens a duel on the cottage between two people.
 pub fn open_for_two() -> BrowserTab {
@@ -18,10 +18,13 @@ pub fn spot(tab: BrowserTab, x: F64, y: F64) -> (F64, F64) {
   (x * zoom, y * zoom)
 }
 
-// What shows at a place: # for ink, r or b for pale paint, R or B for strong paint, or else a dot.
 pub fn seen_at(tab: BrowserTab, x: F64, y: F64) -> Text {
   (across, down) = spot(tab, x, y)
-  color = tab.color_at(sheet(), across, down)
+  sight_of(tab.color_at(sheet(), across, down))
+}
+
+// What a color shows: # for ink, r or b for pale paint, R or B for strong paint, or else a dot.
+pub fn sight_of(color: TestColor) -> Text {
   if max(color.r, color.b) < 80 { return "#" }
   if color.r - color.b > 30 {
     return if color.b < 145 { "R" } else { "r" }

@@ -30,7 +30,7 @@ test "a bucket keeps its own pixel, however late it pours" {
 }
 
 // The race as a person would run it: at each tick, every bare pixel looks at its neighbors.
-fn slow_pour(drawing: Drawing, buckets: [Bucket]) -> Drops {
+pub fn slow_pour(drawing: Drawing, buckets: [Bucket]) -> Drops {
   var drops: Drops = [none; pixel_count]
   for bucket in buckets {
     drops[bucket.pixel] = Drop { paint: bucket.paint, tick: bucket.delay }
