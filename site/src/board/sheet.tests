@@ -1,6 +1,6 @@
 // Reads the whole canvas back, and compares it with the slow model's race.
 import json
-import test_tabs { BrowserTab, css, open_blank_tab }
+import test_tabs { BrowserTab, css, open_blank_tab, wait }
 import ../duel/saved { SavedDuel }
 import ../duel/seats { Seats }
 import ../looking { click_at, figures, point_at, sheet, sight_of }
@@ -114,4 +114,41 @@ test "the whole final fill matches its preview, on each picture in the gallery" 
 test "the whole final fill matches its preview, on outlines, on specks and on open paper" {
   set_time_limit(5m)
   expect_fill_as_previewed(random_duel(each(0..3), edit_count))
+}
+
+test "a race that's wound to a tick shows just the paint that has arrived" {
+  set_time_limit(5m)
+  duel = played_out(Exhibit.cottage.picture())
+  drops = model_of(duel.picture)
+  tab = open_after(duel, edit_count)
+  tab.click("Skip to the end")
+  for tick in 0..=last_tick(drops) {
+    tab.type("Tick", "{tick}")
+    expect figures(tab) == counts_by(drops, tick)
+  }
+
+  // This goes backward, so that any paint left behind would show. Blue leaves its pad two ticks
+  // after it pours.
+  for tick in [last_tick(drops) - 1, duel.picture.delay + 2, duel.picture.delay + 1, 2] {
+    tab.type("Tick", "{tick}")
+    expect seen_race(tab, duel) == due_by(duel.picture, drops, tick)
+  }
+}
+
+test "a running race shows all that has arrived, and only the next tick's drops beyond that" {
+  set_time_limit(5m)
+  duel = played_out(Exhibit.cat.picture())
+  drops = model_of(duel.picture)
+  tab = open_after(duel, edit_count)
+  for button in ["Skip to the end", "Pour again"] { tab.click(button) }
+  for pause in [1100ms, 900ms, 700ms] {
+    wait(pause)
+    tick = tab.value("Tick").to_int() else panic("the tick isn't a number")
+    expect 0 < tick < last_tick(drops) and figures(tab) == counts_by(drops, tick)
+    landed = due_by(duel.picture, drops, tick).join("")
+    swelling = due_by(duel.picture, drops, tick + 1).join("")
+    for pixel, seen in seen_race(tab, duel).join("").bytes {
+      expect seen == landed[pixel] or seen == swelling[pixel]
+    }
+  }
 }

@@ -1,6 +1,8 @@
 import test_tabs { BrowserTab, becomes_true, css, open_tab, wait }
 import ../looking { click_at, figures, point_at, sheet, turn }
+import ../rules/rival { decide }
 import ../rules/sketches { close_race }
+import ./wording { place }
 
 with test_tabs
 
@@ -80,4 +82,15 @@ test "the Inker wins a duel with its last edit" {
   tab.click("Skip to the end")
   expect figures(tab) == ["242", "305"]
   expect tab.texts(css(".result h2")) == ["The Inker wins by 63 pixels"]
+}
+
+test "the page lets the Master finish thinking before it edits" {
+  set_time_limit(120s)
+  opening = Duel(Exhibit.cat.picture())
+  choice = decide(opening, :master) else panic("there's no choice")
+  expect choice != Thought(opening, :master, 0).choice()
+  tab = open_tab("/")
+  for button in ["New duel", "Cat", "Master", "Blue", "Start"] { tab.click(button) }
+  expect becomes_true(10s, () => turn(tab).starts_with("Your turn"))
+  expect turn(tab).contains(place(choice))
 }

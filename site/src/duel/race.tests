@@ -1,5 +1,9 @@
 import test_tabs { BrowserTab, becomes_true, css, wait }
 import ../looking { click_at, figures, open_for_two, point_at, seen_row }
+import ../rules/code { encode }
+import ../rules/grid { at, blank, column, pixel_count, row, side }
+import ../rules/picture { Picture }
+import ../rules/sketches { sketch }
 
 with test_tabs
 
@@ -81,4 +85,41 @@ test "a new duel in the middle of the race stops it" {
   tab.click("Start")
   wait(6s)
   expect figures(tab) == ["180", "262"] and tab.count(css(".result")) == 0
+}
+
+// Two people play on the picture, and make all their edits along its bottom row.
+fn play_along_bottom(picture: Picture) -> BrowserTab {
+  tab = open_for_two()
+  tab.visit("/?picture={encode(picture)}")
+  tab.set_frame_rate(20)
+  for x in 0..10 { click_at(tab, 2 * x, side - 1) }
+  tab
+}
+
+test "one pixel is enough to win, and equal shares are a draw" {
+  set_time_limit(120s)
+  (top_row, score, result, color) = each(
+    ("....##...", "10 to 9", "Red wins by 1 pixel", "paint-red"),
+    ("...##....", "9 to 10", "Blue wins by 1 pixel", "paint-blue"),
+    ("...###...", "9 to 9", "It's a draw", ""),
+  )
+  tab = play_along_bottom(sketch([top_row, ".R.###.B.", "...###..."]))
+  tab.click("Skip to the end")
+  expect figures(tab).join(" to ") == score and tab.texts(css(".result [role=status]")) == [result]
+  expect (tab.attribute(css(".result h2"), "class") else "") == color
+}
+
+test "a race down a long winding passage runs to its end" {
+  set_time_limit(120s)
+  var drawing = blank
+  for pixel in 0..pixel_count {
+    gap = if row(pixel) % 4 == 1 { side - 1 } else { 0 }
+    drawing[pixel] = row(pixel) > 22 or (row(pixel) % 2 == 1 and column(pixel) != gap)
+  }
+
+  // Red gets 12 rows, 11 gaps and 2 pixels that its pad clears. Those let it start on the third row
+  // at tick 4. Blue is shut in its corner.
+  tab = play_along_bottom(Picture.of(drawing, at(0, 0), at(27, 27), 20) else panic("refused"))
+  expect becomes_true(10s, () => tab.is_visible("Pour again"))
+  expect figures(tab) == ["{12 * 28 + 11 + 2}", "4"] and tab.is_visible("Tick {4 + 9 * 29 + 27}")
 }
