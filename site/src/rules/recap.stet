@@ -35,5 +35,13 @@ pub fn recap(duel: Duel) -> List<Move> {
 
 // The edit that the winner would miss most, if they wouldn't have won without it.
 pub fn deciding_move(moves: [Move], winner: Paint) -> Move? {
+  claim if result is some(decider) {
+    moves.has(decider)
+      and decider.without.winner() != winner
+      and every move in moves { decider.without.lead(winner) <= move.without.lead(winner) }
+  } else {
+    every move in moves { move.without.winner() == winner }
+  }
+
   moves.filter(move => move.without.lead(winner) <= 0).min_by(move => move.without.lead(winner))
 }
