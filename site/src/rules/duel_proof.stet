@@ -16,7 +16,8 @@ pub proof fn has_an_edit_until_over(duel: Duel) {
     }
 
     prove every pixel in duel.edits { taken.has(square_of(pixel)) }
-    prove taken.has(square_of(duel.picture.red)) and taken.has(square_of(duel.picture.blue))
+
+    // So the middle of the free square can be edited.
     prove duel.is_over() or duel.refusal(middle) is none
   } else {
     pigeonhole(squares, square => square, taken)

@@ -41,10 +41,7 @@ pub fn Fill.of(picture: Picture) -> Fill {
   proof stays_in_reach(picture.drawing, buckets, picture.bucket(:red), drops)
   proof stays_in_reach(picture.drawing, buckets, picture.bucket(:blue), drops)
   var last_tick = 0
-  prove drops[picture.red] is some(drop) and drop.tick == 0
   for pixel in 0..pixel_count {
-    invariant any last: Pixel { drops[last] is some(drop) and drop.tick == last_tick }
-
     if drops[pixel] is some(drop) { last_tick = max(last_tick, drop.tick) }
   }
 

@@ -32,12 +32,12 @@ pub fn pour(drawing: Drawing, buckets: [Bucket]) -> Drops {
     }
 
     invariant tick >= 0 and (tick > 0 or wet.is_empty())
-    invariant is_front(drops, wet, tick)
-    invariant is_up_to(buckets, drops, 2 * tick + 1)
+
+    // The wet paint is all this tick's, with Red's first, and none has run ahead of it.
+    invariant is_front(drops, wet, tick) and is_up_to(buckets, drops, 2 * tick + 1)
 
     // Once every bucket has been poured, each tick uses up a pixel.
     invariant tick + bare_count(drops) + wet.size <= most_ticks
-    invariant bare_count(drops) + wet.size <= pixel_count
     decreases most_ticks - tick
 
     wet.extend(poured_at(buckets, tick))
@@ -132,11 +132,9 @@ fn advance(
 
   var fresh = List<Pixel>()
   for done, pixel in wet {
-    invariant is_lawful(drawing, buckets, drops)
     invariant only_adds(old drops, drops, fresh)
     invariant every past in wet[..done] { is_settled(drawing, buckets, drops, past) }
     invariant bare_count(drops) + fresh.size == bare_count(old drops)
-    invariant is_front(drops, fresh, tick + 1)
     invariant every other in fresh { not is_source(buckets, other) }
     invariant is_up_to(
       buckets,
@@ -190,11 +188,6 @@ fn spread(
   around = neighbors(drop.paint, pixel)
   for done, next in around {
     invariant only_adds(old drops, drops, fresh)
-    invariant bare_count(drops) + fresh.size == old (bare_count(drops) + fresh.size)
-    invariant (old fresh).is_prefix_of(fresh)
-    invariant every i in old fresh.size..fresh.size {
-      (old drops)[fresh[i]] is none and drops[fresh[i]] is not none
-    }
 
     invariant every other: Pixel {
       drops[other] == (old drops)[other] or drops[other] == next_drop

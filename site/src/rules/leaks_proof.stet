@@ -65,10 +65,9 @@ proof fn stays_inside(
   claim every other: Pixel {
     if less[other] { more[other] }
   }
-
-  prove holds_in(shut, bucket, more)
 }
 
+// Erasing a pixel that the paint can do without gives it no other.
 proof fn opens_nothing(
   shut: Drawing,
   open: Drawing,
@@ -83,7 +82,7 @@ proof fn opens_nothing(
   require is_bypassed(shut, bucket.paint, less, pixel)
   claim every other: Pixel { other == pixel or less[other] == more[other] }
 
-  stays_inside(shut, open, bucket, less, more, pixel)
+  // The old reach still holds the paint in, once the pixel is added if the paint gets to it.
   if any from: Pixel { less[from] and touches(bucket.paint, from, pixel) } {
     prove holds_in(open, bucket, flipped(less, pixel))
   } else {

@@ -1,8 +1,7 @@
 // Why the paints' rules leave no choice: only one fill obeys them all. So a flood that gave any
 // pixel to another paint, or at another tick, would break one of its claims.
 import ./drops {
-  Bucket, Drops, has_spread, is_source, never_crosses_ink, obeys_adjacency, starts_at,
-  yields_only_to_first,
+  Bucket, Drops, has_spread, never_crosses_ink, obeys_adjacency, starts_at, yields_only_to_first,
 }
 import ./grid { Drawing, Pixel }
 
@@ -32,27 +31,11 @@ spec fn is_part_of(a: Drops, b: Drops, tick: Int) -> Bool {
   }
 }
 
+// A new drop's parent is in both fills, so it races for that pixel in both.
 proof fn keep_in_step(drawing: Drawing, buckets: [Bucket], a: Drops, b: Drops, tick: Int) {
   require obeys_every_rule(drawing, buckets, a) and obeys_every_rule(drawing, buckets, b)
   claim is_part_of(a, b, tick) and is_part_of(b, a, tick)
   decreases tick + 1
 
-  if tick >= 0 {
-    keep_in_step(drawing, buckets, a, b, tick - 1)
-    arrives_no_later(drawing, buckets, a, b, tick)
-    arrives_no_later(drawing, buckets, b, a, tick)
-  }
-}
-
-// A new drop's parent is in both fills, so it races for that pixel in both.
-proof fn arrives_no_later(drawing: Drawing, buckets: [Bucket], a: Drops, b: Drops, tick: Int) {
-  require obeys_every_rule(drawing, buckets, a) and obeys_every_rule(drawing, buckets, b)
-  require is_part_of(a, b, tick - 1)
-  claim every pixel: Pixel {
-    if a[pixel] is some(drop) and drop.tick == tick {
-      b[pixel] is some(other)
-        and (other.tick < tick
-          or (other.tick == tick and (other.paint == :red or drop.paint == :blue)))
-    }
-  }
+  if tick >= 0 { keep_in_step(drawing, buckets, a, b, tick - 1) }
 }

@@ -54,6 +54,5 @@ pub fn reach(drawing: Drawing, bucket: Bucket) -> Area {
   var area: Area = [false; pixel_count]
   for pixel in 0..pixel_count { area[pixel] = drops[pixel] is not none }
   proof stays_held_in(drawing, bucket)
-  prove every pixel: Pixel { area[pixel] == (drops[pixel] is not none) }
   area
 }

@@ -28,6 +28,8 @@ pub fn options(duel: Duel) -> List<Option> {
   fill = Fill.of(duel.picture)
   var found = List<Option>()
   for pixel in 0..pixel_count {
+    // The first allowed edit is always taken, promising or not, so there's at least one.
+    invariant every option in found { duel.refusal(option.pixel) is none }
     invariant not found.is_empty()
       or every past: Pixel { past >= pixel or duel.refusal(past) is not none }
 
