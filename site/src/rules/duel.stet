@@ -70,6 +70,9 @@ pub fn Duel.is_fixed(self, pixel: Pixel) -> Bool {
 
 // Why the pixel can't be changed, or none if it can.
 pub fn Duel.refusal(self, pixel: Pixel) -> Refusal? {
+  claim (result is none)
+    == (@edits.size < edit_count and not @is_fixed(pixel) and not @picture.is_pad(pixel))
+
   if @is_over() { return :over }
   if @is_fixed(pixel) { return :fixed }
   if @picture.is_pad(pixel) { return :pad }

@@ -28,8 +28,12 @@ pub fn options(duel: Duel) -> List<Option> {
   fill = Fill.of(duel.picture)
   var found = List<Option>()
   for pixel in 0..pixel_count {
+    // The bound shows that the sort's key can't overflow, which saves a long search.
+    invariant every option in found {
+      duel.refusal(option.pixel) is none and option.lead >= -pixel_count
+    }
+
     // The first allowed edit is always taken, promising or not, so there's at least one.
-    invariant every option in found { duel.refusal(option.pixel) is none }
     invariant not found.is_empty()
       or every past: Pixel { past >= pixel or duel.refusal(past) is not none }
 
@@ -56,7 +60,10 @@ fn shortlist(duel: Duel) -> List<Pixel> {
   claim result.is_empty() == duel.is_over() and result.size <= shortlist_size
 
   var kept = List<Option>()
-  for option in options(duel) {
+  for done, option in options(duel) {
+    // The best option is always kept.
+    invariant kept.is_empty() == (done == 0)
+
     if kept.size < shortlist_size and kept.last()?.lead != option.lead { kept.push(option) }
   }
 
