@@ -35,6 +35,8 @@ The brief is SPEC.md. These choices were made where it's silent:
   under a bucket.
 - Paint moves a pixel a tick, and stops at ink or the other paint. Red wins a dead heat, and a bucket
   always keeps its own pixel.
+- While the race runs, a drop swells on the canvas during the tick before it lands. It only counts once
+  it has landed, and a race that's wound to a tick shows just what has.
 - A bucket's *reach* is what it could paint alone, and a leak changes that by 12 pixels or more. The
   other paint may still get there first, so a mark goes by its edit's gain, and not by whose reach
   changes.
@@ -47,38 +49,82 @@ The brief is SPEC.md. These choices were made where it's silent:
 
 ### Proved
 
-These hold for every picture and every order of edits, on any call that returns:
+These hold for every picture and every order of edits.
+
+**The fill**
 
 - No paint is ever on ink. Each painted pixel is its bucket's own, or was painted a tick after a
   neighbor of the same color, by that color's rule. So no paint gets anywhere that's sealed off from
   its bucket.
 - The fill is complete: no clear pixel is left dry where a paint beside it could flow in.
-- A pixel has one owner at most, and never changes hands during the race. At the last tick, every
-  pixel has the owner that the preview gives it. Each score is the count of its paint's pixels.
+- The paint that arrives first gets a pixel, and Red wins a dead heat. Only a bucket keeps its pixel
+  without a race. No other fill obeys all these rules, so they settle each pixel's owner and its tick.
+- In the race a pixel has its paint from its own tick on, and never before. It has one owner at most,
+  and never changes hands. The race ends with its last drop, and every pixel then has the owner that
+  the preview gives it.
+- Each score is the count of its paint's pixels. Whoever has more wins, and equal scores are a draw.
+
+**The leaks**
+
 - A flagged leak is real. Its area is exactly the other pixels whose reach it would change, where
   reach is defined by paths and not by the flood, and there are at least 12. It's never fixed or on a
   pad.
-- Each leak that was found has one mark, even if it's a leak for both paints. The mark is a player's
-  exactly when its edit would gain that player 2 or more.
+- No leak is missed: every such pixel has a mark, and just one, even if it's a leak for both paints.
+  The mark is a player's exactly when its edit would gain that player 2 or more.
 - Each row of the list, and so each letter, is a marked leak that gains its side what it says, and at
-  least 2. If any marked pixel gains a side 2 or more, that side's first row gains as much as any does.
-  A side has three rows at most, best first, and no pixel is listed twice.
-- An edit changes just its own pixel, and passes the turn. It's refused exactly when the duel is over,
-  or the pixel is fixed or on a pad. No later edit is on or beside it.
-- Once the Inker has finished thinking, the edit that it chooses is allowed, and no allowed edit gains
-  more. The same goes for the Master on the duel's last edit.
+  least 2. If any leak gains a side 2 or more, that side's first row gains as much as any does. A side
+  has three rows at most, best first, and no pixel is listed twice.
+
+**The turns**
+
+- Red edits first and Blue last, five times each. An edit changes just its own pixel, and passes the
+  turn. It's refused exactly when the duel is over, or the pixel is fixed or on a pad. No later edit is
+  on or beside it. Until the duel is over, some edit is always allowed.
+- Each computer finishes thinking within 90 steps, and chooses an allowed edit.
+- No allowed edit gains more than the Inker's, and none before it in reading order gains as much. The
+  same goes for the Master on the duel's last edit.
+
+**Links and saves**
+
+- A picture's code, which is what a link holds, gives back that picture.
+- A save that's written as JSON and read again gives back its duel and its players.
+- No code or save, however damaged, makes `decode` or `resume` panic, or gives a duel that breaks the
+  rules.
+
+### Where the proofs stop
+
+- They're about the game's values. None says what the page draws, or that it passes the rules the
+  right duel.
+- The flood and the computer's thinking are proved to end, and never to panic. The other claims are
+  about calls that return. None says how many milliseconds anything takes.
+- A whole thought is proved as `decide`, in rules/rival.stet. The page takes the same proved steps in a
+  loop of its own, with pauses.
+- The numbers 12, 2, three and five are constants that the claims share with the code, so it's the
+  tests that would notice a change to one.
 
 ### Only tested
 
-- That the paint which arrives first gets a pixel, and that Red wins a dead heat. The flood is
-  compared with a slow model on random pictures.
-- That no leak is missed, by comparison with a flood for every pixel.
-- All that the page shows and does: the canvas, the figures, the pointer, touch, the keys, saving and
-  links. Page tests read these back in Chromium. A pen's input isn't tested.
+Page tests run in Chromium.
+
+- That the canvas's final fill matches its preview. Both are read back in seven duels, at every pixel
+  but the buckets' pads, and compared with a slow model of the race.
+- That the canvas and the figures follow the race. One duel's figures are read at every tick and its
+  canvas at four, and another's at three moments while it runs.
+- The way a code gets through the address and the clipboard, and a save through the browser's storage.
+  Also that old links and saves still open.
+- That the page lets the computer finish thinking and then makes its edit, and which allowed edit the
+  Doodler chooses, or the Master before the duel's last.
+- All else that the page shows and does: the marks, the result, the pointer, touch and the keys. A
+  pen's input isn't tested.
 - Which leaks get a side's second and third rows, and each row's sentence.
-- That the page lets the computer finish thinking and then makes its edit, and how the Doodler and the
-  Master choose their other edits.
-- The random pictures, the drawing tools, and the account of each edit's gain.
+- The random pictures and the drawing tools.
+- The account of each edit's gain, and of the score without it. Picking the deciding edit from those
+  scores is proved.
+
+### Checked as it runs
+
+A slip in one of these would panic: that each picture in the gallery, and the first drawing, has both
+buckets and has them apart, and that a preview or the account of the edits never changes a pad.
 
 To check it all, run `stet prove --thorough` and then `stet test --thorough --scripts`.
 
@@ -86,7 +132,7 @@ To check it all, run `stet prove --thorough` and then `stet test --thorough --sc
 
 | In site/src | What's there |
 |-|-|
-| rules/ | The game, with no vars or views. Start at drops.stet, which states the paints' rules, then flood, leaks and duel. The marks come from survey, the list from tips, and the computer's edits from rival and search |
+| rules/ | The game, with no vars or views. Start at drops.stet, which states the paints' rules, then flood, leaks and duel. one_fill and the files that end in _proof hold only proofs. The marks come from survey, the list from tips, and the computer's edits from rival and search |
 | board/ | Draws a scene on a canvas |
 | duel/ | The duel's state, its race and its panels |
 | studio/ | The screen for drawing |
