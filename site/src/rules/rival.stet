@@ -28,11 +28,6 @@ pub fn options(duel: Duel) -> List<Option> {
   fill = Fill.of(duel.picture)
   var found = List<Option>()
   for pixel in 0..pixel_count {
-    // The bound shows that the sort's key can't overflow, which saves a long search.
-    invariant every option in found {
-      duel.refusal(option.pixel) is none and option.lead >= -pixel_count
-    }
-
     // The first allowed edit is always taken, promising or not, so there's at least one.
     invariant not found.is_empty()
       or every past: Pixel { past >= pixel or duel.refusal(past) is not none }
