@@ -109,6 +109,16 @@ test "the drawing outlasts a reload, and follows another tab" {
   expect ink_in_row(tab, 1) == ".###.#.."
 }
 
+test "ink that a bucket stands on outlasts a reload" {
+  tab = open_blank()
+  drag(tab, [(0, 10), (27, 10)])
+  drag(tab, [(3, 24), (3, 10)])
+  tab.reload()
+  tab.click("Draw")
+  drag(tab, [(3, 10), (3, 24)])
+  expect ink_in_row(tab, 10) == "########"
+}
+
 test "holding Enter puts the tool down once" {
   tab = open_blank()
   tab.focus(sheet())
