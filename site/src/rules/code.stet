@@ -1,5 +1,6 @@
 // A picture as a short text, for links and for saving.
 import codec
+import ./draft { Draft }
 import ./drops { Delay }
 import ./grid { Drawing, Pixel, blank, pixel_count }
 import ./picture { Picture }
@@ -57,3 +58,10 @@ pub fn decode(code: Str) -> Picture? {
     try Delay.of(try delay.to_int()),
   )
 }
+
+// A saved drawing loses nothing, not even the ink that its buckets hide.
+pub proof fn gives_back_its_draft(draft: Draft) { claim decode_draft(encode_draft(draft)) == draft }
+
+pub fn encode_draft(draft: Draft) -> Text { encode(draft.picture()) }
+
+pub fn decode_draft(code: Str) -> Draft? { Draft.of(try decode(code)) }

@@ -1,7 +1,7 @@
 // The picture that's being drawn by hand, with its undo history and the stroke that's under way.
 import storage
 import extra/undo { History }
-import ../rules/code { decode, encode }
+import ../rules/code { decode_draft, encode_draft }
 import ../rules/draft { Draft, Tool }
 import ../rules/grid { Paint, at, blank, find }
 import ../rules/picture { Picture }
@@ -22,9 +22,7 @@ pub live is_drawing = @stroke is not none
 pub live can_undo = @history.can_undo()
 pub live can_redo = @history.can_redo()
 
-fn saved_draft() -> Draft {
-  decode(@saved.value).map(it => Draft.of(it)) else first_draft()
-}
+fn saved_draft() -> Draft { decode_draft(@saved.value) else first_draft() }
 
 // The history goes too, or Undo would erase the other tab's work.
 fn follow_other_tab() {
@@ -33,7 +31,7 @@ fn follow_other_tab() {
   @draft = saved_draft()
 }
 
-fn save() { @saved.set(encode(@draft.picture())) }
+fn save() { @saved.set(encode_draft(@draft)) }
 
 fn first_draft() -> Draft {
   var first =
