@@ -1,6 +1,7 @@
 // A duel in the form that the browser keeps, so that a reload doesn't lose it.
 import json { Json }
 import ../rules/code { decode, encode, is_code_of }
+import ../rules/draft { Draft }
 import ../rules/duel { Duel }
 import ../rules/grid { Pixel }
 import ./seats { Seats }
@@ -9,7 +10,7 @@ pub data SavedDuel { picture: Text = "", edits: List<Pixel> = [], seats: Seats =
 pub SavedDuel is Json
 
 spec fn SavedDuel.is_save_of(self, duel: Duel) -> Bool {
-  is_code_of(duel.start, @picture) and @edits == duel.edits
+  is_code_of(Draft.of(duel.start), @picture) and @edits == duel.edits
 }
 
 // A save that's written as JSON and read again gives back its duel and its players.

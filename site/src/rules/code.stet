@@ -1,4 +1,4 @@
-// A picture as a short text, for links and for saving.
+// A draft or a picture as a short text, for links and for saving.
 import codec
 import ./draft { Draft }
 import ./drops { Delay }
@@ -6,42 +6,41 @@ import ./grid { Drawing, Pixel, blank, pixel_count }
 import ./picture { Picture }
 
 // The buckets' pixels, Blue's delay and a bit for each pixel of ink, with dashes between them.
-pub spec fn is_code_of(picture: Picture, code: [u8]) -> Bool {
+pub spec fn is_code_of(draft: Draft, code: [u8]) -> Bool {
   [red, blue, delay, hex] = code.parts('-') else return false
-  parsed_int(red) == Int(picture.red)
-    and parsed_int(blue) == Int(picture.blue)
-    and parsed_int(delay) == Int(picture.delay)
+  parsed_int(red) == Int(draft.red)
+    and parsed_int(blue) == Int(draft.blue)
+    and parsed_int(delay) == Int(draft.delay)
     and codec.hex_decoded(hex) is some(bytes)
     and bytes.size == pixel_count / 8
-    and every pixel: Pixel {
-      has_bit(bytes[pixel / 8], pixel % 8) == picture.drawing[pixel]
-    }
+    and every pixel: Pixel { has_bit(bytes[pixel / 8], pixel % 8) == draft.drawing[pixel] }
 }
 
 spec fn has_bit(byte: u8, bit: Int) -> Bool { 0 <= bit < 8 and (byte >> bit) & 1 == 1 }
 
-pub proof fn gives_back_its_picture(picture: Picture) { claim decode(encode(picture)) == picture }
+// A saved drawing loses nothing, not even the ink that its buckets hide.
+pub proof fn gives_back_its_draft(draft: Draft) { claim decode_draft(encode_draft(draft)) == draft }
 
-pub fn encode(picture: Picture) -> Text {
-  claim is_code_of(picture, result)
+pub fn encode_draft(draft: Draft) -> Text {
+  claim is_code_of(draft, result)
 
   var bytes = List.filled(pixel_count / 8, u8(0))
-  for pixel, is_ink in picture.drawing {
+  for pixel, is_ink in draft.drawing {
     invariant bytes.size == pixel_count / 8
     invariant every other: Pixel {
-      has_bit(bytes[other / 8], other % 8) == (other < pixel and picture.drawing[other])
+      has_bit(bytes[other / 8], other % 8) == (other < pixel and draft.drawing[other])
     }
 
     if is_ink { bytes[pixel / 8] |= u8(1) << (pixel % 8) }
   }
 
-  "{picture.red}-{picture.blue}-{picture.delay}-{codec.hex(bytes)}"
+  "{draft.red}-{draft.blue}-{draft.delay}-{codec.hex(bytes)}"
 }
 
-// Returns none for any text that isn't a picture's code.
-pub fn decode(code: Str) -> Picture? {
-  claim every picture: Picture {
-    if is_code_of(picture, code) { result == picture }
+// Returns none for any text that isn't a draft's code.
+pub fn decode_draft(code: Str) -> Draft? {
+  claim every draft: Draft {
+    if is_code_of(draft, code) { result == draft }
   }
 
   claim never panics
@@ -51,7 +50,7 @@ pub fn decode(code: Str) -> Picture? {
   if bytes.size != pixel_count / 8 { return none }
   var drawing = blank
   for pixel in 0..pixel_count { drawing[pixel] = (bytes[pixel / 8] >> (pixel % 8)) & 1 == 1 }
-  Picture.of(
+  Draft.from_parts(
     drawing,
     try Pixel.of(try red.to_int()),
     try Pixel.of(try blue.to_int()),
@@ -59,9 +58,16 @@ pub fn decode(code: Str) -> Picture? {
   )
 }
 
-// A saved drawing loses nothing, not even the ink that its buckets hide.
-pub proof fn gives_back_its_draft(draft: Draft) { claim decode_draft(encode_draft(draft)) == draft }
+pub proof fn gives_back_its_picture(picture: Picture) { claim decode(encode(picture)) == picture }
 
-pub fn encode_draft(draft: Draft) -> Text { encode(draft.picture()) }
+pub fn encode(picture: Picture) -> Text { encode_draft(Draft.of(picture)) }
 
-pub fn decode_draft(code: Str) -> Draft? { Draft.of(try decode(code)) }
+pub fn decode(code: Str) -> Picture? {
+  claim every picture: Picture {
+    if is_code_of(Draft.of(picture), code) { result == picture }
+  }
+
+  claim never panics
+
+  decode_draft(code)?.picture()
+}

@@ -15,8 +15,19 @@ pub table Tool | title: Str | form: Form? {
 }
 
 // Unlike a Picture, a draft keeps the ink under its buckets, so moving one leaves no scar.
-pub type Draft { drawing: Drawing, red: Pixel, blue: Pixel, pub readonly delay: Delay }
+pub type Draft {
+  pub readonly drawing: Drawing,
+  pub readonly red: Pixel,
+  pub readonly blue: Pixel,
+  pub readonly delay: Delay,
+}
   claim distance(@red, @blue) >= pad_width and @delay > 0
+
+// Returns none if the pads overlap, or if Blue wouldn't be late.
+pub fn Draft.from_parts(drawing: Drawing, red: Pixel, blue: Pixel, delay: Delay) -> Draft? {
+  if distance(red, blue) < pad_width or delay == 0 { return none }
+  Draft { drawing, red, blue, delay }
+}
 
 pub fn Draft.of(picture: Picture) -> Draft {
   Draft { drawing: picture.drawing, red: picture.red, blue: picture.blue, delay: picture.delay }
