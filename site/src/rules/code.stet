@@ -43,6 +43,7 @@ pub fn decode_draft(code: Str) -> Draft? {
     if is_code_of(draft, code) { result == draft }
   }
 
+  claim if result is some(draft) { is_code_of(draft, code) }
   claim never panics
 
   [red, blue, delay, hex] = code.split('-').list() else return none
@@ -67,6 +68,7 @@ pub fn decode(code: Str) -> Picture? {
     if is_code_of(Draft.of(picture), code) { result == picture }
   }
 
+  claim (result is none) == (decode_draft(code) is none)
   claim never panics
 
   decode_draft(code)?.picture()

@@ -34,6 +34,12 @@ pub fn Draft.of(picture: Picture) -> Draft {
 }
 
 pub fn Draft.picture(self) -> Picture {
+  // A duel or a link has all that was drawn, but for the ink on the pads.
+  claim result.red == @red and result.blue == @blue and result.delay == @delay
+  claim every pixel: Pixel {
+    result.drawing[pixel] == (@drawing[pixel] and not result.is_pad(pixel))
+  }
+
   Picture.of(@drawing, @red, @blue, @delay) else panic("a draft's buckets are always apart")
 }
 
