@@ -129,3 +129,32 @@ test "holding Enter puts the tool down once" {
   for key in ["right", "enter", "shift+down"] { tab.press(key) }
   expect ink_in_row(tab, 14) == "....##.."
 }
+
+// The keyboard has drawn from (4, 14) to (6, 14), and its pencil is still down.
+fn open_mid_stroke() -> BrowserTab {
+  tab = open_blank()
+  tab.focus(sheet())
+  for key in ["shift+left", "shift+left", "enter", "right", "right"] { tab.press(key) }
+  tab
+}
+
+test "a click keeps the keyboard's unfinished stroke, as a step of its own" {
+  tab = open_mid_stroke()
+  drag(tab, [(1, 14)])
+  expect ink_in_row(tab, 14) == ".#..###."
+  tab.click("Undo")
+  expect ink_in_row(tab, 14) == "....###."
+}
+
+test "Redo keeps an unfinished stroke" {
+  tab = open_mid_stroke()
+  for key in ["ctrl+shift+z", "shift+down"] { tab.press(key) }
+  expect ink_in_row(tab, 14) == "....###."
+}
+
+test "a reload keeps an unfinished stroke" {
+  tab = open_mid_stroke()
+  tab.reload()
+  tab.click("Draw")
+  expect ink_in_row(tab, 14) == "....###."
+}
