@@ -1,0 +1,84 @@
+// Draws by keys and mouse in any order, and compares the sheet with a plain model of a pencil.
+import random
+import test_tabs { BrowserTab, open_tab }
+import ../looking { click_at, seen_at, sheet }
+
+with test_tabs
+
+// The steps stay on this stretch of the row where the cursor starts.
+const center = side / 2
+const first = center - 6
+const last = center + 6
+
+type Step = enter | left | right | escape | redo | click | look_away | reload
+
+// Ink only goes when Escape calls off the stroke that's under way.
+data Pencil { x: Int = center, dry: List<Int> = [], wet: List<Int> = [] }
+
+fn Pencil.lift(edit self) {
+  @dry.extend(@wet)
+  @wet.clear()
+}
+
+fn Pencil.slide(edit self, tab: BrowserTab, key: Str, dx: Int) {
+  if not first <= @x + dx <= last { return }
+  tab.press_in(sheet(), key)
+  @x += dx
+  if not @wet.is_empty() { @wet.push(@x) }
+}
+
+// Takes the step on the page and in the model. The mouse's steps are at column `x`.
+fn Pencil.follow(edit self, tab: BrowserTab, step: Step, x: Int) {
+  match step {
+    :enter => {
+      tab.press_in(sheet(), "enter")
+      if @wet.is_empty() { @wet.push(@x) } else { @lift() }
+    }
+    :left => @slide(tab, "left", -1)
+    :right => @slide(tab, "right", 1)
+    :escape => {
+      tab.press_in(sheet(), "escape")
+      @wet.clear()
+    }
+    :redo => {
+      tab.press_in(sheet(), "ctrl+shift+z")
+      @lift()
+    }
+    :click => {
+      click_at(tab, x, center)
+      @lift()
+      @dry.push(x)
+      @x = x
+    }
+    :look_away => {
+      tab.focus("Pencil")
+      @lift()
+    }
+    :reload => {
+      tab.reload()
+      tab.click("Draw")
+      @lift()
+      @x = center
+    }
+  }
+}
+
+test "the sheet has just the ink that was drawn and not called off, whatever comes between" {
+  set_time_limit(5m)
+  var rng = random.new(each(0..6)), pencil = Pencil {}
+  tab = open_tab("/")
+  for button in ["Draw", "Clear"] { tab.click(button) }
+  columns = List.filled_by(last - first + 1, i => first + i)
+  for _ in 0..20 {
+    // Most mistakes need a stroke to be under way.
+    step = if pencil.wet.is_empty() and rng.chance(0.5) {
+      Step.enter
+    } else {
+      Step.all[rng.below(Step.all.size)]
+    }
+
+    pencil.follow(tab, step, rng.between(first, last))
+    expect columns.filter(x => seen_at(tab, F64(x) + 0.5, F64(center) + 0.5) == "#")
+      == columns.filter(x => pencil.dry.has(x) or pencil.wet.has(x))
+  }
+}
