@@ -44,7 +44,7 @@ fn first_draft() -> Draft {
 pub fn pick(choice: Tool) { @tool = choice }
 
 pub fn begin_stroke(point: Point) {
-  cancel_stroke()
+  end_stroke()
   pixel = find(point.x, point.y) else return
   @stroke = Stroke { before: @draft, tool: @tool, bucket: @draft.bucket_at(pixel) }
   extend_stroke(point)
@@ -62,21 +62,23 @@ pub fn extend_stroke(point: Point) {
   }
 
   @stroke = going
+  save()
 }
 
 pub fn end_stroke() {
   ended = @stroke.take() else return
   if ended.before != @draft { @history.record(ended.before) }
-  save()
 }
 
 pub fn cancel_stroke() {
-  if @stroke.take() is some(canceled) { @draft = canceled.before }
+  canceled = @stroke.take() else return
+  @draft = canceled.before
+  save()
 }
 
-// Any other change first calls off a stroke that's under way.
+// Any other change first ends a stroke that's under way, so that it isn't lost.
 fn change(make_change: fn(edit Draft)) {
-  cancel_stroke()
+  end_stroke()
   @history.change(edit @draft, (edit it) => make_change(edit it))
   save()
 }
@@ -92,7 +94,7 @@ pub fn step_back() {
 }
 
 pub fn step_forward() {
-  cancel_stroke()
+  end_stroke()
   @history.redo(edit @draft)
   save()
 }

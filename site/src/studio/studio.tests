@@ -158,3 +158,11 @@ test "a reload keeps an unfinished stroke" {
   tab.click("Draw")
   expect ink_in_row(tab, 14) == "....###."
 }
+
+test "a stroke that was called off stays gone after a reload" {
+  tab = open_mid_stroke()
+  tab.press(each("escape", "ctrl+z"))
+  tab.reload()
+  tab.click("Draw")
+  expect ink_in_row(tab, 14) == "........"
+}
