@@ -166,3 +166,10 @@ test "a stroke that was called off stays gone after a reload" {
   tab.click("Draw")
   expect ink_in_row(tab, 14) == "........"
 }
+
+test "nudging the mouse doesn't bend the keyboard's stroke" {
+  tab = open_mid_stroke()
+  point_at(tab, 6, 2)
+  for key in ["right", "enter", "shift+down"] { tab.press(key) }
+  expect [8, 14].map(y => ink_in_row(tab, y)) == ["........", "....####"]
+}
