@@ -1,7 +1,7 @@
 // Draws by keys and mouse in any order, and compares the sheet with a plain model of a pencil.
 import random
-import test_tabs { BrowserTab, open_tab }
-import ../looking { click_at, seen_at, sheet }
+import test_tabs { BrowserTab, css, open_tab }
+import ../looking { click_at, point_at, seen_at, sheet }
 
 with test_tabs
 
@@ -10,7 +10,7 @@ const center = side / 2
 const first = center - 6
 const last = center + 6
 
-type Step = enter | left | right | escape | redo | click | look_away | reload
+type Step = enter | left | right | escape | redo | click | hover | leave | look_away | reload
 
 // Ink only goes when Escape calls off the stroke that's under way.
 data Pencil { x: Int = center, dry: List<Int> = [], wet: List<Int> = [] }
@@ -49,6 +49,16 @@ fn Pencil.follow(edit self, tab: BrowserTab, step: Step, x: Int) {
       @lift()
       @dry.push(x)
       @x = x
+    }
+    :hover => {
+      point_at(tab, x, center + 1)
+      point_at(tab, x, center)
+      if @wet.is_empty() { @x = x }
+    }
+    :leave => {
+      point_at(tab, x, center + 1)
+      tab.hover(css("h1"))
+      if @wet.is_empty() { @x = center }
     }
     :look_away => {
       tab.focus("Pencil")
