@@ -14,14 +14,20 @@ pub view Easel() {
   // The pointer that's drawing. Any other, such as a resting palm, is ignored.
   var pointer: Int? = none
 
+  // The keyboard keeps the cursor during its stroke, or its next arrow would draw to the pointer.
+  fn point_to(pixel: Pixel?) {
+    if @pointer is not none or not sketchbook.is_drawing { @cursor = pixel }
+  }
+
   fn press(event: PointerEvent) {
     if event.button != 0 or @pointer is not none { return }
     @pointer = event.id
+    point_to(pixel_under(event))
     sketchbook.begin_stroke(point_under(event))
   }
 
   fn follow(event: PointerEvent) {
-    @cursor = pixel_under(event)
+    point_to(pixel_under(event))
     if @pointer == event.id { sketchbook.extend_stroke(point_under(event)) }
   }
 
@@ -67,7 +73,7 @@ pub view Easel() {
     on.pointermove={follow(event)}
     on.pointerup={release(event, true)}
     on.pointercancel={release(event, false)}
-    on.pointerleave={@cursor = none}
+    on.pointerleave={point_to(none)}
     on.keydown={use_key(event)}
     on.blur={sketchbook.end_stroke()}
   />
