@@ -173,3 +173,17 @@ test "nudging the mouse doesn't bend the keyboard's stroke" {
   for key in ["right", "enter", "shift+down"] { tab.press(key) }
   expect [8, 14].map(y => ink_in_row(tab, y)) == ["........", "....####"]
 }
+
+test "the keys for Undo and Redo work wherever the focus is, but only on the Draw screen" {
+  tab = open_blank()
+  drag(tab, [(1, 1)])
+  tab.click("Duel")
+  tab.press("ctrl+z")
+  tab.click("Draw")
+  for control in ["Draw", "Copy a link to this picture", "New duel", "Eraser", "Blue's delay"] {
+    expect ink_in_row(tab, 1) == ".#......"
+    tab.press_in(control, "ctrl+z")
+    expect ink_in_row(tab, 1) == "........"
+    tab.press_in(control, "ctrl+shift+z")
+  }
+}
