@@ -11,7 +11,7 @@ import ./help { Help }
 import ./rules/picture { Picture }
 import ./sharing
 import ./studio/sketchbook
-import ./studio/studio { Studio }
+import ./studio/studio { Studio, use_shortcut }
 import ./wordmark { Wordmark }
 
 const config = site.Config { base: "./" }
@@ -32,7 +32,7 @@ view Page() {
 
   task open_link { sharing.follow_link() }
 
-  <div class="page">
+  <div class="page" on.keydown={if @screen == :studio { use_shortcut(event) }}>
     <header>
       <h1><Wordmark/></h1>
       <tabs.Tabs

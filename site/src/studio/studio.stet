@@ -15,17 +15,19 @@ const commands = [
   shortcuts.Command { id: Step.forward, label: "Redo", keys: "mod+shift+z" },
 ]
 
-pub view Studio(on.duel) {
-  var listener = shortcuts.Listener()
+var listener = shortcuts.Listener()
 
-  <div
-    class="desk"
-    on.keydown={match @listener.press(event, commands) {
-      some(:back) => sketchbook.step_back()
-      some(:forward) => sketchbook.step_forward()
-      none => return
-    }}
-  >
+// The page calls this, since the focus may be in its header.
+pub fn use_shortcut(event: KeyEvent) {
+  match @listener.press(event, commands) {
+    some(:back) => sketchbook.step_back()
+    some(:forward) => sketchbook.step_forward()
+    none => return
+  }
+}
+
+pub view Studio(on.duel) {
+  <div class="desk">
     <Toolbox/>
     <div class="easel"><Easel/></div>
     <div class="panel">
