@@ -82,6 +82,25 @@ test "the arrow keys aim, stop at the edge, and Enter edits" {
   expect figures(tab) == ["207", "262"] and edits_left(tab) == ["4 edits left", "5 edits left"]
 }
 
+test "a double click on Start doesn't edit the pixel behind that button" {
+  tab = open_for_two()
+  tab.resize(1920, 1080)
+  tab.click("New duel")
+  expect tab.bounding_box("Start").overlaps(tab.bounding_box(sheet()))
+  tab.double_click("Start")
+  expect edits_left(tab) == ["5 edits left", "5 edits left"]
+}
+
+test "holding Enter while the mouse moves doesn't spend the next player's edit" {
+  tab = open_for_two()
+  tab.focus(sheet())
+  point_at(tab, 7, 26)
+  tab.key_down("enter")
+  point_at(tab, 9, 26)
+  tab.key_repeat("enter")
+  expect edits_left(tab) == ["4 edits left", "5 edits left"]
+}
+
 test "the bar shows each paint's share of the sheet" {
   tab = open_for_two()
   whole = tab.bounding_box(css(".tug")).width
