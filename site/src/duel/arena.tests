@@ -1,3 +1,4 @@
+import random
 import test_tabs { BrowserTab, css, role }
 import ../looking {
   click_at, figures, open_for_two, point_at, seen_at, seen_row, sheet, touch_at, turn,
@@ -99,6 +100,53 @@ test "holding Enter while the mouse moves doesn't spend the next player's edit" 
   point_at(tab, 9, 26)
   tab.key_repeat("enter")
   expect edits_left(tab) == ["4 edits left", "5 edits left"]
+}
+
+type Gesture = click | double_click | two_taps | held_enter | held_space | double_cancel
+
+// Makes the gesture at a column near the bottom, and returns how many edits a person means by it.
+fn make(tab: BrowserTab, gesture: Gesture, x: Int) -> Int {
+  match gesture {
+    :click => click_at(tab, x, 26)
+    :double_click => {
+      point_at(tab, x, 26)
+      tab.double_click(sheet())
+    }
+    :two_taps => for _ in 0..2 {
+      touch_at(tab, x, 26)
+      tab.finger_up()
+    }
+    :held_enter | :held_space => {
+      key = if gesture == :held_enter { "enter" } else { "space" }
+      tab.focus(sheet())
+      point_at(tab, x, 26)
+      tab.key_down(key)
+      point_at(tab, x, 23)
+      tab.key_repeat(key)
+      tab.key_up(key)
+    }
+    :double_cancel => {
+      tab.click("New duel")
+      tab.double_click("Cancel")
+      return 0
+    }
+  }
+
+  1
+}
+
+test "each gesture makes just the edits that it means, in any order" {
+  set_time_limit(5m)
+  var rng = random.new(each(0..4)), gestures: List<Gesture> = Gesture.all, made = 0
+  rng.shuffle(edit gestures)
+  tab = open_for_two()
+
+  // At this size, the dialog's buttons are over the sheet.
+  tab.resize(1920, 1080)
+  for i, gesture in gestures {
+    made += make(tab, gesture, 2 * i)
+    expect tab.count(css(".pips .spent")) == made
+  }
 }
 
 test "the bar shows each paint's share of the sheet" {
