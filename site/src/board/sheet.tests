@@ -135,7 +135,7 @@ test "a race that's wound to a tick shows just the paint that has arrived" {
   }
 }
 
-test "a running race shows all that has arrived, and only the next tick's drops beyond that" {
+test "a running race shows just the paint that its tick and its figures count" {
   set_time_limit(5m)
   duel = played_out(Exhibit.cat.picture())
   drops = model_of(duel.picture)
@@ -145,10 +145,6 @@ test "a running race shows all that has arrived, and only the next tick's drops 
     wait(pause)
     tick = tab.value("Tick").to_int() else panic("the tick isn't a number")
     expect 0 < tick < last_tick(drops) and figures(tab) == counts_by(drops, tick)
-    landed = due_by(duel.picture, drops, tick).join("")
-    swelling = due_by(duel.picture, drops, tick + 1).join("")
-    for pixel, seen in seen_race(tab, duel).join("").bytes {
-      expect seen == landed[pixel] or seen == swelling[pixel]
-    }
+    expect seen_race(tab, duel) == due_by(duel.picture, drops, tick)
   }
 }
