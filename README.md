@@ -35,8 +35,7 @@ The brief is SPEC.md. These choices were made where it's silent:
   under a bucket.
 - Paint moves a pixel a tick, and stops at ink or the other paint. Red wins a dead heat, and a bucket
   always keeps its own pixel.
-- While the race runs, a drop swells on the canvas during the tick before it lands. It only counts once
-  it has landed, and a race that's wound to a tick shows just what has.
+- While the race runs, a drop shows and counts from the start of its own tick, and swells during it.
 - A bucket's *reach* is what it could paint alone, and a leak changes that by 12 pixels or more. The
   other paint may still get there first, so a mark goes by its edit's gain, and not by whose reach
   changes.

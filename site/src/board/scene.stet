@@ -11,6 +11,9 @@ pub type Wash =
   // Real paint, as far as it has run after some ticks.
   | poured(fill: Fill, clock: F64)
 
+// A tick is under way until the clock reaches it. The canvas and the score both go by this.
+pub fn tick_at(clock: F64) -> Int { clock.ceil().to_int() else panic("the clock isn't a number") }
+
 // The cursor is in the color of the player who's aiming, and has none where it can't be used.
 pub data Cursor { pixel: Pixel, paint: Paint? }
 

@@ -4,7 +4,7 @@ import ../rules/drops { Drop }
 import ../rules/fill { Fill }
 import ../rules/grid { Drawing, Pixel, column, find, pixel_count, row, side }
 import ./colors
-import ./scene { Wash }
+import ./scene { Wash, tick_at }
 
 pub type Pen = CanvasRenderingContext2D
 
@@ -28,14 +28,12 @@ pub fn draw_wash(pen: Pen, drawing: Drawing, wash: Wash) {
   for pixel in 0..pixel_count {
     match wash {
       :preview(fill, before) => draw_preview(pen, drawing, pixel, fill, before)
-      :poured(fill, clock) => if fill.drop_at(pixel, next_tick(clock)) is some(drop) {
+      :poured(fill, clock) => if fill.drop_at(pixel, tick_at(clock)) is some(drop) {
         draw_drop(pen, drawing, pixel, drop, clock)
       }
     }
   }
 }
-
-fn next_tick(clock: F64) -> Int { clock.ceil().to_int() else panic("the clock isn't a number") }
 
 fn draw_preview(pen: Pen, drawing: Drawing, pixel: Pixel, fill: Fill, before: Fill) {
   if fill.drops[pixel] is some(drop) {
@@ -48,14 +46,15 @@ fn draw_preview(pen: Pen, drawing: Drawing, pixel: Pixel, fill: Fill, before: Fi
   }
 }
 
-// A drop swells during the tick before it lands, and glistens for a few ticks afterward.
+// A drop swells during its own tick, and glistens for a few ticks afterward.
 fn draw_drop(pen: Pen, drawing: Drawing, pixel: Pixel, drop: Drop, clock: F64) {
   age = clock - F64(drop.tick)
   pen.fill_style = colors.banded(drop, 55.0 + 20.0 * (1.0 - age / 3.0).clamp(0.0, 1.0))
   if age >= 0.0 { return flood_pixel(pen, drawing, pixel) }
-  width = 1.0 + age
+  margin = -0.35 * age
+  width = 1.0 - 2.0 * margin
   pen.begin_path()
-  pen.round_rect(left(pixel) - age / 2.0, top(pixel) - age / 2.0, width, width, -age * width)
+  pen.round_rect(left(pixel) + margin, top(pixel) + margin, width, width, -age * width)
   pen.fill()
 }
 

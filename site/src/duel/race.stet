@@ -1,4 +1,5 @@
 // The clock of the race that follows the last edit. It counts in ticks.
+import ../board/scene { tick_at }
 import ./game
 
 // The clock has a few ticks to spare at each end, for a pause and for the paint to settle.
@@ -14,7 +15,7 @@ pub var is_running = false
 // Whether the race has been seen to its end, so that the result can be told.
 pub var is_decided = false
 
-pub live tick = @clock.floor().to_int_clamped(-1, game.fill.last_tick)
+pub live tick = tick_at(@clock).clamp(-1, game.fill.last_tick)
 live end = F64(game.fill.last_tick + settling_ticks)
 
 task follow_duel {
