@@ -44,3 +44,11 @@ test "a save whose edits break the rules isn't resumed" {
   expect SavedDuel { picture, edits: [0, 2] }.resume()?.edits == [0, 2]
   expect SavedDuel { picture, edits: [0, 1] }.resume() is none
 }
+
+test "a link that's opened in another tab doesn't cost this one its duel" with test_tabs {
+  tab = open_for_two()
+  click_at(tab, 21, 0)
+  expect figures(open_tab("/?picture={close_race}")) == ["253", "222"]
+  tab.reload()
+  expect figures(tab) == ["207", "262"]
+}
