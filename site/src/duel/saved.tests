@@ -1,4 +1,5 @@
-import test_tabs { css, open_blank_tab, open_tab, wait }
+import random
+import test_tabs { BrowserTab, css, open_blank_tab, open_tab, wait }
 import ../looking { click_at, figures, open_for_two, turn }
 import ../rules/gallery { Exhibit }
 import ../rules/sketches { close_race }
@@ -51,4 +52,33 @@ test "a link that's opened in another tab doesn't cost this one its duel" with t
   expect figures(open_tab("/?picture={close_race}")) == ["253", "222"]
   tab.reload()
   expect figures(tab) == ["207", "262"]
+}
+
+fn edits_made(tab: BrowserTab) -> Int { tab.count(css(".pips .spent")) }
+
+test "a reload never takes an edit back, whatever other tabs have done" with test_tabs {
+  set_time_limit(5m)
+  var rng = random.new(each(0..4))
+  first = open_for_two()
+  click_at(first, 0, 26)
+  tabs = [first, open_tab("/"), open_tab("/")]
+
+  // The columns of each tab's edits, and of those in the duel that was played last.
+  var latest: List<Int> = [0]
+  var played = List.filled(tabs.size, latest)
+  for x in 2..18 by 2 {
+    (editor, reloader) = (rng.below(tabs.size), rng.below(tabs.size))
+    click_at(tabs[editor], x, 26)
+    tabs[editor].hover(css("h1"))
+    played[editor].push(x)
+    latest = played[editor]
+
+    tabs[reloader].reload()
+    if played[reloader].all(column => latest.has(column)) { played[reloader] = latest }
+    due = played[reloader]
+    expect edits_made(tabs[reloader]) == due.size
+    expect turn(tabs[reloader]).contains("({due[due.size - 1] + 1}, 27)")
+  }
+
+  expect edits_made(open_tab("/")) == latest.size
 }
