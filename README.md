@@ -22,7 +22,8 @@ It's written in Stet, whose pages are experimental. It has only been tried in Ch
   copies an address that holds the whole picture.
 - After the race you can wind it back and forth, and see which edit decided it.
 
-The browser keeps your duel and your drawing. Opening a picture's link replaces the duel.
+The browser keeps your duel and your drawing. Each tab has its own duel, and a new tab starts from the
+one that was played last. Opening a picture's link replaces that tab's duel.
 
 ## The rules that it keeps
 

@@ -9,14 +9,16 @@ import ../rules/recap { recap }
 import ../rules/rival { Thought }
 import ../rules/survey { Mark, Survey }
 import ../rules/tips { Tip, best_tips }
-import ./saved { SavedDuel }
+import ./saved { SavedDuel, save_to_open }
 import ./seats { Seats }
 
-// Each tab plays its own duel, and a reload resumes the one that was played last.
-live saved = storage.slot("duel", SavedDuel {})
+// Each tab keeps its own duel, and the browser keeps the one that was played last.
+live own = storage.slot("own_duel", SavedDuel {}, area: :session)
+live latest = storage.slot("duel", SavedDuel {})
+live resumed = save_to_open(@own.found, @latest.found)
 
-pub var duel = @saved.value.resume() else Duel(Exhibit.cottage.picture())
-pub var seats = @saved.value.seats
+pub var duel = @resumed?.resume() else Duel(Exhibit.cottage.picture())
+pub var seats = @resumed?.seats else Seats {}
 pub var aim: Pixel? = none
 pub var shows_leaks = true
 
@@ -63,7 +65,14 @@ fn play(pixel: Pixel) {
 
 fn move_on() {
   @aim = none
-  @saved.set(SavedDuel.of(@duel, @seats))
+  save = SavedDuel.of(@duel, @seats)
+  @own.set(save)
+  @latest.set(save)
+}
+
+// A duel that this tab has resumed is its own, even before its next edit.
+task adopt_duel {
+  if @resumed is some(save) { @own.set(save) }
 }
 
 // The computer aims for a moment before it edits, so that a person can see what it's about to do.

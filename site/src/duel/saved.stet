@@ -46,3 +46,21 @@ pub fn SavedDuel.resume(self) -> Duel? {
 
   duel
 }
+
+// A tab reopens its own duel, with any further edits that another tab has made to it. If it has
+// none, it takes the one that was played last.
+pub fn save_to_open(own: SavedDuel?, latest: SavedDuel?) -> SavedDuel? {
+  claim if own is some(mine) {
+    result is some(opened)
+      and opened.picture == mine.picture
+      and opened.seats == mine.seats
+      and mine.edits.is_prefix_of(opened.edits)
+  } else {
+    result == latest
+  }
+
+  mine = own else return latest
+  var rewound = latest else return own
+  rewound.edits.truncate(mine.edits.size)
+  if rewound == mine { latest } else { own }
+}
