@@ -37,9 +37,9 @@ The brief is SPEC.md. These choices were made where it's silent:
 - Paint moves a pixel a tick, and stops at ink or the other paint. Red wins a dead heat, and a bucket
   always keeps its own pixel.
 - While the race runs, a drop shows and counts from the start of its own tick, and swells during it.
-- A bucket's *reach* is what it could paint alone, and a leak changes that by 12 pixels or more. The
-  other paint may still get there first, so a mark goes by its edit's gain, and not by whose reach
-  changes.
+- A bucket's *reach* is what it could paint alone, and a leak changes that by 12 pixels or more,
+  besides its own. The other paint may still get there first, so a mark goes by its edit's gain, and
+  not by whose reach changes.
 - The list gives each side its best three leaks at most, and one row stands for pixels that open or
   shut much the same area. If what a leak opens or shuts sounds good for the other side, its row reads
   "Turns the race Red's way", or Blue's.

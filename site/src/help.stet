@@ -37,7 +37,7 @@ pub view Help(on.close) {
     <p>
       "A "
       <b>"leak"</b>
-      " is a pixel that would change what a bucket can reach by {large_area} pixels or more. The other paint may get there first, so its mark shows whose lead the edit would add to."
+      " is a pixel that would change what a bucket can reach by {large_area} pixels or more, besides itself. The other paint may get there first, so its mark shows whose lead the edit would add to."
     </p>
     <Legend/>
     <p class="muted">
