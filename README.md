@@ -19,7 +19,8 @@ It's written in Stet, whose pages are experimental. It has only been tried in Ch
   letters. You can turn them all off.
 - **New duel** has four pictures, endless random ones, three computer opponents and play for two.
 - **Draw** is for your own picture. Drag the buckets, and choose how late Blue pours. The link button
-  copies an address that holds the whole picture.
+  copies an address that holds the whole picture. With a keyboard, Enter starts and ends a stroke, and
+  Escape or Ctrl+Z calls it off. A stroke that's left unfinished is kept.
 - After the race you can wind it back and forth, and see which edit decided it.
 
 The browser keeps your duel and your drawing. Each tab has its own duel, and a new tab starts from the
@@ -86,8 +87,13 @@ These hold for every picture and every order of edits.
 
 **Links and saves**
 
-- A picture's code, which is what a link holds, gives back that picture.
+- A picture's code, which is what a link holds, gives back that picture. Text that doesn't spell out
+  both buckets, the delay and exactly one sheet of ink is refused. There's no checksum, so a changed
+  digit may give another picture.
+- A drawing's code gives back all of it, even the ink that its buckets hide. Its duel and its link
+  leave out just that ink.
 - A save that's written as JSON and read again gives back its duel and its players.
+- If a tab has a save, the one that's chosen at a reload has its picture, its players and all its edits.
 - No code or save, however damaged, makes `decode` or `resume` panic, or gives a duel that breaks the
   rules.
 
@@ -111,20 +117,25 @@ Page tests run in Chromium.
 - That the canvas and the figures follow the race. One duel's figures are read at every tick and its
   canvas at four, and another's at three moments while it runs.
 - The way a code gets through the address and the clipboard, and a save through the browser's storage.
-  Also that old links and saves still open.
+  Also that old links and saves still open, and that a reload takes up the edits that another tab has
+  added to the same duel.
 - That the page lets the computer finish thinking and then makes its edit, and which allowed edit the
   Doodler chooses, or the Master before the duel's last.
-- All else that the page shows and does: the marks, the result, the pointer, touch and the keys. A
-  pen's input isn't tested.
+- All else that the page shows and does: the marks, the result, the pointer, touch and the keys. That
+  includes that a double click or a held key makes no extra edit. A pen has no test, and has only been
+  tried as Chromium emulates one.
 - Which leaks get a side's second and third rows, and each row's sentence.
-- The random pictures and the drawing tools.
+- Which bucket the computer holds, and the reason that's given for refusing an edit.
+- The random pictures and the drawing tools. Random mixes of keys, the mouse and reloads are compared
+  with a model of the pencil.
 - The account of each edit's gain, and of the score without it. Picking the deciding edit from those
   scores is proved.
 
 ### Checked as it runs
 
 A slip in one of these would panic: that each picture in the gallery, and the first drawing, has both
-buckets and has them apart, and that a preview or the account of the edits never changes a pad.
+buckets and has them apart, and that a preview, a mark or the account of the edits never changes
+a pad.
 
 To check it all, run `stet prove --thorough` and then `stet test --thorough --scripts`.
 
