@@ -54,6 +54,16 @@ test "a link that's opened in another tab doesn't cost this one its duel" with t
   expect figures(tab) == ["207", "262"]
 }
 
+test "a tab also keeps a duel that it has resumed and not yet edited" with test_tabs {
+  earlier = open_for_two()
+  click_at(earlier, 21, 0)
+  earlier.close()
+  tab = open_tab("/")
+  _ = open_tab("/?picture={close_race}")
+  tab.reload()
+  expect figures(tab) == ["207", "262"]
+}
+
 fn edits_made(tab: BrowserTab) -> Int { tab.count(css(".pips .spent")) }
 
 test "a reload never takes an edit back, whatever other tabs have done" with test_tabs {
