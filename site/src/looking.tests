@@ -53,6 +53,22 @@ pub fn click_at(tab: BrowserTab, x: Int, y: Int) {
   tab.pointer_up()
 }
 
+pub fn drag(tab: BrowserTab, path: [(Int, Int)]) {
+  for i, (x, y) in path {
+    point_at(tab, x, y)
+    if i == 0 { tab.pointer_down() }
+  }
+
+  tab.pointer_up()
+  tab.hover(css("h1"))
+}
+
+// A wall along the eleventh row of a blank sheet, which gives Red 476 and Blue 280.
+pub fn draw_wall(tab: BrowserTab) {
+  for button in ["Draw", "Clear"] { tab.click(button) }
+  drag(tab, [(0, 10), (27, 10)])
+}
+
 pub fn touch_at(tab: BrowserTab, x: Int, y: Int) {
   (across, down) = spot(tab, F64(x) + 0.5, F64(y) + 0.5)
   tab.finger_down(sheet(), across, down)

@@ -1,5 +1,5 @@
-import test_tabs { css, open_tab }
-import ./looking { click_at, figures }
+import test_tabs { BrowserTab, css, open_tab, role }
+import ./looking { click_at, draw_wall, figures, open_for_two, turn }
 
 with test_tabs
 
@@ -23,4 +23,67 @@ test "a damaged link says so, and the page still opens" {
   tab = open_tab("/?picture=0-100-5-abc")
   expect tab.is_visible("That link's picture is damaged, so it wasn't opened.")
   expect figures(tab) == ["180", "262"]
+}
+
+// It's copied in another browser, so that it isn't this one's drawing.
+fn wall_link() -> Text {
+  tab = open_tab("/", browser: "friend")
+  draw_wall(tab)
+  tab.click("Copy a link to this picture")
+  (_, query) = (tab.copied() else "").cut('?')
+  "/?{query else ""}"
+}
+
+// Makes one edit on the cottage, and then opens the link in that tab, or in a new one without it.
+fn open_over_unfinished(link: Str) -> BrowserTab {
+  tab = open_for_two()
+  click_at(tab, 21, 0)
+  if each(true, false) {
+    tab.visit(link)
+    return tab
+  }
+
+  tab.close()
+  open_tab(link)
+}
+
+fn is_asking(tab: BrowserTab) -> Bool { tab.is_visible(role(:dialog, "New duel")) }
+fn chosen(tab: BrowserTab) -> List<Text> { tab.texts(css(".picture[aria-pressed=true]")) }
+
+test "a link asks before it ends an unfinished duel, and declining keeps that for good" {
+  set_time_limit(120s)
+  tab = open_over_unfinished(wall_link())
+  expect is_asking(tab) and chosen(tab) == ["From the link"]
+  expect tab.is_visible("Start ends your unfinished duel.")
+  if each(true, false) { tab.click("Cancel") } else { tab.press("escape") }
+  expect figures(tab) == ["207", "262"] and turn(tab).starts_with("Blue's turn")
+  tab.reload()
+  for later in [tab, open_tab("/")] {
+    expect not is_asking(later)
+    expect figures(later) == ["207", "262"] and turn(later).starts_with("Blue's turn")
+  }
+}
+
+test "Start opens the link's picture, and a reload keeps it" {
+  set_time_limit(120s)
+  tab = open_over_unfinished(wall_link())
+  tab.click("Start")
+  for _ in 0..2 {
+    expect figures(tab) == ["476", "280"] and turn(tab).starts_with("Red's turn")
+    expect tab.count(css(".pips i:not(.spent)")) == 10 and not is_asking(tab)
+    tab.reload()
+  }
+}
+
+test "a link opens at once if there's no duel, or it has no edit, or it's over" {
+  set_time_limit(120s)
+  link = wall_link()
+  if each(none, some(0), some(10)) is some(edits) {
+    earlier = open_for_two()
+    for x in 0..edits { click_at(earlier, 2 * x, 27) }
+    earlier.close()
+  }
+
+  tab = open_tab(link)
+  expect figures(tab) == ["476", "280"] and not is_asking(tab)
 }

@@ -1,5 +1,5 @@
 import test_tabs { BrowserTab, css, open_tab }
-import ../looking { figures, point_at, seen_row, sheet, spot, touch_at }
+import ../looking { drag, figures, point_at, seen_row, sheet, spot, touch_at }
 
 with test_tabs
 
@@ -9,16 +9,6 @@ fn open_blank() -> BrowserTab {
   tab.click("Draw")
   tab.click("Clear")
   tab
-}
-
-fn drag(tab: BrowserTab, path: [(Int, Int)]) {
-  for i, (x, y) in path {
-    point_at(tab, x, y)
-    if i == 0 { tab.pointer_down() }
-  }
-
-  tab.pointer_up()
-  tab.hover(css("h1"))
 }
 
 fn ink_in_row(tab: BrowserTab, y: Int) -> Text {
