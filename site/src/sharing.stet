@@ -19,6 +19,8 @@ pub action copy_link(picture: Picture) {
 
 // The picture is then taken out of the address, or a reload would start its duel again.
 pub fn follow_link() {
+  claim before game.begin(_, _) { last game.has_unfinished() returned false }
+
   code = router.query("picture") else return
   if decode(code) is some(picture) {
     game.begin(picture, game.seats)

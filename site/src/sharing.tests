@@ -1,5 +1,11 @@
-import test_tabs { BrowserTab, css, open_tab, role }
+import json
+import test_tabs { BrowserTab, css, open_blank_tab, open_tab, role }
+import ./duel/saved { SavedDuel }
+import ./duel/seats { Seats }
 import ./looking { click_at, draw_wall, figures, open_for_two, turn }
+import ./rules/gallery { Exhibit }
+import ./rules/grid { at }
+import ./rules/sketches { close_race }
 
 with test_tabs
 
@@ -86,4 +92,30 @@ test "a link opens at once if there's no duel, or it has no edit, or it's over" 
 
   tab = open_tab(link)
   expect figures(tab) == ["476", "280"] and not is_asking(tab)
+}
+
+// The save of a duel between two people, who have made their edits along the bottom row.
+fn save_of(exhibit: Exhibit, edits: Int) -> Text {
+  json.encode(SavedDuel {
+    picture: encode(exhibit.picture()),
+    edits: List.filled_by(edits, x => at(2 * x, 27)),
+    seats: Seats { rival: none },
+  })
+}
+
+test "a link changes nothing exactly when this tab's duel or the last one played is unfinished" {
+  set_time_limit(5m)
+  (own, latest) = (each(none, some(0), some(1), some(9), some(10)), each(0, 1, 9, 10))
+  tab = open_blank_tab()
+  tab.store(:session, "own_duel", own.map(edits => save_of(:cat, edits)))
+  tab.store(:local, "duel", save_of(:fish, latest))
+  tab.visit("/?picture={close_race}")
+  if own is some(1..=9) or latest is 1..=9 {
+    expect is_asking(tab)
+    tab.reload()
+    expect tab.count(css(".pips .spent")) == (own else latest)
+    expect tab.stored(:local, "duel") == save_of(:fish, latest)
+  } else {
+    expect figures(tab) == ["253", "222"] and not is_asking(tab)
+  }
 }

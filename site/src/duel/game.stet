@@ -43,6 +43,11 @@ pub live trial = if @aim is some(pixel) and @duel.refusal(pixel) is none {
 
 pub live trial_fill = @trial.map(picture => Fill.of(picture)) else @fill
 
+// Whether a new duel would end an unfinished one: this tab's, or the one that new tabs open.
+pub fn has_unfinished() -> Bool {
+  @duel.is_unfinished() or (@latest.found?.resume() is some(other) and other.is_unfinished())
+}
+
 pub fn begin(picture: Picture, seats: Seats) {
   @duel = Duel(picture)
   @seats = seats

@@ -44,6 +44,12 @@ pub fn author(position: Size) -> Paint {
 
 pub fn Duel.is_over(self) -> Bool { @edits.size == edit_count }
 
+pub fn Duel.is_unfinished(self) -> Bool {
+  claim result == (1 <= @edits.size < edit_count)
+
+  not @edits.is_empty() and not @is_over()
+}
+
 // Returns none after the last edit.
 pub fn Duel.turn(self) -> Paint? {
   // Red edits first, and Blue last.
