@@ -24,7 +24,8 @@ It's written in Stet, whose pages are experimental. It has only been tried in Ch
 - After the race you can wind it back and forth, and see which edit decided it.
 
 The browser keeps your duel and your drawing. Each tab has its own duel, and a new tab starts from the
-one that was played last. Opening a picture's link replaces that tab's duel.
+one that was played last. A picture's link replaces both of those. So if either has an edit and isn't
+over, the link opens the New duel dialog, and changes nothing until you press Start.
 
 ## The rules that it keeps
 

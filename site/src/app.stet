@@ -6,9 +6,8 @@ import widgets/toasts
 import widgets/tooltips
 import ./duel/game
 import ./duel/screen { DuelScreen }
-import ./duel/setup { Setup }
+import ./duel/setup { Offer, Setup }
 import ./help { Help }
-import ./rules/picture { Picture }
 import ./sharing
 import ./studio/sketchbook
 import ./studio/studio { Studio, use_shortcut }
@@ -25,12 +24,14 @@ view Page() {
   var screen = Screen.duel
   var shows_help = false
 
-  // While the dialog for a new duel is open, this is the picture that it offers first.
-  var offer: Picture? = none
+  // While the dialog for a new duel is open, this is what it offers first.
+  var offer: Offer? = none
 
   live picture = if @screen == :studio { sketchbook.picture } else { game.duel.start }
 
-  task open_link { sharing.follow_link() }
+  task open_link {
+    if sharing.follow_link() is some(linked) { @offer = Offer { picture: linked, is_from_link: true } }
+  }
 
   <div class="page" on.keydown={if @screen == :studio { use_shortcut(event) }}>
     <header>
@@ -60,13 +61,13 @@ view Page() {
       >
         <Icon name={icons.circle_question_mark}/>
       </button>
-      <button on.click={@offer = game.duel.start}>"New duel"</button>
+      <button on.click={@offer = Offer { picture: game.duel.start }}>"New duel"</button>
     </header>
     <main>
       <tabs.Panel id="screens">
         match @screen {
           :duel => <DuelScreen/>
-          :studio => <Studio on.duel={@offer = sketchbook.picture}/>
+          :studio => <Studio on.duel={@offer = Offer { picture: sketchbook.picture }}/>
         }
       </tabs.Panel>
     </main>

@@ -17,16 +17,20 @@ pub action copy_link(picture: Picture) {
   }
 }
 
-// The picture is then taken out of the address, or a reload would start its duel again.
-pub fn follow_link() {
+// Opens the address's picture, or returns it if the person has to be asked first.
+pub fn follow_link() -> Picture? {
   claim before game.begin(_, _) { last game.has_unfinished() returned false }
 
-  code = router.query("picture") else return
-  if decode(code) is some(picture) {
-    game.begin(picture, game.seats)
-  } else {
+  code = try router.query("picture")
+
+  // Otherwise a reload would follow the link again.
+  router.replace("?")
+  picture = decode(code) else {
     toasts.show("That link's picture is damaged, so it wasn't opened.", kind: :error)
+    return none
   }
 
-  router.replace("?")
+  if game.has_unfinished() { return picture }
+  game.begin(picture, game.seats)
+  none
 }

@@ -81,6 +81,30 @@ test "Start opens the link's picture, and a reload keeps it" {
   }
 }
 
+test "a link's picture that already has a tile is offered on that one" {
+  tab = open_for_two()
+  click_at(tab, 21, 0)
+  tab.visit("/?picture={encode(Exhibit.cat.picture())}")
+  expect chosen(tab) == ["Cat"] and not tab.is_visible("From the link")
+  expect tab.is_visible("Start ends your unfinished duel.")
+}
+
+test "the dialog only speaks of the link while it's offering that" {
+  set_time_limit(120s)
+  tab = open_over_unfinished("/?picture={close_race}")
+  tab.click("Shuffle")
+  expect chosen(tab) == ["Random"]
+  for button in ["Cancel", "New duel"] { tab.click(button) }
+  expect chosen(tab) == ["Cottage"] and not tab.is_visible("Start ends your unfinished duel.")
+}
+
+test "a damaged link only says so, even over an unfinished duel" {
+  set_time_limit(120s)
+  tab = open_over_unfinished("/?picture=0-100-5-abc")
+  expect tab.is_visible("That link's picture is damaged, so it wasn't opened.")
+  expect figures(tab) == ["207", "262"] and not is_asking(tab)
+}
+
 test "a link opens at once if there's no duel, or it has no edit, or it's over" {
   set_time_limit(120s)
   link = wall_link()

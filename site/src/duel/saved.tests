@@ -49,7 +49,9 @@ test "a save whose edits break the rules isn't resumed" {
 test "a link that's opened in another tab doesn't cost this one its duel" with test_tabs {
   tab = open_for_two()
   click_at(tab, 21, 0)
-  expect figures(open_tab("/?picture={close_race}")) == ["253", "222"]
+  other = open_tab("/?picture={close_race}")
+  other.click("Start")
+  expect figures(other) == ["253", "222"]
   tab.reload()
   expect figures(tab) == ["207", "262"]
 }
@@ -59,7 +61,7 @@ test "a tab also keeps a duel that it has resumed and not yet edited" with test_
   click_at(earlier, 21, 0)
   earlier.close()
   tab = open_tab("/")
-  _ = open_tab("/?picture={close_race}")
+  open_tab("/?picture={close_race}").click("Start")
   tab.reload()
   expect figures(tab) == ["207", "262"]
 }

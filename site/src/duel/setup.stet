@@ -14,10 +14,12 @@ import ./seats { Seats }
 
 pub fn random_doodle() -> Picture { doodle(Random.below(1_000_000_000)) }
 
-pub view Setup(offer: Picture, on.start, on.close) {
+pub data Offer { picture: Picture, is_from_link: Bool = false }
+
+pub view Setup(offer: Offer, on.start, on.close) {
   // A picture that has no tile of its own takes the random one's.
-  var doodle = if has_tile(offer) { random_doodle() } else { offer }
-  var chosen = offer
+  var doodle = if has_tile(offer.picture) { random_doodle() } else { offer.picture }
+  var chosen = offer.picture
   var seats = game.seats
 
   fn shuffle() {
@@ -27,15 +29,12 @@ pub view Setup(offer: Picture, on.start, on.close) {
 
   <dialog.Dialog class="setup" aria-label="New duel" on.close={on.close()}>
     <h2>"New duel"</h2>
+    if offer.is_from_link and game.has_unfinished() { <p>"Start ends your unfinished duel."</p> }
     <div class="pictures" role="group" aria-label="Picture">
       for exhibit in Exhibit.all {
         <Tile title={exhibit.title} picture={exhibit.picture()} chosen={edit @chosen}/>
       }
-      <Tile
-        title={if @doodle == offer { "Same again" } else { "Random" }}
-        picture={@doodle}
-        chosen={edit @chosen}
-      />
+      <Tile title={spare_title(@doodle, offer)} picture={@doodle} chosen={edit @chosen}/>
       <Tile title="Your drawing" picture={sketchbook.picture} chosen={edit @chosen}/>
     </div>
     <Players seats={edit @seats}/>
@@ -57,6 +56,11 @@ pub view Setup(offer: Picture, on.start, on.close) {
 
 fn has_tile(picture: Picture) -> Bool {
   picture == sketchbook.picture or Exhibit.all.any(exhibit => exhibit.picture() == picture)
+}
+
+fn spare_title(shown: Picture, offer: Offer) -> Str {
+  if shown != offer.picture { return "Random" }
+  if offer.is_from_link { "From the link" } else { "Same again" }
 }
 
 view Tile(title: Str, picture: Picture, edit chosen: Picture) {
