@@ -78,3 +78,5 @@ pub fn touch_at(tab: BrowserTab, x: Int, y: Int) {
 pub fn figures(tab: BrowserTab) -> List<Text> { tab.texts(css(".figures > *")) }
 
 pub fn turn(tab: BrowserTab) -> Text { tab.texts(css(".turn h2, .turn p")).join(" / ") }
+
+pub fn balance(tab: BrowserTab) -> Text { tab.texts(css(".balance h2"))[0] }

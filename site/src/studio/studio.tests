@@ -1,5 +1,5 @@
 import test_tabs { BrowserTab, css, open_tab }
-import ../looking { drag, figures, point_at, seen_row, sheet, spot, touch_at }
+import ../looking { balance, drag, figures, point_at, seen_row, sheet, spot, touch_at }
 
 with test_tabs
 
@@ -14,8 +14,6 @@ fn open_blank() -> BrowserTab {
 fn ink_in_row(tab: BrowserTab, y: Int) -> Text {
   seen_row(tab, y, to: 8).replace("r", ".").replace("b", ".")
 }
-
-fn balance(tab: BrowserTab) -> Text { tab.texts(css(".balance h2"))[0] }
 
 test "a wall across the sheet splits it, and can be dueled on" {
   tab = open_blank()
