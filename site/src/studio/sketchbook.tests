@@ -1,6 +1,7 @@
 // Undo and Redo, over reloads and between tabs.
-import test_tabs { BrowserTab, open_tab }
-import ../looking { balance, draw_wall }
+import random
+import test_tabs { BrowserTab, css, open_blank_tab, open_tab }
+import ../looking { balance, click_at, draw_wall }
 
 with test_tabs
 
@@ -44,4 +45,78 @@ test "a tab that's opened later can undo taking up the duel's picture" {
   tab = open_studio()
   tab.click("Undo")
   expect balance(tab) == wall and tab.is_visible("Blue pours 10 ticks late")
+}
+
+// The blank sheet, as it was saved before there were steps to go with it.
+fn open_old_save() -> BrowserTab {
+  tab = open_blank_tab()
+  tab.store(:local, "drawing", "\"675-108-10-{"00".repeat(98)}\"")
+  tab.visit("/")
+  tab.click("Draw")
+  tab
+}
+
+// What the Draw screen shows of its drawing.
+fn sight(tab: BrowserTab) -> Text { tab.texts(css(".balance h2, .balance label")).join(" / ") }
+
+// The sights that a tab's Undo and Redo should bring back, with the next one last.
+data Trail { back: List<Text> = [], forward: List<Text> = [] }
+
+type Deed = dot | clear | arrow | undo | redo | reload | reopen
+
+// Does the deed, and follows it in the trail. A dot goes in column `x`.
+fn Trail.follow(edit self, tab: BrowserTab, deed: Deed, x: Int) {
+  before = sight(tab)
+  match deed {
+    :dot => click_at(tab, x, 14)
+    :clear => tab.click("Clear")
+    :arrow => tab.press_in("Blue's delay", "right")
+    :undo => {
+      tab.press_in("Pencil", "ctrl+z")
+      if not @back.is_empty() { @forward.push(before) }
+      expect sight(tab) == (@back.pop() else before)
+    }
+    :redo => {
+      tab.press_in("Pencil", "ctrl+shift+z")
+      if not @forward.is_empty() { @back.push(before) }
+      expect sight(tab) == (@forward.pop() else before)
+    }
+    :reload | :reopen => {
+      reload(tab)
+      expect sight(tab) == before
+    }
+  }
+
+  if deed is :dot | :clear | :arrow and sight(tab) != before {
+    @back.push(before)
+    @forward.clear()
+  }
+}
+
+test "Undo and Redo give back a tab's own steps, whatever reloads and other tabs come between" {
+  set_time_limit(5m)
+  var rng = random.new(each(0..5)), tabs = [open_old_save(), open_studio()], using = 0
+
+  // Each tab's trail, and that of the tab which last changed the drawing.
+  var trails = [Trail {}, Trail {}], latest = Trail {}
+  for x in 0..24 {
+    if rng.chance(0.2) { using = 1 - using }
+    (deed, before) = (Deed.all[rng.below(Deed.all.size)], sight(tabs[using]))
+    if deed == :reopen {
+      tabs[using].close()
+      tabs[using] = open_studio()
+      trails[using] = latest
+    }
+
+    trails[using].follow(tabs[using], deed, x)
+    if sight(tabs[using]) != before {
+      latest = trails[using]
+      trails[1 - using] = Trail {}
+    }
+
+    for i, tab in tabs {
+      expect tab.is_disabled("Undo") == trails[i].back.is_empty()
+      expect tab.is_disabled("Redo") == trails[i].forward.is_empty()
+    }
+  }
 }
