@@ -27,6 +27,11 @@ The browser keeps your duel and your drawing. Each tab has its own duel, and a n
 one that was played last. A picture's link replaces both of those. So if either has an edit and isn't
 over, the link opens the New duel dialog, and changes nothing until you press Start.
 
+The drawing's last 200 steps of Undo and Redo are kept too. When one tab draws, the others that are
+open lose their steps, and a reload doesn't bring them back. A new tab takes up those of the tab that
+drew last. Steps that are damaged, or that there's no room for, are dropped without a word, and the
+drawing is kept.
+
 ## The rules that it keeps
 
 The brief is SPEC.md. These choices were made where it's silent:
@@ -149,7 +154,7 @@ To check it all, run `stet prove --thorough` and then `stet test --thorough --sc
 | duel/ | The duel's state, its race and its panels |
 | studio/ | The screen for drawing |
 
-It uses Stet's look, dialog, tabs, toasts, tooltips, shortcuts, icons and undo. Two other parts might
+It uses Stet's look, dialog, tabs, toasts, tooltips, shortcuts and icons. Three other parts might
 have fitted. extra/zoomable takes drags and the arrow keys for panning, and here those aim and draw.
 extra/data_table is for rows to sort and filter, and the leaks and the edits are short lists whose
-order is their meaning.
+order is their meaning. extra/undo keeps its steps private, and here they have to be saved.

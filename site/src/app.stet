@@ -30,7 +30,9 @@ view Page() {
   live picture = if @screen == :studio { sketchbook.picture } else { game.duel.start }
 
   task open_link {
-    if sharing.follow_link() is some(linked) { @offer = Offer { picture: linked, is_from_link: true } }
+    if sharing.follow_link() is some(linked) {
+      @offer = Offer { picture: linked, is_from_link: true }
+    }
   }
 
   <div class="page" on.keydown={if @screen == :studio { use_shortcut(event) }}>

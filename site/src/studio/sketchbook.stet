@@ -1,37 +1,62 @@
 // The picture that's being drawn by hand, with its undo history and the stroke that's under way.
 import storage
-import extra/undo { History }
 import ../rules/code { decode_draft, encode_draft }
 import ../rules/draft { Draft, Tool }
 import ../rules/grid { Paint, at, blank, find }
 import ../rules/picture { Picture }
 import ../rules/shapes { Point }
+import ../rules/steps { Steps, steps_to_open }
 
 // A stroke that starts on a bucket carries it, whatever the tool.
-data Stroke { before: Draft, tool: Tool, bucket: Paint?, path: List<Point> = [] }
+data Stroke { tool: Tool, bucket: Paint?, path: List<Point> = [] }
 
 live saved = storage.slot("drawing", "", on.outside_change: follow_other_tab())
+
+// Each tab keeps its own steps, and the browser keeps those of the tab that drew last. They're
+// apart from the drawing, so that it's kept even if they can't be.
+live own_steps =
+  storage.slot("own_steps", Steps(first_draft()), area: :session, shows_notice: false)
+
+live latest_steps = storage.slot("steps", Steps(first_draft()), shows_notice: false)
 
 pub var draft = saved_draft()
 pub var tool = Tool.pencil
 var stroke: Stroke? = none
-var history = History<Draft>.new(max_steps: 200)
+
+// These don't yet include a stroke that's under way.
+var steps = steps_to_open(@draft, @own_steps.found, @latest_steps.found)
 
 pub live picture = @draft.picture()
 pub live is_drawing = @stroke is not none
-pub live can_undo = @history.can_undo()
-pub live can_redo = @history.can_redo()
+pub live can_undo = @steps.can_undo()
+pub live can_redo = @steps.can_redo()
 
 fn saved_draft() -> Draft { decode_draft(@saved.value) else first_draft() }
 
-// The history goes too, or Undo would erase the other tab's work.
+// The steps go too, or Undo would erase the other tab's work.
 fn follow_other_tab() {
   @stroke = none
-  @history.clear()
   @draft = saved_draft()
+  @steps = Steps(@draft)
+  @own_steps.set(@steps)
 }
 
-fn save() { @saved.set(encode_draft(@draft)) }
+fn save() {
+  is_changed = @draft != saved_draft()
+  @saved.set(encode_draft(@draft))
+
+  // A tab that has changed nothing mustn't replace the steps of the one that drew last.
+  if not is_changed { return }
+  kept = @steps.recorded(@draft)
+  @own_steps.set(kept)
+  @latest_steps.set(kept)
+
+  // The steps give up their room if the drawing needs it.
+  if @saved.has_failed {
+    @latest_steps.set(Steps(@draft))
+    @saved.set(encode_draft(@draft))
+  }
+}
 
 fn first_draft() -> Draft {
   var first =
@@ -46,7 +71,7 @@ pub fn pick(choice: Tool) { @tool = choice }
 pub fn begin_stroke(point: Point) {
   end_stroke()
   pixel = find(point.x, point.y) else return
-  @stroke = Stroke { before: @draft, tool: @tool, bucket: @draft.bucket_at(pixel) }
+  @stroke = Stroke { tool: @tool, bucket: @draft.bucket_at(pixel) }
   extend_stroke(point)
 }
 
@@ -57,7 +82,7 @@ pub fn extend_stroke(point: Point) {
   if going.bucket is some(paint) {
     if going.path.size > 1 { @draft.move_bucket(paint, point) }
   } else {
-    @draft = going.before
+    @draft = @steps.draft()
     @draft.apply(going.tool, going.path)
   }
 
@@ -66,21 +91,24 @@ pub fn extend_stroke(point: Point) {
 }
 
 pub fn end_stroke() {
-  ended = @stroke.take() else return
-  if ended.before != @draft { @history.record(ended.before) }
+  if @stroke.take() is not none { @steps = @steps.recorded(@draft) }
 }
 
 pub fn cancel_stroke() {
-  canceled = @stroke.take() else return
-  @draft = canceled.before
+  if @stroke.take() is not none { go_to(@steps) }
+}
+
+fn go_to(steps: Steps) {
+  @steps = steps
+  @draft = steps.draft()
   save()
 }
 
 // Any other change first ends a stroke that's under way, so that it isn't lost.
 fn change(make_change: fn(edit Draft)) {
   end_stroke()
-  @history.change(edit @draft, (edit it) => make_change(edit it))
-  save()
+  make_change(edit @draft)
+  go_to(@steps.recorded(@draft))
 }
 
 pub fn clear() { change((edit it) => it.clear()) }
@@ -89,12 +117,10 @@ pub fn even_out() { change((edit it) => it.even_out()) }
 pub fn start_from(other: Picture) { change((edit it) => it = Draft.of(other)) }
 
 pub fn step_back() {
-  if @is_drawing { cancel_stroke() } else { @history.undo(edit @draft) }
-  save()
+  if @is_drawing { cancel_stroke() } else { go_to(@steps.undone()) }
 }
 
 pub fn step_forward() {
   end_stroke()
-  @history.redo(edit @draft)
-  save()
+  go_to(@steps.redone())
 }

@@ -1,7 +1,9 @@
 // Undo and Redo, over reloads and between tabs.
+import json
 import random
 import test_tabs { BrowserTab, css, open_blank_tab, open_tab }
-import ../looking { balance, click_at, draw_wall }
+import ../looking { balance, click_at, draw_wall, sheet }
+import ../rules/sketches { close_race }
 
 with test_tabs
 
@@ -119,4 +121,70 @@ test "Undo and Redo give back a tab's own steps, whatever reloads and other tabs
       expect tab.is_disabled("Redo") == trails[i].forward.is_empty()
     }
   }
+}
+
+test "a drawing that was saved without steps opens with none" {
+  tab = open_old_save()
+  expect balance(tab) == cleared and tab.is_disabled("Undo") and tab.is_disabled("Redo")
+}
+
+test "the drawing opens without its steps if they're damaged, and new ones are then kept" {
+  set_time_limit(120s)
+  earlier = open_wall()
+  kept = earlier.stored(:local, "steps") else panic("no steps were saved")
+  damaged = each("", "[1]", kept.first_bytes(300), kept.replace(`"back":["6`, `"back":["x`))
+  earlier.store(:local, "steps", damaged)
+  earlier.close()
+  tab = open_studio()
+  expect balance(tab) == wall and tab.is_disabled("Undo") and tab.is_disabled("Redo")
+  tab.click("Clear")
+  reload(tab)
+  tab.click("Undo")
+  expect balance(tab) == wall
+}
+
+test "steps that led to an older drawing are dropped" {
+  tab = open_wall()
+  tab.store(:local, "drawing", json.quote(close_race), is_heard: false)
+  reload(tab)
+  expect balance(tab) == "Red 253, Blue 222" and tab.is_disabled("Undo")
+}
+
+test "a tab with nothing to undo leaves the other tab's steps for new tabs" {
+  idle = open_studio()
+  _ = open_wall()
+  for key in ["ctrl+z", "ctrl+shift+z"] { idle.press(key) }
+  click_at(idle, 5, 10)
+  tab = open_studio()
+  tab.click("Undo")
+  expect balance(tab) == cleared
+}
+
+test "a stroke that a reload cuts short is a step" {
+  tab = open_wall()
+  for key in ["enter", "right", "right"] { tab.press_in(sheet(), key) }
+  expect balance(tab) == "Red 473, Blue 280"
+  reload(tab)
+  tab.click("Undo")
+  expect balance(tab) == wall
+}
+
+// Leaves too little of Chromium's 5 MB for one more code.
+fn fill_storage(tab: BrowserTab) {
+  used = tab.stored_keys(:local).sum(key => key.size + (tab.stored(:local, key) else "").size)
+  tab.store(:local, "filler", "x".repeat(5 * 1024 * 1024 - used - 200))
+}
+
+test "the drawing is kept when there's no room for its steps" {
+  set_time_limit(120s)
+  earlier = open_wall()
+
+  // If it isn't stored yet, the drawing needs some of the room that the steps have.
+  if each(false, true) { earlier.store(:local, "drawing", none, is_heard: false) }
+  fill_storage(earlier)
+  click_at(earlier, 14, 14)
+  expect not earlier.has_text(css("body"), "couldn't be saved")
+  earlier.close()
+  tab = open_studio()
+  expect balance(tab) == "Red 475, Blue 280" and tab.is_disabled("Undo")
 }
