@@ -3,6 +3,7 @@ import json
 import random
 import test_tabs { BrowserTab, css, open_blank_tab, open_tab }
 import ../looking { balance, click_at, draw_wall, sheet }
+import ../rules/drops { max_delay }
 import ../rules/sketches { close_race }
 
 with test_tabs
@@ -187,4 +188,34 @@ test "the drawing is kept when there's no room for its steps" {
   earlier.close()
   tab = open_studio()
   expect balance(tab) == "Red 475, Blue 280" and tab.is_disabled("Undo")
+}
+
+fn delay(tab: BrowserTab) -> Int {
+  tab.value("Blue's delay").to_int() else panic("not a number")
+}
+
+// Where the middle of the slider's thumb is at this delay.
+fn notch(tab: BrowserTab, ticks: Int) -> (F64, F64) {
+  (box, thumb) = (tab.bounding_box("Blue's delay"), 16.0)
+  (thumb / 2.0 + (box.width - thumb) * F64(ticks - 1) / F64(max_delay - 1), box.height / 2.0)
+}
+
+// Presses the slider at the first delay, and takes it through the others without letting go.
+fn slide(tab: BrowserTab, delays: [Int]) {
+  for i, ticks in delays {
+    (x, y) = notch(tab, ticks)
+    tab.point_at("Blue's delay", x, y)
+    if i == 0 { tab.pointer_down() }
+    expect tab.is_visible("Blue pours {ticks.with_noun("tick", "ticks")} late")
+  }
+}
+
+test "one drag of the delay is one step" {
+  tab = open_wall()
+  slide(tab, List.filled_by(11, i => 10 + i))
+  tab.pointer_up()
+  tab.click("Undo")
+  expect delay(tab) == 10 and balance(tab) == wall
+  tab.click("Undo")
+  expect balance(tab) == cleared
 }
