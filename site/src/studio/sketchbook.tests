@@ -219,3 +219,54 @@ test "one drag of the delay is one step" {
   tab.click("Undo")
   expect balance(tab) == cleared
 }
+
+type Gesture = mouse | mouse_and_back | finger | finger_and_back | arrows
+
+// Moves the delay, and returns the ones that Undo should come back to, oldest first.
+fn make(tab: BrowserTab, gesture: Gesture, via: Int, other: Int) -> List<Int> {
+  from = delay(tab)
+  to = if gesture is :mouse_and_back | :finger_and_back { from } else { other }
+  match gesture {
+    :mouse | :mouse_and_back => {
+      slide(tab, [via, max_delay - via + 1, to])
+      tab.pointer_up()
+    }
+    :finger | :finger_and_back => {
+      (x, y) = notch(tab, from)
+      tab.finger_down("Blue's delay", x, y)
+      for ticks in [if from > 10 { 1 } else { max_delay }, via, to] {
+        tab.finger_move("Blue's delay", notch(tab, ticks).0, y)
+      }
+
+      tab.finger_up()
+    }
+    :arrows => {
+      (key, next) = if from > 10 { ("left", from - 1) } else { ("right", from + 1) }
+      for _ in 0..2 { tab.press_in("Blue's delay", key) }
+      return [from, next]
+    }
+  }
+
+  expect delay(tab) == to
+  if to == from { [] } else { [from] }
+}
+
+test "each gesture on the slider makes just the steps that it means, in any order" {
+  set_time_limit(5m)
+  var rng = random.new(each(0..3)), due = List<Int>()
+  var gestures: List<Gesture> = Gesture.all[..] + Gesture.all
+  rng.shuffle(edit gestures)
+  tab = open_old_save()
+  for gesture in gestures {
+    due.extend(make(tab, gesture, rng.between(1, max_delay), rng.between(1, max_delay)))
+    expect tab.is_disabled("Undo") == due.is_empty()
+  }
+
+  if rng.chance(0.5) { reload(tab) }
+  for ticks in reverse due {
+    tab.click("Undo")
+    expect delay(tab) == ticks
+  }
+
+  expect tab.is_disabled("Undo")
+}
