@@ -27,10 +27,10 @@ The browser keeps your duel and your drawing. Each tab has its own duel, and a n
 one that was played last. A picture's link replaces both of those. So if either has an edit and isn't
 over, the link opens the New duel dialog, and changes nothing until you press Start.
 
-The drawing's last 200 steps of Undo and Redo are kept too. When one tab draws, the others that are
-open lose their steps, and a reload doesn't bring them back. A new tab takes up those of the tab that
-drew last. Steps that are damaged, or that there's no room for, are dropped without a word, and the
-drawing is kept.
+The drawing's last 200 steps of Undo and Redo are kept too. A stroke is one step, and so is a drag of
+the delay or each press of an arrow key on it. When one tab draws, the others that are open lose their
+steps, and a reload doesn't bring them back. A new tab takes up those of the tab that drew last. Steps
+that are damaged, or that there's no room for, are dropped without a word, and the drawing is kept.
 
 ## The rules that it keeps
 

@@ -23,7 +23,7 @@ pub var draft = saved_draft()
 pub var tool = Tool.pencil
 var stroke: Stroke? = none
 
-// These don't yet include a stroke that's under way.
+// These don't yet include a stroke, or a drag of the delay, that's under way.
 var steps = steps_to_open(@draft, @own_steps.found, @latest_steps.found)
 
 pub live picture = @draft.picture()
@@ -69,7 +69,7 @@ fn first_draft() -> Draft {
 pub fn pick(choice: Tool) { @tool = choice }
 
 pub fn begin_stroke(point: Point) {
-  end_stroke()
+  end_step()
   pixel = find(point.x, point.y) else return
   @stroke = Stroke { tool: @tool, bucket: @draft.bucket_at(pixel) }
   extend_stroke(point)
@@ -91,11 +91,23 @@ pub fn extend_stroke(point: Point) {
 }
 
 pub fn end_stroke() {
-  if @stroke.take() is not none { @steps = @steps.recorded(@draft) }
+  if @is_drawing { end_step() }
 }
 
 pub fn cancel_stroke() {
   if @stroke.take() is not none { go_to(@steps) }
+}
+
+// However many times this is called, it makes one step at `end_step`.
+pub fn slide_delay(ticks: Int) {
+  end_stroke()
+  @draft.set_delay(ticks)
+  save()
+}
+
+pub fn end_step() {
+  @stroke = none
+  @steps = @steps.recorded(@draft)
 }
 
 fn go_to(steps: Steps) {
@@ -104,23 +116,24 @@ fn go_to(steps: Steps) {
   save()
 }
 
-// Any other change first ends a stroke that's under way, so that it isn't lost.
+// Any other change first ends a step that's under way, so that it isn't lost.
 fn change(make_change: fn(edit Draft)) {
-  end_stroke()
+  end_step()
   make_change(edit @draft)
   go_to(@steps.recorded(@draft))
 }
 
 pub fn clear() { change((edit it) => it.clear()) }
-pub fn set_delay(ticks: Int) { change((edit it) => it.set_delay(ticks)) }
 pub fn even_out() { change((edit it) => it.even_out()) }
 pub fn start_from(other: Picture) { change((edit it) => it = Draft.of(other)) }
 
 pub fn step_back() {
-  if @is_drawing { cancel_stroke() } else { go_to(@steps.undone()) }
+  if @is_drawing { return cancel_stroke() }
+  end_step()
+  go_to(@steps.undone())
 }
 
 pub fn step_forward() {
-  end_stroke()
+  end_step()
   go_to(@steps.redone())
 }

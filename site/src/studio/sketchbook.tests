@@ -220,7 +220,33 @@ test "one drag of the delay is one step" {
   expect balance(tab) == cleared
 }
 
-type Gesture = mouse | mouse_and_back | finger | finger_and_back | arrows
+test "a drag that ends where it began is no step, and leaves Redo as it was" {
+  tab = open_wall()
+  tab.click("Undo")
+  slide(tab, [10, 15, 10])
+  tab.pointer_up()
+  if each(false, true) { reload(tab) }
+  tab.click("Redo")
+  expect balance(tab) == wall
+}
+
+test "a drag that Ctrl+Z or a reload cuts short is one step too" {
+  tab = open_wall()
+  slide(tab, [10, 12, 15])
+  if each(false, true) {
+    tab.reload()
+    tab.pointer_up()
+    tab.click("Draw")
+    expect delay(tab) == 15
+  }
+
+  tab.press("ctrl+z")
+  expect delay(tab) == 10 and balance(tab) == wall
+  tab.press("ctrl+shift+z")
+  expect delay(tab) == 15
+}
+
+type Gesture = mouse | mouse_and_back | finger | finger_and_back | interrupted | arrows
 
 // Moves the delay, and returns the ones that Undo should come back to, oldest first.
 fn make(tab: BrowserTab, gesture: Gesture, via: Int, other: Int) -> List<Int> {
@@ -231,14 +257,14 @@ fn make(tab: BrowserTab, gesture: Gesture, via: Int, other: Int) -> List<Int> {
       slide(tab, [via, max_delay - via + 1, to])
       tab.pointer_up()
     }
-    :finger | :finger_and_back => {
+    :finger | :finger_and_back | :interrupted => {
       (x, y) = notch(tab, from)
       tab.finger_down("Blue's delay", x, y)
       for ticks in [if from > 10 { 1 } else { max_delay }, via, to] {
         tab.finger_move("Blue's delay", notch(tab, ticks).0, y)
       }
 
-      tab.finger_up()
+      if gesture == :interrupted { tab.cancel_touch() } else { tab.finger_up() }
     }
     :arrows => {
       (key, next) = if from > 10 { ("left", from - 1) } else { ("right", from + 1) }
@@ -249,6 +275,16 @@ fn make(tab: BrowserTab, gesture: Gesture, via: Int, other: Int) -> List<Int> {
 
   expect delay(tab) == to
   if to == from { [] } else { [from] }
+}
+
+test "an arrow key that takes back an interrupted drag is a step of its own" {
+  tab = open_old_save()
+  _ = make(tab, :interrupted, 5, 11)
+  for _ in 0..2 { tab.press_in("Blue's delay", "left") }
+  for ticks in [10, 11, 10] {
+    tab.click("Undo")
+    expect delay(tab) == ticks
+  }
 }
 
 test "each gesture on the slider makes just the steps that it means, in any order" {

@@ -100,7 +100,12 @@ view Balance() {
         min="1"
         max={max_delay}
         value={Int(sketchbook.draft.delay)}
-        on.input={sketchbook.set_delay(value)}
+        on.input={sketchbook.slide_delay(value)}
+        on.change={sketchbook.end_step()}
+        // Chromium sends no change for an interrupted touch, or for a later return to where it began.
+        on.pointercancel={sketchbook.end_step()}
+        on.pointerup={sketchbook.end_step()}
+        on.keyup={sketchbook.end_step()}
       />
     </label>
     <button on.click={sketchbook.even_out()}>"Choose the fairest delay"</button>
