@@ -123,3 +123,12 @@ test "a race down a long winding passage runs to its end" {
   expect becomes_true(10s, () => tab.is_visible("Pour again"))
   expect figures(tab) == ["{12 * 28 + 11 + 2}", "4"] and tab.is_visible("Tick {4 + 9 * 29 + 27}")
 }
+
+test "a double click on Skip to the end shows the final score" {
+  set_time_limit(120s)
+  tab = open_for_two()
+  for x in 0..10 { click_at(tab, 2 * x, side - 1) }
+  tab.double_click("Skip to the end")
+  expect tab.is_visible("Blue wins by 82 pixels") and figures(tab) == ["180", "262"]
+  expect tab.value("Tick") == tab.attribute("Tick", "max")
+}
