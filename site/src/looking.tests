@@ -1,5 +1,11 @@
 // Ways for a page test to play a duel, and to look at the canvas.
+import json
 import test_tabs { BrowserTab, TestColor, css, open_tab }
+import ./duel/saved { SavedDuel }
+import ./duel/seats { Seats }
+import ./rules/code { encode }
+import ./rules/gallery { Exhibit }
+import ./rules/grid { at }
 
 // Opens a duel on the cottage between two people.
 pub fn open_for_two() -> BrowserTab {
@@ -8,6 +14,15 @@ pub fn open_for_two() -> BrowserTab {
   tab.click("A friend")
   tab.click("Start")
   tab
+}
+
+// The save of a duel between two people, who have made their edits along the bottom row.
+pub fn save_of(exhibit: Exhibit, edits: Int) -> Text {
+  json.encode(SavedDuel {
+    picture: encode(exhibit.picture()),
+    edits: List.filled_by(edits, x => at(2 * x, 27)),
+    seats: Seats { rival: none },
+  })
 }
 
 pub fn sheet() -> Text { css("canvas.sheet") }

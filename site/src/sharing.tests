@@ -1,10 +1,6 @@
-import json
 import test_tabs { BrowserTab, css, open_blank_tab, open_tab, role }
-import ./duel/saved { SavedDuel }
-import ./duel/seats { Seats }
-import ./looking { click_at, draw_wall, figures, open_for_two, turn }
+import ./looking { click_at, draw_wall, figures, open_for_two, save_of, turn }
 import ./rules/gallery { Exhibit }
-import ./rules/grid { at }
 import ./rules/sketches { close_race }
 
 with test_tabs
@@ -116,15 +112,6 @@ test "a link opens at once if there's no duel, or it has no edit, or it's over" 
 
   tab = open_tab(link)
   expect figures(tab) == ["476", "280"] and not is_asking(tab)
-}
-
-// The save of a duel between two people, who have made their edits along the bottom row.
-fn save_of(exhibit: Exhibit, edits: Int) -> Text {
-  json.encode(SavedDuel {
-    picture: encode(exhibit.picture()),
-    edits: List.filled_by(edits, x => at(2 * x, 27)),
-    seats: Seats { rival: none },
-  })
 }
 
 test "a link changes nothing exactly when this tab's duel or the last one played is unfinished" {

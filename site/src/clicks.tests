@@ -1,0 +1,45 @@
+import test_tabs { BrowserTab, css, open_blank_tab, role }
+import ./looking { save_of }
+
+with test_tabs
+
+// Opens a finished duel in a window of this size, and presses these buttons.
+fn open_after(buttons: [Str], size: (Int, Int)) -> BrowserTab {
+  tab = open_blank_tab()
+  tab.resize(size.0, size.1)
+  tab.set_frame_rate(4)
+  tab.store(:session, "own_duel", save_of(:cottage, 10))
+  tab.visit("/")
+  for button in buttons { tab.click(button) }
+  tab
+}
+
+// All that the page shows once the pointer has left the sheet, and the drawing that it has saved.
+fn outcome(tab: BrowserTab) -> (Text, Text?) {
+  if not tab.is_visible(role(:dialog)) { tab.hover(css("h1")) }
+  seen = (tab.screen(), tab.stored(:local, "drawing"))
+  tab.close()
+  seen
+}
+
+test "a double click does just what a click does, on a button that gives way to other controls" {
+  set_time_limit(5m)
+  path: List<Str> = each(
+    ["Skip to the end"],
+    ["Skip to the end", "Rematch"],
+    ["Skip to the end", "New duel", "Cancel"],
+    ["Skip to the end", "How to play", "Got it"],
+    ["Draw", "Clear", "Duel on this drawing"],
+    ["Draw", "Clear", "New duel", "Cancel"],
+  )
+  size = each((1280, 800), (1920, 1080), (900, 700), (390, 800))
+  button = path[path.size - 1]
+  due = outcome(open_after(path, size))
+  for share in [0.15, 0.5, 0.85] {
+    tab = open_after(path[..path.size - 1], size)
+    box = tab.bounding_box(button)
+    tab.point_at(button, box.width * share, box.height * share)
+    tab.double_click(button)
+    expect outcome(tab) == due
+  }
+}
