@@ -1,4 +1,4 @@
-import test_tabs { BrowserTab, css, open_blank_tab, role }
+import test_tabs { BrowserTab, css, open_blank_tab, role, wait }
 import ./looking { save_of }
 
 with test_tabs
@@ -42,4 +42,28 @@ test "a double click does just what a click does, on a button that gives way to 
     tab.double_click(button)
     expect outcome(tab) == due
   }
+}
+
+test "the Tick slider can be wound by a press that's meant for it" {
+  tab = open_after(["Skip to the end"], (1280, 800))
+  wait(1s)
+  match each("click", "double click", "tap") {
+    "click" => tab.click("Tick")
+    "double click" => tab.double_click("Tick")
+    else => {
+      tab.click(css("h1"))
+      tab.tap("Tick")
+    }
+  }
+
+  expect tab.is_visible("Tick 20")
+}
+
+// The test browser always leaves a pause between two taps, so no page test can make a double one.
+test "a second tap is one that comes soon after the first, and close to it" {
+  tap = Contact { x: 100.0, y: 200.0, time: 5000.0 }
+  expect is_double_tap(tap, Contact { x: 90.0, y: 210.0, time: 5250.0 })
+  expect not is_double_tap(tap, Contact { ..tap, time: 5500.0 })
+  expect not is_double_tap(tap, Contact { ..tap, x: 60.0 })
+  expect not is_double_tap(tap, Contact { ..tap, y: 160.0 })
 }

@@ -2,6 +2,7 @@
 import ../board/board { Board }
 import ../board/pointing { moved_by_key, pixel_under }
 import ../board/scene { Cursor, Scene }
+import ../clicks
 import ../rules/grid { Pixel, at, side }
 import ./game
 import ./race
@@ -25,7 +26,6 @@ live scene = Scene {
 pub view Arena() {
   // The pixel that will be changed if the pointer is let go on it.
   var armed: Pixel? = none
-  var has_focus = false
 
   fn press(event: PointerEvent) {
     pixel = pixel_under(event)
@@ -33,12 +33,6 @@ pub view Arena() {
       game.is_persons_turn and event.button == 0 and (can_hover(event) or game.aim == pixel)
     @armed = if is_meant { pixel } else { none }
     game.aim_at(pixel)
-  }
-
-  // A double click that closes a dialog has its second press land here. A first press here would
-  // have brought the focus.
-  fn ignore_stray(event: PointerEvent) {
-    if event.click_count > 1 and not @has_focus { @armed = none }
   }
 
   fn release(event: PointerEvent) {
@@ -57,14 +51,12 @@ pub view Arena() {
     aria-label="The drawing. Aim with the arrow keys, and change a pixel with Enter."
     tabindex="0"
     on.pointerdown={press(event)}
-    on.mousedown={ignore_stray(event)}
+    on.mousedown={if clicks.is_stray { @armed = none }}
     on.pointermove={game.aim_at(pixel_under(event))}
     on.pointerup={release(event)}
     on.pointercancel={@armed = none}
     on.pointerleave={if can_hover(event) { game.aim_at(none) }}
     on.keydown={use_key(event)}
-    on.focus={@has_focus = true}
-    on.blur={@has_focus = false}
   />
 }
 

@@ -2,6 +2,7 @@
 import ../board/board { Board }
 import ../board/pointing { moved_by_key, pixel_under, point_under }
 import ../board/scene { Cursor, Scene }
+import ../clicks
 import ../rules/grid { Pixel, at, column, row, side }
 import ../rules/shapes { Point }
 import ./sketchbook
@@ -70,6 +71,7 @@ pub view Easel() {
     aria-label="Your drawing. Move with the arrow keys, and start or end a stroke with Enter."
     tabindex="0"
     on.pointerdown={press(event)}
+    on.mousedown={if clicks.is_stray { sketchbook.cancel_stroke() }}
     on.pointermove={follow(event)}
     on.pointerup={release(event, true)}
     on.pointercancel={release(event, false)}
