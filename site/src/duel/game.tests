@@ -1,5 +1,5 @@
 import test_tabs { BrowserTab, becomes_true, css, open_tab, wait }
-import ../looking { click_at, figures, point_at, sheet, turn }
+import ../looking { click_at, figures, open_for_two, point_at, sheet, turn }
 import ../rules/rival { decide }
 import ../rules/sketches { close_race }
 import ./wording { place }
@@ -68,6 +68,14 @@ test "a leak that the other paint blocks is explained" {
   expect turn(tab).ends_with("Red is blocked by paint anyway.")
   point_at(tab, 21, 0)
   expect turn(tab) == "Your turn / Blue would lead by 55."
+}
+
+test "a leak whose edit matters isn't said to be blocked" {
+  tab = open_for_two()
+  point_at(tab, 25, 5)
+  expect turn(tab) == "Red's turn / Blue would lead by 109."
+  point_at(tab, 27, 13)
+  expect turn(tab) == "Red's turn / Blue would lead by 81. Red is blocked by paint anyway."
 }
 
 test "the Inker wins a duel with its last edit" {
