@@ -1,0 +1,32 @@
+import test_tabs { open_tab }
+import ../looking { point_at, turn }
+import ../rules/code { encode }
+import ../rules/duel { Duel }
+import ../rules/fill { Fill }
+import ../rules/gallery { Exhibit }
+import ../rules/grid { column, row }
+
+with test_tabs
+
+test "a paint is said to be blocked just where the edit gains neither side 2, and it is blocked" {
+  set_time_limit(5m)
+  picture = each(Exhibit.all).picture()
+  tab = open_tab("/?picture={encode(picture)}")
+  (before, leaks) = (Fill.of(picture), Duel(picture).leaks())
+  for pixel in Set.of(leaks.map(leak => leak.pixel)) {
+    after = Fill.of(picture.with_flip(pixel))
+    swing = after.score().lead(:red) - before.score().lead(:red)
+    here = leaks.filter(leak => leak.pixel == pixel)
+    gets_in = here.any(
+      leak => leak.area.any(part => [before, after].any(fill => fill.owner(part) == leak.paint))
+    )
+    remark = if swing.abs() >= 2 or gets_in {
+      ""
+    } else {
+      " {here[0].paint.title} is blocked by paint anyway."
+    }
+
+    point_at(tab, column(pixel), row(pixel))
+    expect turn(tab) == "Your turn / {forecast(after.score())}{remark}"
+  }
+}
