@@ -49,7 +49,7 @@ The brief is SPEC.md. These choices were made where it's silent:
 - A double click or tap only works the control that it began on.
 - A bucket's *reach* is what it could paint alone, and a leak changes that by 12 pixels or more,
   besides its own. The other paint may still get there first, so a mark goes by its edit's gain, and
-  not by whose reach changes.
+  not by whose reach changes. Only a gray mark can read "Red is blocked by paint anyway", or Blue.
 - The list gives each side its best three leaks at most, and one row stands for pixels that open or
   shut much the same area. If what a leak opens or shuts sounds good for the other side, its row reads
   "Turns the race Red's way", or Blue's.

@@ -34,9 +34,9 @@ fn advice() -> Text {
 fn advice_at(pixel: Pixel) -> Text {
   if game.duel.refusal(pixel) is some(refusal) { return excuse(refusal) }
   outlook = forecast(game.trial_fill.score())
-  aimed = game.marks.filter(mark => mark.pixel == pixel).flat_map(mark => mark.leaks)
-  if aimed.is_empty() or not aimed.all(leak => is_moot(leak)) { return outlook }
-  "{outlook} {aimed[0].paint.title} is blocked by paint anyway."
+  aimed = game.marks.first_where(mark => mark.pixel == pixel) else return outlook
+  if aimed.player is not none or not aimed.leaks.all(leak => is_moot(leak)) { return outlook }
+  "{outlook} {aimed.leaks[0].paint.title} is blocked by paint anyway."
 }
 
 // The leak changes what its paint could reach alone, but the other paint keeps it out either way.
