@@ -32,6 +32,8 @@ the delay or each press of an arrow key on it. When one tab draws, the others th
 steps, and a reload doesn't bring them back. A new tab takes up those of the tab that drew last. Steps
 that are damaged, or that there's no room for, are dropped without a word, and the drawing is kept.
 
+If the browser crashes, the last minute of saves may be lost.
+
 ## The rules that it keeps
 
 The brief is SPEC.md. These choices were made where it's silent:
@@ -103,18 +105,27 @@ These hold for every picture and every order of edits.
   leave out just that ink.
 - A save that's written as JSON and read again gives back its duel and its players.
 - If a tab has a save, the one that's chosen at a reload has its picture, its players and all its edits.
+- Following a link only begins a duel after a check has found none unfinished. That the check looks at
+  the right two duels is only tested.
 - No code or save, however damaged, makes `decode` or `resume` panic, or gives a duel that breaks the
   rules.
 
+**Undo and Redo**
+
+- Recording a changed drawing makes one step, which Undo takes back, and an unchanged one makes none.
+  Only the oldest step of Undo is ever forgotten, and only past 200. Undo and Redo cancel each other.
+- A tab's steps that are written as JSON and read again are the same, and are the ones that it opens,
+  whatever steps another tab has saved. No steps open over a drawing other than the one they led to.
+
 ### Where the proofs stop
 
-- They're about the game's values. None says what the page draws, or that it passes the rules the
+- But for the link's check, they're about the game's values. None says what the page draws, or that it passes the rules the
   right duel.
 - The flood and the computer's thinking are proved to end, and never to panic. The other claims are
   about calls that return. None says how many milliseconds anything takes.
 - A whole thought is proved as `decide`, in rules/rival.stet. The page takes the same proved steps in a
   loop of its own, with pauses.
-- The numbers 12, 2, three and five are constants that the claims share with the code, so it's the
+- The numbers 12, 2, 200, three and five are constants that the claims share with the code, so it's the
   tests that would notice a change to one.
 
 ### Only tested
@@ -128,12 +139,17 @@ Page tests run in Chromium.
 - The way a code gets through the address and the clipboard, and a save through the browser's storage.
   Also that old links and saves still open, and that a reload takes up the edits that another tab has
   added to the same duel.
+- When a link asks first, what its dialog shows, and that it changes nothing until Start.
+- What counts as one step of Undo, that the page saves each one, and that a drawing outlasts steps
+  that are damaged or don't fit. Random steps and reloads in two tabs are compared with a model.
 - That the page lets the computer finish thinking and then makes its edit, and which allowed edit the
   Doodler chooses, or the Master before the duel's last.
 - All else that the page shows and does: the marks, the result, the pointer, touch and the keys. That
-  includes that a double click or a held key makes no extra edit. A pen has no test, and has only been
-  tried as Chromium emulates one.
-- Which leaks get a side's second and third rows, and each row's sentence.
+  includes that a double click or a held key makes no extra edit, and that a double click doesn't wind
+  the race. A pen has no test, and nor has a double tap, but for the rule that tells one. Both have
+  only been tried as Chromium emulates them.
+- Which leaks get a side's second and third rows, and each row's sentence. Also where a paint is
+  said to be blocked, which is read at every leak of the four pictures.
 - Which bucket the computer holds, and the reason that's given for refusing an edit.
 - The random pictures and the drawing tools. Random mixes of keys, the mouse and reloads are compared
   with a model of the pencil.
@@ -155,7 +171,8 @@ To check it all, run `stet prove --thorough` and then `stet test --thorough --sc
 | rules/ | The game, with no vars or views. Start at drops.stet, which states the paints' rules, then flood, leaks and duel. one_fill and the files that end in _proof hold only proofs. The marks come from survey, the list from tips, and the computer's edits from rival and search |
 | board/ | Draws a scene on a canvas |
 | duel/ | The duel's state, its race and its panels |
-| studio/ | The screen for drawing |
+| studio/ | The screen for drawing. Its Undo and Redo are in rules/steps |
+| clicks.stet | Keeps a double click from working a second control |
 
 It uses Stet's look, dialog, tabs, toasts, tooltips, shortcuts and icons. Three other parts might
 have fitted. extra/zoomable takes drags and the arrow keys for panning, and here those aim and draw.
