@@ -102,7 +102,8 @@ view Balance() {
         value={Int(sketchbook.draft.delay)}
         on.input={sketchbook.slide_delay(value)}
         on.change={sketchbook.end_step()}
-        // Chromium sends no change for an interrupted touch, or for a later return to where it began.
+        // Chromium sends no change for an interrupted touch, or for a later return to where it
+        // began.
         on.pointercancel={sketchbook.end_step()}
         on.pointerup={sketchbook.end_step()}
         on.keyup={sketchbook.end_step()}
