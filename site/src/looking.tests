@@ -16,12 +16,12 @@ pub fn open_for_two() -> BrowserTab {
   tab
 }
 
-// The save of a duel between two people, who have made their edits along the bottom row.
-pub fn save_of(exhibit: Exhibit, edits: Int) -> Text {
+// The save of a duel whose edits were made along the bottom row.
+pub fn save_of(exhibit: Exhibit, edits: Int, seats: Seats = Seats { rival: none }) -> Text {
   json.encode(SavedDuel {
     picture: encode(exhibit.picture()),
     edits: List.filled_by(edits, x => at(2 * x, 27)),
-    seats: Seats { rival: none },
+    seats,
   })
 }
 

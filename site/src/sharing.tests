@@ -1,6 +1,8 @@
-import test_tabs { BrowserTab, css, open_blank_tab, open_tab, role }
+import test_tabs { BrowserTab, css, open_blank_tab, open_tab, role, wait }
+import ./duel/seats { Seats }
 import ./looking { click_at, draw_wall, figures, open_for_two, save_of, turn }
 import ./rules/gallery { Exhibit }
+import ./rules/grid { Paint }
 import ./rules/sketches { close_race }
 
 with test_tabs
@@ -129,4 +131,19 @@ test "a link changes nothing exactly when this tab's duel or the last one played
   } else {
     expect figures(tab) == ["253", "222"] and not is_asking(tab)
   }
+}
+
+test "a computer that edits while a link asks doesn't replace another unfinished duel" {
+  set_time_limit(120s)
+  (edits, side) = each((0, Paint.blue), (1, Paint.red), (9, Paint.red))
+  own = save_of(:cat, edits, seats: Seats { side })
+  latest = each(save_of(:fish, 3), save_of(:fish, 10), own)
+  tab = open_blank_tab()
+  tab.store(:session, "own_duel", own)
+  tab.store(:local, "duel", latest)
+  tab.visit(if latest == save_of(:fish, 3) { "/?picture={close_race}" } else { "/" })
+  wait(3s)
+  expect tab.count(css(".pips .spent")) == edits + 1
+  expect tab.stored(:local, "duel")
+    == if latest == save_of(:fish, 3) { some(latest) } else { tab.stored(:session, "own_duel") }
 }
