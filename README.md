@@ -25,7 +25,8 @@ It's written in Stet, whose pages are experimental. It has only been tried in Ch
 
 The browser keeps your duel and your drawing. Each tab has its own duel, and a new tab starts from the
 one that was played last. A picture's link replaces both of those. So if either has an edit and isn't
-over, the link opens the New duel dialog, and changes nothing until you press Start.
+over, the link opens the New duel dialog, and changes nothing until you press Start. A computer whose
+turn it is goes on playing, but its edit never replaces another unfinished duel as the one played last.
 
 The drawing's last 200 steps of Undo and Redo are kept too. A stroke is one step, and so is a drag of
 the delay or each press of an arrow key on it. When one tab draws, the others that are open lose their

@@ -44,8 +44,10 @@ pub live trial = if @aim is some(pixel) and @duel.refusal(pixel) is none {
 pub live trial_fill = @trial.map(picture => Fill.of(picture)) else @fill
 
 // Whether a new duel would end an unfinished one: this tab's, or the one that new tabs open.
-pub fn has_unfinished() -> Bool {
-  @duel.is_unfinished() or (@latest.found?.resume() is some(other) and other.is_unfinished())
+pub fn has_unfinished() -> Bool { @duel.is_unfinished() or is_another_unfinished() }
+
+fn is_another_unfinished() -> Bool {
+  @latest.found?.resume() is some(other) and other != @duel and other.is_unfinished()
 }
 
 pub fn begin(picture: Picture, seats: Seats) {
@@ -65,14 +67,16 @@ pub fn play_aimed() {
 }
 
 fn play(pixel: Pixel) {
-  if @duel.play(pixel) { move_on() }
+  // The computer edits even while a link is asking, so only a person displaces an unfinished duel.
+  is_latest = @is_persons_turn or not is_another_unfinished()
+  if @duel.play(pixel) { move_on(is_latest: is_latest) }
 }
 
-fn move_on() {
+fn move_on(is_latest: Bool = true) {
   @aim = none
   save = SavedDuel.of(@duel, @seats)
   @own.set(save)
-  @latest.set(save)
+  if is_latest { @latest.set(save) }
 }
 
 // A duel that this tab has resumed is its own, even before its next edit.
