@@ -114,14 +114,15 @@ These hold for every picture and every order of edits.
 **Undo and Redo**
 
 - Recording a changed drawing makes one step, which Undo takes back, and an unchanged one makes none.
-  Only the oldest step of Undo is ever forgotten, and only past 200. Undo and Redo cancel each other.
-- A tab's steps that are written as JSON and read again are the same, and are the ones that it opens,
-  whatever steps another tab has saved. No steps open over a drawing other than the one they led to.
+  A new step forgets Redo's steps, and of Undo's only the oldest, past 200. Undo and Redo cancel each
+  other.
+- If the drawing is as a tab left it, the steps chosen at a reload are that tab's, whole from their
+  JSON, whatever steps another tab has saved. None are chosen that led to some other drawing.
 
 ### Where the proofs stop
 
-- But for the link's check, they're about the game's values. None says what the page draws, or that it passes the rules the
-  right duel.
+- But for the link's check, they're about the game's values. None says what the page draws, or that it
+  passes the rules the right duel.
 - The flood and the computer's thinking are proved to end, and never to panic. The other claims are
   about calls that return. None says how many milliseconds anything takes.
 - A whole thought is proved as `decide`, in rules/rival.stet. The page takes the same proved steps in a
