@@ -17,7 +17,12 @@ It's written in Stet, whose pages are experimental. It has only been tried in Ch
   edit would gain Red 2 or more, a blue diamond if it would gain Blue that, and a gray dash if neither
   would. An edit's *gain* is what it adds to a player's lead in the preview. The best leaks have
   letters. You can turn them all off.
-- **New duel** has four pictures, endless random ones, three computer opponents and play for two.
+- **New duel** has four pictures, endless random ones, three computer opponents, and play for two on
+  one screen or by link.
+- **By link** keeps your duels with friends who aren't here. Make your edit, copy the link for your
+  friend and send it. They open it, make theirs, and send one back. A link holds the whole duel so far,
+  so there's no server. **Nothing stops a cheat with a second browser,** who can open a link there and
+  edit for the other side, or try one edit after another.
 - **Draw** is for your own picture. Drag the buckets, and choose how late Blue pours. The link button
   copies an address that holds the whole picture. With a keyboard, Enter starts and ends a stroke, and
   Escape or Ctrl+Z calls it off. A stroke that's left unfinished is kept.
@@ -59,6 +64,25 @@ The brief is SPEC.md. These choices were made where it's silent:
 - The Inker tries every allowed edit and makes the one that gains most, or on a tie the first in reading
   order. So does the Master on the duel's last edit. Before that, it plays a few promising edits out to
   the end. The Doodler picks one of those few at random.
+
+### Duels by link
+
+- Each Start makes a separate duel. Starting, opening or playing one leaves all the others alone, and
+  the Duel screen's too.
+- You edit only on your turns. A link is for the bucket whose turn it is, or after the last edit for
+  Red. If its duel is new to this browser you hold that bucket, and otherwise you keep yours.
+- A link that has all the known edits and more adds those, whoever made them. One that adds nothing, or
+  that differs at some edit, says so and shows the duel as this browser knows it.
+- A link is damaged if it's cut short, breaks the rules, or gives a known duel another picture. It says
+  so, and changes nothing: not the screen, and not whether a row is hidden.
+- In one browser a duel only ever gains edits, and your bucket never changes. So an edit, a start or a
+  link that the browser can't save is refused, with a notice.
+- The list has "Your turn", then "Waiting", then the results. In each group, the duel that was last
+  started, first opened or given an edit here comes first. A hidden row is back when a link to its duel
+  is next opened, even one that adds nothing or differs.
+- A reload stays on the duel or the list that's shown, and tabs that show the same duel keep in step.
+  A picture's link goes to the Duel screen.
+- On the By link screen, New duel offers "By link" first.
 
 ### Proved
 
