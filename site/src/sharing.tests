@@ -147,3 +147,12 @@ test "a computer that edits while a link asks doesn't replace another unfinished
   expect tab.stored(:local, "duel")
     == if latest == save_of(:fish, 3) { some(latest) } else { tab.stored(:session, "own_duel") }
 }
+
+test "when a link asks first, the focus begins on the chosen tile, and Shuffle then keeps it" {
+  set_time_limit(120s)
+  (code, tile) = each(("{close_race}", "From the link"), (encode(Exhibit.fish.picture()), "Fish"))
+  tab = open_over_unfinished("/?picture={code}")
+  expect chosen(tab) == [tile] and tab.is_focused(tile)
+  tab.press_in("Shuffle", "enter")
+  expect chosen(tab) == ["Random"] and tab.is_focused("Shuffle")
+}

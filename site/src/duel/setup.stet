@@ -64,7 +64,15 @@ fn spare_title(shown: Picture, offer: Offer) -> Str {
 }
 
 view Tile(title: Str, picture: Picture, edit chosen: Picture) {
-  <button class="plain picture" aria-pressed={@chosen == picture} on.click={@chosen = picture}>
+  // The focus begins on the chosen tile, and doesn't follow the choice away from Shuffle.
+  var is_first_choice = @chosen == picture
+
+  <button
+    class="plain picture"
+    aria-pressed={@chosen == picture}
+    autofocus={@is_first_choice}
+    on.click={@chosen = picture}
+  >
     <Board scene={Scene.preview(picture)} class="thumbnail" aria-hidden="true"/>
     {title}
   </button>
