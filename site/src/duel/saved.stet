@@ -2,7 +2,7 @@
 import json { Json }
 import ../rules/code { decode, encode, is_code_of }
 import ../rules/draft { Draft }
-import ../rules/duel { Duel }
+import ../rules/duel { Duel, replay }
 import ../rules/grid { Pixel }
 import ./seats { Seats }
 
@@ -34,17 +34,7 @@ pub fn SavedDuel.resume(self) -> Duel? {
 
   claim never panics
 
-  var duel = Duel(try decode(@picture))
-  for done, pixel in @edits {
-    invariant duel.edits == @edits[..done]
-    invariant every played: Duel {
-      if @is_save_of(played) { duel.start == played.start }
-    }
-
-    if not duel.play(pixel) { return none }
-  }
-
-  duel
+  replay(try decode(@picture), @edits)
 }
 
 // A tab reopens its own duel, with any further edits that another tab has made to it. If it has

@@ -111,6 +111,25 @@ pub fn Duel.play(edit self, pixel: Pixel) -> Bool {
   true
 }
 
+// The duel that these edits make. Returns none if any of them is refused.
+pub fn replay(start: Picture, edits: [Pixel]) -> Duel? {
+  claim if result is some(duel) { duel.start == start and duel.edits == edits }
+  claim every played: Duel {
+    if played.start == start and played.edits == edits { result == played }
+  }
+
+  claim never panics
+
+  var duel = Duel(start)
+  for done, pixel in edits {
+    invariant duel.start == start and duel.edits == edits[..done]
+
+    if not duel.play(pixel) { return none }
+  }
+
+  duel
+}
+
 // The leaks that a player could still use, for both paints.
 pub fn Duel.leaks(self) -> List<Leak> {
   claim every leak in result { is_real(@picture, leak) and not @is_fixed(leak.pixel) }
