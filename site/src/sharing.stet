@@ -2,7 +2,7 @@
 import browser
 import router
 import widgets/toasts
-import ./duel/game
+import ./duel/home
 import ./rules/code { decode, encode }
 import ./rules/picture { Picture }
 
@@ -19,7 +19,7 @@ pub action copy_link(picture: Picture) {
 
 // Opens the address's picture, or returns it if the person has to be asked first.
 pub fn follow_link() -> Picture? {
-  claim before game.begin(_, _) { last game.has_unfinished() returned false }
+  claim before home.begin(_, _) { last home.has_unfinished() returned false }
 
   code = try router.query("picture")
 
@@ -30,7 +30,7 @@ pub fn follow_link() -> Picture? {
     return none
   }
 
-  if game.has_unfinished() { return picture }
-  game.begin(picture, game.seats)
+  if home.has_unfinished() { return picture }
+  home.begin(picture, home.seats)
   none
 }

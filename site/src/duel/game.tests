@@ -1,6 +1,8 @@
 import test_tabs { BrowserTab, becomes_true, css, open_tab, wait }
 import ../looking { click_at, figures, open_for_two, point_at, sheet, turn }
-import ../rules/rival { decide }
+import ../rules/duel { Duel }
+import ../rules/gallery { Exhibit }
+import ../rules/rival { Thought, decide }
 import ../rules/sketches { close_race }
 import ./wording { place }
 

@@ -10,6 +10,7 @@ import ../rules/picture { Picture }
 import ../rules/rival { Level }
 import ../studio/sketchbook
 import ./game
+import ./home
 import ./seats { Seats }
 
 pub fn random_doodle() -> Picture { doodle(Random.below(1_000_000_000)) }
@@ -29,7 +30,7 @@ pub view Setup(offer: Offer, on.start, on.close) {
 
   <dialog.Dialog class="setup" aria-label="New duel" on.close={on.close()}>
     <h2>"New duel"</h2>
-    if offer.is_from_link and game.has_unfinished() { <p>"Start ends your unfinished duel."</p> }
+    if offer.is_from_link and home.has_unfinished() { <p>"Start ends your unfinished duel."</p> }
     <div class="pictures" role="group" aria-label="Picture">
       for exhibit in Exhibit.all {
         <Tile title={exhibit.title} picture={exhibit.picture()} chosen={edit @chosen}/>
