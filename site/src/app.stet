@@ -4,10 +4,12 @@ import site
 import widgets/tabs
 import widgets/toasts
 import widgets/tooltips
+import ./by_link/by_link { ByLink }
 import ./duel/game
 import ./duel/screen { DuelScreen }
 import ./duel/setup { Offer, Setup }
 import ./help { Help }
+import ./screens { Screen }
 import ./sharing
 import ./studio/sketchbook
 import ./studio/studio { Studio, use_shortcut }
@@ -15,19 +17,13 @@ import ./wordmark { Wordmark }
 
 const config = site.Config { base: "./" }
 
-table Screen | title: Str {
-  duel       | "Duel"
-  studio     | "Draw"
-}
-
 view Page() {
-  var screen = Screen.duel
   var shows_help = false
 
   // While the dialog for a new duel is open, this is what it offers first.
   var offer: Offer? = none
 
-  live picture = if @screen == :studio { sketchbook.picture } else { game.duel.start }
+  live picture = if screens.current == :studio { sketchbook.picture } else { game.duel.start }
 
   task open_link {
     if sharing.follow_link() is some(linked) {
@@ -35,15 +31,15 @@ view Page() {
     }
   }
 
-  <div class="page" on.keydown={if @screen == :studio { use_shortcut(event) }}>
+  <div class="page" on.keydown={if screens.current == :studio { use_shortcut(event) }}>
     <header>
       <h1><Wordmark/></h1>
       <tabs.Tabs
         id="screens"
         aria-label="Screens"
         items={Screen.all}
-        selected={@screen}
-        on.select={@screen = value}
+        selected={screens.current}
+        on.select={screens.show(value)}
       >
         view label(item) { {item.title} }
       </tabs.Tabs>
@@ -67,22 +63,14 @@ view Page() {
     </header>
     <main>
       <tabs.Panel id="screens">
-        match @screen {
+        match screens.current {
           :duel => <DuelScreen/>
           :studio => <Studio on.duel={@offer = Offer { picture: sketchbook.picture }}/>
+          :by_link => <ByLink/>
         }
       </tabs.Panel>
     </main>
-    if @offer is some(offer) {
-      <Setup
-        offer={offer}
-        on.start={
-          @offer = none
-          @screen = :duel
-        }
-        on.close={@offer = none}
-      />
-    }
+    if @offer is some(offer) { <Setup offer={offer} on.close={@offer = none}/> }
     if @shows_help { <Help on.close={@shows_help = false}/> }
     <toasts.ToastList/>
     <tooltips.Tooltips/>

@@ -5,6 +5,7 @@ import widgets/toasts
 import ./duel/home
 import ./rules/code { decode, encode }
 import ./rules/picture { Picture }
+import ./screens
 
 pub action copy_link(picture: Picture) {
   skip if running
@@ -30,6 +31,7 @@ pub fn follow_link() -> Picture? {
     return none
   }
 
+  screens.show(:duel)
   if home.has_unfinished() { return picture }
   home.begin(picture, home.seats)
   none

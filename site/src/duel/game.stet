@@ -1,19 +1,39 @@
 // The duel that's shown, and the pixel that's being aimed at.
+import ../by_link/shelf
 import ../rules/fill { Fill }
 import ../rules/grid { Paint, Pixel }
+import ../rules/link_duel { LinkDuel }
 import ../rules/picture { Picture }
 import ../rules/recap { recap }
 import ../rules/survey { Mark, Survey }
 import ../rules/tips { Tip, best_tips }
+import ../screens
 import ./home
-import ./seats { Seats }
+import ./players { Players }
 
-pub live duel = home.duel
-pub live seats = home.seats
-pub live is_persons_turn = home.is_persons_turn
+// While no duel by link is shown, all that follows is about the Duel screen's.
+pub live by_link: LinkDuel? = if screens.current == :by_link and screens.link_duel is some(id) {
+  shelf.all.get(id)
+} else {
+  none
+}
+
+pub live duel = @by_link?.duel else home.duel
+pub live players = @by_link.map(shown => Players.by_link(shown.side)) else Players.here(home.seats)
+
+pub live is_persons_turn =
+  @by_link.map(shown => shown.stage() == :your_turn) else home.is_persons_turn
 
 var persons_aim: Pixel? = none
-pub live aim = if @is_persons_turn { @persons_aim } else { home.computers_aim }
+
+pub live aim = if @is_persons_turn {
+  @persons_aim
+} else if @by_link is none {
+  home.computers_aim
+} else {
+  none
+}
+
 pub var shows_leaks = true
 
 pub live fill = Fill.of(@duel.picture)
@@ -33,9 +53,23 @@ pub live trial = if @aim is some(pixel) and @duel.refusal(pixel) is none {
 
 pub live trial_fill = @trial.map(picture => Fill.of(picture)) else @fill
 
-pub fn begin(picture: Picture, seats: Seats) {
+// Starts a duel, and shows it.
+pub fn begin(picture: Picture, players: Players) {
   @persons_aim = none
-  home.begin(picture, seats)
+  match players {
+    :here(seats) => {
+      home.begin(picture, seats)
+      screens.show(:duel)
+    }
+    :by_link(side) => if shelf.begin(picture, side) is some(id) { screens.show_by_link(id) }
+  }
+}
+
+// An aim doesn't carry over to another duel, or past an edit that another tab has made.
+task drop_aim {
+  restart on @by_link?.id, @duel
+
+  @persons_aim = none
 }
 
 pub fn show_leaks(is_on: Bool) { @shows_leaks = is_on }
@@ -46,6 +80,6 @@ pub fn aim_at(pixel: Pixel?) {
 
 pub fn play_aimed() {
   if @is_persons_turn and @trial is not none and @persons_aim.take() is some(pixel) {
-    home.play(pixel)
+    if @by_link is some(shown) { shelf.play(shown, pixel) } else { home.play(pixel) }
   }
 }

@@ -16,7 +16,7 @@ pub view Result() {
           class.paint-red={@score.winner() == Paint.red}
           class.paint-blue={@score.winner() == Paint.blue}
         >
-          {verdict(@score, game.seats)}
+          {verdict(@score, game.players)}
         </h2>
         if @score.winner() is some(winner) and deciding_move(game.moves, winner) is some(move) {
           <p>{hindsight(move)}</p>
@@ -51,10 +51,10 @@ view Replay() {
 
 view Rematch() {
   <div class="rematch">
-    <button on.click={game.begin(game.duel.start, game.seats.swapped())}>
-      if game.seats.rival is none { "Rematch" } else { "Swap buckets" }
+    <button on.click={game.begin(game.duel.start, game.players.swapped())}>
+      if game.players.side() is none { "Rematch" } else { "Swap buckets" }
     </button>
-    <button class="primary" on.click={game.begin(random_doodle(), game.seats)}>
+    <button class="primary" on.click={game.begin(random_doodle(), game.players)}>
       "New picture"
     </button>
   </div>

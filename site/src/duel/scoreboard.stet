@@ -32,7 +32,7 @@ view Player(paint: Paint) {
   <div class="player paint-{paint.name}" class.to-play={game.duel.turn() == paint}>
     <h2>
       {paint.title}
-      if game.seats.rival is not none { <span>" · {game.seats.name(paint)}"</span> }
+      if game.players.side() is not none { <span>" · {game.players.name(paint)}"</span> }
     </h2>
     <p class="figures">
       <strong>"{@score.of(paint)}"</strong>

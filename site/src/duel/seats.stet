@@ -1,4 +1,4 @@
-// Who holds each bucket.
+// Who holds each bucket in a duel at this screen.
 import json { Json }
 import ../rules/grid { Paint }
 import ../rules/rival { Level }
@@ -11,13 +11,3 @@ pub Seats is Json
 pub fn Seats.computer(self, paint: Paint) -> Level? {
   if paint == @side { none } else { @rival }
 }
-
-// The player's name at the start of a sentence.
-pub fn Seats.name(self, paint: Paint) -> Text {
-  rival = @rival else return paint.title
-  if paint == @side { "You" } else { "The {rival.title}" }
-}
-
-pub fn Seats.is_you(self, paint: Paint) -> Bool { @rival is not none and paint == @side }
-
-pub fn Seats.swapped(self) -> Seats { Seats { ..self, side: @side.other() } }

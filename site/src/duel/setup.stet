@@ -8,6 +8,7 @@ import ../rules/gallery { Exhibit }
 import ../rules/grid { Paint }
 import ../rules/picture { Picture }
 import ../rules/rival { Level }
+import ../screens
 import ../studio/sketchbook
 import ./game
 import ./home
@@ -17,11 +18,12 @@ pub fn random_doodle() -> Picture { doodle(Random.below(1_000_000_000)) }
 
 pub data Offer { picture: Picture, is_from_link: Bool = false }
 
-pub view Setup(offer: Offer, on.start, on.close) {
+pub view Setup(offer: Offer, on.close) {
   // A picture that has no tile of its own takes the random one's.
   var doodle = if has_tile(offer.picture) { random_doodle() } else { offer.picture }
   var chosen = offer.picture
-  var seats = game.seats
+  var seats = Seats { ..home.seats, side: game.by_link?.side else home.seats.side }
+  var is_by_link = screens.current == :by_link
 
   fn shuffle() {
     @doodle = random_doodle()
@@ -30,7 +32,9 @@ pub view Setup(offer: Offer, on.start, on.close) {
 
   <dialog.Dialog class="setup" aria-label="New duel" on.close={on.close()}>
     <h2>"New duel"</h2>
-    if offer.is_from_link and home.has_unfinished() { <p>"Start ends your unfinished duel."</p> }
+    if offer.is_from_link and not @is_by_link and home.has_unfinished() {
+      <p>"Start ends your unfinished duel."</p>
+    }
     <div class="pictures" role="group" aria-label="Picture">
       for exhibit in Exhibit.all {
         <Tile title={exhibit.title} picture={exhibit.picture()} chosen={edit @chosen}/>
@@ -38,15 +42,15 @@ pub view Setup(offer: Offer, on.start, on.close) {
       <Tile title={spare_title(@doodle, offer)} picture={@doodle} chosen={edit @chosen}/>
       <Tile title="Your drawing" picture={sketchbook.picture} chosen={edit @chosen}/>
     </div>
-    <Players seats={edit @seats}/>
+    <Players seats={edit @seats} is_by_link={edit @is_by_link}/>
     <footer>
       <button on.click={shuffle()}><Icon name={icons.dices}/>"Shuffle"</button>
       <button class="end" on.click={on.close()}>"Cancel"</button>
       <button
         class="primary"
         on.click={
-          game.begin(@chosen, @seats)
-          on.start()
+          game.begin(@chosen, if @is_by_link { :by_link(@seats.side) } else { :here(@seats) })
+          on.close()
         }
       >
         "Start"
@@ -79,23 +83,31 @@ view Tile(title: Str, picture: Picture, edit chosen: Picture) {
   </button>
 }
 
-view Players(edit seats: Seats) {
+view Players(edit seats: Seats, edit is_by_link: Bool) {
+  fn choose(rival: Level?) {
+    @seats.rival = rival
+    @is_by_link = false
+  }
+
   <div class="players">
     <div>
       <h3 id="opponent">"Opponent"</h3>
       <div class="segmented" role="group" aria-labelledby="opponent">
         for level in Level.all {
-          <button aria-pressed={@seats.rival == level} on.click={@seats.rival = level}>
+          <button aria-pressed={not @is_by_link and @seats.rival == level} on.click={choose(level)}>
             {level.title}
           </button>
         }
-        <button aria-pressed={@seats.rival is none} on.click={@seats.rival = none}>
+        <button aria-pressed={not @is_by_link and @seats.rival is none} on.click={choose(none)}>
           "A friend"
         </button>
+        <button aria-pressed={@is_by_link} on.click={@is_by_link = true}>"By link"</button>
       </div>
-      <p class="muted">{describe(@seats.rival)}</p>
+      <p class="muted">
+        if @is_by_link { "Send a friend a link after each edit." } else { {describe(@seats.rival)} }
+      </p>
     </div>
-    if @seats.rival is not none {
+    if @is_by_link or @seats.rival is not none {
       <div>
         <h3 id="side">"Your bucket"</h3>
         <div class="segmented" role="group" aria-labelledby="side">

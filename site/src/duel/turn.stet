@@ -2,6 +2,7 @@
 import ../rules/duel { edits_each }
 import ../rules/grid { Paint, Pixel }
 import ../rules/leaks { Leak }
+import ../rules/link_duel { Stage }
 import ./game
 import ./wording { excuse, forecast, news, order }
 
@@ -18,14 +19,15 @@ pub view Turn(paint: Paint) {
 }
 
 fn heading(paint: Paint) -> Text {
-  if not game.is_persons_turn { return "{game.seats.name(paint)} is thinking…" }
-  whose = if game.seats.is_you(paint) { "Your" } else { "{paint.title}'s" }
+  if game.by_link?.stage() == Stage.waiting { return "Waiting for {paint.title}" }
+  if not game.is_persons_turn { return "{game.players.name(paint)} is thinking…" }
+  whose = if game.players.side() == paint { "Your" } else { "{paint.title}'s" }
   "{whose} {if game.duel.edits_left(paint) == 1 { "last turn" } else { "turn" }}"
 }
 
 fn advice() -> Text {
   if game.aim is some(pixel) { return advice_at(pixel) }
-  if game.moves.last() is some(move) { return news(move, game.seats) }
+  if game.moves.last() is some(move) { return news(move, game.players) }
   if not game.is_persons_turn { return "Red has the first edit, and Blue has the last." }
   "Erase or draw one pixel to give your paint more room. Aim anywhere for a preview. "
     + "After {edits_each} edits each, the buckets pour."

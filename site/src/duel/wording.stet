@@ -4,7 +4,7 @@ import ../rules/fill { Score }
 import ../rules/grid { Pixel, column, row }
 import ../rules/recap { Move }
 import ../rules/tips { Tip, speaks_for }
-import ./seats { Seats }
+import ./players { Players }
 
 pub fn signed(number: Int) -> Text {
   if number < 0 { "−{-number}" } else { "+{number}" }
@@ -39,17 +39,17 @@ pub fn forecast(score: Score) -> Text {
   "{winner.title} would lead by {score.lead(winner)}."
 }
 
-pub fn news(move: Move, seats: Seats) -> Text {
-  deed = "{seats.name(move.player)} {if move.is_erasure { "erased" } else { "drew" }} {place(move.pixel)}"
+pub fn news(move: Move, players: Players) -> Text {
+  deed = "{players.name(move.player)} {if move.is_erasure { "erased" } else { "drew" }} {place(move.pixel)}"
   if move.gain == 0 { return "{deed}, and the lead didn't move." }
   helped = if move.gain > 0 { move.player } else { move.player.other() }
   "{deed}, a swing of {move.gain.abs()} to {helped.title}."
 }
 
-pub fn verdict(score: Score, seats: Seats) -> Text {
+pub fn verdict(score: Score, players: Players) -> Text {
   winner = score.winner() else return "It's a draw"
-  wins = if seats.is_you(winner) { "win" } else { "wins" }
-  "{seats.name(winner)} {wins} by {score.lead(winner).with_noun("pixel", "pixels")}"
+  wins = if players.side() == winner { "win" } else { "wins" }
+  "{players.name(winner)} {wins} by {score.lead(winner).with_noun("pixel", "pixels")}"
 }
 
 pub fn hindsight(move: Move) -> Text {

@@ -1,0 +1,58 @@
+// This browser's duels by link. Each has its own key, so that no save can cost another duel.
+//
+// A change starts from what's saved now, since this tab may have missed another's. It only shows
+// once it's saved too, or a reload would take back an edit that a friend may already have.
+import storage
+import widgets/toasts
+import ../rules/duel { Duel }
+import ../rules/grid { Paint, Pixel }
+import ../rules/link { DuelId, id_count }
+import ../rules/link_duel { LinkDuel }
+import ../rules/picture { Picture }
+import ./saved { resume, save_of }
+
+const prefix = "link_duel/"
+
+pub var all = read_all()
+live other_tabs = storage.watch(prefix, on.outside_change: catch_up())
+
+fn catch_up() { @all = read_all() }
+
+fn read_all() -> Map<DuelId, LinkDuel> {
+  ids = Storage.keys(:local).filter_map(key => DuelId.of(try key.strip_prefix(prefix)?.to_int()))
+  Map.of(ids.filter_map(id => load(id)), kept => (kept.id, kept))
+}
+
+fn load(id: DuelId) -> LinkDuel? {
+  kept = try resume(try Storage.get(:local, "{prefix}{id}"))
+  if kept.id == id { kept } else { none }
+}
+
+fn save(kept: LinkDuel) -> Bool {
+  if not Storage.set(:local, "{prefix}{kept.id}", save_of(kept)) {
+    toasts.show("This browser couldn't save that, so nothing has changed.", kind: :error)
+    return false
+  }
+
+  @all[kept.id] = kept
+  true
+}
+
+fn next_stamp() -> Int { (@all.map((_, kept) => kept.stamp).max() else 0) + 1 }
+
+// Returns none if the new duel couldn't be saved.
+pub fn begin(picture: Picture, side: Paint) -> DuelId? {
+  loop {
+    id = Random.below(id_count)
+    if load(id) is not none { continue }
+    is_saved = save(LinkDuel { id, duel: Duel(picture), side, stamp: next_stamp() })
+    return if is_saved { id } else { none }
+  }
+}
+
+// The edit is only made on the duel that its player saw.
+pub fn play(seen: LinkDuel, pixel: Pixel) {
+  var kept = load(seen.id) else return catch_up()
+  if kept.duel != seen.duel { return catch_up() }
+  if kept.play(pixel, next_stamp()) { _ = save(kept) }
+}
