@@ -5,6 +5,7 @@ import widgets/tabs
 import widgets/toasts
 import widgets/tooltips
 import ./by_link/by_link { ByLink }
+import ./by_link/send { BrowserCopier, Copier }
 import ./duel/game
 import ./duel/screen { DuelScreen }
 import ./duel/setup { Offer, Setup }
@@ -17,6 +18,8 @@ import ./wordmark { Wordmark }
 
 const config = site.Config { base: "./" }
 
+with Copier = BrowserCopier {}
+
 view Page() {
   var shows_help = false
 
@@ -26,6 +29,7 @@ view Page() {
   live picture = if screens.current == :studio { sketchbook.picture } else { game.duel.start }
 
   task open_link {
+    sharing.follow_duel_link()
     if sharing.follow_link() is some(linked) {
       @offer = Offer { picture: linked, is_from_link: true }
     }

@@ -1,17 +1,22 @@
-// Links that carry a whole picture, so that there's no need for a server.
+// Links that carry a whole picture or a whole duel, so that there's no need for a server.
 import browser
 import router
 import widgets/toasts
+import ./by_link/shelf
 import ./duel/home
 import ./rules/code { decode, encode }
+import ./rules/link { Link }
 import ./rules/picture { Picture }
 import ./screens
+
+fn address(query: Str) -> Text { "{window.location.origin}{window.location.pathname}?{query}" }
+
+pub fn address_of(link: Link) -> Text { address("duel={link.code()}") }
 
 pub action copy_link(picture: Picture) {
   skip if running
 
-  link = "{window.location.origin}{window.location.pathname}?picture={encode(picture)}"
-  if await Clipboard.write(link) {
+  if await Clipboard.write(address("picture={encode(picture)}")) {
     toasts.show("Copied a link to this picture.", kind: :success)
   } else {
     toasts.show("This browser wouldn't copy the link.", kind: :error)
@@ -36,3 +41,24 @@ pub fn follow_link() -> Picture? {
   home.begin(picture, home.seats)
   none
 }
+
+// Opens the address's duel, if it has one.
+pub fn follow_duel_link() {
+  claim home.begin never called and home.play never called
+
+  code = router.query("duel") else return
+  router.replace("?")
+  link = Link.read(code) else return say_damaged()
+  finding = shelf.take_in(link) else return
+  match finding {
+    :new_edits => {}
+    :no_new_edit => toasts.show("That link has no new edit.")
+    :differs(number) =>
+      toasts.show("That link differs from your duel at edit {number}.", kind: :warning)
+    :other_picture => return say_damaged()
+  }
+
+  screens.show_by_link(link.id)
+}
+
+fn say_damaged() { toasts.show("That link's duel is damaged, so it wasn't opened.", kind: :error) }

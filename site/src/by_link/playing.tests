@@ -1,5 +1,5 @@
 // Ways for a page test to play by link. Places count from 1 here, as they do on the page.
-import test_tabs { BrowserTab, css, role }
+import test_tabs { BrowserTab, css, open_tab, role }
 import ../looking { click_at, figures }
 
 pub fn start(tab: BrowserTab, picture: Str, side: Str) {
@@ -18,4 +18,26 @@ pub fn go_to(tab: BrowserTab, screen: Str) { tab.click(role(:tab, screen)) }
 // The score, and whose turn it is or who has won.
 pub fn state(tab: BrowserTab) -> Text {
   "{figures(tab).join(" to ")}, {tab.texts(css(".turn h2, .result h2")).join("")}"
+}
+
+pub fn notices(tab: BrowserTab) -> List<Text> { tab.texts(css(".toast")).map(text => text.replace(" ×", "")) }
+
+// The address that the button copies, from its path on.
+pub fn copy_for(tab: BrowserTab, side: Str) -> Text {
+  tab.click("Copy the link for {side}")
+  (_, query) = (tab.copied() else "").cut('?')
+  "/?{query else ""}"
+}
+
+pub data Opening { a: BrowserTab, b: BrowserTab, first: Text, second: Text }
+
+// A has made the first edit, and B has answered it. A hasn't yet opened the second link.
+pub fn play_opening() -> Opening {
+  a = open_tab("/", browser: "A")
+  start(a, "Cottage", "Red")
+  change_pixel(a, 11, 4)
+  first = copy_for(a, "Blue")
+  b = open_tab(first, browser: "B")
+  change_pixel(b, 7, 17)
+  Opening { a, b, first, second: copy_for(b, "Red") }
 }

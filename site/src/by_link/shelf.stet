@@ -6,8 +6,8 @@ import storage
 import widgets/toasts
 import ../rules/duel { Duel }
 import ../rules/grid { Paint, Pixel }
-import ../rules/link { DuelId, id_count }
-import ../rules/link_duel { LinkDuel }
+import ../rules/link { DuelId, Link, id_count }
+import ../rules/link_duel { Finding, LinkDuel }
 import ../rules/picture { Picture }
 import ./saved { resume, save_of }
 
@@ -55,4 +55,15 @@ pub fn play(seen: LinkDuel, pixel: Pixel) {
   var kept = load(seen.id) else return catch_up()
   if kept.duel != seen.duel { return catch_up() }
   if kept.play(pixel, next_stamp()) { _ = save(kept) }
+}
+
+// Returns none if what the link brings couldn't be saved.
+pub fn take_in(link: Link) -> Finding? {
+  known = load(link.id) else {
+    return if save(LinkDuel.from_link(link, next_stamp())) { :new_edits } else { none }
+  }
+
+  var kept = copy known
+  finding = kept.take_in(link.duel, next_stamp())
+  if kept == known or save(kept) { finding } else { none }
 }

@@ -1,4 +1,5 @@
 // The duel's board, with its score and its controls beside it.
+import ../by_link/send { Send }
 import ./arena { Arena }
 import ./game
 import ./history { History }
@@ -14,11 +15,17 @@ pub view DuelScreen() {
     <div class="panel">
       if game.duel.turn() is some(paint) {
         <Turn paint={paint}/>
+        <LinkToSend/>
         <LeakList/>
       } else {
+        <LinkToSend/>
         <Result/>
         <History/>
       }
     </div>
   </div>
+}
+
+view LinkToSend() {
+  if game.by_link is some(shown) and shown.has_link_to_send() { <Send key={shown.link().code()} link={shown.link()}/> }
 }
