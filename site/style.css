@@ -10,7 +10,8 @@
   --faint: light-dark(#211c331f, #ffffff24);
   --red: #f9411f;
   --blue: #2088f8;
-  --sheet-size: min(100dvh - 7.25rem, 100vw - 28rem, 60rem);
+  --sheet-size: clamp(22rem, min(100dvh - 7.25rem, 100vw - 28rem), 60rem);
+  --desk-width: calc(var(--sheet-size) + 24.75rem);
 
   /* The look's gray buttons are too cold for this paper. */
   --secondary: var(--faint);
@@ -43,10 +44,11 @@ html, body { background: var(--wall) }
 /* The sheet is on the left, and whatever else is on the desk goes down the right. */
 .desk {
   display: grid;
-  grid-template-columns: max(var(--sheet-size), 22rem) 23rem;
+  grid-template-columns: var(--sheet-size) minmax(0, 1fr);
   grid-template-rows: auto 1fr;
   gap: 0.875rem 1.75rem;
   align-items: start;
+  width: var(--desk-width);
 }
 
 .desk > * { grid-column: 2 }
@@ -72,6 +74,8 @@ html, body { background: var(--wall) }
   gap: 0.875rem;
 }
 
+.panel > .back { justify-self: start }
+
 .tile {
   padding: 0.875rem 1rem;
   border: 2px solid var(--line);
@@ -83,6 +87,8 @@ html, body { background: var(--wall) }
 :where(.tile) h2 { font-size: 1.125rem }
 
 @media (max-width: 52rem) {
+  :root { --desk-width: auto }
+
   .page {
     width: auto;
     max-width: 36rem;

@@ -1,4 +1,5 @@
 // Which screen this tab shows, and which duel is open on the By link screen.
+import browser
 import json { Json }
 import storage
 import ./rules/link { DuelId }
@@ -28,4 +29,7 @@ pub fn show(screen: Screen) {
 pub fn show_by_link(id: DuelId?) {
   @link_duel = id
   show(:by_link)
+
+  // The row or the button that was pressed may be far down the page.
+  window.scroll_to(0, 0)
 }

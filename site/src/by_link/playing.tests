@@ -32,12 +32,20 @@ pub fn copy_for(tab: BrowserTab, side: Str) -> Text {
 pub data Opening { a: BrowserTab, b: BrowserTab, first: Text, second: Text }
 
 // A has made the first edit, and B has answered it. A hasn't yet opened the second link.
-pub fn play_opening() -> Opening {
-  a = open_tab("/", browser: "A")
+pub fn play_opening() -> Opening { play_opening_in(open_tab("/", browser: "A")) }
+
+pub fn play_opening_in(a: BrowserTab) -> Opening {
   start(a, "Cottage", "Red")
   change_pixel(a, 11, 4)
   first = copy_for(a, "Blue")
   b = open_tab(first, browser: "B")
   change_pixel(b, 7, 17)
   Opening { a, b, first, second: copy_for(b, "Red") }
+}
+
+// The list's rows, each with its status and my bucket.
+pub fn rows(tab: BrowserTab) -> List<Text> { tab.texts(css(".duels li .plain")) }
+
+pub fn open_row(tab: BrowserTab, number: Int) {
+  tab.click(css(".duels li:nth-child({number}) .plain"))
 }

@@ -2,7 +2,9 @@ import test_tabs { css, open_tab, role }
 import ../looking { turn }
 import ../rules/code { encode }
 import ../rules/gallery { Exhibit }
-import ./playing { Opening, change_pixel, copy_for, notices, play_opening, start, state }
+import ./playing {
+  Opening, change_pixel, copy_for, go_to, notices, play_opening, rows, start, state,
+}
 
 with test_tabs
 
@@ -74,6 +76,12 @@ test "a link that's cut short, breaks the rules or has another picture only says
   }
 
   expect a.stored_keys(:local).map(key => a.stored(:local, key)) == saves
+  for cut in [1, 30] {
+    c = open_tab("{second[..second.size - cut]}", browser: "C")
+    expect notices(c) == [damaged] and state(c) == "180 to 262, Your turn"
+    go_to(c, "By link")
+    expect rows(c) == [] and c.has_text(css(".duels"), "To begin, press New duel")
+  }
 }
 
 test "the header's button still copies just the starting picture" {

@@ -67,3 +67,8 @@ pub fn take_in(link: Link) -> Finding? {
   finding = kept.take_in(link.duel, next_stamp())
   if kept == known or save(kept) { finding } else { none }
 }
+
+pub fn hide(id: DuelId) {
+  kept = load(id) else return catch_up()
+  _ = save(LinkDuel { ..kept, is_hidden: true })
+}

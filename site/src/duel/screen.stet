@@ -1,5 +1,7 @@
 // The duel's board, with its score and its controls beside it.
+import icons { Icon }
 import ../by_link/send { Send }
+import ../screens
 import ./arena { Arena }
 import ./game
 import ./history { History }
@@ -10,7 +12,14 @@ import ./turn { Turn }
 
 pub view DuelScreen() {
   <div class="desk">
-    <Scoreboard/>
+    <div class="panel">
+      if game.by_link is not none {
+        <button class="small back" on.click={screens.show_by_link(none)}>
+          <Icon name={icons.arrow_left}/>"All duels"
+        </button>
+      }
+      <Scoreboard/>
+    </div>
     <div class="easel"><Arena/></div>
     <div class="panel">
       if game.duel.turn() is some(paint) {

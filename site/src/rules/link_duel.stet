@@ -94,3 +94,15 @@ pub fn LinkDuel.take_in(edit self, sent: Duel, stamp: Int) -> Finding {
 
   finding
 }
+
+// The duels that aren't hidden, by stage, and in each stage the last one started or edited first.
+pub fn listed(duels: [LinkDuel]) -> List<LinkDuel> {
+  claim is_permutation(result, duels.filter(kept => not kept.is_hidden))
+  claim every i in 1..result.size {
+    (above, below) = (result[i - 1], result[i])
+    Int(above.stage()) < Int(below.stage())
+      or (above.stage() == below.stage() and above.stamp >= below.stamp)
+  }
+
+  duels.filter(kept => not kept.is_hidden).sorted_by(kept => (Int(kept.stage()), -kept.stamp))
+}

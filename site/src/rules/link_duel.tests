@@ -52,3 +52,16 @@ test "a link with another picture changes nothing" {
   var mine = copy hidden
   expect mine.take_in(along([0, 2], exhibit: :cat), 5) == :other_picture and mine == hidden
 }
+
+test "the list has my turns, then those that wait, then the results, each with the latest first" {
+  duels = [
+    LinkDuel { ..held(all_ten, :red), stamp: 8 },
+    LinkDuel { ..held([], :blue), stamp: 2 },
+    LinkDuel { ..held([], :red), stamp: 1 },
+    LinkDuel { ..held([0], :red), stamp: 6 },
+    LinkDuel { ..held([], :red), stamp: 7, is_hidden: true },
+    LinkDuel { ..held(all_ten, :blue), stamp: 9 },
+    LinkDuel { ..held([0], :blue), stamp: 3 },
+  ]
+  expect listed(duels).map(kept => kept.stamp) == [3, 1, 6, 2, 9, 8] and listed([]).is_empty()
+}
