@@ -1,5 +1,5 @@
-import test_tabs { BrowserTab, css, open_blank_tab, open_tab, role }
-import ../looking { sheet, sight_of }
+import test_tabs { BrowserTab, becomes_true, css, open_blank_tab, open_tab, role, wait }
+import ../looking { seen_row, sheet, sight_of }
 import ../rules/duel { replay }
 import ../rules/gallery { Exhibit }
 import ../rules/grid { Paint, at }
@@ -125,4 +125,72 @@ test "a save that can't be read costs no other duel, and its link opens it afres
   tab.visit("/?duel={kept(2, 1, :blue).link().code()}")
   tab.click("All duels")
   expect rows(tab) == ["Your turn You're Blue", "Waiting You're Red"]
+}
+
+test "a whole duel is played by link, and each browser's race ends in the same fill" {
+  set_time_limit(5m)
+  Opening { a, b, second, .. } = play_opening()
+  var link = second
+  for i, (column, row) in [
+    (13, 13), (11, 6), (9, 6), (11, 22), (18, 21), (18, 18), (24, 21), (12, 16),
+  ] {
+    (tab, friend) = if i % 2 == 0 { (a, "Blue") } else { (b, "Red") }
+    tab.visit(link)
+    tab.set_frame_rate(10)
+    change_pixel(tab, column, row)
+    link = copy_for(tab, friend)
+  }
+
+  expect becomes_true(10s, () => state(b) == "288 to 296, You win by 8 pixels")
+  expect copy_for(b, "Red") == link
+  a.visit(link)
+  c = open_tab(link, browser: "C")
+  for tab in [a, c] {
+    tab.set_frame_rate(10)
+    expect state(tab).ends_with("The paints are racing…")
+  }
+
+  for tab in [a, c] {
+    expect becomes_true(10s, () => state(tab) == "288 to 296, Your friend wins by 8 pixels")
+    for y in [4, 12, 20] { expect seen_row(tab, y) == seen_row(b, y) }
+  }
+
+  expect c.screen() == a.screen() and not a.has_text(css("main"), "Copy the link for")
+}
+
+test "Swap buckets and New picture each start another duel by link" {
+  set_time_limit(120s)
+  tab = open_list([kept(1, 10, :blue)])
+  open_row(tab, 1)
+  for button in ["Skip to the end", "Swap buckets"] { tab.click(button) }
+  expect state(tab) == "180 to 262, Your turn"
+  tab.click("All duels")
+  open_row(tab, 2)
+  tab.click("New picture")
+  expect state(tab).ends_with("Waiting for Red") and not state(tab).starts_with("180 to 262")
+  tab.click("All duels")
+  expect rows(tab)
+    == ["Your turn You're Red", "Waiting You're Blue", "You win by 82 pixels You're Blue"]
+  expect tab.stored(:local, "duel") is none
+}
+
+test "each duel has a race of its own, which runs again after a reload" {
+  set_time_limit(120s)
+  racing = "0 to 0, The paints are racing…"
+  tab = open_list([kept(1, 10, :blue)])
+  tab.store(:session, "own_duel", looking.save_of(:cottage, 10))
+  tab.reload()
+  go_to(tab, "Duel")
+  tab.click("Skip to the end")
+  go_to(tab, "By link")
+  open_row(tab, 1)
+  expect state(tab) == racing
+  tab.click("Skip to the end")
+  tab.type("Tick", "0")
+  go_to(tab, "Duel")
+  expect state(tab) == "180 to 262, Blue wins by 82 pixels"
+  go_to(tab, "By link")
+  expect state(tab) == "1 to 0, You win by 82 pixels"
+  tab.reload()
+  expect state(tab) == racing
 }
