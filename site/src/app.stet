@@ -6,6 +6,7 @@ import widgets/toasts
 import widgets/tooltips
 import ./by_link/by_link { ByLink }
 import ./by_link/send { BrowserCopier, Copier }
+import ./by_link/shelf
 import ./duel/game
 import ./duel/screen { DuelScreen }
 import ./duel/setup { Offer, Setup }
@@ -17,6 +18,9 @@ import ./studio/studio { Studio, use_shortcut }
 import ./wordmark { Wordmark }
 
 const config = site.Config { base: "./" }
+
+// Each of these claims that its save takes nothing back.
+claim never uses shelf.save except [shelf.begin, shelf.play, shelf.take_in, shelf.hide]
 
 with Copier = BrowserCopier {}
 

@@ -61,4 +61,6 @@ pub fn follow_duel_link() {
   screens.show_by_link(link.id)
 }
 
-fn say_damaged() { toasts.show("That link's duel is damaged, so it wasn't opened.", kind: :error) }
+fn say_damaged() {
+  toasts.show("That link's duel is damaged, so it wasn't opened.", kind: :error)
+}

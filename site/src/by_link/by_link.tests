@@ -1,34 +1,12 @@
-import test_tabs { BrowserTab, becomes_true, css, open_blank_tab, open_tab, role, wait }
+import test_tabs { becomes_true, css, open_tab, role }
 import ../looking { seen_row, sheet, sight_of }
-import ../rules/duel { replay }
-import ../rules/gallery { Exhibit }
-import ../rules/grid { Paint, at }
-import ../rules/link { DuelId }
 import ./playing {
-  Opening, change_pixel, copy_for, go_to, notices, open_row, play_opening, play_opening_in, rows,
-  start, state,
+  Opening, change_pixel, copy_for, go_to, kept, notices, open_list, open_row, play_opening,
+  play_opening_in, rows, start, state,
 }
 import ./saved { save_of }
 
 with test_tabs
-
-// A duel on the cottage whose edits were made along the bottom row, which leaves Blue 82 ahead.
-fn kept(id: DuelId, edits: Int, side: Paint) -> LinkDuel {
-  pixels = List.filled_by(edits, x => at(2 * x, 27))
-  duel = replay(Exhibit.cottage.picture(), pixels) else panic("refused")
-  LinkDuel { id, duel, side, stamp: id }
-}
-
-fn open_list(duels: [LinkDuel]) -> BrowserTab {
-  tab = open_blank_tab()
-  for each_one in duels {
-    tab.store(:local, "link_duel/{each_one.id}", save_of(each_one))
-  }
-
-  tab.visit("/")
-  go_to(tab, "By link")
-  tab
-}
 
 test "a link with no new edit says so, and brings back a hidden row" {
   set_time_limit(120s)

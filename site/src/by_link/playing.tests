@@ -1,6 +1,12 @@
 // Ways for a page test to play by link. Places count from 1 here, as they do on the page.
-import test_tabs { BrowserTab, css, open_tab, role }
+import test_tabs { BrowserTab, css, open_blank_tab, open_tab, role }
 import ../looking { click_at, figures }
+import ../rules/duel { replay }
+import ../rules/gallery { Exhibit }
+import ../rules/grid { Paint, at }
+import ../rules/link { DuelId }
+import ../rules/link_duel { LinkDuel }
+import ./saved { save_of }
 
 pub fn start(tab: BrowserTab, picture: Str, side: Str) {
   for button in ["New duel", picture] { tab.click(button) }
@@ -20,7 +26,9 @@ pub fn state(tab: BrowserTab) -> Text {
   "{figures(tab).join(" to ")}, {tab.texts(css(".turn h2, .result h2")).join("")}"
 }
 
-pub fn notices(tab: BrowserTab) -> List<Text> { tab.texts(css(".toast")).map(text => text.replace(" ×", "")) }
+pub fn notices(tab: BrowserTab) -> List<Text> {
+  tab.texts(css(".toast")).map(text => text.replace(" ×", ""))
+}
 
 // The address that the button copies, from its path on.
 pub fn copy_for(tab: BrowserTab, side: Str) -> Text {
@@ -48,4 +56,20 @@ pub fn rows(tab: BrowserTab) -> List<Text> { tab.texts(css(".duels li .plain")) 
 
 pub fn open_row(tab: BrowserTab, number: Int) {
   tab.click(css(".duels li:nth-child({number}) .plain"))
+}
+
+// A duel on the cottage whose edits were made along the bottom row, which leaves Blue 82 ahead.
+pub fn kept(id: DuelId, edits: Int, side: Paint) -> LinkDuel {
+  pixels = List.filled_by(edits, x => at(2 * x, 27))
+  duel = replay(Exhibit.cottage.picture(), pixels) else panic("refused")
+  LinkDuel { id, duel, side, stamp: id }
+}
+
+pub fn open_list(duels: [LinkDuel]) -> BrowserTab {
+  tab = open_blank_tab()
+  for duel in duels { tab.store(:local, "link_duel/{duel.id}", save_of(duel)) }
+
+  tab.visit("/")
+  go_to(tab, "By link")
+  tab
 }

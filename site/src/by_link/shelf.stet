@@ -2,6 +2,7 @@
 //
 // A change starts from what's saved now, since this tab may have missed another's. It only shows
 // once it's saved too, or a reload would take back an edit that a friend may already have.
+import browser
 import storage
 import widgets/toasts
 import ../rules/duel { Duel }
@@ -16,7 +17,21 @@ const prefix = "link_duel/"
 pub var all = read_all()
 live other_tabs = storage.watch(prefix, on.outside_change: catch_up())
 
-fn catch_up() { @all = read_all() }
+// A tab that's asleep doesn't hear of other tabs' saves.
+task watch_waking {
+  document.on_visibilitychange(_ => if Window.is_visible() { catch_up() })
+}
+
+fn catch_up() {
+  seen = replace(edit @all, read_all())
+
+  // Storage has no lock, so of two links that were opened at once, the older may be saved last.
+  for id, earlier in seen {
+    if @all.get(id) is some(now) and now.duel.edits.size < earlier.duel.edits.size {
+      _ = take_in(earlier.link())
+    }
+  }
+}
 
 fn read_all() -> Map<DuelId, LinkDuel> {
   ids = Storage.keys(:local).filter_map(key => DuelId.of(try key.strip_prefix(prefix)?.to_int()))
@@ -38,10 +53,16 @@ fn save(kept: LinkDuel) -> Bool {
   true
 }
 
+spec fn only_gains(saved: LinkDuel?, now: LinkDuel) -> Bool {
+  if saved is some(earlier) { now.grows_from(earlier) } else { true }
+}
+
 fn next_stamp() -> Int { (@all.map((_, kept) => kept.stamp).max() else 0) + 1 }
 
 // Returns none if the new duel couldn't be saved.
 pub fn begin(picture: Picture, side: Paint) -> DuelId? {
+  claim before save(now) { last load(now.id) returned none }
+
   loop {
     id = Random.below(id_count)
     if load(id) is not none { continue }
@@ -52,6 +73,8 @@ pub fn begin(picture: Picture, side: Paint) -> DuelId? {
 
 // The edit is only made on the duel that its player saw.
 pub fn play(seen: LinkDuel, pixel: Pixel) {
+  claim before save(now) { last load(now.id) returned saved and only_gains(saved, now) }
+
   var kept = load(seen.id) else return catch_up()
   if kept.duel != seen.duel { return catch_up() }
   if kept.play(pixel, next_stamp()) { _ = save(kept) }
@@ -59,6 +82,8 @@ pub fn play(seen: LinkDuel, pixel: Pixel) {
 
 // Returns none if what the link brings couldn't be saved.
 pub fn take_in(link: Link) -> Finding? {
+  claim before save(now) { last load(now.id) returned saved and only_gains(saved, now) }
+
   known = load(link.id) else {
     return if save(LinkDuel.from_link(link, next_stamp())) { :new_edits } else { none }
   }
@@ -69,6 +94,8 @@ pub fn take_in(link: Link) -> Finding? {
 }
 
 pub fn hide(id: DuelId) {
+  claim before save(now) { last load(now.id) returned saved and only_gains(saved, now) }
+
   kept = load(id) else return catch_up()
   _ = save(LinkDuel { ..kept, is_hidden: true })
 }

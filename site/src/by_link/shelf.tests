@@ -1,7 +1,14 @@
+import random
 import test_tabs { css, open_tab, wait }
-import ../looking { click_at, open_for_two, point_at, sheet, turn }
+import ../looking { click_at, open_for_two, sheet, turn }
+import ../rules/gallery { Exhibit }
+import ../rules/duel { replay }
+import ../rules/grid { at }
 import ../rules/sketches { close_race }
-import ./playing { change_pixel, go_to, start, state }
+import ./playing {
+  Opening, change_pixel, copy_for, go_to, kept, notices, open_list, open_row, play_opening, rows,
+  start, state,
+}
 
 with test_tabs
 
@@ -100,4 +107,122 @@ test "an edit or a start that can't be saved is refused, so a reload takes nothi
   tab.set_storage_full(false)
   change_pixel(tab, 11, 4)
   expect state(tab) == "240 to 197, Waiting for Blue"
+}
+
+test "two tabs keep in step, and a second duel on the same picture is separate" {
+  set_time_limit(120s)
+  Opening { a, b, second, .. } = play_opening()
+  a.visit(second)
+  other = open_tab(second, browser: "A")
+  change_pixel(a, 13, 13)
+  for tab in [other, a] {
+    change_pixel(tab, 26, 6)
+    expect state(tab) == "294 to 145, Waiting for Blue"
+  }
+
+  start(a, "Cottage", "Red")
+  change_pixel(a, 22, 1)
+  expect state(other) == "294 to 145, Waiting for Blue"
+  b.visit(copy_for(a, "Blue"))
+  expect state(b) == "207 to 262, Your turn" and notices(b) == []
+  b.click("All duels")
+  expect rows(b) == ["Your turn You're Blue", "Waiting You're Blue"]
+}
+
+test "a tab that has missed another's edits can't take them back, or edit a duel it hasn't seen" {
+  set_time_limit(120s)
+  (ahead, step) = (kept(1, each(1, 2), :red), each("edit", "hide"))
+  tab = open_list([kept(1, 0, :red)])
+  if step == "edit" { open_row(tab, 1) }
+  tab.store(:local, "link_duel/1", save_of(ahead), is_heard: false)
+  if step == "edit" {
+    change_pixel(tab, 11, 4)
+    expect tab.count(css(".pips .spent")) == ahead.duel.edits.size
+  } else {
+    tab.click("Hide")
+  }
+
+  expect tab.stored(:local, "link_duel/1")
+    == save_of(LinkDuel { ..ahead, is_hidden: step == "hide" })
+}
+
+test "a tab that was asleep catches up when it's next shown" {
+  tab = open_list([kept(1, 0, :red)])
+  open_row(tab, 1)
+  tab.hide()
+  tab.store(:local, "link_duel/1", save_of(kept(1, 1, :red)), is_heard: false)
+  tab.show()
+  expect state(tab).ends_with("Waiting for Blue")
+}
+
+test "when two tabs open links at the same moment, the older link doesn't undo the newer" {
+  tab = open_tab("/?duel={kept(1, 3, :blue).link().code()}")
+
+  // This is what a tab saves if it hasn't yet seen the first one's save.
+  tab.store(:local, "link_duel/1", save_of(kept(1, 1, :blue)))
+  for later in [tab, open_tab("/?duel={kept(1, 1, :blue).link().code()}")] {
+    expect later.count(css(".pips .spent")) == 3
+  }
+}
+
+// A duel as the ticket tells it. Its edits are in these columns of the bottom row.
+data Model { columns: List<Int>, side: Paint }
+
+fn turn_after(columns: [Int]) -> Paint {
+  if columns.size % 2 == 0 { :red } else { :blue }
+}
+
+test "random links, edits and reloads in two tabs go as a model does" {
+  set_time_limit(5m)
+  var rng = random.new(each(0..3))
+  tabs = [open_tab("/"), open_tab("/")]
+  var duels = Map<DuelId, Model>(), shown: List<DuelId?> = [none, none]
+  for _ in 0..20 {
+    number = rng.below(2)
+    (tab, step) = (tabs[number], rng.below(8))
+    if shown[number] is some(id) and step < 4 {
+      edit model = duels[id]
+      if step == 0 {
+        tab.reload()
+      } else if step == 1 {
+        tab.click("All duels")
+        expect rows(tab).size == duels.size
+        shown[number] = none
+      } else if model.columns.size < 9 {
+        change_pixel(tab, 3 * model.columns.size + 1, 28)
+        if turn_after(model.columns) == model.side { model.columns.push(3 * model.columns.size) }
+      }
+    } else {
+      // Each edit has two places where it may be, and a link mostly agrees with what's known.
+      id = rng.below(2)
+      columns = List.filled_by(rng.below(9), i => 3 * i + if rng.chance(0.1) { 1 } else { 0 })
+      duel = replay(Exhibit.cottage.picture(), columns.map(x => at(x, 27))) else panic("refused")
+      tab.visit("/?duel={Link { id, duel }.code()}")
+      shown[number] = id
+
+      var due: List<Text> = []
+      if edit duels.get(id) is some(model) {
+        var agreed = 0
+        while agreed < columns.size and model.columns.get(agreed) == columns[agreed] { agreed += 1 }
+        if agreed == columns.size {
+          due = ["That link has no new edit."]
+        } else if agreed < model.columns.size {
+          due = ["That link differs from your duel at edit {agreed + 1}."]
+        } else {
+          model.columns = columns
+        }
+      } else {
+        duels[id] = Model { columns, side: turn_after(columns) }
+      }
+
+      expect notices(tab) == due
+    }
+
+    for i, each_tab in tabs {
+      model = duels[shown[i] else continue]
+      expect each_tab.count(css(".pips .spent")) == model.columns.size
+      expect each_tab.is_visible("{model.side.title} · You")
+      if model.columns.last() is some(x) { expect turn(each_tab).contains("({x + 1}, 28)") }
+    }
+  }
 }

@@ -55,6 +55,8 @@ pub live trial_fill = @trial.map(picture => Fill.of(picture)) else @fill
 
 // Starts a duel, and shows it.
 pub fn begin(picture: Picture, players: Players) {
+  claim if players is :by_link(_) { home.begin never called }
+
   @persons_aim = none
   match players {
     :here(seats) => {

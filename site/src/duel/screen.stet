@@ -36,5 +36,7 @@ pub view DuelScreen() {
 }
 
 view LinkToSend() {
-  if game.by_link is some(shown) and shown.has_link_to_send() { <Send key={shown.link().code()} link={shown.link()}/> }
+  if game.by_link is some(shown) and shown.has_link_to_send() {
+    <Send key={shown.link().code()} link={shown.link()}/>
+  }
 }
