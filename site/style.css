@@ -113,3 +113,42 @@ html, body { background: var(--wall) }
   .desk > *, .desk > .easel { grid-area: auto }
   .desk > .easel { box-shadow: none }
 }
+
+/* The three screens and the three buttons still share a row. */
+@media (max-width: 26rem) {
+  .page > header { column-gap: 0.25rem }
+  .page > header button { font-size: 0.875rem }
+  .page [role="tablist"] { gap: 0.75rem }
+}
+
+/* On a phone that's held sideways, the sheet takes the window's height, and only the rest scrolls. */
+@media (max-height: 30rem) and (min-width: 36rem) {
+  :root {
+    --sheet-size: min(100dvh - 4rem, 100vw - 21rem);
+    --desk-width: min(var(--sheet-size) + 24rem, 100vw - 2.5rem);
+  }
+
+  .page {
+    width: fit-content;
+    max-width: none;
+    padding: 0 0.625rem 0.625rem;
+  }
+
+  .page > header {
+    flex-wrap: nowrap;
+    height: 3.25rem;
+    padding-block: 0;
+  }
+
+  .page > header h1 { flex: 0 1 auto; min-width: 0 }
+  .page [role="tablist"] { margin-inline-end: 0 }
+
+  .desk {
+    grid-template: auto 1fr / var(--sheet-size) minmax(0, 1fr);
+    gap: 0.5rem 1rem;
+  }
+
+  .desk > * { grid-column: 2 }
+  .desk > .easel { grid-area: 1 / 1 / span 2; position: sticky; top: 0.5rem }
+  .panel { gap: 0.5rem }
+}

@@ -1,5 +1,6 @@
-import test_tabs { css, open_tab }
-import ./looking { seen_row }
+import test_tabs { css, open_blank_tab, open_tab }
+import ./by_link/playing { change_pixel, go_to, start }
+import ./looking { seen_row, sheet }
 
 with test_tabs
 
@@ -23,9 +24,48 @@ test "the help shows Red kept inside a diamond that Blue escapes" {
 test "each screen fits a small phone" {
   tab = open_tab("/")
   tab.resize(340, 700)
-  for button in ["Draw", "Duel", "New duel"] {
+  for button in ["Draw", "By link", "Duel", "New duel"] {
     tab.click(button)
     expect not tab.overflows_horizontally(css("html, .tile, dialog"))
+  }
+}
+
+test "on a phone held sideways, all of the sheet is in view on each screen" {
+  set_time_limit(120s)
+  (width, height) = each((844, 390), (667, 375), (932, 430))
+  tab = open_blank_tab()
+  tab.add_touch_screen()
+  tab.resize(width, height)
+  tab.visit("/")
+  start(tab, "Cottage", "Red")
+  for screen in ["Duel", "Draw", "By link"] {
+    go_to(tab, screen)
+    box = tab.bounding_box(css(".easel"))
+    expect box.x >= 0.0 and box.x + box.width <= F64(width)
+    expect box.y >= 0.0 and box.y + box.height <= F64(height)
+    expect tab.bounding_box(sheet()).height > 300.0 and tab.bounding_box(css("h1")).y >= 0.0
+    expect not tab.overflows_horizontally(css("html, .tile"))
+  }
+}
+
+test "on an upright phone the header's controls share a row, and nothing scrolls sideways" {
+  set_time_limit(120s)
+  tab = open_blank_tab()
+  tab.add_touch_screen()
+  width = each(390, 360)
+  tab.resize(width, 844)
+  tab.visit("/")
+  start(tab, "Cottage", "Red")
+  change_pixel(tab, 11, 4)
+  for button in ["Copy the link for Blue", "All duels", "New duel"] {
+    tab.click(button)
+    expect not tab.overflows_horizontally(css("html, .tile, dialog, [role=tablist], .players"))
+  }
+
+  controls = tab.bounding_boxes(css(".page > header button"))
+  expect controls.size == 6
+  for box in controls {
+    expect box.y < controls[0].y + 20.0 and box.x + box.width <= F64(width)
   }
 }
 

@@ -7,6 +7,6 @@
 
 .paint-red, .paint-blue { fill: var(--paint) }
 
-@media (max-width: 52rem) {
-  .wordmark { width: 207px }
+@media (max-width: 52rem), (max-height: 30rem) {
+  .wordmark { width: 207px; max-width: 100% }
 }

@@ -6,10 +6,11 @@
 
 .player {
   display: grid;
+  align-content: start;
   gap: 0.25rem;
 }
 
-.player.paint-blue { justify-items: end }
+.player.paint-blue { justify-items: end; text-align: end }
 
 .player h2 {
   color: var(--paint-text);
@@ -80,7 +81,7 @@
   transition: width 120ms linear;
 }
 
-@media (max-width: 52rem) {
+@media (max-width: 52rem), (max-height: 30rem) {
   .scoreboard { padding-block: 0.625rem; gap: 0.5rem }
   .player { gap: 0 }
   .tug { height: 0.5rem }

@@ -50,4 +50,7 @@ footer {
 @media (max-width: 30rem) {
   .pictures { gap: 0.125rem }
   .picture { font-size: 0.75rem }
+  .players > :first-child { width: 100% }
+  .players > :first-child .segmented { display: flex; flex-wrap: wrap; width: 100% }
+  .players > :first-child button { flex: auto; padding-inline: 0.125rem }
 }
