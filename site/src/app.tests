@@ -17,8 +17,16 @@ test "the help shows Red kept inside a diamond that Blue escapes" {
   // The diamond has 12 pixels of ink and 13 inside it, on a square of 81.
   expect tab.count(css(".demo.paint-red .drop")) == 13
   expect tab.count(css(".demo.paint-blue .drop")) == 69
+  expect tab.has_text(css(".help"), "After each edit, copy the link and send it")
   tab.click("Got it")
   expect not tab.is_visible("Got it")
+}
+
+test "the help opens at its top on a phone" {
+  tab = open_tab("/")
+  tab.resize(390, 700)
+  tab.click("How to play")
+  expect tab.bounding_box(css(".help h2")).y > 0.0 and tab.is_focused("Got it")
 }
 
 test "each screen fits a small phone" {

@@ -1,5 +1,13 @@
 .help { width: min(32rem, 100vw - 1.5rem); max-width: none }
 
+/* The focus begins on this button, which would otherwise scroll a phone past the first lines. */
+footer {
+  position: sticky;
+  bottom: 0;
+  background: var(--surface);
+  box-shadow: 0 0.5rem 0 1rem var(--surface);
+}
+
 .paints {
   display: grid;
   grid-template-columns: 1fr 1fr;

@@ -40,6 +40,11 @@ pub view Help(on.close) {
       " is a pixel that would change what a bucket can reach by {large_area} pixels or more, besides itself. The other paint may get there first, so its mark shows whose lead the edit would add to."
     </p>
     <Legend/>
+    <p>
+      "To duel a friend who isn't here, choose "
+      <b>"By link"</b>
+      " in New duel. After each edit, copy the link and send it, and open the one that comes back. The By link screen keeps all these duels in this browser. A hidden one returns when you open a link to it."
+    </p>
     <p class="muted">
       "On a touch screen, tap once to preview and again to edit. With a keyboard, go to the drawing, aim with the arrows and press Enter."
     </p>
