@@ -30,7 +30,7 @@ li.to-play {
 .plain {
   flex: 1;
   display: grid;
-  grid-template: 1fr 1fr / 5.5rem 1fr;
+  grid-template: auto auto / 5.5rem 1fr;
   gap: 0.125rem 1rem;
   padding: 0.5rem;
   text-align: start;

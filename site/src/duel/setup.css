@@ -54,3 +54,10 @@ footer {
   .players > :first-child .segmented { display: flex; flex-wrap: wrap; width: 100% }
   .players > :first-child button { flex: auto; padding-inline: 0.125rem }
 }
+
+/* With one row of pictures, the chosen one is in view along with the warning above it. */
+@media (max-height: 30rem) and (min-width: 36rem) {
+  .setup { width: min(42rem, 100vw - 1.5rem); padding-block: 0.625rem }
+  .pictures { grid-template-columns: repeat(6, minmax(0, 1fr)); gap: 0.125rem }
+  .picture { font-size: 0.75rem }
+}
