@@ -7,22 +7,18 @@
 .duels > * { max-width: 36rem; margin-inline: auto }
 .duels p { margin-top: 0.25rem }
 
-ul {
-  display: grid;
-  gap: 0.625rem;
-  margin-block: 0;
-  padding: 0;
-}
+ul { margin-block: 0; padding: 0; list-style: none }
+li { margin: 0 }
+.duel { padding-bottom: 0.625rem }
 
-li.tile {
+.duel > .tile {
   display: flex;
   align-items: center;
   gap: 0.75rem;
-  margin: 0;
   padding: 0 1rem 0 0;
 }
 
-li.to-play {
+.duel > .to-play {
   border-color: var(--paint);
   background: color-mix(in srgb, var(--paint) 9%, var(--surface));
 }

@@ -26,21 +26,21 @@ view DuelList() {
       </div>
     } else {
       <ul>
-        for kept in @rows { <Row kept={kept}/> }
+        for kept in @rows row_height 118 { <li class="duel"><Row kept={kept}/></li> }
       </ul>
     }
   </section>
 }
 
 view Row(kept: LinkDuel) {
-  <li class="tile paint-{kept.side.name}" class.to-play={kept.stage() == :your_turn}>
+  <div class="tile paint-{kept.side.name}" class.to-play={kept.stage() == :your_turn}>
     <button class="plain" on.click={screens.show_by_link(kept.id)}>
       <Board scene={Scene.preview(kept.duel.picture)} class="thumbnail" aria-hidden="true"/>
       <strong>"{status(kept)} "</strong>
       <span>"You're " <b>{kept.side.title}</b></span>
     </button>
     <button class="small" on.click={shelf.hide(kept.id)}>"Hide"</button>
-  </li>
+  </div>
 }
 
 fn status(kept: LinkDuel) -> Text {

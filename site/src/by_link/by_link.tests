@@ -82,16 +82,20 @@ test "a row shows its picture as edited" {
 
 test "a double click hides just one row, and one that opens a duel makes no edit" {
   tab = open_list([kept(1, 0, :red), kept(2, 0, :red), kept(3, 0, :red)])
-  tab.double_click(css(".duels li:nth-child(1) .small"))
+  tab.double_click(css(".duels :nth-child(1 of .duel) .small"))
   expect rows(tab).size == 2
-  tab.double_click(css(".duels li:nth-child(2) .thumbnail"))
+  tab.double_click(css(".duels :nth-child(2 of .duel) .thumbnail"))
   expect tab.count(css(".pips i:not(.spent)")) == 10
 }
 
-test "a row far down the list opens with its sheet in view" {
-  tab = open_list(List.filled_by(12, id => kept(id, 0, :red)))
+test "a long list only draws the rows in view, and its last opens with the sheet in view" {
+  set_time_limit(120s)
+  tab = open_list(List.filled_by(60, id => kept(id, if id == 0 { 2 } else { 0 }, :red)))
   tab.resize(390, 600)
-  open_row(tab, 12)
+  expect 4 <= rows(tab).size < 30
+  tab.scroll_by(css(".duels :nth-child(1 of .duel)"), 0.0, 9000.0)
+  tab.click(css(".duel[aria-posinset='60'] .plain"))
+  expect tab.count(css(".pips .spent")) == 2
   expect tab.bounding_box(css("h1")).y >= 0.0 and tab.bounding_box(sheet()).y > 0.0
 }
 

@@ -55,7 +55,7 @@ pub fn play_opening_in(a: BrowserTab) -> Opening {
 pub fn rows(tab: BrowserTab) -> List<Text> { tab.texts(css(".duels li .plain")) }
 
 pub fn open_row(tab: BrowserTab, number: Int) {
-  tab.click(css(".duels li:nth-child({number}) .plain"))
+  tab.click(css(".duels :nth-child({number} of .duel) .plain"))
 }
 
 // A duel on the cottage whose edits were made along the bottom row, which leaves Blue 82 ahead.
