@@ -28,17 +28,20 @@ It's written in Stet, whose pages are experimental. It has only been tried in Ch
   Escape or Ctrl+Z calls it off. A stroke that's left unfinished is kept.
 - After the race you can wind it back and forth, and see which edit decided it.
 
-The browser keeps your duel and your drawing. Each tab has its own duel, and a new tab starts from the
-one that was played last. A picture's link replaces both of those. So if either has an edit and isn't
-over, the link opens the New duel dialog, and changes nothing until you press Start. A computer whose
-turn it is goes on playing, but its edit never replaces another unfinished duel as the one played last.
+The browser keeps your duels and your drawing. Each tab has its own duel on the Duel screen, and a new
+tab starts from the one that was played last. A picture's link replaces both of those. So if either has
+an edit and isn't over, the link opens the New duel dialog, and changes nothing until you press Start.
+A computer whose turn it is goes on playing, but its edit never replaces another unfinished duel as the
+one played last.
 
 The drawing's last 200 steps of Undo and Redo are kept too. A stroke is one step, and so is a drag of
 the delay or each press of an arrow key on it. When one tab draws, the others that are open lose their
 steps, and a reload doesn't bring them back. A new tab takes up those of the tab that drew last. Steps
 that are damaged, or that there's no room for, are dropped without a word, and the drawing is kept.
 
-If the browser crashes, the last minute of saves may be lost.
+If the browser crashes, the last minute of saves may be lost. Duels by link are kept only in the
+browser, so clearing its data forgets them. A link then opens its duel as a new one, and so it does if
+that duel's save has been damaged.
 
 ## The rules that it keeps
 
@@ -82,6 +85,7 @@ The brief is SPEC.md. These choices were made where it's silent:
   is next opened, even one that adds nothing or differs.
 - A reload stays on the duel or the list that's shown, and tabs that show the same duel keep in step.
   A picture's link goes to the Duel screen.
+- Each duel keeps its place in its race while another is shown.
 - On the By link screen, New duel offers "By link" first.
 
 ### Proved
@@ -130,10 +134,27 @@ These hold for every picture and every order of edits.
   leave out just that ink.
 - A save that's written as JSON and read again gives back its duel and its players.
 - If a tab has a save, the one that's chosen at a reload has its picture, its players and all its edits.
-- Following a link only begins a duel after a check has found none unfinished. That the check looks at
+- Following a picture's link only begins a duel after a check has found none unfinished. That the check looks at
   the right two duels is only tested.
 - No code or save, however damaged, makes `decode` or `resume` panic, or gives a duel that breaks the
   rules.
+
+**Duels by link**
+
+- A link's code gives back exactly its id, its picture and its edits, and is refused wherever it's cut
+  short. No code makes reading it panic, or gives a duel that breaks the rules. There's no checksum here
+  either, so a changed digit may give another duel.
+- A link is for the bucket whose turn it is, or after the last edit for Red. A duel that's made from it
+  has that bucket. There's a link to send exactly when you're waiting, or hold Blue at the end.
+- Your edit is taken exactly when it's your turn and the rules allow it.
+- A link to a known duel adds edits exactly when it has the same picture, all the known edits and more.
+  Otherwise it changes nothing but to bring back a hidden row, and with another picture not even that.
+  The edit at which it's said to differ is the first that does.
+- Each save has the picture, the bucket and all the edits that were just read from under its id, and a
+  Start only saves under an id where no duel was read. A save gives back its duel.
+- Starting a duel by link, or opening one, never begins a duel on the Duel screen.
+- The list has each duel that isn't hidden, once, in its groups, and in each by a stamp that's given at
+  a start or an edit. That a later stamp is higher is only tested.
 
 **Undo and Redo**
 
@@ -145,8 +166,11 @@ These hold for every picture and every order of edits.
 
 ### Where the proofs stop
 
-- But for the link's check, they're about the game's values. None says what the page draws, or that it
-  passes the rules the right duel.
+- But for a picture link's check and the saving and opening of duels by link, they're about the game's
+  values. None says what the page draws, or that it passes the rules the right duel.
+- A browser has no lock on its storage, so two tabs that save one duel by link within a few milliseconds
+  can miss each other. If the older link was saved last, the other tab puts its edits back, which is
+  tested. If the two disagree on an edit or on the bucket, the later save stands.
 - The flood and the computer's thinking are proved to end, and never to panic. The other claims are
   about calls that return. None says how many milliseconds anything takes.
 - A whole thought is proved as `decide`, in rules/rival.stet. The page takes the same proved steps in a
@@ -165,7 +189,12 @@ Page tests run in Chromium.
 - The way a code gets through the address and the clipboard, and a save through the browser's storage.
   Also that old links and saves still open, and that a reload takes up the edits that another tab has
   added to the same duel.
-- When a link asks first, what its dialog shows, and that it changes nothing until Start.
+- When a picture's link asks first, what its dialog shows and focuses, and that it changes nothing until
+  Start.
+- That each duel by link is saved under a key of its own, that tabs keep in step, and that a save that
+  fails changes nothing. Random links, edits and reloads in two tabs are compared with a model.
+- That a link whose edits break the rules is refused whole, and what the page says of each link.
+- That the sheet fits a phone that's held sideways, and the header an upright one.
 - What counts as one step of Undo, that the page saves each one, and that a drawing outlasts steps
   that are damaged or don't fit. Random steps and reloads in two tabs are compared with a model.
 - That the page lets the computer finish thinking and then makes its edit, and which allowed edit the
@@ -194,13 +223,16 @@ To check it all, run `stet prove --thorough` and then `stet test --thorough --sc
 
 | In site/src | What's there |
 |-|-|
-| rules/ | The game, with no vars or views. Start at drops.stet, which states the paints' rules, then flood, leaks and duel. one_fill and the files that end in _proof hold only proofs. The marks come from survey, the list from tips, and the computer's edits from rival and search |
+| rules/ | The game, with no vars or views. Start at drops.stet, which states the paints' rules, then flood, leaks and duel. one_fill and the files that end in _proof hold only proofs. The marks come from survey, the list from tips, and the computer's edits from rival and search. link and link_duel have the rules of duels by link |
 | board/ | Draws a scene on a canvas |
-| duel/ | The duel's state, its race and its panels |
+| duel/ | The duel that's shown, in game, with its race and its panels. The Duel screen's own is in home |
+| by_link/ | Keeps the duels by link, in shelf, and has their list and the button that copies a link |
 | studio/ | The screen for drawing. Its Undo and Redo are in rules/steps |
+| screens.stet, sharing.stet | Which screen is shown, and the links that are copied and opened |
 | clicks.stet | Keeps a double click from working a second control |
 
 It uses Stet's look, dialog, tabs, toasts, tooltips, shortcuts and icons. Three other parts might
 have fitted. extra/zoomable takes drags and the arrow keys for panning, and here those aim and draw.
-extra/data_table is for rows to sort and filter, and the leaks and the edits are short lists whose
-order is their meaning. extra/undo keeps its steps private, and here they have to be saved.
+extra/data_table is for rows to sort and filter, and the leaks, the edits and the duels by link are
+lists with no columns, whose order is their meaning. extra/undo keeps its steps private, and here they
+have to be saved.
