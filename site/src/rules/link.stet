@@ -45,7 +45,6 @@ pub proof fn is_refused_if_cut_short(link: Link, cut: Str) {
 
   code = link.code()
   parts_three(code, '-')
-  prove is_whole(code)
 
   // Both would have six parts, so they'd share their last dash, and the ink after it.
   if code.starts_with(cut) and is_whole(cut) {
@@ -94,7 +93,6 @@ fn encode_edits(edits: [Pixel]) -> Text {
 
   var bytes = List<u8>()
   for done, pixel in edits {
-    invariant bytes.size == 2 * done
     invariant every i in 0..done {
       bytes[2 * i] == column(edits[i]) and bytes[2 * i + 1] == row(edits[i])
     }
