@@ -22,7 +22,8 @@ It's written in Stet, whose pages are experimental. It has only been tried in Ch
 - **By link** keeps your duels with friends who aren't here. Make your edit, copy the link for your
   friend and send it. They open it, make theirs, and send one back. A link holds the whole duel so far,
   so there's no server. **Nothing stops a cheat with a second browser,** who can open a link there and
-  edit for the other side, or try one edit after another.
+  edit for the other side, or try one edit after another. If your friend goes quiet, **Play on against
+  the Inker** carries the duel on without them, on the Duel screen.
 - **Draw** is for your own picture. Drag the buckets, and choose how late Blue pours. The link button
   copies an address that holds the whole picture. With a keyboard, Enter starts and ends a stroke, and
   Escape or Ctrl+Z calls it off. A stroke that's left unfinished is kept.
@@ -87,6 +88,18 @@ The brief is SPEC.md. These choices were made where it's silent:
   A picture's link goes to the Duel screen.
 - Each duel keeps its place in its race while another is shown.
 - On the By link screen, New duel offers "By link" first.
+
+### Playing on against the Inker
+
+- It's offered exactly while the duel by link that's shown is waiting for your friend.
+- It begins a duel on the Duel screen from exactly the picture, the edits and the bucket that you had.
+  The Inker takes the other bucket, and your friend's edits read as its own. From there it's an ordinary
+  duel, with ten edits in all. So it goes ahead even if the browser can't save it.
+- The duel by link doesn't change, and nor does its place in the list. No edit that's made against the
+  Inker gets into it, or into a link to it.
+- A duel by link never costs you another duel. So if playing on would replace an unfinished one, this
+  tab's or the one played last, it asks first and changes nothing until you agree. That includes a duel
+  that you played on earlier. The question goes away if your friend's edit arrives in another tab.
 
 ### Proved
 
