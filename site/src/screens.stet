@@ -28,8 +28,11 @@ pub fn show(screen: Screen) {
 
 pub fn show_by_link(id: DuelId?) {
   @link_duel = id
-  show(:by_link)
+  show_from_top(:by_link)
+}
 
-  // The row or the button that was pressed may be far down the page.
+// The row or the button that was pressed may be far down the page.
+pub fn show_from_top(screen: Screen) {
+  show(screen)
   window.scroll_to(0, 0)
 }

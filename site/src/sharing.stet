@@ -5,6 +5,7 @@ import widgets/toasts
 import ./by_link/shelf
 import ./duel/home
 import ./rules/code { decode, encode }
+import ./rules/duel { Duel }
 import ./rules/link { Link }
 import ./rules/picture { Picture }
 import ./screens
@@ -38,7 +39,7 @@ pub fn follow_link() -> Picture? {
 
   screens.show(:duel)
   if home.has_unfinished() { return picture }
-  home.begin(picture, home.seats)
+  home.begin(Duel(picture), home.seats)
   none
 }
 

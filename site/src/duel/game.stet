@@ -1,5 +1,6 @@
 // The duel that's shown, and the pixel that's being aimed at.
 import ../by_link/shelf
+import ../rules/duel { Duel }
 import ../rules/fill { Fill }
 import ../rules/grid { Paint, Pixel }
 import ../rules/link_duel { LinkDuel }
@@ -60,7 +61,7 @@ pub fn begin(picture: Picture, players: Players) {
   @persons_aim = none
   match players {
     :here(seats) => {
-      home.begin(picture, seats)
+      home.begin(Duel(picture), seats)
       screens.show(:duel)
     }
     :by_link(side) => if shelf.begin(picture, side) is some(id) { screens.show_by_link(id) }

@@ -3,7 +3,6 @@ import storage
 import ../rules/duel { Duel }
 import ../rules/gallery { Exhibit }
 import ../rules/grid { Pixel }
-import ../rules/picture { Picture }
 import ../rules/rival { Thought }
 import ./saved { SavedDuel, save_to_open }
 import ./seats { Seats }
@@ -28,8 +27,9 @@ fn is_another_unfinished() -> Bool {
   @latest.found?.resume() is some(other) and other != @duel and other.is_unfinished()
 }
 
-pub fn begin(picture: Picture, seats: Seats) {
-  @duel = Duel(picture)
+// The duel may already have edits.
+pub fn begin(duel: Duel, seats: Seats) {
+  @duel = duel
   @seats = seats
   move_on()
 }

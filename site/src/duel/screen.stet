@@ -1,5 +1,6 @@
 // The duel's board, with its score and its controls beside it.
 import icons { Icon }
+import ../by_link/play_on { PlayOn }
 import ../by_link/send { Send }
 import ../screens
 import ./arena { Arena }
@@ -25,6 +26,7 @@ pub view DuelScreen() {
       if game.duel.turn() is some(paint) {
         <Turn paint={paint}/>
         <LinkToSend/>
+        if game.by_link is some(shown) and shown.stage() == :waiting { <PlayOn kept={shown}/> }
         <LeakList/>
       } else {
         <LinkToSend/>

@@ -1,0 +1,171 @@
+import test_tabs { BrowserTab, becomes_true, css, open_tab, wait }
+import ../looking { turn }
+import ./playing {
+  Opening, change_pixel, copy_for, go_to, kept, notices, open_list, open_row, play_opening, rows,
+  start, state,
+}
+
+with test_tabs
+
+const button = "Play on against the Inker"
+
+// A starts a duel by link on the Cottage as Red, erases (11, 4) and copies the link.
+fn first_edit() -> (BrowserTab, Text) {
+  a = open_tab("/", browser: "A")
+  start(a, "Cottage", "Red")
+  change_pixel(a, 11, 4)
+  (a, copy_for(a, "Blue"))
+}
+
+fn players(tab: BrowserTab) -> Text { tab.texts(css(".player h2")).join(", ") }
+
+fn wait_for_inker() { wait(3s) }
+
+test "the Inker takes over from the edits so far, and a reload or a new tab keeps the duel" {
+  set_time_limit(120s)
+  (a, _) = first_edit()
+  a.click(button)
+  expect a.texts(css("[role=tab][aria-selected=true]")) == ["Duel"]
+  expect state(a) == "240 to 197, The Inker is thinking…"
+  wait_for_inker()
+  change_pixel(a, 12, 5)
+  expect state(a) == "240 to 344, Your turn"
+  a.reload()
+  for tab in [a, open_tab("/", browser: "A")] {
+    expect state(tab) == "240 to 344, Your turn" and players(tab) == "Red · You, Blue · The Inker"
+    expect turn(tab).contains("The Inker erased (7, 17)")
+    for side in ["red", "blue"] {
+      expect tab.name_of(css(".paint-{side} .pips")) == "4 edits left"
+    }
+  }
+}
+
+test "Blue keeps its bucket, and it's the Inker whoever the Duel screen's opponent was" {
+  set_time_limit(120s)
+  (_, link) = first_edit()
+  b = open_tab("/", browser: "B")
+  if each(none, some("Master"), some("A friend")) is some(opponent) {
+    for step in ["New duel", opponent, "Start"] { b.click(step) }
+  }
+
+  b.visit(link)
+  change_pixel(b, 7, 17)
+  b.click(button)
+  wait_for_inker()
+  expect state(b) == "294 to 145, Your turn" and players(b) == "Red · The Inker, Blue · You"
+  expect turn(b).contains("The Inker erased (13, 13)")
+  go_to(b, "By link")
+  expect state(b) == "240 to 344, Waiting for Red"
+}
+
+test "no edit against the Inker gets into the duel by link, and the friend can still answer" {
+  set_time_limit(120s)
+  (a, link) = first_edit()
+  a.click(button)
+  wait_for_inker()
+  change_pixel(a, 18, 21)
+  expect state(a) == "240 to 125, The Inker is thinking…"
+  wait_for_inker()
+  expect state(a) == "240 to 344, Your turn" and turn(a).contains("The Inker erased (18, 14)")
+  go_to(a, "By link")
+  expect state(a) == "240 to 197, Waiting for Blue" and copy_for(a, "Blue") == link
+
+  b = open_tab(link, browser: "B")
+  change_pixel(b, 26, 6)
+  a.visit(copy_for(b, "Red"))
+  expect state(a) == "240 to 224, Your turn" and notices(a) == []
+  go_to(a, "Duel")
+  expect state(a) == "240 to 344, Your turn"
+}
+
+test "the Inker makes the tenth edit, the account lists all ten, and a swap starts afresh" {
+  set_time_limit(5m)
+  Opening { a, b, second, .. } = play_opening()
+  var link = second
+  for i, (column, row) in [(13, 13), (11, 6), (9, 6), (11, 22), (18, 21), (18, 18), (24, 21)] {
+    (tab, friend) = if i % 2 == 0 { (a, "Blue") } else { (b, "Red") }
+    tab.visit(link)
+    change_pixel(tab, column, row)
+    link = copy_for(tab, friend)
+  }
+
+  expect state(a) == "359 to 141, Waiting for Blue"
+  a.set_frame_rate(10)
+  a.click(button)
+  expect becomes_true(15s, () => state(a) == "288 to 296, The Inker wins by 8 pixels")
+  account = a.texts(css(".history span"))
+  expect account.map(line => line.cut(' ').1 else "").join(" ")
+    == "(11, 4) (7, 17) (13, 13) (11, 6) (9, 6) (11, 22) (18, 21) (18, 18) (24, 21) (12, 16)"
+  expect account[9] == "Drew (12, 16)"
+
+  go_to(a, "By link")
+  a.click("All duels")
+  expect rows(a) == ["Waiting You're Red"]
+  go_to(a, "Duel")
+  a.click("Swap buckets")
+  expect state(a) == "180 to 262, The Inker is thinking…"
+  expect players(a) == "Red · The Inker, Blue · You" and a.count(css(".pips .spent")) == 0
+}
+
+test "a duel with no edit yet can be played on" {
+  set_time_limit(120s)
+  a = open_tab("/")
+  start(a, "Cat", "Blue")
+  a.click(button)
+  wait_for_inker()
+  expect state(a) == "341 to 266, Your turn" and turn(a).contains("The Inker drew (5, 14)")
+  go_to(a, "By link")
+  expect state(a) == "321 to 287, Waiting for Red"
+}
+
+test "the button is only offered on a waiting duel, after the one that copies the link" {
+  set_time_limit(120s)
+  a = open_tab("/", browser: "A")
+  start(a, "Cottage", "Red")
+  expect not a.is_visible(button)
+  change_pixel(a, 11, 4)
+  expect a.texts(css(".panel > button")) == ["All duels", "Copy the link for Blue", button]
+  expect a.texts(css("main .primary")) == ["Copy the link for Blue"]
+  expect not open_tab(copy_for(a, "Blue"), browser: "B").is_visible(button)
+  a.click("All duels")
+  expect not a.is_visible(button)
+  open_row(a, 1)
+  a.click(button)
+  expect not a.is_visible(button)
+  wait_for_inker()
+  expect not a.is_visible(button)
+}
+
+test "the button is offered up to the friend's last turn, and to neither side after ten edits" {
+  set_time_limit(120s)
+  (edits, is_red) = (each(8, 9, 10), each(true, false))
+  tab = open_list([kept(1, edits, if is_red { :red } else { :blue })])
+  open_row(tab, 1)
+  expect tab.is_visible(button) == (edits == if is_red { 9 } else { 8 })
+}
+
+test "the duel by link keeps its save and its place, and the Inker may edit while it's shown" {
+  set_time_limit(120s)
+  tab = open_list([kept(1, 3, :red), kept(2, 2, :blue)])
+  save = tab.stored(:local, "link_duel/1")
+  open_row(tab, 2)
+  tab.click(button)
+  go_to(tab, "By link")
+  wait_for_inker()
+  expect tab.count(css(".pips .spent")) == 3 and tab.stored(:local, "link_duel/1") == save
+  tab.click("All duels")
+  expect rows(tab) == ["Waiting You're Blue", "Waiting You're Red"]
+  go_to(tab, "Duel")
+  expect tab.count(css(".pips .spent")) == 4
+}
+
+test "playing on goes ahead when storage is full, as any duel on the Duel screen does" {
+  set_time_limit(120s)
+  (a, _) = first_edit()
+  a.set_storage_full(true)
+  a.click(button)
+  wait_for_inker()
+  expect state(a) == "240 to 344, Your turn"
+  go_to(a, "By link")
+  expect state(a) == "240 to 197, Waiting for Blue"
+}
