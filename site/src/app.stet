@@ -1,6 +1,7 @@
 // One Missing Pixel is a duel between two paint buckets. README.md has its rules.
 import icons { Icon }
 import site
+import widgets/dialog
 import widgets/tabs
 import widgets/toasts
 import widgets/tooltips
@@ -80,6 +81,7 @@ view Page() {
     </main>
     if @offer is some(offer) { <Setup offer={offer} on.close={@offer = none}/> }
     if @shows_help { <Help on.close={@shows_help = false}/> }
+    <dialog.ConfirmDialog/>
     <toasts.ToastList/>
     <tooltips.Tooltips/>
   </div>

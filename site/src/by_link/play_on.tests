@@ -1,5 +1,5 @@
 import test_tabs { BrowserTab, becomes_true, css, open_tab, wait }
-import ../looking { turn }
+import ../looking { save_of, turn }
 import ./playing {
   Opening, change_pixel, copy_for, go_to, kept, notices, open_list, open_row, play_opening, rows,
   start, state,
@@ -168,4 +168,67 @@ test "playing on goes ahead when storage is full, as any duel on the Duel screen
   expect state(a) == "240 to 344, Your turn"
   go_to(a, "By link")
   expect state(a) == "240 to 197, Waiting for Blue"
+}
+
+fn is_asking(tab: BrowserTab) -> Bool {
+  tab.is_visible("That ends your unfinished duel on the Duel screen.")
+}
+
+// Shows a duel by link with three edits. The Duel screen's saves have this many.
+fn open_waiting(own: Int, latest: Int) -> BrowserTab {
+  tab = open_list([kept(1, 3, :red)])
+  open_row(tab, 1)
+  tab.store(:session, "own_duel", save_of(:cat, own))
+  tab.store(:local, "duel", save_of(:fish, latest))
+  tab.reload()
+  tab
+}
+
+test "it asks exactly when this tab's duel or the last one played is unfinished" {
+  set_time_limit(120s)
+  (own, latest) = each((0, 0), (10, 10), (1, 0), (9, 10), (0, 1), (10, 9))
+  tab = open_waiting(own, latest)
+  tab.click(button)
+  expect is_asking(tab) == (own is 1..=9 or latest is 1..=9)
+  if is_asking(tab) { tab.click("Play on") }
+  for later in [tab, open_tab("/")] {
+    expect players(later) == "Red · You, Blue · The Inker" and later.count(css(".pips .spent")) == 3
+  }
+}
+
+test "declining keeps both unfinished duels, and the button can be pressed again" {
+  set_time_limit(120s)
+  tab = open_waiting(2, 5)
+  tab.click(button)
+  expect tab.is_focused("Cancel")
+  if each(true, false) { tab.click("Cancel") } else { tab.press("escape") }
+  wait_for_inker()
+  expect not is_asking(tab) and state(tab).ends_with("Waiting for Blue")
+  expect tab.stored(:session, "own_duel") == save_of(:cat, 2)
+  expect tab.stored(:local, "duel") == save_of(:fish, 5)
+  tab.click(button)
+  expect is_asking(tab)
+}
+
+test "playing on a second time asks, and then begins again from the duel by link" {
+  set_time_limit(120s)
+  (a, _) = first_edit()
+  a.click(button)
+  wait_for_inker()
+  change_pixel(a, 18, 21)
+  go_to(a, "By link")
+  for step in [button, "Play on"] { a.click(step) }
+  a.reload()
+  wait_for_inker()
+  expect state(a) == "240 to 344, Your turn" and a.count(css(".pips .spent")) == 2
+}
+
+test "the question goes if another tab adds edits, even if the duel is then waiting again" {
+  set_time_limit(120s)
+  tab = open_waiting(2, 5)
+  tab.click(button)
+  edits = each(4, 5)
+  _ = open_tab("/?duel={kept(1, edits, :red).link().code()}")
+  expect not is_asking(tab) and tab.count(css(".pips .spent")) == edits
+  expect tab.stored(:session, "own_duel") == save_of(:cat, 2)
 }
