@@ -18,6 +18,7 @@ test "the help shows Red kept inside a diamond that Blue escapes" {
   expect tab.count(css(".demo.paint-red .drop")) == 13
   expect tab.count(css(".demo.paint-blue .drop")) == 69
   expect tab.has_text(css(".help"), "After each edit, copy the link and send it")
+  expect tab.has_text(css(".help"), "If your friend goes quiet, Play on against the Inker carries")
   tab.click("Got it")
   expect not tab.is_visible("Got it")
 }

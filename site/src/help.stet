@@ -43,7 +43,9 @@ pub view Help(on.close) {
     <p>
       "To duel a friend who isn't here, choose "
       <b>"By link"</b>
-      " in New duel. After each edit, copy the link and send it, and open the one that comes back. The By link screen keeps all these duels in this browser. A hidden one returns when you open a link to it."
+      " in New duel. After each edit, copy the link and send it, and open the one that comes back. The By link screen keeps all these duels in this browser. A hidden one returns when you open a link to it. If your friend goes quiet, "
+      <b>"Play on against the Inker"</b>
+      " carries on without them, and they can still answer later."
     </p>
     <p class="muted">
       "On a touch screen, tap once to preview and again to edit. With a keyboard, go to the drawing, aim with the arrows and press Enter."
