@@ -1,5 +1,5 @@
-import test_tabs { BrowserTab, becomes_true, css, open_tab, wait }
-import ../looking { save_of, turn }
+import test_tabs { BrowserTab, becomes_true, css, open_blank_tab, open_tab, wait }
+import ../looking { save_of, sheet, turn }
 import ./playing {
   Opening, change_pixel, copy_for, go_to, kept, notices, open_list, open_row, play_opening, rows,
   start, state,
@@ -231,4 +231,41 @@ test "the question goes if another tab adds edits, even if the duel is then wait
   _ = open_tab("/?duel={kept(1, edits, :red).link().code()}")
   expect not is_asking(tab) and tab.count(css(".pips .spent")) == edits
   expect tab.stored(:session, "own_duel") == save_of(:cat, 2)
+}
+
+test "a phone shows the whole sheet and the link's button, and playing on goes back to the top" {
+  set_time_limit(120s)
+  (width, height) = each((390, 844), (844, 390))
+  tab = open_blank_tab()
+  if each(true, false) { tab.add_touch_screen() }
+  tab.resize(width, height)
+  tab.visit("/")
+  start(tab, "Cottage", "Red")
+  change_pixel(tab, 11, 4)
+  for part in [css("h1"), sheet(), "Copy the link for Blue"] {
+    box = tab.bounding_box(part)
+    expect box.y >= 0.0 and box.y + box.height <= F64(height)
+  }
+
+  expect not tab.overflows_horizontally(css("html, .tile, .panel"))
+  tab.scroll_by(css(".turn"), 0.0, 200.0)
+  expect tab.bounding_box(css("h1")).y < 0.0
+  tab.click(button)
+  expect tab.bounding_box(css("h1")).y >= 0.0 and players(tab) == "Red · You, Blue · The Inker"
+}
+
+test "a double click on the button does just what a click does, whether or not it asks" {
+  set_time_limit(120s)
+  ((width, height), edits) = (each((1280, 800), (390, 844)), each(0, 2))
+  screens = [false, true].map(is_double => {
+    tab = open_waiting(edits, edits)
+    tab.resize(width, height)
+    if is_double { tab.double_click(button) } else { tab.click(button) }
+    expect is_asking(tab) == (edits > 0)
+    seen = tab.screen()
+    tab.close()
+    seen
+  })
+
+  expect screens[0] == screens[1]
 }
