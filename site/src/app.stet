@@ -23,6 +23,10 @@ const config = site.Config { base: "./" }
 // Each of these claims that its save takes nothing back.
 claim never uses shelf.save except [shelf.begin, shelf.play, shelf.take_in, shelf.hide]
 
+// A duel by link only gains an edit that's aimed on it, or that comes from a link to it.
+claim never uses shelf.play except [game.play_aimed]
+claim never uses shelf.take_in except [sharing.follow_duel_link, shelf.catch_up]
+
 with Copier = BrowserCopier {}
 
 view Page() {

@@ -82,6 +82,10 @@ pub fn aim_at(pixel: Pixel?) {
 }
 
 pub fn play_aimed() {
+  // An edit goes to one duel, and only to a duel by link while that's shown.
+  claim shelf.play never called or home.play never called
+  claim before shelf.play(seen, _) { screens.current == :by_link and @by_link == seen }
+
   if @is_persons_turn and @trial is not none and @persons_aim.take() is some(pixel) {
     if @by_link is some(shown) { shelf.play(shown, pixel) } else { home.play(pixel) }
   }

@@ -1,5 +1,6 @@
 // The Duel screen's duel, which is played against a computer or by two people at this screen.
 import storage
+import ../by_link/shelf
 import ../rules/duel { Duel }
 import ../rules/gallery { Exhibit }
 import ../rules/grid { Pixel }
@@ -35,6 +36,9 @@ pub fn begin(duel: Duel, seats: Seats) {
 }
 
 pub fn play(pixel: Pixel) {
+  // Even if this duel was played on from one by link, its edits stay here.
+  claim shelf.save never called
+
   // The computer edits even while a link is asking, so only a person displaces an unfinished duel.
   is_latest = @is_persons_turn or not is_another_unfinished()
   if @duel.play(pixel) { move_on(is_latest: is_latest) }

@@ -26,7 +26,9 @@ pub view DuelScreen() {
       if game.duel.turn() is some(paint) {
         <Turn paint={paint}/>
         <LinkToSend/>
-        if game.by_link is some(shown) and shown.stage() == :waiting { <PlayOn key={shown.link().code()} kept={shown}/> }
+        if game.by_link is some(shown) and shown.stage() == :waiting {
+          <PlayOn key={shown.link().code()} kept={shown}/>
+        }
         <LeakList/>
       } else {
         <LinkToSend/>
