@@ -72,7 +72,7 @@ The brief is SPEC.md. These choices were made where it's silent:
 ### Duels by link
 
 - Each Start makes a separate duel. Starting, opening or playing one leaves all the others alone, and
-  the Duel screen's too.
+  the Duel screen's too. Only playing on, below, replaces that.
 - You edit only on your turns. A link is for the bucket whose turn it is, or after the last edit for
   Red. If its duel is new to this browser you hold that bucket, and otherwise you keep yours.
 - A link that has all the known edits and more adds those, whoever made them. One that adds nothing, or
@@ -169,6 +169,16 @@ These hold for every picture and every order of edits.
 - The list has each duel that isn't hidden, once, in its groups, and in each by a stamp that's given at
   a start or an edit. That a later stamp is higher is only tested.
 
+**Playing on**
+
+- Playing on hands the Duel screen exactly the picture, the edits and the bucket of the duel that it's
+  given, with the Inker on the other bucket. It saves no duel by link.
+- It only goes ahead without asking after a check has found no duel unfinished. That it otherwise waits
+  for your yes is only tested.
+- Making an edit in the Duel screen's duel saves no duel by link. An edit that you aim goes to one duel
+  at most, and to a duel by link only while that one is shown. The only other way that one is given edits
+  is from a link, or from its own earlier save when tabs catch up.
+
 **Undo and Redo**
 
 - Recording a changed drawing makes one step, which Undo takes back, and an unchanged one makes none.
@@ -179,8 +189,8 @@ These hold for every picture and every order of edits.
 
 ### Where the proofs stop
 
-- But for a picture link's check and the saving and opening of duels by link, they're about the game's
-  values. None says what the page draws, or that it passes the rules the right duel.
+- But for a picture link's check, playing on, and the saving and opening of duels by link, they're about
+  the game's values. None says what the page draws, or that it passes the rules the right duel.
 - A browser has no lock on its storage, so two tabs that save one duel by link within a few milliseconds
   can miss each other. If the older link was saved last, the other tab puts its edits back, which is
   tested. If the two disagree on an edit or on the bucket, the later save stands.
@@ -207,7 +217,11 @@ Page tests run in Chromium.
 - That each duel by link is saved under a key of its own, that tabs keep in step, and that a save that
   fails changes nothing. Random links, edits and reloads in two tabs are compared with a model.
 - That a link whose edits break the rules is refused whole, and what the page says of each link.
-- That the sheet fits a phone that's held sideways, and the header an upright one.
+- Where "Play on against the Inker" is offered, that it's given the duel that's shown, and that the Duel
+  screen then shows and saves that. Also its question, and that the link that's copied afterward is the
+  same as before.
+- That the sheet fits a phone that's held sideways, and the header an upright one. On both, a waiting
+  duel shows all of its sheet and the button that copies its link.
 - What counts as one step of Undo, that the page saves each one, and that a drawing outlasts steps
   that are damaged or don't fit. Random steps and reloads in two tabs are compared with a model.
 - That the page lets the computer finish thinking and then makes its edit, and which allowed edit the
@@ -239,7 +253,7 @@ To check it all, run `stet prove --thorough` and then `stet test --thorough --sc
 | rules/ | The game, with no vars or views. Start at drops.stet, which states the paints' rules, then flood, leaks and duel. one_fill and the files that end in _proof hold only proofs. The marks come from survey, the list from tips, and the computer's edits from rival and search. link and link_duel have the rules of duels by link |
 | board/ | Draws a scene on a canvas |
 | duel/ | The duel that's shown, in game, with its race and its panels. The Duel screen's own is in home |
-| by_link/ | Keeps the duels by link, in shelf, and has their list and the button that copies a link |
+| by_link/ | Keeps the duels by link, in shelf, and has their list and the buttons that copy a link and play on |
 | studio/ | The screen for drawing. Its Undo and Redo are in rules/steps |
 | screens.stet, sharing.stet | Which screen is shown, and the links that are copied and opened |
 | clicks.stet | Keeps a double click from working a second control |
