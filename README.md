@@ -175,9 +175,8 @@ These hold for every picture and every order of edits.
   given, with the Inker on the other bucket. It saves no duel by link.
 - It only goes ahead without asking after a check has found no duel unfinished. That it otherwise waits
   for your yes is only tested.
-- Making an edit in the Duel screen's duel saves no duel by link. An edit that you aim goes to one duel
-  at most, and to a duel by link only while that one is shown. The only other way that one is given edits
-  is from a link, or from its own earlier save when tabs catch up.
+- Making an edit in the Duel screen's duel, yours or a computer's, saves no duel by link. An edit that
+  you aim never goes to both kinds of duel, and only goes to a duel by link while that one is shown.
 
 **Undo and Redo**
 
