@@ -103,7 +103,8 @@ The brief is SPEC.md. These choices were made where it's silent:
 
 ### Proved
 
-These hold for every picture and every order of edits.
+These hold for every picture and every order of edits. "Where the proofs stop", below, has the gaps
+that they share.
 
 **The fill**
 
@@ -120,11 +121,10 @@ These hold for every picture and every order of edits.
 
 **The leaks**
 
-- A flagged leak is real. Its area is exactly the other pixels whose reach it would change, where
-  reach is defined by paths and not by the flood, and there are at least 12. It's never fixed or on a
-  pad.
-- No leak is missed: every such pixel has a mark, and just one, even if it's a leak for both paints.
-  The mark is a player's exactly when its edit would gain that player 2 or more.
+- A flagged leak is real: its edit would open at least 12 other pixels to a bucket, or shut it out of
+  them. Its area is exactly those pixels. It's never fixed or on a pad.
+- No leak is missed: each one that could be edited has a mark, and just one, even if it's a leak for
+  both paints. The mark is a player's exactly when its edit would gain that player 2 or more.
 - Each row of the list, and so each letter, is a marked leak that gains its side what it says, and at
   least 2. If any leak gains a side 2 or more, that side's first row gains as much as any does. A side
   has three rows at most, best first, and no pixel is listed twice.
@@ -145,12 +145,11 @@ These hold for every picture and every order of edits.
   digit may give another picture.
 - A drawing's code gives back all of it, even the ink that its buckets hide. Its duel and its link
   leave out just that ink.
-- A save that's written as JSON and read again gives back its duel and its players.
-- If a tab has a save, the one that's chosen at a reload has its picture, its players and all its edits.
-- Following a picture's link only begins a duel after a check has found none unfinished. That the check looks at
-  the right two duels is only tested.
-- No code or save, however damaged, makes `decode` or `resume` panic, or gives a duel that breaks the
-  rules.
+- The Duel screen's save gives back its duel and its players.
+- A reload chooses a duel with the picture, the players and all the edits that this tab saved last.
+- A picture's link only begins a duel unasked after a check has found none unfinished.
+- However damaged a picture's code or a save's edits are, reading them never panics, or gives a duel
+  that breaks the rules.
 
 **Duels by link**
 
@@ -159,44 +158,48 @@ These hold for every picture and every order of edits.
   either, so a changed digit may give another duel.
 - A link is for the bucket whose turn it is, or after the last edit for Red. A duel that's made from it
   has that bucket. There's a link to send exactly when you're waiting, or hold Blue at the end.
-- Your edit is taken exactly when it's your turn and the rules allow it.
+- Your edit is allowed exactly when it's your turn and the pixel isn't fixed or on a pad.
 - A link to a known duel adds edits exactly when it has the same picture, all the known edits and more.
   Otherwise it changes nothing but to bring back a hidden row, and with another picture not even that.
   The edit at which it's said to differ is the first that does.
-- Each save has the picture, the bucket and all the edits that were just read from under its id, and a
-  Start only saves under an id where no duel was read. A save gives back its duel.
+- Saving a duel keeps the picture, your bucket and every edit of its last save, and Start never saves
+  over another duel. A save gives back its duel. Finding the last save in the browser is only tested,
+  and a damaged one counts as none.
 - Starting a duel by link, or opening one, never begins a duel on the Duel screen.
-- The list has each duel that isn't hidden, once, in its groups, and in each by a stamp that's given at
-  a start or an edit. That a later stamp is higher is only tested.
+- The list has each duel that isn't hidden, once, in its groups. That the latest comes first in each
+  group is only tested.
 
 **Playing on**
 
-- Playing on hands the Duel screen exactly the picture, the edits and the bucket of the duel that it's
-  given, with the Inker on the other bucket. It saves no duel by link.
-- It only goes ahead without asking after a check has found no duel unfinished. That it otherwise waits
-  for your yes is only tested.
-- Making an edit in the Duel screen's duel, yours or a computer's, saves no duel by link. An edit that
-  you aim never goes to both kinds of duel, and only goes to a duel by link while that one is shown.
+- Playing on hands the Duel screen exactly the picture, the edits and your bucket, with the Inker on the
+  other bucket. That the Duel screen then shows and saves those is only tested.
+- It only goes ahead unasked after a check has found no duel unfinished.
+- Neither playing on nor an edit on the Duel screen, yours or a computer's, saves a duel by link. Your
+  edit never goes to both kinds of duel, and only goes to a duel by link that's shown.
 
 **Undo and Redo**
 
 - Recording a changed drawing makes one step, which Undo takes back, and an unchanged one makes none.
   A new step forgets Redo's steps, and of Undo's only the oldest, past 200. Undo and Redo cancel each
   other.
-- If the drawing is as a tab left it, the steps chosen at a reload are that tab's, whole from their
-  JSON, whatever steps another tab has saved. None are chosen that led to some other drawing.
+- If the drawing hasn't changed since this tab last saved its steps, a reload chooses all of those,
+  whatever another tab has saved. It never chooses steps that led to some other drawing.
 
 ### Where the proofs stop
 
-- But for a picture link's check, playing on, and the saving and opening of duels by link, they're about
-  the game's values. None says what the page draws, or that it passes the rules the right duel.
+- None says what the page draws, or that a control uses the right rule on the right duel.
+- None says that what should be saved is saved, or that a tab's duel and its steps are up to date when
+  it saves them. **After the browser's Back button they may not be, which can lose edits on the Duel
+  screen and steps of Undo.** No test covers that, and REVIEWS.md has the cases.
+- That a link or playing on never costs you an unfinished duel is only partly proved. The check comes
+  first, but it's only tested that it finds such a duel, and that the page then waits for your yes.
 - A browser has no lock on its storage, so two tabs that save one duel by link within a few milliseconds
   can miss each other. If the older link was saved last, the other tab puts its edits back, which is
   tested. If the two disagree on an edit or on the bucket, the later save stands.
 - The flood and the computer's thinking are proved to end, and never to panic. The other claims are
   about calls that return. None says how many milliseconds anything takes.
-- A whole thought is proved as `decide`, in rules/rival.stet. The page takes the same proved steps in a
-  loop of its own, with pauses.
+- The computer's choice is proved for thinking that runs straight through. The page takes the same steps
+  with pauses between them, and that it takes them all is only tested.
 - The numbers 12, 2, 200, three and five are constants that the claims share with the code, so it's the
   tests that would notice a change to one.
 
