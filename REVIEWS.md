@@ -77,3 +77,66 @@ README.md allows each of these, but each could hurt a player.
 - Playing on by touch at six sizes from 320 by 568, a list of 500 duels, and the site in a subfolder.
 
 No other browser was tried.
+
+## 2027-01-09, at c0f6764
+
+A second review of the same code, which looked where the first didn't. It found one small bug. The two
+above are still unfixed, and both are worse. All of this was seen in the built site in Chromium, with
+touch as Chromium emulates it. Places and scores are as above.
+
+### Bug 3. On an upright phone, aiming moves the sheet, so a second tap on the same spot can miss
+
+1. In a new browser with touch, at 390 by 844, start a duel by link on the Cottage as Red.
+2. Tap (11, 4), one CSS pixel below its top edge. The page offers "Erase (11, 4)".
+3. Tap exactly the same spot on the screen.
+
+**Right:** (11, 4) is erased, for 240 to 197. README.md and "How to play" say that one tap aims and a
+second edits.
+
+**Seen:** the first tap moves the whole sheet down by 1.9 CSS pixels, of the 13 in a row. So the second
+makes no edit, and aims at (11, 3) instead. A third tap there draws (11, 3), for 179 to 262, and that
+can't be taken back. The page does preview the wrong edit first.
+
+The Duel screen does the same, and at 360 by 640, 430 by 932 and 768 by 1024 too. A tap in the middle
+of the pixel works, and at 844 by 390 the sheet stays still.
+
+### For the owner to decide
+
+README.md allows the first two, and doesn't rule out the others.
+
+- **A crash can split a duel by link for good.** Start one as Red and restart the browser. Erase (11, 4),
+  send the link, and kill the browser three seconds later. It reopens at "Your turn" with no edit and no
+  notice. Erase (22, 1) this time, and each side's links then only say that they differ at edit 1, with
+  both sides waiting. README.md says that a crash may lose a minute of saves, but not that it can cost
+  the whole duel. Should there be a way to accept the friend's version?
+- **A sleeping tab's computer can replace a finished duel, with no edit of yours.** Erase (11, 4) against
+  the Inker, and have the browser freeze that tab before it answers. Finish the duel in a second tab, and
+  close that. Look at the first tab again. A new tab now opens 240 to 344 with two edits, and the finished
+  duel is gone. An unfinished duel on another picture was kept, as README.md says.
+- **New duel can end a duel that you can't see, with no warning.** Make an edit against the Inker, go to
+  By link, press New duel, choose "Inker" and press Start. The unfinished duel is gone. The same dialog
+  warns of that when a picture's link opens it, and playing on asks first.
+- **"Start from the duel's picture" ignores a duel by link.** Start one on the Cat, press Draw and then
+  that button. It takes the Duel screen's Cottage. Undo brings the drawing back.
+- **The leaks come back on at each reload.** Opening a link loads the page too, so someone who finds them
+  by eye is shown the best ones on each turn of a duel by link.
+- **With forced colors, as in Windows' high contrast, the edits left don't show.** Nor do the score's bar
+  and the legend's marks, and the list's rows lose the color that says whose they are.
+
+### Tried, with nothing found
+
+- Twenty-four whole duels with random edits, on the four pictures and twenty random ones, against a
+  separately written model. It agreed with 3,411 marks read from the canvas, each of 377 rows' gain and
+  area, the account of the edits, the deciding edit, the race's first 21 ticks and the fairest delay.
+- 150 odd duel links: numbers past 2^53 and 2^63, signs, empty parts, broken escapes and other scripts.
+- A whole duel by link with a new tab for each link, a restart of the browser, and a copied tab. On plain
+  http, the link still reached the clipboard.
+- On Draw: a stroke that leaves the sheet, two mouse buttons at once, quick clicks on Undo, and Ctrl+Z
+  with Caps Lock, a Russian layout or nothing focused. A held Enter on the buttons that edit or start.
+- Each screen, New duel and How to play at 25 sizes, where no control was covered. With a desktop's
+  scrollbar, three of those sizes scroll sideways by 5 pixels or less. Also an edit while zoomed in, and
+  a list of 91 duels by keyboard and with larger or smaller fonts.
+- With the processor six times slower: 100 shuffles, three mazes, and a long scribble after 193 steps.
+  No shuffle or maze took a second, and the scribble took 25 ms a move.
+
+No other browser and no real phone was tried.
