@@ -1,0 +1,43 @@
+#!/usr/bin/env -S python3 -B
+"""Back and Forward, in a browser that keeps each page as it was left."""
+from chromium import expect, run
+
+COPY_PICTURE = "Copy a link to this picture"
+
+
+def back_keeps_the_edits_that_a_later_page_made(browser):
+    tab = browser.open_tab()
+    tab.press("New duel", "A friend", "Start")
+    link = tab.copy_link(COPY_PICTURE)
+    tab.edit(11, 4)
+    tab.visit(link)
+    tab.press("Cancel")
+    tab.edit(7, 17)
+    tab.edit(13, 13)
+    tab.go(-1)
+    expect(tab.duel, "294 to 145, edits: 3")
+    tab.edit(26, 6)
+    for step in lambda: None, lambda: tab.go(1), tab.reload:
+        step()
+        expect(tab.duel, "294 to 172, edits: 4")
+    expect(browser.open_tab().duel, "294 to 172, edits: 4")
+
+
+def back_keeps_a_duel_that_was_played_on(browser):
+    tab = browser.open_tab()
+    tab.press("New duel", "By link", "Start")
+    tab.edit(11, 4)
+    tab.visit(tab.copy_link("Copy the link for Blue"))
+    tab.press("Play on against the Inker")
+    expect(tab.duel, "240 to 344, edits: 2")
+    tab.edit(18, 21)
+    expect(tab.duel, "240 to 344, edits: 4")
+    tab.go(-1)
+    tab.press("Duel")
+    expect(tab.duel, "240 to 344, edits: 4")
+
+
+run(
+    back_keeps_the_edits_that_a_later_page_made,
+    back_keeps_a_duel_that_was_played_on,
+)
