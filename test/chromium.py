@@ -101,9 +101,9 @@ class Browser:
 
 
 class Tab:
-    def __init__(self, browser):
+    def __init__(self, browser, **options):
         self.browser = browser
-        self.target = browser.call("Target.createTarget", url="about:blank")["targetId"]
+        self.target = browser.call("Target.createTarget", url="about:blank", **options)["targetId"]
         self.session = browser.call("Target.attachToTarget", targetId=self.target, flatten=True)["sessionId"]
 
     def call(self, method, **params):
@@ -122,11 +122,15 @@ class Tab:
         mark = self.browser.calls
         self.read(f"window.left = {mark}")
         self.call(method, **params)
-        expect(lambda: self.read(f"window.left != {mark} && !!document.querySelector('main')"), True)
+        expect(lambda: self.read(f"window.left != {mark} && !!document.querySelector('main, svg')"), True)
         return self.read("'left' in window")
 
     def visit(self, query=""):
         self.load("Page.navigate", url=site() + query)
+
+    def leave(self):
+        """Goes to a page that runs none of the site's code, but can reach its storage."""
+        self.visit("icon.svg")
 
     def reload(self):
         self.load("Page.reload")
@@ -136,6 +140,16 @@ class Tab:
         history = self.call("Page.getNavigationHistory")
         entry = history["entries"][history["currentIndex"] + steps]
         assert self.load("Page.navigateToHistoryEntry", entryId=entry["id"]), "the page wasn't kept"
+
+    def twin(self):
+        """A tab that shows what a reload of this one would, and has its own copy of the storage."""
+        profile = self.browser.call("Target.createBrowserContext")["browserContextId"]
+        twin = Tab(self.browser, browserContextId=profile)
+        twin.leave()
+        for area in "localStorage", "sessionStorage":
+            twin.read(f"Object.assign({area}, {self.read(f'JSON.stringify({area})')})")
+        twin.visit()
+        return twin
 
     def close(self):
         self.browser.call("Target.closeTarget", targetId=self.target)
