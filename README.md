@@ -33,7 +33,7 @@ The browser keeps your duels and your drawing. Each tab has its own duel on the 
 tab starts from the one that was played last. A picture's link replaces both of those. So if either has
 an edit and isn't over, the link opens the New duel dialog, and changes nothing until you press Start.
 A computer whose turn it is goes on playing, but its edit never replaces another unfinished duel as the
-one played last.
+one played last. After Back or Forward, the Duel screen has the duel that a reload would give.
 
 The drawing's last 200 steps of Undo and Redo are kept too. A stroke is one step, and so is a drag of
 the delay or each press of an arrow key on it. When one tab draws, the others that are open lose their
@@ -189,8 +189,8 @@ that they share.
 
 - None says what the page draws, or that a control uses the right rule on the right duel.
 - None says that what should be saved is saved, or that a tab's duel and its steps are up to date when
-  it saves them. **After the browser's Back button they may not be, which can lose edits on the Duel
-  screen and steps of Undo.** No test covers that, and REVIEWS.md has the cases.
+  it saves them. **After the browser's Back button they may not be, which can lose steps of Undo.**
+  No test covers that, and REVIEWS.md has the case.
 - That a link or playing on never costs you an unfinished duel is only partly proved. The check comes
   first, but it's only tested that it finds such a duel, and that the page then waits for your yes.
 - A browser has no lock on its storage, so two tabs that save one duel by link within a few milliseconds

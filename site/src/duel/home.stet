@@ -1,4 +1,5 @@
 // The Duel screen's duel, which is played against a computer or by two people at this screen.
+import browser
 import storage
 import ../by_link/shelf
 import ../rules/duel { Duel }
@@ -54,6 +55,21 @@ fn move_on(is_latest: Bool = true) {
 // A duel that this tab has resumed is its own, even before its next edit.
 task adopt_duel {
   if @resumed is some(save) { @own.set(save) }
+}
+
+// Back and Forward may bring this page back as it was left, after the tab has played on another.
+task watch_history {
+  window.on_pageshow(event => if event.persisted { reopen() })
+}
+
+fn reopen() {
+  @own.read_again()
+  @latest.read_again()
+  save = save_to_open(@own.found, @latest.found) else return
+  @duel = save.resume() else return
+  @seats = save.seats
+  @computers_aim = none
+  @own.set(save)
 }
 
 // The computer aims for a moment before it edits, so that a person can see what it's about to do.
