@@ -151,6 +151,9 @@ class Tab:
         twin.visit()
         return twin
 
+    def set_frozen(self, is_frozen):
+        self.call("Page.setWebLifecycleState", state="frozen" if is_frozen else "active")
+
     def close(self):
         self.browser.call("Target.closeTarget", targetId=self.target)
 
