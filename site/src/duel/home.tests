@@ -1,7 +1,9 @@
 // The Duel screen's duel, when another tab has played.
+import random
 import test_tabs { BrowserTab, css, open_blank_tab, open_tab, wait }
 import ../by_link/playing { change_pixel, start, state }
-import ../looking { click_at, open_for_two, save_of, turn }
+import ../looking { click_at, open_for_two, point_at, save_of, turn }
+import ../rules/grid { Paint }
 import ../rules/rival { Level }
 
 with test_tabs
@@ -79,4 +81,110 @@ test "the buttons after a duel ask in the same way" {
   expect tab.stored(:local, "duel") == save_of(:cat, 1)
   for step in [button, "Replace it"] { tab.click(step) }
   for later in [tab, open_tab("/")] { expect later.count(css(".pips .spent")) == 0 }
+}
+
+// A duel for two people, whose edits are in these columns of the bottom row.
+data Model { picture: Text, columns: List<Int> }
+
+fn Model.leads_to(self, later: Model) -> Bool {
+  @picture == later.picture and later.columns[..min(@columns.size, later.columns.size)] == @columns
+}
+
+fn is_showing(tab: BrowserTab, duel: Model) -> Bool {
+  x = duel.columns.last() else return tab.count(css(".pips .spent")) == 0
+  tab.count(css(".pips .spent")) == duel.columns.size and turn(tab).contains("({x + 1}, 28)")
+}
+
+test "random edits, new duels and reloads in three tabs lose no duel without a yes" {
+  set_time_limit(5m)
+  var rng = random.new(each(0..4))
+  tabs = [open_for_two(), open_tab("/"), open_tab("/")]
+  var last_played = Model { picture: "Cottage", columns: [] }
+  var duels = List.filled(tabs.size, last_played)
+  for _ in 0..16 {
+    number = rng.below(tabs.size)
+    (tab, step) = (tabs[number], rng.below(6))
+    var next = copy duels[number]
+    if step == 0 {
+      tab.reload()
+    } else if step == 1 or next.columns.size == 9 {
+      last_played = Model { picture: if rng.chance(0.5) { "Cottage" } else { "Cat" }, columns: [] }
+      for button in ["New duel", last_played.picture, "Start"] { tab.click(button) }
+      duels[number] = last_played
+    } else {
+      // Each edit has two places where it may be, so tabs often agree and often part.
+      x = 3 * next.columns.size + rng.below(2)
+      click_at(tab, x, 27)
+      is_at_stake = not last_played.columns.is_empty() and not last_played.leads_to(next)
+      expect is_asking(tab) == is_at_stake
+      is_made = not is_at_stake or rng.chance(0.5)
+      if is_at_stake {
+        tab.click(if is_made { "Replace it" } else { "Cancel" })
+      }
+
+      tab.hover(css("h1"))
+      next.columns.push(x)
+      if is_made {
+        duels[number] = next
+        last_played = next
+      }
+    }
+
+    for i, each_tab in tabs {
+      if duels[i].leads_to(last_played) { duels[i] = last_played }
+      expect is_showing(each_tab, duels[i])
+    }
+  }
+
+  expect is_showing(open_tab("/"), last_played)
+}
+
+// What another tab may have saved, while this one has three edits on the Cottage.
+type Rival =
+  | further
+  | finished
+  | earlier
+  | other_seats
+  | other_picture
+  | other_unedited
+  | other_over
+
+table rivals_save(rival: Rival, seats: Seats) -> Text {
+  :further        | _ => save_of(:cottage, 4, seats: seats)
+  :finished       | _ => save_of(:cottage, 10, seats: seats)
+  :earlier        | _ => save_of(:cottage, 2, seats: seats)
+  :other_seats    | _ => save_of(:cottage, 4, seats: Seats { rival: :master })
+  :other_picture  | _ => save_of(:cat, 9, seats: seats)
+  :other_unedited | _ => save_of(:cat, 0, seats: seats)
+  :other_over     | _ => save_of(:cat, 10, seats: seats)
+}
+
+test "no edit, mine or a computer's, takes one back or replaces an unfinished duel unasked" {
+  set_time_limit(5m)
+  (rival, is_heard, side) = (each(Rival.all), each(true, false), each(Paint.all))
+  save = rivals_save(rival, Seats { side })
+  tab = open_blank_tab()
+  tab.set_frame_rate(4)
+  tab.store(:local, "duel", save_of(:cottage, 3, seats: Seats { side }))
+  tab.visit("/")
+
+  // The fourth edit is Blue's. It's under way when the other tab saves.
+  if side == :blue {
+    point_at(tab, 21, 0)
+    tab.pointer_down()
+    tab.store(:local, "duel", save, is_heard: is_heard)
+    tab.pointer_up()
+  } else {
+    wait(800ms)
+    tab.store(:local, "duel", save, is_heard: is_heard)
+    wait(700ms)
+  }
+
+  (mine, last_played) = (tab.stored(:session, "own_duel"), tab.stored(:local, "duel"))
+  is_at_stake = rival is :other_seats | :other_picture
+  expect is_asking(tab) == (is_at_stake and side == :blue)
+  expect tab.count(css(".pips .spent"))
+    == if rival == :finished { 10 } else if is_asking(tab) { 3 } else { 4 }
+  expect (last_played == save) == (is_at_stake or rival is :further | :finished)
+  expect (last_played == mine) == not is_at_stake
 }
