@@ -58,6 +58,9 @@ The brief is SPEC.md. These choices were made where it's silent:
 - While the race runs, a drop shows and counts from the start of its own tick, and swells during it.
 - Once its winner is told, a duel shows its final fill and score until you wind or replay the race. A
   reload runs the race again, and only tells the winner at its end.
+- If the duel that was played last is this tab's with further edits, the tab takes those up by itself,
+  before anyone edits there, even if it was asleep. A click that was aimed at the older position makes
+  no edit.
 - A double click or tap only works the control that it began on.
 - A bucket's *reach* is what it could paint alone, and a leak changes that by 12 pixels or more,
   besides its own. The other paint may still get there first, so a mark goes by its edit's gain, and

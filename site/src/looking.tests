@@ -89,6 +89,11 @@ pub fn touch_at(tab: BrowserTab, x: Int, y: Int) {
   tab.finger_down(sheet(), across, down)
 }
 
+pub fn tap_at(tab: BrowserTab, x: Int, y: Int) {
+  touch_at(tab, x, y)
+  tab.finger_up()
+}
+
 // Red's figure and then Blue's, each with any change that the aim would make.
 pub fn figures(tab: BrowserTab) -> List<Text> { tab.texts(css(".figures > *")) }
 

@@ -27,10 +27,17 @@ pub view Arena() {
   // The pixel that will be changed if the pointer is let go on it.
   var armed: Pixel? = none
 
+  // A press doesn't outlast the position that it was aimed at.
+  task disarm {
+    restart on game.duel
+
+    @armed = none
+  }
+
   fn press(event: PointerEvent) {
     pixel = pixel_under(event)
-    is_meant =
-      game.is_persons_turn and event.button == 0 and (can_hover(event) or game.aim == pixel)
+    is_aimed = game.aim == pixel or (can_hover(event) and not game.is_aim_outdated)
+    is_meant = game.is_persons_turn and event.button == 0 and is_aimed
     @armed = if is_meant { pixel } else { none }
     game.aim_at(pixel)
   }

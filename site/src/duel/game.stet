@@ -27,6 +27,9 @@ pub live is_persons_turn =
 
 var persons_aim: Pixel? = none
 
+// Whether the duel has changed under the person's aim, and they haven't aimed since.
+pub var is_aim_outdated = false
+
 pub live aim = if @is_persons_turn {
   @persons_aim
 } else if @by_link is none {
@@ -72,12 +75,13 @@ pub fn begin(picture: Picture, players: Players) {
 task drop_aim {
   restart on @by_link?.id, @duel
 
-  @persons_aim = none
+  if @persons_aim.take() is not none { @is_aim_outdated = true }
 }
 
 pub fn show_leaks(is_on: Bool) { @shows_leaks = is_on }
 
 pub fn aim_at(pixel: Pixel?) {
+  @is_aim_outdated = false
   if @is_persons_turn { @persons_aim = pixel }
 }
 

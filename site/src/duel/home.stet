@@ -1,5 +1,6 @@
 // The Duel screen's duel, which is played against a computer or by two people at this screen.
 import browser
+import json
 import storage
 import ../by_link/shelf
 import ../rules/duel { Duel }
@@ -9,14 +10,21 @@ import ../rules/rival { Thought }
 import ./saved { SavedDuel, save_to_open }
 import ./seats { Seats }
 
+const latest_key = "duel"
+
 // Each tab keeps its own duel, and the browser keeps the one that was played last.
 live own = storage.slot("own_duel", SavedDuel {}, area: :session)
-live latest = storage.slot("duel", SavedDuel {})
-live resumed = save_to_open(@own.found, @latest.found)
+live latest = storage.slot(latest_key, SavedDuel {})
+live other_tabs = storage.watch(latest_key, on.outside_change: _ = catch_up())
+
+// The duel that was played last, as this page last found it.
+var found_latest = read_latest()
+live resumed = save_to_open(@own.found, @found_latest)
 
 pub var duel = @resumed?.resume() else Duel(Exhibit.cottage.picture())
 pub var seats = @resumed?.seats else Seats {}
 pub var computers_aim: Pixel? = none
+live shown = SavedDuel.of(@duel, @seats)
 
 // The computer whose turn it is, if it's a computer's.
 live computer = if @duel.turn() is some(paint) { @seats.computer(paint) } else { none }
@@ -25,8 +33,10 @@ pub live is_persons_turn = not @duel.is_over() and @computer is none
 // Whether a new duel would end an unfinished one: this tab's, or the one that new tabs open.
 pub fn has_unfinished() -> Bool { @duel.is_unfinished() or is_another_unfinished() }
 
+// An earlier state of this tab's duel isn't another one.
 fn is_another_unfinished() -> Bool {
-  @latest.found?.resume() is some(other) and other != @duel and other.is_unfinished()
+  other = @found_latest else return false
+  not @shown.grows_from(other) and other.resume()?.is_unfinished() == true
 }
 
 // The duel may already have edits.
@@ -40,6 +50,9 @@ pub fn play(pixel: Pixel) {
   // Even if this duel was played on from one by link, its edits stay here.
   claim shelf.save never called
 
+  // The edit is only made on the duel that its player saw.
+  if catch_up() { return }
+
   // The computer edits even while a link is asking, so only a person displaces an unfinished duel.
   is_latest = @is_persons_turn or not is_another_unfinished()
   if @duel.play(pixel) { move_on(is_latest: is_latest) }
@@ -47,9 +60,31 @@ pub fn play(pixel: Pixel) {
 
 fn move_on(is_latest: Bool = true) {
   @computers_aim = none
-  save = SavedDuel.of(@duel, @seats)
+  @own.set(@shown)
+  if is_latest { @latest.set(@shown) }
+  @found_latest = read_latest()
+}
+
+// This goes past the slot, which stops following the browser's storage once a save has failed. A
+// damaged save counts as none.
+fn read_latest() -> SavedDuel? {
+  save = try json.try_decode<SavedDuel>(try Storage.get(:local, latest_key))
+  if save.resume() is none { none } else { save }
+}
+
+// Takes up what this page has missed, and returns whether that changed its duel. Only Back and
+// Forward are enough like a reload to take the last duel played into a tab that has saved none.
+fn catch_up(is_like_reload: Bool = false) -> Bool {
+  @own.read_again()
+  @found_latest = read_latest()
+  mine = if is_like_reload { @own.found } else { @own.found else @shown }
+  save = save_to_open(mine, @found_latest) else return false
+  if save == @shown { return false }
+  @duel = save.resume() else return false
+  @seats = save.seats
+  @computers_aim = none
   @own.set(save)
-  if is_latest { @latest.set(save) }
+  true
 }
 
 // A duel that this tab has resumed is its own, even before its next edit.
@@ -57,19 +92,11 @@ task adopt_duel {
   if @resumed is some(save) { @own.set(save) }
 }
 
-// Back and Forward may bring this page back as it was left, after the tab has played on another.
-task watch_history {
-  window.on_pageshow(event => if event.persisted { reopen() })
-}
-
-fn reopen() {
-  @own.read_again()
-  @latest.read_again()
-  save = save_to_open(@own.found, @latest.found) else return
-  @duel = save.resume() else return
-  @seats = save.seats
-  @computers_aim = none
-  @own.set(save)
+// A tab that's asleep doesn't hear of other tabs' saves. And Back or Forward may bring this page
+// back as it was left, after the tab has played on another.
+task watch_waking {
+  document.on_visibilitychange(_ => if Window.is_visible() { _ = catch_up() })
+  window.on_pageshow(event => if event.persisted { _ = catch_up(is_like_reload: true) })
 }
 
 // The computer aims for a moment before it edits, so that a person can see what it's about to do.

@@ -2,7 +2,7 @@
 import random
 import test_tabs { BrowserTab, css, open_blank_tab, open_tab, wait }
 import ../by_link/playing { change_pixel, start, state }
-import ../looking { click_at, open_for_two, point_at, save_of, turn }
+import ../looking { click_at, open_for_two, point_at, save_of, sheet, tap_at, turn }
 import ../rules/grid { Paint }
 import ../rules/rival { Level }
 
@@ -37,6 +37,50 @@ test "a tab takes up the edits that another has added to its duel" {
   expect state(tab) == "294 to 145, Blue's turn"
   change_pixel(tab, 26, 6)
   for later in [tab, open_tab("/")] { expect state(later) == "294 to 172, Red's turn" }
+}
+
+test "a tab that was asleep takes them up when it's next shown, and a reload keeps them" {
+  tab = open_for_two()
+  tab.hide()
+  tab.store(:local, "duel", save_of(:cottage, 2), is_heard: false)
+  tab.show()
+  expect tab.count(css(".pips .spent")) == 2
+  tab.store(:local, "duel", save_of(:cat, 1))
+  tab.reload()
+  expect tab.count(css(".pips .spent")) == 2
+}
+
+test "an aim at the older position makes no edit, however it's followed up" {
+  set_time_limit(120s)
+  (way, is_heard) = (each("mouse", "finger", "key"), each(true, false))
+  tab = open_for_two()
+  tab.focus(sheet())
+  if way == "finger" { tap_at(tab, 21, 0) } else { point_at(tab, 21, 0) }
+  tab.store(:local, "duel", save_of(:cottage, 2), is_heard: is_heard)
+  match way {
+    "mouse" => {
+      tab.pointer_down()
+      tab.pointer_up()
+    }
+    "finger" => tap_at(tab, 21, 0)
+    else => tab.press("enter")
+  }
+
+  expect tab.count(css(".pips .spent")) == 2
+  click_at(tab, 10, 3)
+  expect tab.count(css(".pips .spent")) == 3
+}
+
+test "a tab keeps the edits that it couldn't save, and still takes up further ones" {
+  tab = open_for_two()
+  tab.set_storage_full(true)
+  click_at(tab, 0, 27)
+  tab.hide()
+  tab.show()
+  expect tab.count(css(".pips .spent")) == 1
+  tab.set_storage_full(false)
+  tab.store(:local, "duel", save_of(:cottage, 3))
+  expect tab.count(css(".pips .spent")) == 3
 }
 
 test "an edit asks before it replaces another unfinished duel, and declining changes nothing" {

@@ -37,6 +37,18 @@ pub fn SavedDuel.resume(self) -> Duel? {
   replay(try decode(@picture), @edits)
 }
 
+// Whether this is the same duel as the earlier save, with all of its edits and perhaps more.
+pub fn SavedDuel.grows_from(self, earlier: SavedDuel) -> Bool {
+  claim result
+    == (@picture == earlier.picture
+      and @seats == earlier.seats
+      and earlier.edits.is_prefix_of(@edits))
+
+  var rewound = copy self
+  rewound.edits.truncate(earlier.edits.size)
+  rewound == earlier
+}
+
 // A tab reopens its own duel, with any further edits that another tab has made to it. If it has
 // none, it takes the one that was played last.
 pub fn save_to_open(own: SavedDuel?, latest: SavedDuel?) -> SavedDuel? {
@@ -50,7 +62,5 @@ pub fn save_to_open(own: SavedDuel?, latest: SavedDuel?) -> SavedDuel? {
   }
 
   mine = own else return latest
-  var rewound = latest else return own
-  rewound.edits.truncate(mine.edits.size)
-  if rewound == mine { latest } else { own }
+  if latest is some(other) and other.grows_from(mine) { latest } else { own }
 }

@@ -75,22 +75,16 @@ test "a reload never takes an edit back, whatever other tabs have done" with tes
   click_at(first, 0, 26)
   tabs = [first, open_tab("/"), open_tab("/")]
 
-  // The columns of each tab's edits, and of those in the duel that was played last.
-  var latest: List<Int> = [0]
-  var played = List.filled(tabs.size, latest)
-  for x in 2..18 by 2 {
+  // The tabs keep in step, so each edit goes on from the last, wherever that was made.
+  for made in 2..=9 {
     (editor, reloader) = (rng.below(tabs.size), rng.below(tabs.size))
-    click_at(tabs[editor], x, 26)
+    click_at(tabs[editor], 2 * made - 2, 26)
     tabs[editor].hover(css("h1"))
-    played[editor].push(x)
-    latest = played[editor]
 
     tabs[reloader].reload()
-    if played[reloader].all(column => latest.has(column)) { played[reloader] = latest }
-    due = played[reloader]
-    expect edits_made(tabs[reloader]) == due.size
-    expect turn(tabs[reloader]).contains("({due[due.size - 1] + 1}, 27)")
+    expect edits_made(tabs[reloader]) == made
+    expect turn(tabs[reloader]).contains("({2 * made - 1}, 27)")
   }
 
-  expect edits_made(open_tab("/")) == latest.size
+  expect edits_made(open_tab("/")) == 9
 }
