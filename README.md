@@ -32,8 +32,7 @@ It's written in Stet, whose pages are experimental. It has only been tried in Ch
 The browser keeps your duels and your drawing. Each tab has its own duel on the Duel screen, and a new
 tab starts from the one that was played last. A picture's link replaces both of those. So if either has
 an edit and isn't over, the link opens the New duel dialog, and changes nothing until you press Start.
-A computer whose turn it is goes on playing, but its edit never replaces another unfinished duel as the
-one played last. After Back or Forward, the Duel screen has the duel that a reload would give.
+A computer whose turn it is goes on playing. After Back or Forward, the Duel screen has the duel that a reload would give.
 
 The drawing's last 200 steps of Undo and Redo are kept too. A stroke is one step, and so is a drag of
 the delay or each press of an arrow key on it. When one tab draws, the others that are open lose their
@@ -61,6 +60,10 @@ The brief is SPEC.md. These choices were made where it's silent:
 - If the duel that was played last is this tab's with further edits, the tab takes those up by itself,
   before anyone edits there, even if it was asleep. A click that was aimed at the older position makes
   no edit.
+- Otherwise, if your edit would replace another unfinished duel as the one played last, it asks first.
+  So do Swap buckets, Rematch and New picture on the Duel screen. Declining changes nothing. Once you've
+  agreed, it only asks again if another tab has played since. An earlier state of this tab's duel isn't
+  another duel. A computer never asks, and never replaces another unfinished duel.
 - A double click or tap only works the control that it began on.
 - A bucket's *reach* is what it could paint alone, and a leak changes that by 12 pixels or more,
   besides its own. The other paint may still get there first, so a mark goes by its edit's gain, and

@@ -2,6 +2,7 @@
 import browser
 import json
 import storage
+import widgets/dialog
 import ../by_link/shelf
 import ../rules/duel { Duel }
 import ../rules/gallery { Exhibit }
@@ -19,6 +20,10 @@ live other_tabs = storage.watch(latest_key, on.outside_change: _ = catch_up())
 
 // The duel that was played last, as this page last found it.
 var found_latest = read_latest()
+
+// The player has agreed to replace this one, but it's still there because storage was full.
+var given_up: SavedDuel? = none
+
 live resumed = save_to_open(@own.found, @found_latest)
 
 pub var duel = @resumed?.resume() else Duel(Exhibit.cottage.picture())
@@ -30,39 +35,69 @@ live shown = SavedDuel.of(@duel, @seats)
 live computer = if @duel.turn() is some(paint) { @seats.computer(paint) } else { none }
 pub live is_persons_turn = not @duel.is_over() and @computer is none
 
+// Whether saving this tab's duel as the one played last would replace another unfinished one.
+live has_other = @found_latest is some(other) and other != @given_up and @shown.would_end(other)
+
 // Whether a new duel would end an unfinished one: this tab's, or the one that new tabs open.
-pub fn has_unfinished() -> Bool { @duel.is_unfinished() or is_another_unfinished() }
+pub fn has_unfinished() -> Bool { @duel.is_unfinished() or @has_other }
 
-// An earlier state of this tab's duel isn't another one.
-fn is_another_unfinished() -> Bool {
-  other = @found_latest else return false
-  not @shown.grows_from(other) and other.resume()?.is_unfinished() == true
-}
-
-// The duel may already have edits.
+// The duel may already have edits. The caller sees to it that the player has been told of any
+// unfinished duel that it ends.
 pub fn begin(duel: Duel, seats: Seats) {
-  @duel = duel
-  @seats = seats
-  move_on()
+  take_as_own(duel, seats)
+  save_as_latest()
 }
 
+// The player's edit.
 pub fn play(pixel: Pixel) {
   // Even if this duel was played on from one by link, its edits stay here.
   claim shelf.save never called
 
-  // The edit is only made on the duel that its player saw.
-  if catch_up() { return }
-
-  // The computer edits even while a link is asking, so only a person displaces an unfinished duel.
-  is_latest = @is_persons_turn or not is_another_unfinished()
-  if @duel.play(pixel) { move_on(is_latest: is_latest) }
+  var next = copy @duel
+  if next.play(pixel) { go_on_to(next, @seats) }
 }
 
-fn move_on(is_latest: Bool = true) {
+// Goes on from the duel that the player saw, and asks first if that would replace another.
+pub fn go_on_to(duel: Duel, seats: Seats) {
+  if catch_up() { return }
+  if @has_other { ask(duel, seats) } else { begin(duel, seats) }
+}
+
+action ask(duel: Duel, seats: Seats) {
+  skip if running
+
+  is_agreed = await dialog.confirm(
+    "Replace your other duel?",
+    detail: "The duel that you played last is another one, and it's unfinished. "
+      + "A new tab opens the other duel, unless you replace it with this one.",
+    accept: "Replace it",
+    is_destructive: true,
+  )
+  if is_agreed and not catch_up() { begin(duel, seats) }
+}
+
+// A computer can't ask, so it leaves another unfinished duel as the one played last.
+fn play_computers(pixel: Pixel) {
+  claim shelf.save never called
+
+  var next = copy @duel
+  if catch_up() or not next.play(pixel) { return }
+  if @has_other { take_as_own(next, @seats) } else { begin(next, @seats) }
+}
+
+fn take_as_own(duel: Duel, seats: Seats) {
+  // A question is about the duel that it was asked on.
+  ask.stop()
+  @duel = duel
+  @seats = seats
   @computers_aim = none
   @own.set(@shown)
-  if is_latest { @latest.set(@shown) }
+}
+
+fn save_as_latest() {
+  @latest.set(@shown)
   @found_latest = read_latest()
+  @given_up = if @latest.has_failed { @found_latest } else { none }
 }
 
 // This goes past the slot, which stops following the browser's storage once a save has failed. A
@@ -80,10 +115,7 @@ fn catch_up(is_like_reload: Bool = false) -> Bool {
   mine = if is_like_reload { @own.found } else { @own.found else @shown }
   save = save_to_open(mine, @found_latest) else return false
   if save == @shown { return false }
-  @duel = save.resume() else return false
-  @seats = save.seats
-  @computers_aim = none
-  @own.set(save)
+  take_as_own(save.resume() else return false, save.seats)
   true
 }
 
@@ -114,5 +146,5 @@ task play_for_computer {
   pixel = thought.choice() else return
   @computers_aim = pixel
   await sleep(900ms)
-  play(pixel)
+  play_computers(pixel)
 }

@@ -127,6 +127,63 @@ test "the buttons after a duel ask in the same way" {
   for later in [tab, open_tab("/")] { expect later.count(css(".pips .spent")) == 0 }
 }
 
+// Opens a duel for two on the Cottage, with one edit, while the Cat is the one played last.
+fn open_beside_cat(tab: BrowserTab) {
+  tab.store(:session, "own_duel", save_of(:cottage, 1))
+  tab.store(:local, "duel", save_of(:cat, 1))
+  tab.visit("/")
+}
+
+test "a yes lasts until another tab plays, even if storage is full" {
+  set_time_limit(120s)
+  tab = open_blank_tab()
+  open_beside_cat(tab)
+  tab.set_storage_full(each(false, true))
+  click_at(tab, 2, 27)
+  tab.click("Replace it")
+  click_at(tab, 4, 27)
+  expect not is_asking(tab) and tab.count(css(".pips .spent")) == 3
+  tab.set_storage_full(false)
+  tab.store(:local, "duel", save_of(:cat, 2))
+  click_at(tab, 6, 27)
+  expect is_asking(tab) and tab.stored(:local, "duel") == save_of(:cat, 2)
+}
+
+test "an edit isn't made if its duel gains others while it's asking" {
+  tab = open_blank_tab()
+  open_beside_cat(tab)
+  click_at(tab, 21, 0)
+  is_heard = each(true, false)
+  tab.store(:local, "duel", save_of(:cottage, 3), is_heard: is_heard)
+  if not is_heard { tab.click("Replace it") }
+  expect not is_asking(tab) and tab.count(css(".pips .spent")) == 3
+  expect tab.stored(:local, "duel") == save_of(:cottage, 3)
+}
+
+test "the tap or the double click that brings up the question doesn't answer it" {
+  set_time_limit(120s)
+  (is_touch, button) = (each(true, false), each("Replace it", "Cancel"))
+  tab = open_blank_tab()
+  tab.resize(390, 844)
+  open_beside_cat(tab)
+  click_at(tab, 21, 0)
+  (answer, board) = (tab.bounding_box(button), tab.bounding_box(sheet()))
+  tab.press("escape")
+  wait(1s)
+  (x, y) = (answer.x + answer.width / 2.0 - board.x, answer.y + answer.height / 2.0 - board.y)
+  if is_touch {
+    for _ in 0..2 {
+      tab.finger_down(sheet(), x, y)
+      tab.finger_up()
+    }
+  } else {
+    tab.point_at(sheet(), x, y)
+    tab.double_click(sheet())
+  }
+
+  expect is_asking(tab) and tab.stored(:local, "duel") == save_of(:cat, 1)
+}
+
 // A duel for two people, whose edits are in these columns of the bottom row.
 data Model { picture: Text, columns: List<Int> }
 

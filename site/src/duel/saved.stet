@@ -49,6 +49,12 @@ pub fn SavedDuel.grows_from(self, earlier: SavedDuel) -> Bool {
   rewound == earlier
 }
 
+// Whether saving this over the other would lose an unfinished duel. An earlier state of this duel
+// isn't lost.
+pub fn SavedDuel.would_end(self, other: SavedDuel) -> Bool {
+  not @grows_from(other) and other.resume()?.is_unfinished() == true
+}
+
 // A tab reopens its own duel, with any further edits that another tab has made to it. If it has
 // none, it takes the one that was played last.
 pub fn save_to_open(own: SavedDuel?, latest: SavedDuel?) -> SavedDuel? {
