@@ -59,7 +59,7 @@ The brief is SPEC.md. These choices were made where it's silent:
   reload runs the race again, and only tells the winner at its end.
 - If the duel that was played last is this tab's with further edits, the tab takes those up by itself,
   before anyone edits there, even if it was asleep. A click that was aimed at the older position makes
-  no edit.
+  no edit. If it's then the computer's turn, it waits a second longer, so that the other tab's answers first.
 - Otherwise, if your edit would replace another unfinished duel as the one played last, it asks first.
   So do Swap buckets, Rematch and New picture on the Duel screen. Declining changes nothing. Once you've
   agreed, it only asks again if another tab has played since. An earlier state of this tab's duel isn't

@@ -29,6 +29,10 @@ live resumed = save_to_open(@own.found, @found_latest)
 pub var duel = @resumed?.resume() else Duel(Exhibit.cottage.picture())
 pub var seats = @resumed?.seats else Seats {}
 pub var computers_aim: Pixel? = none
+
+// Whether the duel's last edit was taken up from a save, and not made on this page.
+var is_following = false
+
 live shown = SavedDuel.of(@duel, @seats)
 
 // The computer whose turn it is, if it's a computer's.
@@ -91,6 +95,7 @@ fn take_as_own(duel: Duel, seats: Seats) {
   @duel = duel
   @seats = seats
   @computers_aim = none
+  @is_following = false
   @own.set(@shown)
 }
 
@@ -116,6 +121,7 @@ fn catch_up(is_like_reload: Bool = false) -> Bool {
   save = save_to_open(mine, @found_latest) else return false
   if save == @shown { return false }
   take_as_own(save.resume() else return false, save.seats)
+  @is_following = true
   true
 }
 
@@ -136,6 +142,9 @@ task play_for_computer {
   restart on @duel, @seats
 
   level = @computer else return
+
+  // Storage has no lock, so if two tabs answered one edit together, each could keep its own answer.
+  if @is_following { await sleep(1s) }
   await sleep(400ms)
   var thought = Thought(@duel, level, Random.below(1000))
   while not thought.is_done() {

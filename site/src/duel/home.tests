@@ -71,6 +71,21 @@ test "an aim at the older position makes no edit, however it's followed up" {
   expect tab.count(css(".pips .spent")) == 3
 }
 
+test "the tab that's played in answers first, and another only if that one has gone" {
+  set_time_limit(120s)
+  tab = open_tab("/")
+  for button in ["New duel", "Doodler", "Start"] { tab.click(button) }
+  other = open_tab("/")
+  change_pixel(tab, 11, 4)
+  wait(800ms)
+  expect turn(tab).contains("would lead") and turn(other).contains("You erased (11, 4)")
+  is_closed = each(false, true)
+  if is_closed { tab.close() }
+  wait(2s)
+  expect turn(other).starts_with("Your turn / The Doodler")
+  if not is_closed { expect turn(tab) == turn(other) }
+}
+
 test "a tab keeps the edits that it couldn't save, and still takes up further ones" {
   tab = open_for_two()
   tab.set_storage_full(true)
