@@ -37,7 +37,24 @@ def back_keeps_a_duel_that_was_played_on(browser):
     expect(tab.duel, "240 to 344, edits: 4")
 
 
+def back_keeps_the_steps_of_undo(browser):
+    tab = browser.open_tab()
+    tab.visit(tab.copy_link(COPY_PICTURE))
+    tab.press("Draw", "Clear")
+    tab.drag((1, 11), (28, 11))
+    expect(tab.balance, "Red 476, Blue 280")
+    tab.press("Clear")
+    for step in lambda: tab.go(-1), lambda: tab.go(1), lambda: (tab.go(-1), tab.reload()):
+        step()
+        tab.press("Draw")
+        expect(tab.balance, "Red 490, Blue 294")
+        tab.press("Undo")
+        expect(tab.balance, "Red 476, Blue 280")
+        tab.press("Redo")
+
+
 run(
     back_keeps_the_edits_that_a_later_page_made,
     back_keeps_a_duel_that_was_played_on,
+    back_keeps_the_steps_of_undo,
 )

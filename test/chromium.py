@@ -160,12 +160,6 @@ class Tab:
     def texts(self, selector):
         return self.read(f"[...document.querySelectorAll({selector!r})].map(it => it.textContent)")
 
-    def click_at(self, x, y):
-        self.call("Input.dispatchMouseEvent", type="mouseMoved", x=x, y=y)
-        for kind in "mousePressed", "mouseReleased":
-            self.call("Input.dispatchMouseEvent", type=kind, x=x, y=y, button="left", clickCount=1)
-        self.call("Input.dispatchMouseEvent", type="mouseMoved", x=1, y=1)
-
     def press(self, *labels):
         for label in labels:
             button = f"""[...(document.querySelector('dialog') ?? document).querySelectorAll('button')]
@@ -177,8 +171,14 @@ class Tab:
         box = self.read("document.querySelector('.sheet').getBoundingClientRect().toJSON()")
         return box["x"] + (column - 0.5) * box["width"] / 28, box["y"] + (row - 0.5) * box["height"] / 28
 
+    def drag(self, start, end):
+        for kind, place in ("Moved", start), ("Pressed", start), ("Moved", end), ("Released", end):
+            x, y = self.spot(*place)
+            self.call("Input.dispatchMouseEvent", type=f"mouse{kind}", x=x, y=y, button="left", clickCount=1)
+        self.call("Input.dispatchMouseEvent", type="mouseMoved", x=1, y=1)
+
     def edit(self, column, row):
-        self.click_at(*self.spot(column, row))
+        self.drag((column, row), (column, row))
 
     def copy_link(self, label):
         """Presses the button, and returns the query of the address that it copies."""
@@ -189,3 +189,6 @@ class Tab:
 
     def duel(self):
         return f"{' to '.join(self.texts('.figures strong'))}, edits: {len(self.texts('.pips .spent'))}"
+
+    def balance(self):
+        return "".join(self.texts(".balance h2"))
