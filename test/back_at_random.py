@@ -16,16 +16,40 @@ def play(tab, rng):
         tab.read("document.querySelector('dialog .danger')?.click()")
 
 
-def sight(tab):
+def draw(tab, rng):
+    tab.press("Draw")
+    for deed in rng.choices(["stroke", "stroke", "Clear", "Undo", "Redo"], k=rng.randrange(4)):
+        if deed == "stroke":
+            row = rng.randrange(8, 20)
+            tab.drag((1, row), (28, row))
+        else:
+            tab.press(deed)
+
+
+def duel(tab):
     tab.press("Duel")
     return tab.duel(), tab.texts(".player h2, .turn p")
 
 
-def wander(browser, rng):
+def steps(tab):
+    """The drawing, and each one that Undo and Redo bring back. It ends where it began."""
+    tab.press("Draw")
+    seen = [tab.balance()]
+    for there, back in ("Undo", "Redo"), ("Redo", "Undo"):
+        count = 0
+        while there not in tab.texts("button:disabled"):
+            tab.press(there)
+            seen.append(f"{there}: {tab.balance()}")
+            count += 1
+        tab.press(*[back] * count)
+    return seen
+
+
+def wander(browser, rng, use, sight):
     tab = browser.open_tab()
     tab.press("New duel", "A friend", "Start")
     for page in range(1, PAGES):
-        play(tab, rng)
+        use(tab, rng)
         tab.visit(f"?page={page}")
 
     # The last page isn't the site's, so there the tab hears nothing of what another one does.
@@ -33,10 +57,10 @@ def wander(browser, rng):
     page = PAGES
     for _ in range(7):
         if page < PAGES:
-            play(tab, rng)
+            use(tab, rng)
         if page == PAGES or rng.random() < 0.3:
             other = browser.open_tab()
-            play(other, rng)
+            use(other, rng)
             other.close()
 
         twin = tab.twin()
@@ -49,12 +73,12 @@ def wander(browser, rng):
             expect(lambda: sight(tab), due)
 
 
-def test_with(seed):
+def test_with(seed, use, sight):
     def test(browser):
-        wander(browser, random.Random(seed))
+        wander(browser, random.Random(seed), use, sight)
 
-    test.__name__ = f"seed {seed}"
+    test.__name__ = f"{use.__name__}, seed {seed}"
     return test
 
 
-run(*map(test_with, range(3)))
+run(*(test_with(seed, *kind) for kind in [(play, duel), (draw, steps)] for seed in range(3)))
