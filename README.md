@@ -37,7 +37,8 @@ A computer whose turn it is goes on playing. After Back or Forward, the Duel scr
 The drawing's last 200 steps of Undo and Redo are kept too. A stroke is one step, and so is a drag of
 the delay or each press of an arrow key on it. When one tab draws, the others that are open lose their
 steps, and a reload doesn't bring them back. A new tab takes up those of the tab that drew last. Steps
-that are damaged, or that there's no room for, are dropped without a word, and the drawing is kept.
+that are damaged, or that there's no room for, are dropped without a word, and the drawing is kept. After
+Back or Forward, the drawing and its steps are those that a reload would have given.
 
 If the browser crashes, the last minute of saves may be lost. Duels by link are kept only in the
 browser, so clearing its data forgets them. A link then opens its duel as a new one, and so it does if
@@ -195,8 +196,7 @@ that they share.
 
 - None says what the page draws, or that a control uses the right rule on the right duel.
 - None says that what should be saved is saved, or that a tab's duel and its steps are up to date when
-  it saves them. **After the browser's Back button they may not be, which can lose steps of Undo.**
-  No test covers that, and REVIEWS.md has the case.
+  it saves them.
 - That a link or playing on never costs you an unfinished duel is only partly proved. The check comes
   first, but it's only tested that it finds such a duel, and that the page then waits for your yes.
 - A browser has no lock on its storage, so two tabs that save one duel by link within a few milliseconds

@@ -73,7 +73,11 @@ pub fn begin(picture: Picture, players: Players) {
 
 // Starts the duel that follows a finished one.
 pub fn begin_next(picture: Picture, players: Players) {
-  if players is :here(seats) { home.go_on_to(Duel(picture), seats) } else { begin(picture, players) }
+  if players is :here(seats) {
+    home.go_on_to(Duel(picture), seats)
+  } else {
+    begin(picture, players)
+  }
 }
 
 // An aim doesn't carry over to another duel, or past an edit that another tab has made.

@@ -1,4 +1,5 @@
 // The picture that's being drawn by hand, with its undo history and the stroke that's under way.
+import browser
 import storage
 import ../rules/code { decode_draft, encode_draft }
 import ../rules/draft { Draft, Tool }
@@ -26,6 +27,9 @@ var stroke: Stroke? = none
 // These don't yet include a stroke, or a drag of the delay, that's under way.
 var steps = steps_to_open(@draft, @own_steps.found, @latest_steps.found)
 
+// Whether the tab has left this page, which Back or Forward may bring back as it was.
+var is_away = false
+
 pub live picture = @draft.picture()
 pub live is_drawing = @stroke is not none
 pub live can_undo = @steps.can_undo()
@@ -35,10 +39,27 @@ fn saved_draft() -> Draft { decode_draft(@saved.value) else first_draft() }
 
 // The steps go too, or Undo would erase the other tab's work.
 fn follow_other_tab() {
+  if @is_away { return }
   @stroke = none
   @draft = saved_draft()
   @steps = Steps(@draft)
   @own_steps.set(@steps)
+}
+
+task watch_history {
+  window.on_pagehide(_ => @is_away = true)
+  window.on_pageshow(event => if event.persisted { reopen() })
+}
+
+// What was drawn meanwhile may be this tab's own work, so this opens it as a reload does.
+fn reopen() {
+  @saved.read_again()
+  @own_steps.read_again()
+  @latest_steps.read_again()
+  @is_away = false
+  @stroke = none
+  @draft = saved_draft()
+  @steps = steps_to_open(@draft, @own_steps.found, @latest_steps.found)
 }
 
 fn save() {
