@@ -1,5 +1,6 @@
 import random
-import test_tabs { BrowserTab, css, role }
+import test_tabs { BrowserTab, css, open_blank_tab, role }
+import ../by_link/playing { start }
 import ../looking {
   click_at, figures, open_for_two, point_at, seen_at, seen_row, sheet, touch_at, turn,
 }
@@ -68,6 +69,25 @@ test "a finger aims with one touch, and edits with a second or with the button" 
   tab.finger_up()
   tab.tap("Draw (26, 3)")
   expect figures(tab) == ["206", "262"]
+}
+
+test "on an upright phone, two taps on one spot at a pixel's top edge edit that pixel" {
+  set_time_limit(5m)
+  (width, height) = each((390, 844), (320, 568), (360, 640), (430, 932), (768, 1024))
+  tab = open_blank_tab()
+  tab.add_touch_screen()
+  tab.resize(width, height)
+  tab.visit("/")
+  if each(true, false) { start(tab, "Cottage", "Red") }
+  first = tab.bounding_box(sheet())
+  (x, y) = (first.x + first.width * 10.5 / 28.0, first.y + first.height * 3.0 / 28.0 + 1.0)
+  for _ in 0..2 {
+    now = tab.bounding_box(sheet())
+    tab.finger_down(sheet(), x - now.x, y - now.y)
+    tab.finger_up()
+  }
+
+  expect figures(tab) == ["240", "197"] and turn(tab).contains("You erased (11, 4)")
 }
 
 test "the arrow keys aim, stop at the edge, and Enter edits" {
