@@ -70,6 +70,7 @@ html, body { background: var(--wall) }
 .sheet:focus-visible { outline-offset: 5px }
 
 .panel {
+  container-type: inline-size;
   display: grid;
   gap: 0.875rem;
 }

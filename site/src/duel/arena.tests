@@ -79,6 +79,9 @@ test "on an upright phone, two taps on one spot at a pixel's top edge edit that 
   tab.resize(width, height)
   tab.visit("/")
   if each(true, false) { start(tab, "Cottage", "Red") }
+
+  // Otherwise the test's own finger would scroll all of the sheet into view.
+  if height == 568 { tab.scroll_by(css(".scoreboard"), 0.0, 100.0) }
   first = tab.bounding_box(sheet())
   (x, y) = (first.x + first.width * 10.5 / 28.0, first.y + first.height * 3.0 / 28.0 + 1.0)
   for _ in 0..2 {

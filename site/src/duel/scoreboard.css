@@ -1,6 +1,7 @@
+/* On an upright phone this is above the sheet, so an aim's figures mustn't change its layout. */
 .scoreboard {
   display: grid;
-  grid-template-columns: 1fr 1fr;
+  grid-template-columns: repeat(2, minmax(0, 1fr));
   gap: 0.75rem 0.5rem;
 }
 
@@ -35,7 +36,7 @@
   line-height: 1;
 }
 
-.change { font-weight: 700 }
+.change { font-weight: 700; line-height: 1 }
 
 .habit {
   color: var(--muted-foreground);
