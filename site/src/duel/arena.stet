@@ -5,6 +5,7 @@ import ../board/scene { Cursor, Scene }
 import ../clicks
 import ../rules/grid { Pixel, at, side }
 import ./game
+import ./home
 import ./race
 
 live scene = Scene {
@@ -61,6 +62,8 @@ pub view Arena() {
     on.mousedown={if clicks.is_stray { @armed = none }}
     on.pointermove={game.aim_at(pixel_under(event))}
     on.pointerup={release(event)}
+    // A tap ends in a click on whatever is then under the finger, which would answer the question.
+    on.touchend={if home.has_question { event.prevent_default() }}
     on.pointercancel={@armed = none}
     on.pointerleave={if can_hover(event) { game.aim_at(none) }}
     on.keydown={use_key(event)}

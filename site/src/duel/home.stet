@@ -38,6 +38,7 @@ live shown = SavedDuel.of(@duel, @seats)
 // The computer whose turn it is, if it's a computer's.
 live computer = if @duel.turn() is some(paint) { @seats.computer(paint) } else { none }
 pub live is_persons_turn = not @duel.is_over() and @computer is none
+pub live has_question = ask.running
 
 // Whether saving this tab's duel as the one played last would replace another unfinished one.
 live has_other = @found_latest is some(other) and other != @given_up and @shown.would_end(other)

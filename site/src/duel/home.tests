@@ -187,7 +187,9 @@ test "the tap or the double click that brings up the question doesn't answer it"
   wait(1s)
   (x, y) = (answer.x + answer.width / 2.0 - board.x, answer.y + answer.height / 2.0 - board.y)
   if is_touch {
+    pause = each(0s, 1s)
     for _ in 0..2 {
+      wait(pause)
       tab.finger_down(sheet(), x, y)
       tab.finger_up()
     }
