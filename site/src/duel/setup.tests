@@ -1,4 +1,5 @@
-import test_tabs { css, open_tab, wait }
+import test_tabs { BrowserTab, css, open_tab, wait }
+import ../by_link/playing { go_to }
 import ../looking { click_at, figures, turn }
 
 with test_tabs
@@ -35,4 +36,16 @@ test "shuffling picks a new random picture, which can then be played again" {
   expect tab.texts(css(".picture[aria-pressed=true]")) == ["Same again"]
   tab.click("Start")
   expect figures(tab) == opening
+}
+
+fn warns(tab: BrowserTab) -> Bool { tab.is_visible("Start ends your unfinished duel.") }
+
+test "New duel warns of an unfinished duel that's on another screen" {
+  tab = open_tab("/")
+  click_at(tab, 10, 3)
+  go_to(tab, "By link")
+  tab.click("New duel")
+  expect not warns(tab)
+  tab.click("Inker")
+  expect warns(tab)
 }
