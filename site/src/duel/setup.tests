@@ -1,6 +1,7 @@
-import test_tabs { BrowserTab, css, open_tab, wait }
+import test_tabs { BrowserTab, css, open_blank_tab, open_tab, wait }
 import ../by_link/playing { go_to }
-import ../looking { click_at, figures, turn }
+import ../looking { click_at, figures, save_of, turn }
+import ../rules/gallery { Exhibit }
 
 with test_tabs
 
@@ -48,4 +49,50 @@ test "New duel warns of an unfinished duel that's on another screen" {
   expect not warns(tab)
   tab.click("Inker")
   expect warns(tab)
+}
+
+test "the dialog warns exactly when Start would end an unfinished duel, however it's opened" {
+  set_time_limit(5m)
+
+  // This tab's duel is on the Cat. On the Cat, the one played last is an earlier or a later state.
+  (own, exhibit, latest, is_at_stake) = each(
+    (0, Exhibit.cat, 0, false),
+    (1, Exhibit.cat, 1, true),
+    (9, Exhibit.fish, 10, true),
+    (10, Exhibit.fish, 0, false),
+    (0, Exhibit.fish, 1, true),
+    (10, Exhibit.fish, 9, true),
+    (10, Exhibit.cat, 9, false),
+    (0, Exhibit.cat, 1, true),
+    (1, Exhibit.cat, 10, false),
+  )
+  tab = open_blank_tab()
+  tab.set_frame_rate(4)
+  tab.store(:session, "own_duel", save_of(:cat, own))
+  tab.visit("/")
+  tab.store(:local, "duel", save_of(exhibit, latest), is_heard: each(true, false))
+  for (screen, button) in [
+    ("Duel", "New duel"),
+    ("Draw", "Duel on this drawing"),
+    ("By link", "New duel"),
+  ] {
+    go_to(tab, screen)
+    tab.click(button)
+    expect warns(tab) == (is_at_stake and screen != "By link")
+    tab.click(css("dialog button", text: "By link"))
+    expect not warns(tab)
+    tab.click("Master")
+    expect warns(tab) == is_at_stake
+    tab.click("Cancel")
+  }
+}
+
+test "Start warns first of a duel that was played, unheard, while the dialog was open" {
+  tab = open_tab("/")
+  tab.click("New duel")
+  tab.store(:local, "duel", save_of(:cat, 1), is_heard: false)
+  tab.click("Start")
+  expect warns(tab) and tab.stored(:local, "duel") == save_of(:cat, 1)
+  tab.click("Start")
+  expect figures(open_tab("/")) == ["180", "262"]
 }
