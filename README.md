@@ -65,6 +65,8 @@ The brief is SPEC.md. These choices were made where it's silent:
   So do Swap buckets, Rematch and New picture on the Duel screen. Declining changes nothing. Once you've
   agreed, it only asks again if another tab has played since. An earlier state of this tab's duel isn't
   another duel. A computer never asks, and never replaces another unfinished duel.
+- However it's opened, the New duel dialog says "Start ends your unfinished duel." exactly when Start
+  would end one, this tab's or the one played last. It never does while "By link" is chosen.
 - In a window of 320 by 568 or more, aiming never moves or resizes the sheet. So two taps on one spot
   aim at a pixel and then edit it, if that's allowed.
 - A double click or tap only works the control that it began on.

@@ -93,7 +93,8 @@ test "the dialog only speaks of the link while it's offering that" {
   tab.click("Shuffle")
   expect chosen(tab) == ["Random"]
   for button in ["Cancel", "New duel"] { tab.click(button) }
-  expect chosen(tab) == ["Cottage"] and not tab.is_visible("Start ends your unfinished duel.")
+  expect chosen(tab) == ["Cottage"] and not tab.is_visible("From the link")
+  expect tab.is_visible("Start ends your unfinished duel.")
 }
 
 test "a damaged link only says so, even over an unfinished duel" {

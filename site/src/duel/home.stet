@@ -44,7 +44,13 @@ pub live has_question = ask.running
 live has_other = @found_latest is some(other) and other != @given_up and @shown.would_end(other)
 
 // Whether a new duel would end an unfinished one: this tab's, or the one that new tabs open.
-pub fn has_unfinished() -> Bool { @duel.is_unfinished() or @has_other }
+pub live is_any_unfinished = @duel.is_unfinished() or @has_other
+
+// The same, but it first looks for saves that this page has missed.
+pub fn has_unfinished() -> Bool {
+  _ = catch_up()
+  @is_any_unfinished
+}
 
 // The duel may already have edits. The caller sees to it that the player has been told of any
 // unfinished duel that it ends.
@@ -115,7 +121,7 @@ fn read_latest() -> SavedDuel? {
 
 // Takes up what this page has missed, and returns whether that changed its duel. Only Back and
 // Forward are enough like a reload to take the last duel played into a tab that has saved none.
-fn catch_up(is_like_reload: Bool = false) -> Bool {
+pub fn catch_up(is_like_reload: Bool = false) -> Bool {
   @own.read_again()
   @found_latest = read_latest()
   mine = if is_like_reload { @own.found } else { @own.found else @shown }

@@ -24,6 +24,16 @@ pub view Setup(offer: Offer, on.close) {
   var chosen = offer.picture
   var seats = Seats { ..home.seats, side: game.by_link?.side else home.seats.side }
   var is_by_link = screens.current == :by_link
+  live shows_warning = not @is_by_link and home.is_any_unfinished
+
+  task look_at_saves { _ = home.catch_up() }
+
+  fn start() {
+    // If a duel has turned up that there was no warning of, this press only brings the warning.
+    if not @is_by_link and not @shows_warning and home.has_unfinished() { return }
+    game.begin(@chosen, if @is_by_link { :by_link(@seats.side) } else { :here(@seats) })
+    on.close()
+  }
 
   fn shuffle() {
     @doodle = random_doodle()
@@ -32,7 +42,7 @@ pub view Setup(offer: Offer, on.close) {
 
   <dialog.Dialog class="setup" aria-label="New duel" on.close={on.close()}>
     <h2>"New duel"</h2>
-    if offer.is_from_link and not @is_by_link and home.has_unfinished() {
+    if @shows_warning {
       <p>"Start ends your unfinished duel."</p>
     }
     <div class="pictures" role="group" aria-label="Picture">
@@ -46,15 +56,7 @@ pub view Setup(offer: Offer, on.close) {
     <footer>
       <button on.click={shuffle()}><Icon name={icons.dices}/>"Shuffle"</button>
       <button class="end" on.click={on.close()}>"Cancel"</button>
-      <button
-        class="primary"
-        on.click={
-          game.begin(@chosen, if @is_by_link { :by_link(@seats.side) } else { :here(@seats) })
-          on.close()
-        }
-      >
-        "Start"
-      </button>
+      <button class="primary" on.click={start()}>"Start"</button>
     </footer>
   </dialog.Dialog>
 }
