@@ -18,12 +18,11 @@ live own = storage.slot("own_duel", SavedDuel {}, area: :session)
 live latest = storage.slot(latest_key, SavedDuel {})
 live other_tabs = storage.watch(latest_key, on.outside_change: _ = catch_up())
 
-// The duel that was played last, as this page last found it.
-var found_latest = read_latest()
-
-// The player has agreed to replace this one, but it's still there because storage was full.
+// The save that this tab was to replace as the one played last, if storage was too full for that.
 var given_up: SavedDuel? = none
 
+// The duel that was played last, as this page last found it.
+var found_latest = read_latest()
 live resumed = save_to_open(@own.found, @found_latest)
 
 pub var duel = @resumed?.resume() else Duel(Exhibit.cottage.picture())
@@ -41,7 +40,7 @@ pub live is_persons_turn = not @duel.is_over() and @computer is none
 pub live has_question = ask.running
 
 // Whether saving this tab's duel as the one played last would replace another unfinished one.
-live has_other = @found_latest is some(other) and other != @given_up and @shown.would_end(other)
+live has_other = @found_latest is some(other) and @shown.would_end(other)
 
 // Whether a new duel would end an unfinished one: this tab's, or the one that new tabs open.
 pub live is_any_unfinished = @duel.is_unfinished() or @has_other
@@ -108,15 +107,19 @@ fn take_as_own(duel: Duel, seats: Seats) {
 
 fn save_as_latest() {
   @latest.set(@shown)
+  @given_up = if @latest.has_failed { stored_latest() } else { none }
   @found_latest = read_latest()
-  @given_up = if @latest.has_failed { @found_latest } else { none }
 }
 
-// This goes past the slot, which stops following the browser's storage once a save has failed. A
-// damaged save counts as none.
+// This goes past the slot, which stops following the browser's storage once a save has failed.
+fn stored_latest() -> SavedDuel? {
+  json.try_decode<SavedDuel>(try Storage.get(:local, latest_key))
+}
+
+// A save that's damaged, or has been given up, counts as none.
 fn read_latest() -> SavedDuel? {
-  save = try json.try_decode<SavedDuel>(try Storage.get(:local, latest_key))
-  if save.resume() is none { none } else { save }
+  save = try stored_latest()
+  if save == @given_up or save.resume() is none { none } else { save }
 }
 
 // Takes up what this page has missed, and returns whether that changed its duel. Only Back and

@@ -164,6 +164,15 @@ test "a yes lasts until another tab plays, even if storage is full" {
   expect is_asking(tab) and tab.stored(:local, "duel") == save_of(:cat, 2)
 }
 
+test "a duel that's begun again when storage is full doesn't take its old edits back up" {
+  tab = open_for_two()
+  for x in [0, 2] { click_at(tab, x, 27) }
+  tab.set_storage_full(true)
+  for button in ["New duel", "Start"] { tab.click(button) }
+  click_at(tab, 21, 0)
+  expect state(tab) == "207 to 262, Blue's turn"
+}
+
 test "an edit isn't made if its duel gains others while it's asking" {
   tab = open_blank_tab()
   open_beside_cat(tab)
