@@ -9,6 +9,7 @@ import ./by_link/by_link { ByLink }
 import ./by_link/send { BrowserCopier, Copier }
 import ./by_link/shelf
 import ./duel/game
+import ./duel/home
 import ./duel/screen { DuelScreen }
 import ./duel/setup { Offer, Setup }
 import ./help { Help }
@@ -26,6 +27,15 @@ claim never uses shelf.save except [shelf.begin, shelf.play, shelf.take_in, shel
 // A duel by link only gains an edit that's aimed on it, or that comes from a link to it.
 claim never uses shelf.play except [game.play_aimed]
 claim never uses shelf.take_in except [sharing.follow_duel_link, shelf.catch_up]
+
+// The duel that was played last is only replaced after a check has found nothing at stake, after
+// the player's yes, or under New duel's warning.
+claim before home.save_as_latest() {
+  home.has_unfinished() returned false
+    or home.is_another_unfinished() returned false
+    or dialog.confirm returned true
+    or setup.shows_warning(_) returned true
+}
 
 with Copier = BrowserCopier {}
 

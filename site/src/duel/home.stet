@@ -1,6 +1,7 @@
 // The Duel screen's duel, which is played against a computer or by two people at this screen.
 import browser
 import json
+import page { StorageArea }
 import storage
 import widgets/dialog
 import ../by_link/shelf
@@ -11,10 +12,11 @@ import ../rules/rival { Thought }
 import ./saved { SavedDuel, save_to_open }
 import ./seats { Seats }
 
+const own_key = "own_duel"
 const latest_key = "duel"
 
 // Each tab keeps its own duel, and the browser keeps the one that was played last.
-live own = storage.slot("own_duel", SavedDuel {}, area: :session)
+live own = storage.slot(own_key, SavedDuel {}, area: :session)
 live latest = storage.slot(latest_key, SavedDuel {})
 live other_tabs = storage.watch(latest_key, on.outside_change: _ = catch_up())
 
@@ -32,24 +34,27 @@ pub var computers_aim: Pixel? = none
 // Whether the duel's last edit was taken up from a save, and not made on this page.
 var is_following = false
 
+// What the player is being asked about going on to.
+var asked: (Duel, Seats)? = none
+
 live shown = SavedDuel.of(@duel, @seats)
 
 // The computer whose turn it is, if it's a computer's.
 live computer = if @duel.turn() is some(paint) { @seats.computer(paint) } else { none }
 pub live is_persons_turn = not @duel.is_over() and @computer is none
-pub live has_question = ask.running
-
-// Whether saving this tab's duel as the one played last would replace another unfinished one.
-live has_other = @found_latest is some(other) and @shown.would_end(other)
+pub live has_question = @asked is not none
 
 // Whether a new duel would end an unfinished one: this tab's, or the one that new tabs open.
-pub live is_any_unfinished = @duel.is_unfinished() or @has_other
+pub live is_any_unfinished = @duel.is_unfinished() or is_another_unfinished()
 
 // The same, but it first looks for saves that this page has missed.
 pub fn has_unfinished() -> Bool {
   _ = catch_up()
   @is_any_unfinished
 }
+
+// Whether saving this tab's duel as the one played last would replace another unfinished one.
+fn is_another_unfinished() -> Bool { @found_latest is some(other) and @shown.would_end(other) }
 
 // The duel may already have edits. The caller sees to it that the player has been told of any
 // unfinished duel that it ends.
@@ -69,12 +74,16 @@ pub fn play(pixel: Pixel) {
 
 // Goes on from the duel that the player saw, and asks first if that would replace another.
 pub fn go_on_to(duel: Duel, seats: Seats) {
+  claim before begin(_, _) {
+    last catch_up(_) returned false and last is_another_unfinished() returned false
+  }
+
   if catch_up() { return }
-  if @has_other { ask(duel, seats) } else { begin(duel, seats) }
+  if is_another_unfinished() { @asked = (duel, seats) } else { begin(duel, seats) }
 }
 
-action ask(duel: Duel, seats: Seats) {
-  skip if running
+task ask {
+  run while @has_question
 
   is_agreed = await dialog.confirm(
     "Replace your other duel?",
@@ -83,21 +92,25 @@ action ask(duel: Duel, seats: Seats) {
     accept: "Replace it",
     is_destructive: true,
   )
-  if is_agreed and not catch_up() { begin(duel, seats) }
+  (next, its_seats) = @asked.take() else return
+  if is_agreed and not catch_up() { begin(next, its_seats) }
 }
 
 // A computer can't ask, so it leaves another unfinished duel as the one played last.
 fn play_computers(pixel: Pixel) {
-  claim shelf.save never called
+  claim shelf.save never called and dialog.confirm never called
+  claim before begin(_, _) {
+    last catch_up(_) returned false and last is_another_unfinished() returned false
+  }
 
   var next = copy @duel
   if catch_up() or not next.play(pixel) { return }
-  if @has_other { take_as_own(next, @seats) } else { begin(next, @seats) }
+  if is_another_unfinished() { take_as_own(next, @seats) } else { begin(next, @seats) }
 }
 
 fn take_as_own(duel: Duel, seats: Seats) {
   // A question is about the duel that it was asked on.
-  ask.stop()
+  @asked = none
   @duel = duel
   @seats = seats
   @computers_aim = none
@@ -107,27 +120,30 @@ fn take_as_own(duel: Duel, seats: Seats) {
 
 fn save_as_latest() {
   @latest.set(@shown)
-  @given_up = if @latest.has_failed { stored_latest() } else { none }
+  @given_up = if @latest.has_failed { stored(:local, latest_key) } else { none }
   @found_latest = read_latest()
 }
 
-// This goes past the slot, which stops following the browser's storage once a save has failed.
-fn stored_latest() -> SavedDuel? {
-  json.try_decode<SavedDuel>(try Storage.get(:local, latest_key))
+// This goes past the slots, which may not have heard yet, and stop listening once a save has
+// failed.
+fn stored(area: StorageArea, key: Str) -> SavedDuel? {
+  json.try_decode<SavedDuel>(try Storage.get(area, key))
 }
 
 // A save that's damaged, or has been given up, counts as none.
 fn read_latest() -> SavedDuel? {
-  save = try stored_latest()
+  save = try stored(:local, latest_key)
   if save == @given_up or save.resume() is none { none } else { save }
 }
 
 // Takes up what this page has missed, and returns whether that changed its duel. Only Back and
 // Forward are enough like a reload to take the last duel played into a tab that has saved none.
 pub fn catch_up(is_like_reload: Bool = false) -> Bool {
-  @own.read_again()
   @found_latest = read_latest()
-  mine = if is_like_reload { @own.found } else { @own.found else @shown }
+
+  // Edits that couldn't be saved aren't taken back.
+  var mine = if @own.has_failed { some(@shown) } else { stored(:session, own_key) }
+  if mine is none and not is_like_reload { mine = @shown }
   save = save_to_open(mine, @found_latest) else return false
   if save == @shown { return false }
   take_as_own(save.resume() else return false, save.seats)

@@ -52,6 +52,14 @@ pub fn SavedDuel.grows_from(self, earlier: SavedDuel) -> Bool {
 // Whether saving this over the other would lose an unfinished duel. An earlier state of this duel
 // isn't lost.
 pub fn SavedDuel.would_end(self, other: SavedDuel) -> Bool {
+  // If it says no, every edit of an unfinished duel is still there afterward, with its players.
+  claim if not result and other.resume() is some(lost) and 1 <= lost.edits.size <= 9 {
+    @picture == other.picture and @seats == other.seats and lost.edits.is_prefix_of(@edits)
+  }
+
+  // It never says yes of a duel with no edit, a finished one, or an earlier state of this one.
+  claim if result { 1 <= other.edits.size <= 9 and not @grows_from(other) }
+
   not @grows_from(other) and other.resume()?.is_unfinished() == true
 }
 
@@ -64,6 +72,10 @@ pub fn save_to_open(own: SavedDuel?, latest: SavedDuel?) -> SavedDuel? {
       and opened.seats == mine.seats
       and mine.edits.is_prefix_of(opened.edits)
   } else {
+    result == latest
+  }
+
+  claim if own is some(mine) and latest is some(other) and other.grows_from(mine) {
     result == latest
   }
 

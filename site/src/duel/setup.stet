@@ -24,13 +24,12 @@ pub view Setup(offer: Offer, on.close) {
   var chosen = offer.picture
   var seats = Seats { ..home.seats, side: game.by_link?.side else home.seats.side }
   var is_by_link = screens.current == :by_link
-  live shows_warning = not @is_by_link and home.is_any_unfinished
 
   task look_at_saves { _ = home.catch_up() }
 
   fn start() {
     // If a duel has turned up that there was no warning of, this press only brings the warning.
-    if not @is_by_link and not @shows_warning and home.has_unfinished() { return }
+    if not @is_by_link and not shows_warning(@is_by_link) and home.has_unfinished() { return }
     game.begin(@chosen, if @is_by_link { :by_link(@seats.side) } else { :here(@seats) })
     on.close()
   }
@@ -42,7 +41,7 @@ pub view Setup(offer: Offer, on.close) {
 
   <dialog.Dialog class="setup" aria-label="New duel" on.close={on.close()}>
     <h2>"New duel"</h2>
-    if @shows_warning {
+    if shows_warning(@is_by_link) {
       <p>"Start ends your unfinished duel."</p>
     }
     <div class="pictures" role="group" aria-label="Picture">
@@ -60,6 +59,8 @@ pub view Setup(offer: Offer, on.close) {
     </footer>
   </dialog.Dialog>
 }
+
+fn shows_warning(is_by_link: Bool) -> Bool { not is_by_link and home.is_any_unfinished }
 
 fn has_tile(picture: Picture) -> Bool {
   picture == sketchbook.picture or Exhibit.all.any(exhibit => exhibit.picture() == picture)
