@@ -37,6 +37,17 @@ def back_keeps_a_duel_that_was_played_on(browser):
     expect(tab.duel, "240 to 344, edits: 4")
 
 
+def back_keeps_edits_that_there_was_no_room_to_save(browser):
+    tab = browser.open_tab()
+    tab.press("New duel", "A friend", "Start")
+    tab.read("Storage.prototype.setItem = () => { throw new DOMException('', 'QuotaExceededError') }")
+    tab.edit(11, 4)
+    tab.visit("?page=2")
+    tab.go(-1)
+    tab.edit(7, 17)
+    expect(tab.duel, "240 to 344, edits: 2")
+
+
 def back_keeps_the_steps_of_undo(browser):
     tab = browser.open_tab()
     tab.visit(tab.copy_link(COPY_PICTURE))
@@ -56,5 +67,6 @@ def back_keeps_the_steps_of_undo(browser):
 run(
     back_keeps_the_edits_that_a_later_page_made,
     back_keeps_a_duel_that_was_played_on,
+    back_keeps_edits_that_there_was_no_room_to_save,
     back_keeps_the_steps_of_undo,
 )
