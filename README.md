@@ -32,7 +32,8 @@ It's written in Stet, whose pages are experimental. It has only been tried in Ch
 The browser keeps your duels and your drawing. Each tab has its own duel on the Duel screen, and a new
 tab starts from the one that was played last. A picture's link replaces both of those. So if either has
 an edit and isn't over, the link opens the New duel dialog, and changes nothing until you press Start.
-A computer whose turn it is goes on playing. After Back or Forward, the Duel screen has the duel that a reload would give.
+A computer whose turn it is goes on playing. After Back or Forward, the Duel screen has the duel that a
+reload would give, unless the page that comes back has edits that there was no room to save. It keeps those.
 
 The drawing's last 200 steps of Undo and Redo are kept too. A stroke is one step, and so is a drag of
 the delay or each press of an arrow key on it. When one tab draws, the others that are open lose their
@@ -43,6 +44,16 @@ Back or Forward, the drawing and its steps are those that a reload would have gi
 If the browser crashes, the last minute of saves may be lost. Duels by link are kept only in the
 browser, so clearing its data forgets them. A link then opens its duel as a new one, and so it does if
 that duel's save has been damaged.
+
+### Limits
+
+- Your own link gives you your friend's bucket in a browser that doesn't know the duel.
+- A changed digit, or a different edit after a crash, can split a duel by link for good. The way out is
+  a new duel.
+- Forced colors hide the edits left and the legend's marks.
+- A link may add edits of yours, and doesn't say so.
+- "Start from the duel's picture" takes the Duel screen's, even straight after a duel by link.
+- The leaks are back on after a reload.
 
 ## The rules that it keeps
 
@@ -60,7 +71,7 @@ The brief is SPEC.md. These choices were made where it's silent:
   reload runs the race again, and only tells the winner at its end.
 - If the duel that was played last is this tab's with further edits, the tab takes those up by itself,
   before anyone edits there, even if it was asleep. A click that was aimed at the older position makes
-  no edit. If it's then the computer's turn, it waits a second longer, so that the other tab's answers first.
+  no edit. If it's then the computer's turn, it waits a second longer, to let the other tab answer first.
 - Otherwise, if your edit would replace another unfinished duel as the one played last, it asks first.
   So do Swap buckets, Rematch and New picture on the Duel screen. Declining changes nothing. Once you've
   agreed, it only asks again if another tab has played since. An earlier state of this tab's duel isn't
@@ -158,7 +169,14 @@ that they share.
   leave out just that ink.
 - The Duel screen's save gives back its duel and its players.
 - A reload chooses a duel with the picture, the players and all the edits that this tab saved last.
+  If the duel played last is that one with further edits, it chooses those too. A tab that catches up,
+  or comes back by Back or Forward, chooses in the same way. That it does catch up is only tested.
 - A picture's link only begins a duel unasked after a check has found none unfinished.
+- Whatever replaces the duel that was played last, it first makes a check that finds nothing at stake,
+  or has your yes, or is Start under its warning. A computer never asks.
+- The check finds another duel at stake whenever that one is unfinished and this tab's doesn't have its
+  picture, its players and all of its edits. It never does for one with no edit, a finished one, or an
+  earlier state of this tab's. That it's given the newest save is only tested.
 - However damaged a picture's code or a save's edits are, reading them never panics, or gives a duel
   that breaks the rules.
 
@@ -201,11 +219,13 @@ that they share.
 - None says what the page draws, or that a control uses the right rule on the right duel.
 - None says that what should be saved is saved, or that a tab's duel and its steps are up to date when
   it saves them.
-- That a link or playing on never costs you an unfinished duel is only partly proved. The check comes
-  first, but it's only tested that it finds such a duel, and that the page then waits for your yes.
+- That nothing costs you an unfinished duel untold is only partly proved. The check, the yes or the
+  warning comes first, but it's only tested that the check is of the duels at stake, that this tab's own
+  counts too, and what the question and the warning say.
 - A browser has no lock on its storage, so two tabs that save one duel by link within a few milliseconds
   can miss each other. If the older link was saved last, the other tab puts its edits back, which is
-  tested. If the two disagree on an edit or on the bucket, the later save stands.
+  tested. If the two disagree on an edit or on the bucket, the later save stands. The same goes for
+  two edits on the Duel screen within a few milliseconds, though there each tab keeps its own.
 - The flood and the computer's thinking are proved to end, and never to panic. The other claims are
   about calls that return. None says how many milliseconds anything takes.
 - The computer's choice is proved for thinking that runs straight through. The page takes the same steps
@@ -215,7 +235,8 @@ that they share.
 
 ### Only tested
 
-Page tests run in Chromium.
+Page tests run in Chromium. So do the scripts in test/, which need Python 3. They're for what a page
+test can't do: keep a page for Back, freeze a tab, or aim at every pixel.
 
 - That the canvas's final fill matches its preview. Both are read back in seven duels, at every pixel
   but the buckets' pads, and compared with a slow model of the race.
@@ -224,6 +245,13 @@ Page tests run in Chromium.
 - The way a code gets through the address and the clipboard, and a save through the browser's storage.
   Also that old links and saves still open, and that a reload takes up the edits that another tab has
   added to the same duel.
+- That Back and Forward give the duel, the drawing and the steps that a reload would. Random play and
+  drawing, on three pages of one tab and in other tabs, are compared with a fresh load.
+- That a tab takes up another's edits, even after it was frozen, and that an older aim makes no edit.
+  Also when an edit or a rematch asks, and when New duel warns. Random edits, new duels and reloads in
+  three tabs are compared with a model.
+- That aiming doesn't move the sheet. Every pixel of the Cottage is aimed at in eleven windows, on a
+  first turn and a last.
 - When a picture's link asks first, what its dialog shows and focuses, and that it changes nothing until
   Start.
 - That each duel by link is saved under a key of its own, that tabs keep in step, and that a save that
