@@ -1,5 +1,13 @@
 .setup { width: min(36rem, 100vw - 1.5rem); max-width: none }
 
+/* On a phone, the dialog has to be scrolled to reach Start. */
+.at-stake {
+  position: sticky;
+  top: -1.125rem;
+  background: var(--surface);
+  box-shadow: 0 0 0 0.375rem var(--surface);
+}
+
 .pictures {
   display: grid;
   grid-template-columns: repeat(3, minmax(0, 1fr));
@@ -58,6 +66,7 @@ footer {
 /* With one row of pictures, the chosen one is in view along with the warning above it. */
 @media (max-height: 30rem) and (min-width: 36rem) {
   .setup { width: min(42rem, 100vw - 1.5rem); padding-block: 0.625rem }
+  .at-stake { top: -0.25rem }
   .pictures { grid-template-columns: repeat(6, minmax(0, 1fr)); gap: 0.125rem }
   .picture { font-size: 0.75rem }
 }

@@ -42,7 +42,7 @@ pub view Setup(offer: Offer, on.close) {
   <dialog.Dialog class="setup" aria-label="New duel" on.close={on.close()}>
     <h2>"New duel"</h2>
     if shows_warning(@is_by_link) {
-      <p>"Start ends your unfinished duel."</p>
+      <p class="at-stake">"Start ends your unfinished duel."</p>
     }
     <div class="pictures" role="group" aria-label="Picture">
       for exhibit in Exhibit.all {

@@ -96,3 +96,18 @@ test "Start warns first of a duel that was played, unheard, while the dialog was
   tab.click("Start")
   expect figures(open_tab("/")) == ["180", "262"]
 }
+
+test "on a small phone, the warning is in view along with Start" {
+  set_time_limit(120s)
+  (width, height) = each((320, 568), (667, 375))
+  tab = open_blank_tab()
+  tab.add_touch_screen()
+  tab.resize(width, height)
+  tab.store(:local, "duel", save_of(:cat, 1))
+  tab.visit("/")
+  go_to(tab, "By link")
+  for button in ["New duel", "Inker"] { tab.click(button) }
+  tab.hover("Start")
+  warning = tab.bounding_box(css("dialog p", text: "Start ends your unfinished duel."))
+  expect warning.y >= tab.bounding_box(css("dialog")).y
+}
