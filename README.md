@@ -172,8 +172,8 @@ that they share.
   If the duel played last is that one with further edits, it chooses those too. A tab that catches up,
   or comes back by Back or Forward, chooses in the same way. That it does catch up is only tested.
 - A picture's link only begins a duel unasked after a check has found none unfinished.
-- Whatever replaces the duel that was played last, it first makes a check that finds nothing at stake,
-  or has your yes, or is Start under its warning. A computer never asks.
+- Anything that has the Duel screen save a duel as the one played last first makes a check that finds
+  nothing at stake, or has your yes, or is Start under its warning. A computer never asks.
 - The check finds another duel at stake whenever that one is unfinished and this tab's doesn't have its
   picture, its players and all of its edits. It never does for one with no edit, a finished one, or an
   earlier state of this tab's. That it's given the newest save is only tested.
