@@ -54,6 +54,7 @@ that duel's save has been damaged.
 - A link may add edits of yours, and doesn't say so.
 - "Start from the duel's picture" takes the Duel screen's, even straight after a duel by link.
 - The leaks are back on after a reload.
+- A reload straight after Back opens the screen that the later page was on. Nothing is lost.
 
 ## The rules that it keeps
 
