@@ -1,6 +1,6 @@
 #!/usr/bin/env -S python3 -B
 """Back and Forward, in a browser that keeps each page as it was left."""
-from chromium import expect, run
+from chromium import Browser, expect, run
 
 COPY_PICTURE = "Copy a link to this picture"
 
@@ -37,6 +37,22 @@ def back_keeps_a_duel_that_was_played_on(browser):
     expect(tab.duel, "240 to 344, edits: 4")
 
 
+def back_keeps_the_edits_of_a_duel_by_link(browser):
+    tab = browser.open_tab()
+    tab.press("New duel", "By link", "Start")
+    tab.edit(11, 4)
+    with Browser() as elsewhere:
+        friend = elsewhere.open_tab()
+        friend.visit(tab.copy_link("Copy the link for Blue"))
+        friend.edit(7, 17)
+        answer = friend.copy_link("Copy the link for Red")
+    tab.visit(answer)
+    tab.edit(13, 13)
+    tab.go(-1)
+    expect(tab.duel, "294 to 145, edits: 3")
+    expect(lambda: tab.texts("[role=tab][aria-selected=true], .turn h2"), ["By link", "Waiting for Blue"])
+
+
 def back_keeps_edits_that_there_was_no_room_to_save(browser):
     tab = browser.open_tab()
     tab.press("New duel", "A friend", "Start")
@@ -67,6 +83,7 @@ def back_keeps_the_steps_of_undo(browser):
 run(
     back_keeps_the_edits_that_a_later_page_made,
     back_keeps_a_duel_that_was_played_on,
+    back_keeps_the_edits_of_a_duel_by_link,
     back_keeps_edits_that_there_was_no_room_to_save,
     back_keeps_the_steps_of_undo,
 )

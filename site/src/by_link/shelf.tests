@@ -12,6 +12,8 @@ import ./playing {
 
 with test_tabs
 
+const not_saved = "This browser couldn't save that, so nothing has changed."
+
 test "a duel by link takes my edit and then waits, even after a reload" {
   set_time_limit(120s)
   tab = open_tab("/")
@@ -102,11 +104,27 @@ test "an edit or a start that can't be saved is refused, so a reload takes nothi
   start(tab, "Cottage", "Red")
   tab.set_storage_full(true)
   if each(true, false) { change_pixel(tab, 11, 4) } else { start(tab, "Cat", "Red") }
-  expect tab.is_visible("This browser couldn't save that, so nothing has changed.")
+  expect tab.is_visible(not_saved)
   expect state(tab) == "180 to 262, Your turn"
   tab.set_storage_full(false)
   change_pixel(tab, 11, 4)
   expect state(tab) == "240 to 197, Waiting for Blue"
+}
+
+test "a link or a Hide that can't be saved is refused, and the link opens once there's room" {
+  set_time_limit(120s)
+  Opening { a, second, .. } = play_opening()
+  a.set_storage_full(true)
+  a.visit(second)
+  expect notices(a) == [not_saved] and state(a) == "240 to 197, Waiting for Blue"
+
+  // The reload clears the first notice.
+  a.reload()
+  for button in ["All duels", "Hide"] { a.click(button) }
+  expect notices(a) == [not_saved] and rows(a) == ["Waiting You're Red"]
+  a.set_storage_full(false)
+  a.visit(second)
+  expect notices(a) == [] and state(a) == "240 to 344, Your turn"
 }
 
 test "two tabs keep in step, and a second duel on the same picture is separate" {

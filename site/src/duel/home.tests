@@ -124,6 +124,30 @@ test "agreeing makes the edit, and the next one doesn't ask" {
   expect not is_asking(tab) and open_tab("/").count(css(".pips .spent")) == 3
 }
 
+test "an edit by Enter or by the turn's button asks too, with the focus on Cancel" {
+  set_time_limit(120s)
+  tab = open_for_two()
+  change_pixel(tab, 11, 4)
+  other = open_tab("/")
+  for button in ["New duel", "Cat", "Start"] { other.click(button) }
+  change_pixel(other, 5, 14)
+  expect state(other) == "341 to 266, Blue's turn"
+  other.close()
+
+  point_at(tab, 6, 16)
+  tab.press_in(sheet(), "enter")
+  expect is_asking(tab) and tab.is_visible("Replace your other duel?") and tab.is_focused("Cancel")
+  tab.click("Cancel")
+  tab.hover(css("h1"))
+  expect state(tab) == "240 to 197, Blue's turn"
+
+  tap_at(tab, 6, 16)
+  tab.tap("Erase (7, 17)")
+  expect is_asking(tab)
+  tab.tap("Replace it")
+  for later in [tab, open_tab("/")] { expect state(later) == "240 to 344, Red's turn" }
+}
+
 test "the buttons after a duel ask in the same way" {
   set_time_limit(120s)
   (button, rival) =

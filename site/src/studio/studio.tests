@@ -1,4 +1,8 @@
+import json
 import test_tabs { BrowserTab, css, open_tab }
+import ../by_link/playing { start }
+import ../rules/code { decode_draft }
+import ../rules/grid { column, pixel_count, row }
 import ../looking { balance, drag, figures, point_at, seen_row, sheet, spot, touch_at }
 
 with test_tabs
@@ -13,6 +17,18 @@ fn open_blank() -> BrowserTab {
 
 fn ink_in_row(tab: BrowserTab, y: Int) -> Text {
   seen_row(tab, y, to: 8).replace("r", ".").replace("b", ".")
+}
+
+// All the ink in the drawing that's saved.
+fn inked_places(tab: BrowserTab) -> List<(Int, Int)> {
+  code = json.decode<Text>(tab.stored(:local, "drawing") else panic("nothing is saved"))
+  draft = decode_draft(code) else panic("the save is damaged")
+  var places = List<(Int, Int)>()
+  for pixel in 0..pixel_count {
+    if draft.drawing[pixel] { places.push((column(pixel) + 1, row(pixel) + 1)) }
+  }
+
+  places
 }
 
 test "a wall across the sheet splits it, and can be dueled on" {
@@ -31,6 +47,22 @@ test "a shape follows the drag, and leaves nothing of its earlier sizes" {
   drag(tab, [(1, 1), (7, 7), (4, 3)])
   expect [1, 2, 3, 7].map(y => ink_in_row(tab, y))
     == [".####...", ".#..#...", ".####...", "........"]
+}
+
+test "a line, a diamond and an oval each change the balance of a cleared sheet" {
+  set_time_limit(120s)
+  tab = open_tab("/")
+  tab.click("Draw")
+  expect balance(tab) == "Red 261, Blue 296"
+  for (tool, from, to, due) in [
+    ("Line", (0, 0), (27, 27), "Red 378, Blue 378"),
+    ("Diamond", (9, 9), (17, 17), "Red 466, Blue 302"),
+    ("Oval", (11, 11), (15, 15), "Red 477, Blue 295"),
+  ] {
+    for button in ["Clear", tool] { tab.click(button) }
+    drag(tab, [from, to])
+    expect balance(tab) == due
+  }
 }
 
 test "a stroke is one step to undo and redo" {
@@ -73,6 +105,30 @@ test "the keyboard draws between two presses of Enter, unless Escape calls it of
   for key in ["shift+left", "shift+left", "enter", "left", "escape"] { tab.press(key) }
   for key in ["enter", "right", "right", "enter", "shift+down"] { tab.press(key) }
   expect ink_in_row(tab, 14) == "...###.."
+}
+
+test "Space starts and ends a stroke too, which is one step" {
+  tab = open_blank()
+  tab.focus(sheet())
+  for key in ["space", "right", "right", "space", "down"] { tab.press(key) }
+  expect balance(tab) == "Red 489, Blue 292"
+  expect inked_places(tab) == [(15, 15), (16, 15), (17, 15)]
+  tab.click("Undo")
+  expect balance(tab) == "Red 490, Blue 294"
+}
+
+test "the duel's picture is the Duel screen's, and a reload goes there with the leaks back on" {
+  set_time_limit(120s)
+  tab = open_tab("/")
+  start(tab, "Cat", "Red")
+  tab.click("Show leaks")
+  expect tab.count(css(".leaks li")) == 0
+  for button in ["Draw", "Start from the duel's picture"] { tab.click(button) }
+  expect balance(tab) == "Red 180, Blue 262"
+  tab.reload()
+  expect tab.texts(css("[role=tab][aria-selected=true]")) == ["Duel"]
+  expect figures(tab) == ["180", "262"]
+  expect tab.is_checked("Show leaks") and tab.count(css(".leaks li")) == 6
 }
 
 test "the duel's picture can be taken up, and its delay changed" {
