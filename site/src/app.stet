@@ -10,6 +10,7 @@ import ./by_link/send { BrowserCopier, Copier }
 import ./by_link/shelf
 import ./duel/game
 import ./duel/home
+import ./duel/last_played
 import ./duel/screen { DuelScreen }
 import ./duel/setup { Offer, Setup }
 import ./help { Help }
@@ -30,7 +31,7 @@ claim never uses shelf.take_in except [sharing.follow_duel_link, shelf.catch_up]
 
 // The duel that was played last is only replaced after a check has found nothing at stake, after
 // the player's yes, or under New duel's warning.
-claim before home.save_as_latest() {
+claim before last_played.replace_with(_) {
   home.has_unfinished() returned false
     or home.is_another_unfinished() returned false
     or dialog.confirm returned true

@@ -1,7 +1,5 @@
 // The Duel screen's duel, which is played against a computer or by two people at this screen.
 import browser
-import json
-import page { StorageArea }
 import storage
 import widgets/dialog
 import ../by_link/shelf
@@ -9,23 +7,16 @@ import ../rules/duel { Duel }
 import ../rules/gallery { Exhibit }
 import ../rules/grid { Pixel }
 import ../rules/rival { Thought }
-import ./saved { SavedDuel, save_to_open }
+import ./last_played
+import ./saved { SavedDuel, read_stored, save_to_open }
 import ./seats { Seats }
 
 const own_key = "own_duel"
-const latest_key = "duel"
 
-// Each tab keeps its own duel, and the browser keeps the one that was played last.
+// Each tab keeps its own duel, apart from the one that was played last.
 live own = storage.slot(own_key, SavedDuel {}, area: :session)
-live latest = storage.slot(latest_key, SavedDuel {})
-live other_tabs = storage.watch(latest_key, on.outside_change: _ = catch_up())
-
-// The save that this tab was to replace as the one played last, if storage was too full for that.
-var given_up: SavedDuel? = none
-
-// The duel that was played last, as this page last found it.
-var found_latest = read_latest()
-live resumed = save_to_open(@own.found, @found_latest)
+live other_tabs = storage.watch(last_played.storage_key, on.outside_change: _ = catch_up())
+live resumed = save_to_open(@own.found, last_played.save)
 
 pub var duel = @resumed?.resume() else Duel(Exhibit.cottage.picture())
 pub var seats = @resumed?.seats else Seats {}
@@ -54,13 +45,13 @@ pub fn has_unfinished() -> Bool {
 }
 
 // Whether saving this tab's duel as the one played last would replace another unfinished one.
-fn is_another_unfinished() -> Bool { @found_latest is some(other) and @shown.would_end(other) }
+fn is_another_unfinished() -> Bool { last_played.save is some(other) and @shown.would_end(other) }
 
 // The duel may already have edits. The caller sees to it that the player has been told of any
 // unfinished duel that it ends.
 pub fn begin(duel: Duel, seats: Seats) {
   take_as_own(duel, seats)
-  save_as_latest()
+  last_played.replace_with(@shown)
 }
 
 // The player's edit.
@@ -118,33 +109,15 @@ fn take_as_own(duel: Duel, seats: Seats) {
   @own.set(@shown)
 }
 
-fn save_as_latest() {
-  @latest.set(@shown)
-  @given_up = if @latest.has_failed { stored(:local, latest_key) } else { none }
-  @found_latest = read_latest()
-}
-
-// This goes past the slots, which may not have heard yet, and stop listening once a save has
-// failed.
-fn stored(area: StorageArea, key: Str) -> SavedDuel? {
-  json.try_decode<SavedDuel>(try Storage.get(area, key))
-}
-
-// A save that's damaged, or has been given up, counts as none.
-fn read_latest() -> SavedDuel? {
-  save = try stored(:local, latest_key)
-  if save == @given_up or save.resume() is none { none } else { save }
-}
-
 // Takes up what this page has missed, and returns whether that changed its duel. Only Back and
 // Forward are enough like a reload to take the last duel played into a tab that has saved none.
 pub fn catch_up(is_like_reload: Bool = false) -> Bool {
-  @found_latest = read_latest()
+  last_played.read_again()
 
   // Edits that couldn't be saved aren't taken back.
-  var mine = if @own.has_failed { some(@shown) } else { stored(:session, own_key) }
+  var mine = if @own.has_failed { some(@shown) } else { read_stored(:session, own_key) }
   if mine is none and not is_like_reload { mine = @shown }
-  save = save_to_open(mine, @found_latest) else return false
+  save = save_to_open(mine, last_played.save) else return false
   if save == @shown { return false }
   take_as_own(save.resume() else return false, save.seats)
   @is_following = true

@@ -1,5 +1,6 @@
 // A duel in the form that the browser keeps, so that a reload doesn't lose it.
 import json { Json }
+import page { StorageArea }
 import ../rules/code { decode, encode, is_code_of }
 import ../rules/draft { Draft }
 import ../rules/duel { Duel, replay }
@@ -81,4 +82,10 @@ pub fn save_to_open(own: SavedDuel?, latest: SavedDuel?) -> SavedDuel? {
 
   mine = own else return latest
   if latest is some(other) and other.grows_from(mine) { latest } else { own }
+}
+
+// This goes past the slots, which may not have heard of a save yet, and stop listening once one of
+// their own has failed. Nor can the prover follow calls past a slot's `read_again`.
+pub fn read_stored(area: StorageArea, key: Str) -> SavedDuel? {
+  json.try_decode<SavedDuel>(try Storage.get(area, key))
 }
