@@ -32,8 +32,8 @@ claim never uses shelf.take_in except [sharing.follow_duel_link, shelf.catch_up]
 // The duel that was played last is only replaced after a check has found nothing at stake, after
 // the player's yes, or under New duel's warning.
 claim before last_played.replace_with(_) {
-  home.has_unfinished() returned false
-    or home.is_another_unfinished() returned false
+  (home.catch_up called and home.new_duel_would_end_unfinished() returned false)
+    or home.saving_would_end_unfinished() returned false
     or dialog.confirm returned true
     or setup.shows_warning(_) returned true
 }

@@ -26,7 +26,7 @@ pub action copy_link(picture: Picture) {
 
 // Opens the address's picture, or returns it if the person has to be asked first.
 pub fn follow_link() -> Picture? {
-  claim before home.begin(_, _) { last home.has_unfinished() returned false }
+  claim before home.begin(_, _) { home.is_clear_for_new_duel() }
 
   code = try router.query("picture")
 
@@ -38,7 +38,8 @@ pub fn follow_link() -> Picture? {
   }
 
   screens.show(:duel)
-  if home.has_unfinished() { return picture }
+  _ = home.catch_up()
+  if home.new_duel_would_end_unfinished() { return picture }
   home.begin(Duel(picture), home.seats)
   none
 }

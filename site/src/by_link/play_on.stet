@@ -30,10 +30,11 @@ pub view PlayOn(kept: LinkDuel) {
 
 // A duel by link never costs another duel, so this returns false if the player has to be asked.
 fn begin_unasked(kept: LinkDuel) -> Bool {
-  claim before home.begin(_, _) { last home.has_unfinished() returned false }
+  claim before home.begin(_, _) { home.is_clear_for_new_duel() }
   claim result == (home.begin called)
 
-  if home.has_unfinished() { return false }
+  _ = home.catch_up()
+  if home.new_duel_would_end_unfinished() { return false }
   begin(kept)
   true
 }

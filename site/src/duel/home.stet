@@ -35,17 +35,22 @@ live computer = if @duel.turn() is some(paint) { @seats.computer(paint) } else {
 pub live is_persons_turn = not @duel.is_over() and @computer is none
 pub live has_question = @asked is not none
 
-// Whether a new duel would end an unfinished one: this tab's, or the one that new tabs open.
-pub live is_any_unfinished = @duel.is_unfinished() or is_another_unfinished()
-
-// The same, but it first looks for saves that this page has missed.
-pub fn has_unfinished() -> Bool {
-  _ = catch_up()
-  @is_any_unfinished
+// Whether a new duel would end an unfinished one: this tab's, or the one played last. This and the
+// next go by what the page has seen, so catch up before you act on their answer.
+pub fn new_duel_would_end_unfinished() -> Bool {
+  @duel.is_unfinished() or saving_would_end_unfinished()
 }
 
 // Whether saving this tab's duel as the one played last would replace another unfinished one.
-fn is_another_unfinished() -> Bool { last_played.save is some(other) and @shown.would_end(other) }
+fn saving_would_end_unfinished() -> Bool {
+  last_played.save is some(other) and @shown.would_end(other)
+}
+
+// For claims: the page has caught up, and has since found that a new duel would end none.
+pub spec fn is_clear_for_new_duel() -> Bool {
+  catch_up called
+    and after catch_up() returned _ { last new_duel_would_end_unfinished() returned false }
+}
 
 // The duel may already have edits. The caller sees to it that the player has been told of any
 // unfinished duel that it ends.
@@ -66,11 +71,11 @@ pub fn play(pixel: Pixel) {
 // Goes on from the duel that the player saw, and asks first if that would replace another.
 pub fn go_on_to(duel: Duel, seats: Seats) {
   claim before begin(_, _) {
-    last catch_up(_) returned false and last is_another_unfinished() returned false
+    last catch_up() returned false and last saving_would_end_unfinished() returned false
   }
 
   if catch_up() { return }
-  if is_another_unfinished() { @asked = (duel, seats) } else { begin(duel, seats) }
+  if saving_would_end_unfinished() { @asked = (duel, seats) } else { begin(duel, seats) }
 }
 
 task ask {
@@ -91,12 +96,12 @@ task ask {
 fn play_computers(pixel: Pixel) {
   claim shelf.save never called and dialog.confirm never called
   claim before begin(_, _) {
-    last catch_up(_) returned false and last is_another_unfinished() returned false
+    last catch_up() returned false and last saving_would_end_unfinished() returned false
   }
 
   var next = copy @duel
   if catch_up() or not next.play(pixel) { return }
-  if is_another_unfinished() { take_as_own(next, @seats) } else { begin(next, @seats) }
+  if saving_would_end_unfinished() { take_as_own(next, @seats) } else { begin(next, @seats) }
 }
 
 fn take_as_own(duel: Duel, seats: Seats) {
@@ -109,14 +114,19 @@ fn take_as_own(duel: Duel, seats: Seats) {
   @own.set(@shown)
 }
 
-// Takes up what this page has missed, and returns whether that changed its duel. Only Back and
-// Forward are enough like a reload to take the last duel played into a tab that has saved none.
-pub fn catch_up(is_like_reload: Bool = false) -> Bool {
-  last_played.read_again()
+// Takes up the edits that other tabs have added to this duel, and returns whether that changed it.
+pub fn catch_up() -> Bool { follow_saves(own_save() else @shown) }
 
-  // Edits that couldn't be saved aren't taken back.
-  var mine = if @own.has_failed { some(@shown) } else { read_stored(:session, own_key) }
-  if mine is none and not is_like_reload { mine = @shown }
+// Chooses the duel as a reload does. So a tab that has saved none takes the one played last.
+fn reopen() { _ = follow_saves(own_save()) }
+
+// Edits that couldn't be saved count too, so that they aren't taken back.
+fn own_save() -> SavedDuel? {
+  if @own.has_failed { @shown } else { read_stored(:session, own_key) }
+}
+
+fn follow_saves(mine: SavedDuel?) -> Bool {
+  last_played.read_again()
   save = save_to_open(mine, last_played.save) else return false
   if save == @shown { return false }
   take_as_own(save.resume() else return false, save.seats)
@@ -133,7 +143,7 @@ task adopt_duel {
 // back as it was left, after the tab has played on another.
 task watch_waking {
   document.on_visibilitychange(_ => if Window.is_visible() { _ = catch_up() })
-  window.on_pageshow(event => if event.persisted { _ = catch_up(is_like_reload: true) })
+  window.on_pageshow(event => if event.persisted { reopen() })
 }
 
 // The computer aims for a moment before it edits, so that a person can see what it's about to do.

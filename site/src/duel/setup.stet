@@ -12,6 +12,7 @@ import ../screens
 import ../studio/sketchbook
 import ./game
 import ./home
+import ./players { Players }
 import ./seats { Seats }
 
 pub fn random_doodle() -> Picture { doodle(Random.below(1_000_000_000)) }
@@ -22,17 +23,9 @@ pub view Setup(offer: Offer, on.close) {
   // A picture that has no tile of its own takes the random one's.
   var doodle = if has_tile(offer.picture) { random_doodle() } else { offer.picture }
   var chosen = offer.picture
-  var seats = Seats { ..home.seats, side: game.by_link?.side else home.seats.side }
-  var is_by_link = screens.current == :by_link
+  var players = first_players()
 
-  task look_at_saves { _ = home.catch_up() }
-
-  fn start() {
-    // If a duel has turned up that there was no warning of, this press only brings the warning.
-    if not @is_by_link and not shows_warning(@is_by_link) and home.has_unfinished() { return }
-    game.begin(@chosen, if @is_by_link { :by_link(@seats.side) } else { :here(@seats) })
-    on.close()
-  }
+  task catch_up { _ = home.catch_up() }
 
   fn shuffle() {
     @doodle = random_doodle()
@@ -41,7 +34,7 @@ pub view Setup(offer: Offer, on.close) {
 
   <dialog.Dialog class="setup" aria-label="New duel" on.close={on.close()}>
     <h2>"New duel"</h2>
-    if shows_warning(@is_by_link) {
+    if shows_warning(@players) {
       <p class="at-stake">"Start ends your unfinished duel."</p>
     }
     <div class="pictures" role="group" aria-label="Picture">
@@ -51,16 +44,41 @@ pub view Setup(offer: Offer, on.close) {
       <Tile title={spare_title(@doodle, offer)} picture={@doodle} chosen={edit @chosen}/>
       <Tile title="Your drawing" picture={sketchbook.picture} chosen={edit @chosen}/>
     </div>
-    <Players seats={edit @seats} is_by_link={edit @is_by_link}/>
+    <PlayerPicker players={edit @players}/>
     <footer>
       <button on.click={shuffle()}><Icon name={icons.dices}/>"Shuffle"</button>
       <button class="end" on.click={on.close()}>"Cancel"</button>
-      <button class="primary" on.click={start()}>"Start"</button>
+      <button class="primary" on.click={if begin_or_warn(@chosen, @players) { on.close() }}>
+        "Start"
+      </button>
     </footer>
   </dialog.Dialog>
 }
 
-fn shows_warning(is_by_link: Bool) -> Bool { not is_by_link and home.is_any_unfinished }
+// The dialog first offers the opponent and the bucket of the screen that it's opened on.
+fn first_players() -> Players {
+  if screens.current != :by_link { return :here(home.seats) }
+  :by_link(game.by_link?.side else home.seats.side)
+}
+
+// Returns false if catching up finds a duel that there was no warning of, which brings the warning.
+fn begin_or_warn(picture: Picture, players: Players) -> Bool {
+  claim before home.begin(_, _) {
+    shows_warning(_) returned true or home.is_clear_for_new_duel()
+  }
+
+  if players is :here(_) and not shows_warning(players) {
+    _ = home.catch_up()
+    if home.new_duel_would_end_unfinished() { return false }
+  }
+
+  game.begin(picture, players)
+  true
+}
+
+fn shows_warning(players: Players) -> Bool {
+  players is :here(_) and home.new_duel_would_end_unfinished()
+}
 
 fn has_tile(picture: Picture) -> Bool {
   picture == sketchbook.picture or Exhibit.all.any(exhibit => exhibit.picture() == picture)
@@ -86,50 +104,57 @@ view Tile(title: Str, picture: Picture, edit chosen: Picture) {
   </button>
 }
 
-view Players(edit seats: Seats, edit is_by_link: Bool) {
-  fn choose(rival: Level?) {
-    @seats.rival = rival
-    @is_by_link = false
+view PlayerPicker(edit players: Players) {
+  // The bucket that was chosen outlasts any change of opponent.
+  live side = match @players {
+    :here(seats) => seats.side
+    :by_link(side) => side
   }
+
+  live opponents: List<Players> = Level.all.map(level => :here(Seats { rival: level, side: @side }))
+    + [:here(Seats { rival: none, side: @side }), :by_link(@side)]
 
   <div class="players">
     <div>
       <h3 id="opponent">"Opponent"</h3>
       <div class="segmented" role="group" aria-labelledby="opponent">
-        for level in Level.all {
-          <button aria-pressed={not @is_by_link and @seats.rival == level} on.click={choose(level)}>
-            {level.title}
+        for position, choice in @opponents key position {
+          <button aria-pressed={@players == choice} on.click={@players = choice}>
+            {opponent_title(choice)}
           </button>
         }
-        <button aria-pressed={not @is_by_link and @seats.rival is none} on.click={choose(none)}>
-          "A friend"
-        </button>
-        <button aria-pressed={@is_by_link} on.click={@is_by_link = true}>"By link"</button>
       </div>
-      <p class="muted">
-        if @is_by_link { "Send a friend a link after each edit." } else { {describe(@seats.rival)} }
-      </p>
+      <p class="muted">{describe(@players)}</p>
     </div>
-    if @is_by_link or @seats.rival is not none {
+    if @players.side() is not none {
       <div>
         <h3 id="side">"Your bucket"</h3>
         <div class="segmented" role="group" aria-labelledby="side">
           for paint in Paint.all {
-            <button aria-pressed={@seats.side == paint} on.click={@seats.side = paint}>
+            <button
+              aria-pressed={@side == paint}
+              on.click={if @side != paint { @players = @players.swapped() }}
+            >
               {paint.title}
             </button>
           }
         </div>
         <p class="muted">
-          if @seats.side == :red { "You edit first." } else { "You edit last." }
+          if @side == :red { "You edit first." } else { "You edit last." }
         </p>
       </div>
     }
   </div>
 }
 
-fn describe(rival: Level?) -> Str {
-  match rival {
+fn opponent_title(players: Players) -> Str {
+  :here(seats) = players else return "By link"
+  seats.rival?.title else "A friend"
+}
+
+fn describe(players: Players) -> Str {
+  :here(seats) = players else return "Send a friend a link after each edit."
+  match seats.rival {
     some(:doodler) => "Easy. It plays whatever catches its eye."
     some(:inker) => "Fair. It grabs the most that it can right now."
     some(:master) => "Hard. It thinks through to the last edit."

@@ -39,6 +39,16 @@ test "shuffling picks a new random picture, which can then be played again" {
   expect figures(tab) == opening
 }
 
+test "the bucket that's chosen outlasts any change of opponent" {
+  tab = open_tab("/")
+  for button in ["New duel", "Blue", "Blue", "A friend"] { tab.click(button) }
+  expect tab.texts(css("dialog [aria-pressed=true]")).join(" ") == "Cottage A friend"
+  for opponent in ["By link", "Master"] {
+    tab.click(css("dialog button", text: opponent))
+    expect tab.texts(css("dialog [aria-pressed=true]")).join(" ") == "Cottage {opponent} Blue"
+  }
+}
+
 fn warns(tab: BrowserTab) -> Bool { tab.is_visible("Start ends your unfinished duel.") }
 
 test "New duel warns of an unfinished duel that's on another screen" {
