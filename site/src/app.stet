@@ -8,6 +8,7 @@ import widgets/tooltips
 import ./by_link/by_link { ByLink }
 import ./by_link/send { BrowserCopier, Copier }
 import ./by_link/shelf
+import ./duel/computer  // Nothing calls it, but this starts its task.
 import ./duel/game
 import ./duel/home
 import ./duel/last_played

@@ -3,6 +3,7 @@ import browser
 import router
 import widgets/toasts
 import ./by_link/shelf
+import ./duel/consent
 import ./duel/home
 import ./rules/code { decode, encode }
 import ./rules/duel { Duel }
@@ -26,7 +27,7 @@ pub action copy_link(picture: Picture) {
 
 // Opens the address's picture, or returns it if the person has to be asked first.
 pub fn follow_link() -> Picture? {
-  claim before home.begin(_, _) { home.is_clear_for_new_duel() }
+  claim before home.replace_unasked(_, _) { home.is_clear_for_new_duel() }
 
   code = try router.query("picture")
 
@@ -40,13 +41,13 @@ pub fn follow_link() -> Picture? {
   screens.show(:duel)
   _ = home.catch_up()
   if home.new_duel_would_end_unfinished() { return picture }
-  home.begin(Duel(picture), home.seats)
+  home.replace_unasked(Duel(picture), home.seats)
   none
 }
 
 // Opens the address's duel, if it has one.
 pub fn follow_duel_link() {
-  claim home.begin never called and home.play never called
+  claim home.replace_unasked never called and consent.play_or_ask never called
 
   code = router.query("duel") else return
   router.replace("?")

@@ -21,34 +21,34 @@ pub view PlayOn(kept: LinkDuel) {
       accept: "Play on",
       is_destructive: true,
     )
-    if is_agreed { begin(kept) }
+    if is_agreed { begin_unasked(kept) }
     @is_asking = false
   }
 
-  <button on.click={@is_asking = not begin_unasked(kept)}>"Play on against the Inker"</button>
+  <button on.click={@is_asking = not begin_if_clear(kept)}>"Play on against the Inker"</button>
 }
 
 // A duel by link never costs another duel, so this returns false if the player has to be asked.
-fn begin_unasked(kept: LinkDuel) -> Bool {
-  claim before home.begin(_, _) { home.is_clear_for_new_duel() }
-  claim result == (home.begin called)
+fn begin_if_clear(kept: LinkDuel) -> Bool {
+  claim before home.replace_unasked(_, _) { home.is_clear_for_new_duel() }
+  claim result == (home.replace_unasked called)
 
   _ = home.catch_up()
   if home.new_duel_would_end_unfinished() { return false }
-  begin(kept)
+  begin_unasked(kept)
   true
 }
 
-fn begin(kept: LinkDuel) {
+fn begin_unasked(kept: LinkDuel) {
   // It begins from just what the player had, and the Inker has the friend's bucket.
-  claim before home.begin(duel, seats) {
+  claim before home.replace_unasked(duel, seats) {
     duel == kept.duel
       and seats.computer(kept.side) is none
       and seats.computer(kept.side.other()) == Level.inker
   }
 
-  claim home.begin called and shelf.save never called
+  claim home.replace_unasked called and shelf.save never called
 
-  home.begin(kept.duel, Seats { rival: :inker, side: kept.side })
+  home.replace_unasked(kept.duel, Seats { rival: :inker, side: kept.side })
   screens.show_from_top(:duel)
 }

@@ -4,8 +4,8 @@ import ../board/pointing { moved_by_key, pixel_under }
 import ../board/scene { Cursor, Scene }
 import ../clicks
 import ../rules/grid { Pixel, at, side }
+import ./consent
 import ./game
-import ./home
 import ./race
 
 live scene = Scene {
@@ -63,7 +63,7 @@ pub view Arena() {
     on.pointermove={game.aim_at(pixel_under(event))}
     on.pointerup={release(event)}
     // A tap ends in a click on whatever is then under the finger, which would answer the question.
-    on.touchend={if home.has_question { event.prevent_default() }}
+    on.touchend={if consent.is_asking { event.prevent_default() }}
     on.pointercancel={@armed = none}
     on.pointerleave={if can_hover(event) { game.aim_at(none) }}
     on.keydown={use_key(event)}

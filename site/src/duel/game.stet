@@ -9,6 +9,7 @@ import ../rules/recap { recap }
 import ../rules/survey { Mark, Survey }
 import ../rules/tips { Tip, best_tips }
 import ../screens
+import ./consent
 import ./home
 import ./players { Players }
 
@@ -57,26 +58,26 @@ pub live trial = if @aim is some(pixel) and @duel.refusal(pixel) is none {
 
 pub live trial_fill = @trial.map(picture => Fill.of(picture)) else @fill
 
-// Starts a duel, and shows it.
-pub fn begin(picture: Picture, players: Players) {
-  claim if players is :by_link(_) { home.begin never called }
+// Starts a duel, and shows it. The caller has told the player of any unfinished duel that it ends.
+pub fn begin_unasked(picture: Picture, players: Players) {
+  claim if players is :by_link(_) { home.replace_unasked never called }
 
   @persons_aim = none
   match players {
     :here(seats) => {
-      home.begin(Duel(picture), seats)
+      home.replace_unasked(Duel(picture), seats)
       screens.show(:duel)
     }
     :by_link(side) => if shelf.begin(picture, side) is some(id) { screens.show_by_link(id) }
   }
 }
 
-// Starts the duel that follows a finished one.
-pub fn begin_next(picture: Picture, players: Players) {
+// Starts the duel that follows a finished one. A duel by link ends no other, so it never asks.
+pub fn begin_or_ask(picture: Picture, players: Players) {
   if players is :here(seats) {
-    home.go_on_to(Duel(picture), seats)
+    consent.replace_or_ask(Duel(picture), seats)
   } else {
-    begin(picture, players)
+    begin_unasked(picture, players)
   }
 }
 
@@ -96,10 +97,10 @@ pub fn aim_at(pixel: Pixel?) {
 
 pub fn play_aimed() {
   // An edit goes to one duel, and only to a duel by link while that's shown.
-  claim shelf.play never called or home.play never called
+  claim shelf.play never called or consent.play_or_ask never called
   claim before shelf.play(seen, _) { screens.current == :by_link and @by_link == seen }
 
   if @is_persons_turn and @trial is not none and @persons_aim.take() is some(pixel) {
-    if @by_link is some(shown) { shelf.play(shown, pixel) } else { home.play(pixel) }
+    if @by_link is some(shown) { shelf.play(shown, pixel) } else { consent.play_or_ask(pixel) }
   }
 }

@@ -1,12 +1,10 @@
-// The Duel screen's duel, which is played against a computer or by two people at this screen.
+// This tab's duel on the Duel screen, which it saves and keeps in step with other tabs. The
+// player's edits come by way of consent.stet, and a computer's from computer.stet.
 import browser
 import storage
-import widgets/dialog
-import ../by_link/shelf
 import ../rules/duel { Duel }
 import ../rules/gallery { Exhibit }
 import ../rules/grid { Pixel }
-import ../rules/rival { Thought }
 import ./last_played
 import ./saved { SavedDuel, read_stored, save_to_open }
 import ./seats { Seats }
@@ -23,17 +21,13 @@ pub var seats = @resumed?.seats else Seats {}
 pub var computers_aim: Pixel? = none
 
 // Whether the duel's last edit was taken up from a save, and not made on this page.
-var is_following = false
-
-// What the player is being asked about going on to.
-var asked: (Duel, Seats)? = none
+pub var is_following = false
 
 live shown = SavedDuel.of(@duel, @seats)
 
 // The computer whose turn it is, if it's a computer's.
-live computer = if @duel.turn() is some(paint) { @seats.computer(paint) } else { none }
+pub live computer = if @duel.turn() is some(paint) { @seats.computer(paint) } else { none }
 pub live is_persons_turn = not @duel.is_over() and @computer is none
-pub live has_question = @asked is not none
 
 // Whether a new duel would end an unfinished one: this tab's, or the one played last. This and the
 // next go by what the page has seen, so catch up before you act on their answer.
@@ -42,7 +36,7 @@ pub fn new_duel_would_end_unfinished() -> Bool {
 }
 
 // Whether saving this tab's duel as the one played last would replace another unfinished one.
-fn saving_would_end_unfinished() -> Bool {
+pub fn saving_would_end_unfinished() -> Bool {
   last_played.save is some(other) and @shown.would_end(other)
 }
 
@@ -52,67 +46,28 @@ pub spec fn is_clear_for_new_duel() -> Bool {
     and after catch_up() returned _ { last new_duel_would_end_unfinished() returned false }
 }
 
-// The duel may already have edits. The caller sees to it that the player has been told of any
-// unfinished duel that it ends.
-pub fn begin(duel: Duel, seats: Seats) {
-  take_as_own(duel, seats)
+// For claims: the page had missed no edit, and has found that saving would end no duel.
+pub spec fn is_clear_to_save() -> Bool {
+  last catch_up() returned false and last saving_would_end_unfinished() returned false
+}
+
+// Replaces both this tab's duel and the one played last. The caller sees to it that the player has
+// been told of any unfinished duel that this ends.
+pub fn replace_unasked(duel: Duel, seats: Seats) {
+  replace_in_this_tab(duel, seats)
   last_played.replace_with(@shown)
 }
 
-// The player's edit.
-pub fn play(pixel: Pixel) {
-  // Even if this duel was played on from one by link, its edits stay here.
-  claim shelf.save never called
-
-  var next = copy @duel
-  if next.play(pixel) { go_on_to(next, @seats) }
-}
-
-// Goes on from the duel that the player saw, and asks first if that would replace another.
-pub fn go_on_to(duel: Duel, seats: Seats) {
-  claim before begin(_, _) {
-    last catch_up() returned false and last saving_would_end_unfinished() returned false
-  }
-
-  if catch_up() { return }
-  if saving_would_end_unfinished() { @asked = (duel, seats) } else { begin(duel, seats) }
-}
-
-task ask {
-  run while @has_question
-
-  is_agreed = await dialog.confirm(
-    "Replace your other duel?",
-    detail: "The duel that you played last is another one, and it's unfinished. "
-      + "A new tab opens the other duel, unless you replace it with this one.",
-    accept: "Replace it",
-    is_destructive: true,
-  )
-  (next, its_seats) = @asked.take() else return
-  if is_agreed and not catch_up() { begin(next, its_seats) }
-}
-
-// A computer can't ask, so it leaves another unfinished duel as the one played last.
-fn play_computers(pixel: Pixel) {
-  claim shelf.save never called and dialog.confirm never called
-  claim before begin(_, _) {
-    last catch_up() returned false and last saving_would_end_unfinished() returned false
-  }
-
-  var next = copy @duel
-  if catch_up() or not next.play(pixel) { return }
-  if saving_would_end_unfinished() { take_as_own(next, @seats) } else { begin(next, @seats) }
-}
-
-fn take_as_own(duel: Duel, seats: Seats) {
-  // A question is about the duel that it was asked on.
-  @asked = none
+// The duel that was played last stays as it is.
+pub fn replace_in_this_tab(duel: Duel, seats: Seats) {
   @duel = duel
   @seats = seats
   @computers_aim = none
   @is_following = false
   @own.set(@shown)
 }
+
+pub fn show_computers_aim(pixel: Pixel) { @computers_aim = pixel }
 
 // Takes up the edits that other tabs have added to this duel, and returns whether that changed it.
 pub fn catch_up() -> Bool { follow_saves(own_save() else @shown) }
@@ -129,7 +84,7 @@ fn follow_saves(mine: SavedDuel?) -> Bool {
   last_played.read_again()
   save = save_to_open(mine, last_played.save) else return false
   if save == @shown { return false }
-  take_as_own(save.resume() else return false, save.seats)
+  replace_in_this_tab(save.resume() else return false, save.seats)
   @is_following = true
   true
 }
@@ -144,25 +99,4 @@ task adopt_duel {
 task watch_waking {
   document.on_visibilitychange(_ => if Window.is_visible() { _ = catch_up() })
   window.on_pageshow(event => if event.persisted { reopen() })
-}
-
-// The computer aims for a moment before it edits, so that a person can see what it's about to do.
-task play_for_computer {
-  restart on @duel, @seats
-
-  level = @computer else return
-
-  // Storage has no lock, so if two tabs answered one edit together, each could keep its own answer.
-  if @is_following { await sleep(1s) }
-  await sleep(400ms)
-  var thought = Thought(@duel, level, Random.below(1000))
-  while not thought.is_done() {
-    await sleep(1ms)
-    thought.go_on()
-  }
-
-  pixel = thought.choice() else return
-  @computers_aim = pixel
-  await sleep(900ms)
-  play_computers(pixel)
 }

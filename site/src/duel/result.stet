@@ -51,10 +51,10 @@ view Replay() {
 
 view Rematch() {
   <div class="rematch">
-    <button on.click={game.begin_next(game.duel.start, game.players.swapped())}>
+    <button on.click={game.begin_or_ask(game.duel.start, game.players.swapped())}>
       if game.players.side() is none { "Rematch" } else { "Swap buckets" }
     </button>
-    <button class="primary" on.click={game.begin_next(random_doodle(), game.players)}>
+    <button class="primary" on.click={game.begin_or_ask(random_doodle(), game.players)}>
       "New picture"
     </button>
   </div>

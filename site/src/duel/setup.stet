@@ -63,7 +63,7 @@ fn first_players() -> Players {
 
 // Returns false if catching up finds a duel that there was no warning of, which brings the warning.
 fn begin_or_warn(picture: Picture, players: Players) -> Bool {
-  claim before home.begin(_, _) {
+  claim before home.replace_unasked(_, _) {
     shows_warning(_) returned true or home.is_clear_for_new_duel()
   }
 
@@ -72,7 +72,7 @@ fn begin_or_warn(picture: Picture, players: Players) -> Bool {
     if home.new_duel_would_end_unfinished() { return false }
   }
 
-  game.begin(picture, players)
+  game.begin_unasked(picture, players)
   true
 }
 
