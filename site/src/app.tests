@@ -6,8 +6,8 @@ with test_tabs
 
 test "the page opens on the cottage, with a pale preview of the fill" {
   tab = open_tab("/")
-  expect seen_row(tab, 14, to: 27) == "rrr#bbbbbbbbbbbbb#bb#bbbbb#"
-  expect seen_row(tab, 24) == "....#.......#..............."
+  expect seen_row(tab, 15, to: 27) == "rrr#bbbbbbbbbbbbb#bb#bbbbb#"
+  expect seen_row(tab, 25) == "....#.......#..............."
 }
 
 test "the help shows Red kept inside a diamond that Blue escapes" {

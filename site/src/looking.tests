@@ -1,4 +1,5 @@
-// Ways for a page test to play a duel, and to look at the canvas.
+// Ways for a page test to play a duel, and to look at the canvas. A place is a column and a row,
+// counting from 1 as the page does.
 import json
 import test_tabs { BrowserTab, TestColor, css, open_tab }
 import ./duel/saved { SavedDuel }
@@ -27,15 +28,21 @@ pub fn save_of(exhibit: Exhibit, edits: Int, seats: Seats = Seats { rival: none 
 
 pub fn sheet() -> Text { css("canvas.sheet") }
 
-// Where a place in the picture is on the canvas, counting in the picture's pixels.
-pub fn spot(tab: BrowserTab, x: F64, y: F64) -> (F64, F64) {
+// Where a place is on the canvas. `across` and `down` are shares of its pixel.
+pub fn spot(
+  tab: BrowserTab,
+  column: Int,
+  row: Int,
+  across: F64 = 0.5,
+  down: F64 = 0.5,
+) -> (F64, F64) {
   zoom = tab.bounding_box(sheet()).width / 28.0
-  (x * zoom, y * zoom)
+  ((F64(column - 1) + across) * zoom, (F64(row - 1) + down) * zoom)
 }
 
-pub fn seen_at(tab: BrowserTab, x: F64, y: F64) -> Text {
-  (across, down) = spot(tab, x, y)
-  sight_of(tab.color_at(sheet(), across, down))
+pub fn seen_at(tab: BrowserTab, column: Int, row: Int, across: F64 = 0.5, down: F64 = 0.5) -> Text {
+  (x, y) = spot(tab, column, row, across: across, down: down)
+  sight_of(tab.color_at(sheet(), x, y))
 }
 
 // What a color shows: # for ink, r or b for pale paint, R or B for strong paint, or else a dot.
@@ -53,24 +60,24 @@ pub fn sight_of(color: TestColor) -> Text {
 }
 
 // A row of the picture. This looks near each pixel's edge, to miss any marker in its middle.
-pub fn seen_row(tab: BrowserTab, y: Int, from: Int = 0, to: Int = 28) -> Text {
-  List.filled_by(to - from, i => seen_at(tab, F64(from + i) + 0.5, F64(y) + 0.17)).join("")
+pub fn seen_row(tab: BrowserTab, row: Int, from: Int = 1, to: Int = 28) -> Text {
+  List.filled_by(to - from + 1, i => seen_at(tab, from + i, row, down: 0.17)).join("")
 }
 
-pub fn point_at(tab: BrowserTab, x: Int, y: Int) {
-  (across, down) = spot(tab, F64(x) + 0.5, F64(y) + 0.5)
-  tab.point_at(sheet(), across, down)
+pub fn point_at(tab: BrowserTab, column: Int, row: Int) {
+  (x, y) = spot(tab, column, row)
+  tab.point_at(sheet(), x, y)
 }
 
-pub fn click_at(tab: BrowserTab, x: Int, y: Int) {
-  point_at(tab, x, y)
+pub fn click_at(tab: BrowserTab, column: Int, row: Int) {
+  point_at(tab, column, row)
   tab.pointer_down()
   tab.pointer_up()
 }
 
 pub fn drag(tab: BrowserTab, path: [(Int, Int)]) {
-  for i, (x, y) in path {
-    point_at(tab, x, y)
+  for i, (column, row) in path {
+    point_at(tab, column, row)
     if i == 0 { tab.pointer_down() }
   }
 
@@ -81,16 +88,16 @@ pub fn drag(tab: BrowserTab, path: [(Int, Int)]) {
 // A wall along the eleventh row of a blank sheet, which gives Red 476 and Blue 280.
 pub fn draw_wall(tab: BrowserTab) {
   for button in ["Draw", "Clear"] { tab.click(button) }
-  drag(tab, [(0, 10), (27, 10)])
+  drag(tab, [(1, 11), (28, 11)])
 }
 
-pub fn touch_at(tab: BrowserTab, x: Int, y: Int) {
-  (across, down) = spot(tab, F64(x) + 0.5, F64(y) + 0.5)
-  tab.finger_down(sheet(), across, down)
+pub fn touch_at(tab: BrowserTab, column: Int, row: Int) {
+  (x, y) = spot(tab, column, row)
+  tab.finger_down(sheet(), x, y)
 }
 
-pub fn tap_at(tab: BrowserTab, x: Int, y: Int) {
-  touch_at(tab, x, y)
+pub fn tap_at(tab: BrowserTab, column: Int, row: Int) {
+  touch_at(tab, column, row)
   tab.finger_up()
 }
 

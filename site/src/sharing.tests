@@ -10,7 +10,7 @@ with test_tabs
 test "a link opens its picture in another browser, and a reload there keeps the edits" {
   tab = open_tab("/")
   for button in ["Draw", "Clear"] { tab.click(button) }
-  click_at(tab, 0, 0)
+  click_at(tab, 1, 1)
   balance = tab.texts(css(".balance b"))
   tab.click("Copy a link to this picture")
   expect tab.is_visible("Copied a link to this picture.")
@@ -18,7 +18,7 @@ test "a link opens its picture in another browser, and a reload there keeps the 
 
   friend = open_tab("/?{query else ""}", browser: "friend")
   expect figures(friend) == balance and not friend.address().contains("picture")
-  click_at(friend, 5, 5)
+  click_at(friend, 6, 6)
   friend.reload()
   expect friend.name_of(css(".paint-red .pips")) == "4 edits left"
 }
@@ -41,7 +41,7 @@ fn wall_link() -> Text {
 // Makes one edit on the cottage, and then opens the link in that tab, or in a new one without it.
 fn open_over_unfinished(link: Str) -> BrowserTab {
   tab = open_for_two()
-  click_at(tab, 21, 0)
+  click_at(tab, 22, 1)
   if each(true, false) {
     tab.visit(link)
     return tab
@@ -81,7 +81,7 @@ test "Start opens the link's picture, and a reload keeps it" {
 
 test "a link's picture that already has a tile is offered on that one" {
   tab = open_for_two()
-  click_at(tab, 21, 0)
+  click_at(tab, 22, 1)
   tab.visit("/?picture={encode(Exhibit.cat.picture())}")
   expect chosen(tab) == ["Cat"] and not tab.is_visible("From the link")
   expect tab.is_visible("Start ends your unfinished duel.")
@@ -109,7 +109,7 @@ test "a link opens at once if there's no duel, or it has no edit, or it's over" 
   link = wall_link()
   if each(none, some(0), some(10)) is some(edits) {
     earlier = open_for_two()
-    for x in 0..edits { click_at(earlier, 2 * x, 27) }
+    for x in 0..edits { click_at(earlier, 2 * x + 1, 28) }
     earlier.close()
   }
 

@@ -90,7 +90,7 @@ fn expect_fill_as_previewed(duel: Duel) {
   last = duel.edits[edit_count - 1]
   tab = open_after(duel, edit_count - 1)
   tab.click("Show leaks")
-  point_at(tab, column(last), row(last))
+  point_at(tab, column(last) + 1, row(last) + 1)
 
   // The cursor covers the top of the pixel below it.
   expect seen_sheet(tab, duel.picture, pixel => if pixel == last + side {
@@ -100,7 +100,7 @@ fn expect_fill_as_previewed(duel: Duel) {
   }) == due
 
   expect tab.texts(css(".figures strong")) == score
-  click_at(tab, column(last), row(last))
+  click_at(tab, column(last) + 1, row(last) + 1)
   tab.click("Skip to the end")
   expect seen_race(tab, duel) == due
   expect figures(tab) == score

@@ -134,7 +134,7 @@ test "a whole duel is played by link, and each browser's race ends in the same f
 
   for tab in [a, c] {
     expect becomes_true(10s, () => state(tab) == "288 to 296, Your friend wins by 8 pixels")
-    for y in [4, 12, 20] { expect seen_row(tab, y) == seen_row(b, y) }
+    for row in [5, 13, 21] { expect seen_row(tab, row) == seen_row(b, row) }
   }
 
   expect c.screen() == a.screen() and not a.has_text(css("main"), "Copy the link for")

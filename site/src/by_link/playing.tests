@@ -1,4 +1,4 @@
-// Ways for a page test to play by link. Places count from 1 here, as they do on the page.
+// Ways for a page test to play by link.
 import test_tabs { BrowserTab, css, open_blank_tab, open_tab, role }
 import ../looking { click_at, figures }
 import ../rules/duel { replay }
@@ -15,7 +15,7 @@ pub fn start(tab: BrowserTab, picture: Str, side: Str) {
 }
 
 pub fn change_pixel(tab: BrowserTab, column: Int, row: Int) {
-  click_at(tab, column - 1, row - 1)
+  click_at(tab, column, row)
   tab.hover(css("h1"))
 }
 

@@ -48,7 +48,7 @@ test "the Duel screen keeps its duel and its players, and a reload there stays t
 test "the computer plays on in its own duel, and never aims or edits in a duel by link" {
   set_time_limit(120s)
   tab = open_tab("/")
-  click_at(tab, 21, 0)
+  click_at(tab, 22, 1)
   start(tab, "Cottage", "Blue")
   for _ in 0..3 {
     wait(800ms)
@@ -207,14 +207,16 @@ test "random links, edits and reloads in two tabs go as a model does" {
         expect rows(tab).size == duels.size
         shown[number] = none
       } else if model.columns.size < 9 {
-        change_pixel(tab, 3 * model.columns.size + 1, 28)
-        if turn_after(model.columns) == model.side { model.columns.push(3 * model.columns.size) }
+        column = 3 * model.columns.size + 1
+        change_pixel(tab, column, 28)
+        if turn_after(model.columns) == model.side { model.columns.push(column) }
       }
     } else {
       // Each edit has two places where it may be, and a link mostly agrees with what's known.
       id = rng.below(2)
-      columns = List.filled_by(rng.below(9), i => 3 * i + if rng.chance(0.1) { 1 } else { 0 })
-      duel = replay(Exhibit.cottage.picture(), columns.map(x => at(x, 27))) else panic("refused")
+      columns = List.filled_by(rng.below(9), i => 3 * i + if rng.chance(0.1) { 2 } else { 1 })
+      duel =
+        replay(Exhibit.cottage.picture(), columns.map(x => at(x - 1, 27))) else panic("refused")
       tab.visit("/?duel={Link { id, duel }.code()}")
       shown[number] = id
 
@@ -240,7 +242,7 @@ test "random links, edits and reloads in two tabs go as a model does" {
       model = duels[shown[i] else continue]
       expect each_tab.count(css(".pips .spent")) == model.columns.size
       expect each_tab.is_visible("{model.side.title} · You")
-      if model.columns.last() is some(x) { expect turn(each_tab).contains("({x + 1}, 28)") }
+      if model.columns.last() is some(last) { expect turn(each_tab).contains("({last}, 28)") }
     }
   }
 }

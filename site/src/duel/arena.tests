@@ -8,7 +8,7 @@ import ../looking {
 with test_tabs
 
 // These play on the cottage, where Red starts with 180 pixels and Blue with 262. The sun in its top
-// right corner has 26 pixels, and (21, 0) is part of its rim.
+// right corner has 26 pixels, and (22, 1) is part of its rim.
 
 fn edits_left(tab: BrowserTab) -> List<Text> {
   ["red", "blue"].map(name => tab.name_of(css(".paint-{name} .pips")))
@@ -16,39 +16,39 @@ fn edits_left(tab: BrowserTab) -> List<Text> {
 
 test "aiming previews an edit, and leaving the sheet puts everything back" {
   tab = open_for_two()
-  expect figures(tab) == ["180", "262"] and seen_row(tab, 2, from: 20) == "r#......"
-  point_at(tab, 21, 0)
-  expect figures(tab) == ["207", "+27", "262"] and seen_row(tab, 2, from: 20) == "r#RRRRRR"
+  expect figures(tab) == ["180", "262"] and seen_row(tab, 3, from: 21) == "r#......"
+  point_at(tab, 22, 1)
+  expect figures(tab) == ["207", "+27", "262"] and seen_row(tab, 3, from: 21) == "r#RRRRRR"
   expect tab.has_text(css(".turn"), "Blue would lead by 55.") and tab.is_visible("Erase (22, 1)")
   tab.hover(css("h1"))
-  expect figures(tab) == ["180", "262"] and seen_row(tab, 2, from: 20) == "r#......"
+  expect figures(tab) == ["180", "262"] and seen_row(tab, 3, from: 21) == "r#......"
 }
 
 test "a click makes the edit that was previewed, and passes the turn" {
   tab = open_for_two()
-  click_at(tab, 21, 0)
-  expect figures(tab) == ["207", "262"] and seen_row(tab, 2, from: 20) == "r#rrrrrr"
+  click_at(tab, 22, 1)
+  expect figures(tab) == ["207", "262"] and seen_row(tab, 3, from: 21) == "r#rrrrrr"
   expect edits_left(tab) == ["4 edits left", "5 edits left"]
     and turn(tab).starts_with("Blue's turn")
-  click_at(tab, 25, 2)
-  expect figures(tab) == ["206", "262"] and seen_row(tab, 2, from: 20) == "r#rrr#rr"
+  click_at(tab, 26, 3)
+  expect figures(tab) == ["206", "262"] and seen_row(tab, 3, from: 21) == "r#rrr#rr"
 }
 
 test "a fixed pixel and a bucket's pad are refused with a reason" {
   tab = open_for_two()
-  click_at(tab, 21, 0)
-  click_at(tab, each(21, 22), 0)
+  click_at(tab, 22, 1)
+  click_at(tab, each(22, 23), 1)
   expect turn(tab) == "Blue's turn / That's fixed. An edit locks its pixel and the eight around it."
-  click_at(tab, 4, 4)
+  click_at(tab, 5, 5)
   expect turn(tab) == "Blue's turn / A bucket stands there, so it has to stay clear."
   expect edits_left(tab) == ["4 edits left", "5 edits left"]
 }
 
 test "a press that slides off its pixel, or a right click, changes nothing" {
   tab = open_for_two()
-  point_at(tab, 21, 0)
+  point_at(tab, 22, 1)
   tab.pointer_down()
-  point_at(tab, 21, 1)
+  point_at(tab, 22, 2)
   tab.pointer_up()
   tab.right_click(sheet())
   expect edits_left(tab) == ["5 edits left", "5 edits left"]
@@ -56,16 +56,16 @@ test "a press that slides off its pixel, or a right click, changes nothing" {
 
 test "a finger aims with one touch, and edits with a second or with the button" {
   tab = open_for_two()
-  touch_at(tab, 21, 0)
+  touch_at(tab, 22, 1)
   tab.finger_up()
   expect figures(tab) == ["207", "+27", "262"]
-  touch_at(tab, 21, 0)
+  touch_at(tab, 22, 1)
   tab.cancel_touch()
   expect edits_left(tab) == ["5 edits left", "5 edits left"]
-  touch_at(tab, 21, 0)
+  touch_at(tab, 22, 1)
   tab.finger_up()
   expect figures(tab) == ["207", "262"]
-  touch_at(tab, 25, 2)
+  touch_at(tab, 26, 3)
   tab.finger_up()
   tab.tap("Draw (26, 3)")
   expect figures(tab) == ["206", "262"]
@@ -118,9 +118,9 @@ test "a double click on Start doesn't edit the pixel behind that button" {
 test "holding Enter while the mouse moves doesn't spend the next player's edit" {
   tab = open_for_two()
   tab.focus(sheet())
-  point_at(tab, 7, 26)
+  point_at(tab, 8, 27)
   tab.key_down("enter")
-  point_at(tab, 9, 26)
+  point_at(tab, 10, 27)
   tab.key_repeat("enter")
   expect edits_left(tab) == ["4 edits left", "5 edits left"]
 }
@@ -128,23 +128,23 @@ test "holding Enter while the mouse moves doesn't spend the next player's edit" 
 type Gesture = click | double_click | two_taps | held_enter | held_space | double_cancel
 
 // Makes the gesture at a column near the bottom, and returns how many edits a person means by it.
-fn make(tab: BrowserTab, gesture: Gesture, x: Int) -> Int {
+fn make(tab: BrowserTab, gesture: Gesture, column: Int) -> Int {
   match gesture {
-    :click => click_at(tab, x, 26)
+    :click => click_at(tab, column, 27)
     :double_click => {
-      point_at(tab, x, 26)
+      point_at(tab, column, 27)
       tab.double_click(sheet())
     }
     :two_taps => for _ in 0..2 {
-      touch_at(tab, x, 26)
+      touch_at(tab, column, 27)
       tab.finger_up()
     }
     :held_enter | :held_space => {
       key = if gesture == :held_enter { "enter" } else { "space" }
       tab.focus(sheet())
-      point_at(tab, x, 26)
+      point_at(tab, column, 27)
       tab.key_down(key)
-      point_at(tab, x, 23)
+      point_at(tab, column, 24)
       tab.key_repeat(key)
       tab.key_up(key)
     }
@@ -167,7 +167,7 @@ test "each gesture makes just the edits that it means, in any order" {
   // At this size, the dialog's buttons are over the sheet.
   tab.resize(1920, 1080)
   for i, gesture in gestures {
-    made += make(tab, gesture, 2 * i)
+    made += make(tab, gesture, 2 * i + 1)
     expect tab.count(css(".pips .spent")) == made
   }
 }
@@ -179,25 +179,25 @@ test "the bar shows each paint's share of the sheet" {
   expect shares == [180.0, 262.0]
 }
 
-// The colors along the top of the fence that an edit at (x, y) would have.
-fn fence_above(tab: BrowserTab, x: Int, y: Int) -> Text {
+// The colors along the top of the fence that an edit at this place would have.
+fn fence_above(tab: BrowserTab, column: Int, row: Int) -> Text {
   List
-    .filled_by(10, i => seen_at(tab, F64(x) + F64(i) / 10.0, F64(y) - 0.95))
+    .filled_by(10, i => seen_at(tab, column, row - 1, across: F64(i) / 10.0, down: 0.05))
     .join("")
     .upper_ascii()
 }
 
 test "each edit is fenced off in its player's color" {
   tab = open_for_two()
-  expect fence_above(tab, 18, 25) == ".........."
-  click_at(tab, 18, 25)
-  click_at(tab, 24, 25)
-  expect fence_above(tab, 18, 25).has('R') and not fence_above(tab, 18, 25).has('B')
-  expect fence_above(tab, 24, 25).has('B') and not fence_above(tab, 24, 25).has('R')
+  expect fence_above(tab, 19, 26) == ".........."
+  click_at(tab, 19, 26)
+  click_at(tab, 25, 26)
+  expect fence_above(tab, 19, 26).has('R') and not fence_above(tab, 19, 26).has('B')
+  expect fence_above(tab, 25, 26).has('B') and not fence_above(tab, 25, 26).has('R')
 }
 
 test "an aim that would take paint away shows where" {
   tab = open_for_two()
-  point_at(tab, 17, 20)
-  expect seen_at(tab, 8.5, 14.5) == "b" and seen_row(tab, 14, from: 7, to: 10) == "..."
+  point_at(tab, 18, 21)
+  expect seen_at(tab, 9, 15) == "b" and seen_row(tab, 15, from: 8, to: 10) == "..."
 }

@@ -15,7 +15,7 @@ fn begin_against(tab: BrowserTab, rival: Str, side: Str) {
 test "the computer shows its edit, makes it, and says what it did" {
   tab = open_tab("/")
   expect tab.texts(css(".player h2")) == ["Red · You", "Blue · The Inker"]
-  click_at(tab, 21, 0)
+  click_at(tab, 22, 1)
   expect turn(tab) == "The Inker is thinking… / You erased (22, 1), a swing of 27 to Red."
   wait(800ms)
   expect figures(tab) == ["207", "409", "+147"]
@@ -26,12 +26,12 @@ test "the computer shows its edit, makes it, and says what it did" {
 
 test "a person can't edit in the computer's turn, even with a press that outlasts it" {
   tab = open_tab("/")
-  click_at(tab, 21, 0)
-  click_at(tab, 10, 3)
+  click_at(tab, 22, 1)
+  click_at(tab, 11, 4)
   wait(800ms)
   tab.press_in(sheet(), "enter")
   expect tab.name_of(css(".paint-blue .pips")) == "5 edits left"
-  point_at(tab, 10, 3)
+  point_at(tab, 11, 4)
   tab.pointer_down()
   wait(1s)
   tab.pointer_up()
@@ -40,7 +40,7 @@ test "a person can't edit in the computer's turn, even with a press that outlast
 
 test "a new duel stops the computer's thinking about the last one" {
   tab = open_tab("/")
-  click_at(tab, 21, 0)
+  click_at(tab, 22, 1)
   wait(each(100ms, 800ms))
   begin_against(tab, "Inker", "Red")
   wait(3s)
@@ -52,10 +52,10 @@ test "a whole duel can be played as Blue, and then again with the buckets swappe
   tab = open_tab("/")
   tab.set_frame_rate(10)
   begin_against(tab, each("Doodler", "Master"), "Blue")
-  for x in [7, 9, 17, 19, 21] {
+  for column in [8, 10, 18, 20, 22] {
     expect becomes_true(10s, () => turn(tab).starts_with("Your"))
-    expect turn(tab).starts_with("Your last turn") == (x == 21)
-    click_at(tab, x, 26)
+    expect turn(tab).starts_with("Your last turn") == (column == 22)
+    click_at(tab, column, 27)
   }
 
   tab.click("Skip to the end")
@@ -66,17 +66,17 @@ test "a whole duel can be played as Blue, and then again with the buckets swappe
 
 test "a leak that the other paint blocks is explained" {
   tab = open_tab("/")
-  point_at(tab, 27, 13)
+  point_at(tab, 28, 14)
   expect turn(tab).ends_with("Red is blocked by paint anyway.")
-  point_at(tab, 21, 0)
+  point_at(tab, 22, 1)
   expect turn(tab) == "Your turn / Blue would lead by 55."
 }
 
 test "a leak whose edit matters isn't said to be blocked" {
   tab = open_for_two()
-  point_at(tab, 25, 5)
+  point_at(tab, 26, 6)
   expect turn(tab) == "Red's turn / Blue would lead by 109."
-  point_at(tab, 27, 13)
+  point_at(tab, 28, 14)
   expect turn(tab) == "Red's turn / Blue would lead by 81. Red is blocked by paint anyway."
 }
 
@@ -84,8 +84,8 @@ test "the Inker wins a duel with its last edit" {
   set_time_limit(120s)
   tab = open_tab("/?picture={close_race}")
   tab.set_frame_rate(10)
-  for (x, y) in [(7, 21), (13, 15), (13, 11), (7, 23), (17, 0)] {
-    click_at(tab, x, y)
+  for (column, row) in [(8, 22), (14, 16), (14, 12), (8, 24), (18, 1)] {
+    click_at(tab, column, row)
     wait(1500ms)
   }
 

@@ -55,19 +55,19 @@ test "an aim at the older position makes no edit, however it's followed up" {
   (way, is_heard) = (each("mouse", "finger", "key"), each(true, false))
   tab = open_for_two()
   tab.focus(sheet())
-  if way == "finger" { tap_at(tab, 21, 0) } else { point_at(tab, 21, 0) }
+  if way == "finger" { tap_at(tab, 22, 1) } else { point_at(tab, 22, 1) }
   tab.store(:local, "duel", save_of(:cottage, 2), is_heard: is_heard)
   match way {
     "mouse" => {
       tab.pointer_down()
       tab.pointer_up()
     }
-    "finger" => tap_at(tab, 21, 0)
+    "finger" => tap_at(tab, 22, 1)
     else => tab.press("enter")
   }
 
   expect tab.count(css(".pips .spent")) == 2
-  click_at(tab, 10, 3)
+  click_at(tab, 11, 4)
   expect tab.count(css(".pips .spent")) == 3
 }
 
@@ -89,7 +89,7 @@ test "the tab that's played in answers first, and another only if that one has g
 test "a tab keeps the edits that it couldn't save, and still takes up further ones" {
   tab = open_for_two()
   tab.set_storage_full(true)
-  click_at(tab, 0, 27)
+  click_at(tab, 1, 28)
   tab.hide()
   tab.show()
   expect tab.count(css(".pips .spent")) == 1
@@ -102,13 +102,13 @@ test "an edit asks before it replaces another unfinished duel, and declining cha
   set_time_limit(120s)
   tab = open_tab("/")
   play_cat_elsewhere()
-  click_at(tab, 21, 0)
+  click_at(tab, 22, 1)
   expect is_asking(tab)
   decline(tab)
   wait(3s)
   expect state(tab) == "180 to 262, Your turn" and tab.count(css(".pips .spent")) == 0
   expect state(open_tab("/")) == "341 to 266, Your turn"
-  click_at(tab, 21, 0)
+  click_at(tab, 22, 1)
   expect is_asking(tab)
 }
 
@@ -116,11 +116,11 @@ test "agreeing makes the edit, and the next one doesn't ask" {
   set_time_limit(120s)
   tab = open_tab("/")
   play_cat_elsewhere()
-  click_at(tab, 21, 0)
+  click_at(tab, 22, 1)
   tab.click("Replace it")
   wait(3s)
   expect state(tab) == "207 to 409, Your turn" and turn(tab).contains("The Inker erased (7, 17)")
-  click_at(tab, 0, 27)
+  click_at(tab, 1, 28)
   expect not is_asking(tab) and open_tab("/").count(css(".pips .spent")) == 3
 }
 
@@ -134,14 +134,14 @@ test "an edit by Enter or by the turn's button asks too, with the focus on Cance
   expect state(other) == "341 to 266, Blue's turn"
   other.close()
 
-  point_at(tab, 6, 16)
+  point_at(tab, 7, 17)
   tab.press_in(sheet(), "enter")
   expect is_asking(tab) and tab.is_visible("Replace your other duel?") and tab.is_focused("Cancel")
   tab.click("Cancel")
   tab.hover(css("h1"))
   expect state(tab) == "240 to 197, Blue's turn"
 
-  tap_at(tab, 6, 16)
+  tap_at(tab, 7, 17)
   tab.tap("Erase (7, 17)")
   expect is_asking(tab)
   tab.tap("Replace it")
@@ -178,29 +178,29 @@ test "a yes lasts until another tab plays, even if storage is full" {
   tab = open_blank_tab()
   open_beside_cat(tab)
   tab.set_storage_full(each(false, true))
-  click_at(tab, 2, 27)
+  click_at(tab, 3, 28)
   tab.click("Replace it")
-  click_at(tab, 4, 27)
+  click_at(tab, 5, 28)
   expect not is_asking(tab) and tab.count(css(".pips .spent")) == 3
   tab.set_storage_full(false)
   tab.store(:local, "duel", save_of(:cat, 2))
-  click_at(tab, 6, 27)
+  click_at(tab, 7, 28)
   expect is_asking(tab) and tab.stored(:local, "duel") == save_of(:cat, 2)
 }
 
 test "a duel that's begun again when storage is full doesn't take its old edits back up" {
   tab = open_for_two()
-  for x in [0, 2] { click_at(tab, x, 27) }
+  for column in [1, 3] { click_at(tab, column, 28) }
   tab.set_storage_full(true)
   for button in ["New duel", "Start"] { tab.click(button) }
-  click_at(tab, 21, 0)
+  click_at(tab, 22, 1)
   expect state(tab) == "207 to 262, Blue's turn"
 }
 
 test "an edit isn't made if its duel gains others while it's asking" {
   tab = open_blank_tab()
   open_beside_cat(tab)
-  click_at(tab, 21, 0)
+  click_at(tab, 22, 1)
   is_heard = each(true, false)
   tab.store(:local, "duel", save_of(:cottage, 3), is_heard: is_heard)
   if not is_heard { tab.click("Replace it") }
@@ -214,7 +214,7 @@ test "the tap or the double click that brings up the question doesn't answer it"
   tab = open_blank_tab()
   tab.resize(390, 844)
   open_beside_cat(tab)
-  click_at(tab, 21, 0)
+  click_at(tab, 22, 1)
   (answer, board) = (tab.bounding_box(button), tab.bounding_box(sheet()))
   tab.press("escape")
   wait(1s)
@@ -242,8 +242,8 @@ fn Model.leads_to(self, later: Model) -> Bool {
 }
 
 fn is_showing(tab: BrowserTab, duel: Model) -> Bool {
-  x = duel.columns.last() else return tab.count(css(".pips .spent")) == 0
-  tab.count(css(".pips .spent")) == duel.columns.size and turn(tab).contains("({x + 1}, 28)")
+  last = duel.columns.last() else return tab.count(css(".pips .spent")) == 0
+  tab.count(css(".pips .spent")) == duel.columns.size and turn(tab).contains("({last}, 28)")
 }
 
 test "random edits, new duels and reloads in three tabs lose no duel without a yes" {
@@ -264,8 +264,8 @@ test "random edits, new duels and reloads in three tabs lose no duel without a y
       duels[number] = last_played
     } else {
       // Each edit has two places where it may be, so tabs often agree and often part.
-      x = 3 * next.columns.size + rng.below(2)
-      click_at(tab, x, 27)
+      column = 3 * next.columns.size + 1 + rng.below(2)
+      click_at(tab, column, 28)
       is_at_stake = not last_played.columns.is_empty() and not last_played.leads_to(next)
       expect is_asking(tab) == is_at_stake
       is_made = not is_at_stake or rng.chance(0.5)
@@ -274,7 +274,7 @@ test "random edits, new duels and reloads in three tabs lose no duel without a y
       }
 
       tab.hover(css("h1"))
-      next.columns.push(x)
+      next.columns.push(column)
       if is_made {
         duels[number] = next
         last_played = next
@@ -321,7 +321,7 @@ test "no edit, mine or a computer's, takes one back or replaces an unfinished du
 
   // The fourth edit is Blue's. It's under way when the other tab saves.
   if side == :blue {
-    point_at(tab, 21, 0)
+    point_at(tab, 22, 1)
     tab.pointer_down()
     tab.store(:local, "duel", save, is_heard: is_heard)
     tab.pointer_up()

@@ -25,73 +25,75 @@ test "a leak's pixel has a pip, until it's fixed or the leaks are hidden" {
   tab = open_tab("/")
 
   // The sun's rim only stops Red, and the window is too small to count.
-  expect seen_at(tab, 21.5, 1.5) == "R" and seen_at(tab, 13.5, 15.5) == "#"
+  expect seen_at(tab, 22, 2) == "R" and seen_at(tab, 14, 16) == "#"
   tab.click("Show leaks")
-  expect seen_at(tab, 21.5, 1.5) == "#" and tab.count(css(".leaks li")) == 0
+  expect seen_at(tab, 22, 2) == "#" and tab.count(css(".leaks li")) == 0
   tab.click("Show leaks")
-  click_at(tab, 20, 1)
-  expect seen_at(tab, 21.5, 1.5) == "#" and seen_at(tab, 23.5, 4.5) == "R"
+  click_at(tab, 21, 2)
+  expect seen_at(tab, 22, 2) == "#" and seen_at(tab, 24, 5) == "R"
 }
 
 test "aiming at a leak outlines the area that it connects" {
   tab = open_tab("/")
-  expect seen_at(tab, 5.5, 11.97) == "b"
-  point_at(tab, 6, 7)
-  expect seen_at(tab, 5.5, 11.97) == "R"
+  expect seen_at(tab, 6, 12, down: 0.97) == "b"
+  point_at(tab, 7, 8)
+  expect seen_at(tab, 6, 12, down: 0.97) == "R"
 }
 
 test "a listed leak has a badge on its pixel, in the color of the player whom it helps" {
   tab = open_tab("/")
-  expect seen_at(tab, 17.2, 20.5) == "R" and seen_at(tab, 0.2, 11.5) == "B"
+  expect seen_at(tab, 18, 21, across: 0.2) == "R" and seen_at(tab, 1, 12, across: 0.2) == "B"
   tab.click("Show leaks")
-  expect seen_at(tab, 17.2, 20.5) == "b" and seen_at(tab, 0.2, 11.5) == "r"
+  expect seen_at(tab, 18, 21, across: 0.2) == "b" and seen_at(tab, 1, 12, across: 0.2) == "r"
 }
 
 test "a hole for Red that only pays Blue has a blue mark" {
   tab = open_tab("/")
 
   // (26, 6) has a letter, so this looks to one side of that.
-  expect seen_at(tab, 21.5, 1.5) == "R" and seen_at(tab, 25.2, 5.5) == "B"
-  expect seen_at(tab, 26.5, 5.5) == "B"
-  point_at(tab, 25, 5)
+  expect seen_at(tab, 22, 2) == "R" and seen_at(tab, 26, 6, across: 0.2) == "B"
+  expect seen_at(tab, 27, 6) == "B"
+  point_at(tab, 26, 6)
   expect figures(tab) == ["180", "289", "+27"]
 }
 
 test "a leak that would cost Red pixels has a blue mark" {
   tab = open_tab("/")
   for button in ["New duel", "Fish", "Start"] { tab.click(button) }
-  expect figures(tab) == ["222", "349"] and seen_at(tab, 17.5, 7.5) == "B"
-  point_at(tab, 17, 7)
+  expect figures(tab) == ["222", "349"] and seen_at(tab, 18, 8) == "B"
+  point_at(tab, 18, 8)
   expect figures(tab) == ["195", "−27", "377", "+28"]
 }
 
 // The pip at a place: R, B or - for a gray one, or else a space.
-fn pip_at(tab: BrowserTab, x: F64, y: F64) -> Text {
-  (across, down) = spot(tab, x, y)
-  color = tab.color_at(sheet(), across, down)
+fn pip_at(tab: BrowserTab, column: Int, row: Int, across: F64 = 0.5) -> Text {
+  (x, y) = spot(tab, column, row, across: across)
+  color = tab.color_at(sheet(), x, y)
   if [color.r, color.g, color.b].all(level => 100 < level < 135) { return "-" }
-  seen = seen_at(tab, x, y)
+  seen = seen_at(tab, column, row, across: across)
   if seen is "R" | "B" { seen } else { " " }
 }
 
-fn pips_in_row(tab: BrowserTab, y: Int) -> Text {
-  List.filled_by(28, x => pip_at(tab, F64(x) + 0.5, F64(y) + 0.5)).join("")
+fn pips_in_row(tab: BrowserTab, row: Int) -> Text {
+  List.filled_by(28, i => pip_at(tab, i + 1, row)).join("")
 }
 
 test "a leak that neither player gains by has a gray pip, on ink or on either paint" {
   tab = open_tab("/")
-  expect pips_in_row(tab, 12) == "B   -------------         --"
-  expect pip_at(tab, 16.5, 20.5) == "-" and pip_at(tab, 27.5, 13.5) == "-"
-  expect pip_at(tab, 13.5, 15.5) == " "
+  expect pips_in_row(tab, 13) == "B   -------------         --"
+  expect pip_at(tab, 17, 21) == "-" and pip_at(tab, 28, 14) == "-"
+  expect pip_at(tab, 14, 16) == " "
   tab.visit("/?picture={close_race}")
-  expect pip_at(tab, 9.5, 12.5) == "-" and seen_at(tab, 9.5, 12.2) == "r"
+  expect pip_at(tab, 10, 13) == "-" and seen_at(tab, 10, 13, down: 0.2) == "r"
 }
 
 test "a leak for both paints has one pip, in the middle of its pixel" {
   tab = open_tab("/")
-  expect [9.35, 9.5, 9.68].map(x => pip_at(tab, x, 16.5)) == [" ", "B", " "]
-  expect [8.35, 8.5, 8.68].map(x => pip_at(tab, x, 16.5)) == [" ", "B", " "]
-  expect pips_in_row(tab, 22) == "RRRBBBB   BBBBBBBBBBBBBBBBBB"
+  for column in [9, 10] {
+    expect [0.35, 0.5, 0.68].map(share => pip_at(tab, column, 17, across: share)) == [" ", "B", " "]
+  }
+
+  expect pips_in_row(tab, 23) == "RRRBBBB   BBBBBBBBBBBBBBBBBB"
 }
 
 test "the panel and the help say what the three marks mean" {
@@ -117,9 +119,9 @@ fn choose_first(tab: BrowserTab, side: Str) {
 
 test "a side's first row is its best leak, even one that's only a leak for the other paint" {
   tab = open_for_two()
-  for (x, y) in [(10, 3), (6, 16), (12, 12)] { click_at(tab, x, y) }
+  for (column, row) in [(11, 4), (7, 17), (13, 13)] { click_at(tab, column, row) }
   expect figures(tab) == ["294", "145"]
-  expect seen_at(tab, 27.5, 22.5) == "B"
+  expect seen_at(tab, 28, 23) == "B"
   expect gains(tab, "red").first() == "+62" and gains(tab, "blue").first() == "+147"
   choose_first(tab, "blue")
   expect figures(tab) == ["294", "292", "+147"]
@@ -128,7 +130,7 @@ test "a side's first row is its best leak, even one that's only a leak for the o
 test "a side has a row if any marked pixel would gain it something" {
   tab = open_tab("/")
   for button in ["New duel", "Sailboat", "A friend", "Start"] { tab.click(button) }
-  for (x, y) in [(1, 20), (8, 10)] { click_at(tab, x, y) }
+  for (column, row) in [(2, 21), (9, 11)] { click_at(tab, column, row) }
   expect figures(tab) == ["196", "377"] and gains(tab, "blue").first() == "+13"
 }
 

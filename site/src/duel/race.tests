@@ -9,7 +9,7 @@ with test_tabs
 
 // The figures here were worked out apart from the page, by a separate flood of the cottage.
 const edits = [
-  (10, 3), (6, 16), (21, 0), (0, 11), (17, 20), (3, 20), (26, 13), (14, 26), (20, 25), (1, 24),
+  (11, 4), (7, 17), (22, 1), (1, 12), (18, 21), (4, 21), (27, 14), (15, 27), (21, 26), (2, 25),
 ]
 
 fn play(count: Int) -> BrowserTab {
@@ -22,7 +22,7 @@ fn play(count: Int) -> BrowserTab {
 test "after the last edit the paints race from nothing, and then the result is told" {
   set_time_limit(120s)
   tab = play(10)
-  expect figures(tab) == ["0", "0"] and seen_row(tab, 6, from: 17) == "..........."
+  expect figures(tab) == ["0", "0"] and seen_row(tab, 7, from: 18) == "..........."
   expect tab.texts(css(".result h2")) == ["The paints are racing…"]
   wait(1500ms)
   expect figures(tab)[0] != "0" and figures(tab)[1] == "0"
@@ -34,11 +34,11 @@ test "after the last edit the paints race from nothing, and then the result is t
 test "the final fill matches the preview of the last edit" {
   set_time_limit(120s)
   tab = play(9)
-  point_at(tab, 1, 24)
-  rows = [6, 8, 10, 15]
+  point_at(tab, 2, 25)
+  rows = [7, 9, 11, 16]
   preview = rows.map(y => seen_row(tab, y).upper_ascii())
   expect preview[1] == "RRRRR#RRR#.#RRR##RRBBBBBBBBB" and figures(tab) == ["238", "126"]
-  click_at(tab, 1, 24)
+  click_at(tab, 2, 25)
   tab.click("Skip to the end")
   expect rows.map(y => seen_row(tab, y)) == preview and figures(tab) == ["238", "126"]
 }
@@ -54,7 +54,7 @@ test "the race can be wound to any tick, and poured again" {
   wait(1s)
   tab.type("Tick", "14")
   wait(1s)
-  expect figures(tab) == ["122", "9"] and seen_row(tab, 17, from: 24) == "#..."
+  expect figures(tab) == ["122", "9"] and seen_row(tab, 18, from: 25) == "#..."
   tab.click("Pour again")
   expect becomes_true(6s, () => tab.is_visible("Tick 31")) and figures(tab) == ["238", "126"]
 }
@@ -62,7 +62,7 @@ test "the race can be wound to any tick, and poured again" {
 test "the edits are listed with their gains, and no more can be made" {
   set_time_limit(120s)
   tab = play(10)
-  click_at(tab, 8, 12)
+  click_at(tab, 9, 13)
   expect tab.texts(css(".history li")) == [
     "1 Erased (11, 4) +125",
     "2 Erased (7, 17) +147",
@@ -92,7 +92,7 @@ fn play_along_bottom(picture: Picture) -> BrowserTab {
   tab = open_for_two()
   tab.visit("/?picture={encode(picture)}")
   tab.set_frame_rate(20)
-  for x in 0..10 { click_at(tab, 2 * x, side - 1) }
+  for x in 0..10 { click_at(tab, 2 * x + 1, 28) }
   tab
 }
 
@@ -127,7 +127,7 @@ test "a race down a long winding passage runs to its end" {
 test "a double click on Skip to the end shows the final score" {
   set_time_limit(120s)
   tab = open_for_two()
-  for x in 0..10 { click_at(tab, 2 * x, side - 1) }
+  for x in 0..10 { click_at(tab, 2 * x + 1, 28) }
   tab.double_click("Skip to the end")
   expect tab.is_visible("Blue wins by 82 pixels") and figures(tab) == ["180", "262"]
   expect tab.value("Tick") == tab.attribute("Tick", "max")

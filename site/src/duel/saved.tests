@@ -6,7 +6,7 @@ import ../rules/sketches { close_race }
 
 test "a reload keeps the edits and the players" with test_tabs {
   tab = open_for_two()
-  click_at(tab, 21, 0)
+  click_at(tab, 22, 1)
   tab.reload()
   wait(3s)
   expect figures(tab) == ["207", "262"] and turn(tab).starts_with("Blue's turn")
@@ -14,7 +14,7 @@ test "a reload keeps the edits and the players" with test_tabs {
 
 test "the computer goes on with its turn after a reload" with test_tabs {
   tab = open_tab("/")
-  click_at(tab, 21, 0)
+  click_at(tab, 22, 1)
   tab.reload()
   wait(3s)
   expect figures(tab) == ["207", "409"]
@@ -48,7 +48,7 @@ test "a save whose edits break the rules isn't resumed" {
 
 test "a link that's opened in another tab doesn't cost this one its duel" with test_tabs {
   tab = open_for_two()
-  click_at(tab, 21, 0)
+  click_at(tab, 22, 1)
   other = open_tab("/?picture={close_race}")
   other.click("Start")
   expect figures(other) == ["253", "222"]
@@ -58,7 +58,7 @@ test "a link that's opened in another tab doesn't cost this one its duel" with t
 
 test "a tab also keeps a duel that it has resumed and not yet edited" with test_tabs {
   earlier = open_for_two()
-  click_at(earlier, 21, 0)
+  click_at(earlier, 22, 1)
   earlier.close()
   tab = open_tab("/")
   open_tab("/?picture={close_race}").click("Start")
@@ -72,13 +72,13 @@ test "a reload never takes an edit back, whatever other tabs have done" with tes
   set_time_limit(5m)
   var rng = random.new(each(0..4))
   first = open_for_two()
-  click_at(first, 0, 26)
+  click_at(first, 1, 27)
   tabs = [first, open_tab("/"), open_tab("/")]
 
   // The tabs keep in step, so each edit goes on from the last, wherever that was made.
   for made in 2..=9 {
     (editor, reloader) = (rng.below(tabs.size), rng.below(tabs.size))
-    click_at(tabs[editor], 2 * made - 2, 26)
+    click_at(tabs[editor], 2 * made - 1, 27)
     tabs[editor].hover(css("h1"))
 
     tabs[reloader].reload()

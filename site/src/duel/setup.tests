@@ -7,7 +7,7 @@ with test_tabs
 
 test "a new duel starts afresh on the chosen picture" {
   tab = open_tab("/")
-  click_at(tab, 21, 0)
+  click_at(tab, 22, 1)
   tab.click("New duel")
   tab.click("Cat")
   tab.click("Start")
@@ -17,7 +17,7 @@ test "a new duel starts afresh on the chosen picture" {
 
 test "canceling keeps the duel that's under way" {
   tab = open_tab("/")
-  click_at(tab, 21, 0)
+  click_at(tab, 22, 1)
   tab.click("New duel")
   tab.click("Cat")
   if each(true, false) { tab.click("Cancel") } else { tab.press("escape") }
@@ -53,7 +53,7 @@ fn warns(tab: BrowserTab) -> Bool { tab.is_visible("Start ends your unfinished d
 
 test "New duel warns of an unfinished duel that's on another screen" {
   tab = open_tab("/")
-  click_at(tab, 10, 3)
+  click_at(tab, 11, 4)
   go_to(tab, "By link")
   tab.click("New duel")
   expect not warns(tab)

@@ -26,7 +26,7 @@ test "a paint is said to be blocked just where the edit gains neither side 2, an
       " {here[0].paint.title} is blocked by paint anyway."
     }
 
-    point_at(tab, column(pixel), row(pixel))
+    point_at(tab, column(pixel) + 1, row(pixel) + 1)
     expect turn(tab) == "Your turn / {forecast(after.score())}{remark}"
   }
 }

@@ -6,7 +6,7 @@ import ../looking { click_at, point_at, seen_at, sheet }
 with test_tabs
 
 // The steps stay on this stretch of the row where the cursor starts.
-const center = side / 2
+const center = 15
 const first = center - 6
 const last = center + 6
 
@@ -88,7 +88,7 @@ test "the sheet has just the ink that was drawn and not called off, whatever com
     }
 
     pencil.follow(tab, step, rng.between(first, last))
-    expect columns.filter(x => seen_at(tab, F64(x) + 0.5, F64(center) + 0.5) == "#")
+    expect columns.filter(x => seen_at(tab, x, center) == "#")
       == columns.filter(x => pencil.dry.has(x) or pencil.wet.has(x))
   }
 }

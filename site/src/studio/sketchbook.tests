@@ -67,11 +67,11 @@ data Trail { back: List<Text> = [], forward: List<Text> = [] }
 
 type Deed = dot | clear | arrow | undo | redo | reload | reopen
 
-// Does the deed, and follows it in the trail. A dot goes in column `x`.
-fn Trail.follow(edit self, tab: BrowserTab, deed: Deed, x: Int) {
+// Does the deed, and follows it in the trail. A dot goes in that column.
+fn Trail.follow(edit self, tab: BrowserTab, deed: Deed, column: Int) {
   before = sight(tab)
   match deed {
-    :dot => click_at(tab, x, 14)
+    :dot => click_at(tab, column, 15)
     :clear => tab.click("Clear")
     :arrow => tab.press_in("Blue's delay", "right")
     :undo => {
@@ -102,7 +102,7 @@ test "Undo and Redo give back a tab's own steps, whatever reloads and other tabs
 
   // Each tab's trail, and that of the tab which last changed the drawing.
   var trails = [Trail {}, Trail {}], latest = Trail {}
-  for x in 0..24 {
+  for column in 1..=24 {
     if rng.chance(0.2) { using = 1 - using }
     (deed, before) = (Deed.all[rng.below(Deed.all.size)], sight(tabs[using]))
     if deed == :reopen {
@@ -111,7 +111,7 @@ test "Undo and Redo give back a tab's own steps, whatever reloads and other tabs
       trails[using] = latest
     }
 
-    trails[using].follow(tabs[using], deed, x)
+    trails[using].follow(tabs[using], deed, column)
     if sight(tabs[using]) != before {
       latest = trails[using]
       trails[1 - using] = Trail {}
@@ -155,7 +155,7 @@ test "a tab with nothing to undo leaves the other tab's steps for new tabs" {
   idle = open_studio()
   _ = open_wall()
   for key in ["ctrl+z", "ctrl+shift+z"] { idle.press(key) }
-  click_at(idle, 5, 10)
+  click_at(idle, 6, 11)
   tab = open_studio()
   tab.click("Undo")
   expect balance(tab) == cleared
@@ -183,7 +183,7 @@ test "the drawing is kept when there's no room for its steps" {
   // If it isn't stored yet, the drawing needs some of the room that the steps have.
   if each(false, true) { earlier.store(:local, "drawing", none, is_heard: false) }
   fill_storage(earlier)
-  click_at(earlier, 14, 14)
+  click_at(earlier, 15, 15)
   expect not earlier.has_text(css("body"), "couldn't be saved")
   earlier.close()
   tab = open_studio()

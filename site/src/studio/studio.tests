@@ -7,7 +7,7 @@ import ../looking { balance, drag, figures, point_at, seen_row, sheet, spot, tou
 
 with test_tabs
 
-// The blank sheet has Red's bucket at (3, 24) and Blue's at (24, 3).
+// The blank sheet has Red's bucket at (4, 25) and Blue's at (25, 4).
 fn open_blank() -> BrowserTab {
   tab = open_tab("/")
   tab.click("Draw")
@@ -33,7 +33,7 @@ fn inked_places(tab: BrowserTab) -> List<(Int, Int)> {
 
 test "a wall across the sheet splits it, and can be dueled on" {
   tab = open_blank()
-  drag(tab, [(0, 10), (27, 10)])
+  drag(tab, [(1, 11), (28, 11)])
   expect balance(tab) == "Red 476, Blue 280"
   tab.click("Duel on this drawing")
   expect tab.texts(css(".picture[aria-pressed=true]")) == ["Your drawing"]
@@ -44,8 +44,8 @@ test "a wall across the sheet splits it, and can be dueled on" {
 test "a shape follows the drag, and leaves nothing of its earlier sizes" {
   tab = open_blank()
   tab.click("Box")
-  drag(tab, [(1, 1), (7, 7), (4, 3)])
-  expect [1, 2, 3, 7].map(y => ink_in_row(tab, y))
+  drag(tab, [(2, 2), (8, 8), (5, 4)])
+  expect [2, 3, 4, 8].map(y => ink_in_row(tab, y))
     == [".####...", ".#..#...", ".####...", "........"]
 }
 
@@ -55,9 +55,9 @@ test "a line, a diamond and an oval each change the balance of a cleared sheet" 
   tab.click("Draw")
   expect balance(tab) == "Red 261, Blue 296"
   for (tool, from, to, due) in [
-    ("Line", (0, 0), (27, 27), "Red 378, Blue 378"),
-    ("Diamond", (9, 9), (17, 17), "Red 466, Blue 302"),
-    ("Oval", (11, 11), (15, 15), "Red 477, Blue 295"),
+    ("Line", (1, 1), (28, 28), "Red 378, Blue 378"),
+    ("Diamond", (10, 10), (18, 18), "Red 466, Blue 302"),
+    ("Oval", (12, 12), (16, 16), "Red 477, Blue 295"),
   ] {
     for button in ["Clear", tool] { tab.click(button) }
     drag(tab, [from, to])
@@ -67,36 +67,36 @@ test "a line, a diamond and an oval each change the balance of a cleared sheet" 
 
 test "a stroke is one step to undo and redo" {
   tab = open_blank()
-  drag(tab, [(1, 1), (3, 1), (5, 1)])
+  drag(tab, [(2, 2), (4, 2), (6, 2)])
   tab.click("Eraser")
-  drag(tab, [(3, 1)])
-  expect ink_in_row(tab, 1) == ".##.##.."
+  drag(tab, [(4, 2)])
+  expect ink_in_row(tab, 2) == ".##.##.."
   tab.press("ctrl+z")
-  expect ink_in_row(tab, 1) == ".#####.."
+  expect ink_in_row(tab, 2) == ".#####.."
   tab.click("Undo")
-  expect ink_in_row(tab, 1) == "........"
+  expect ink_in_row(tab, 2) == "........"
   tab.click("Redo")
-  expect ink_in_row(tab, 1) == ".#####.."
+  expect ink_in_row(tab, 2) == ".#####.."
 }
 
 test "a bucket can be dragged, and draws no ink on its way" {
   tab = open_blank()
-  drag(tab, [(0, 10), (27, 10)])
-  drag(tab, [(24, 3), (24, 15)])
-  drag(tab, [(3, 24), (3, 12), (3, 4)])
+  drag(tab, [(1, 11), (28, 11)])
+  drag(tab, [(25, 4), (25, 16)])
+  drag(tab, [(4, 25), (4, 13), (4, 5)])
   expect balance(tab) == "Red 280, Blue 476"
 }
 
 test "an interrupted touch draws nothing, and a second finger is ignored" {
   tab = open_blank()
-  touch_at(tab, 1, 1)
+  touch_at(tab, 2, 2)
   tab.cancel_touch()
-  touch_at(tab, 3, 1)
-  (across, down) = spot(tab, 6.5, 1.5)
-  tab.finger_down(sheet(), across, down, finger: 2)
+  touch_at(tab, 4, 2)
+  (x, y) = spot(tab, 7, 2)
+  tab.finger_down(sheet(), x, y, finger: 2)
   tab.finger_up(finger: 2)
   tab.finger_up()
-  expect ink_in_row(tab, 1) == "...#...."
+  expect ink_in_row(tab, 2) == "...#...."
 }
 
 test "the keyboard draws between two presses of Enter, unless Escape calls it off" {
@@ -104,7 +104,7 @@ test "the keyboard draws between two presses of Enter, unless Escape calls it of
   tab.focus(sheet())
   for key in ["shift+left", "shift+left", "enter", "left", "escape"] { tab.press(key) }
   for key in ["enter", "right", "right", "enter", "shift+down"] { tab.press(key) }
-  expect ink_in_row(tab, 14) == "...###.."
+  expect ink_in_row(tab, 15) == "...###.."
 }
 
 test "Space starts and ends a stroke too, which is one step" {
@@ -143,24 +143,24 @@ test "the duel's picture can be taken up, and its delay changed" {
 
 test "the drawing outlasts a reload, and follows another tab" {
   tab = open_blank()
-  drag(tab, [(1, 1), (3, 1)])
+  drag(tab, [(2, 2), (4, 2)])
   other = open_tab("/")
   other.click("Draw")
-  drag(other, [(5, 1)])
-  expect ink_in_row(tab, 1) == ".###.#.." and tab.is_disabled("Undo")
+  drag(other, [(6, 2)])
+  expect ink_in_row(tab, 2) == ".###.#.." and tab.is_disabled("Undo")
   tab.reload()
   tab.click("Draw")
-  expect ink_in_row(tab, 1) == ".###.#.."
+  expect ink_in_row(tab, 2) == ".###.#.."
 }
 
 test "ink that a bucket stands on outlasts a reload" {
   tab = open_blank()
-  drag(tab, [(0, 10), (27, 10)])
-  drag(tab, [(3, 24), (3, 10)])
+  drag(tab, [(1, 11), (28, 11)])
+  drag(tab, [(4, 25), (4, 11)])
   tab.reload()
   tab.click("Draw")
-  drag(tab, [(3, 10), (3, 24)])
-  expect ink_in_row(tab, 10) == "########"
+  drag(tab, [(4, 11), (4, 25)])
+  expect ink_in_row(tab, 11) == "########"
 }
 
 test "holding Enter puts the tool down once" {
@@ -171,10 +171,10 @@ test "holding Enter puts the tool down once" {
   tab.key_repeat("enter")
   tab.key_up("enter")
   for key in ["right", "enter", "shift+down"] { tab.press(key) }
-  expect ink_in_row(tab, 14) == "....##.."
+  expect ink_in_row(tab, 15) == "....##.."
 }
 
-// The keyboard has drawn from (4, 14) to (6, 14), and its pencil is still down.
+// The keyboard has drawn from (5, 15) to (7, 15), and its pencil is still down.
 fn open_mid_stroke() -> BrowserTab {
   tab = open_blank()
   tab.focus(sheet())
@@ -184,23 +184,23 @@ fn open_mid_stroke() -> BrowserTab {
 
 test "a click keeps the keyboard's unfinished stroke, as a step of its own" {
   tab = open_mid_stroke()
-  drag(tab, [(1, 14)])
-  expect ink_in_row(tab, 14) == ".#..###."
+  drag(tab, [(2, 15)])
+  expect ink_in_row(tab, 15) == ".#..###."
   tab.click("Undo")
-  expect ink_in_row(tab, 14) == "....###."
+  expect ink_in_row(tab, 15) == "....###."
 }
 
 test "Redo keeps an unfinished stroke" {
   tab = open_mid_stroke()
   for key in ["ctrl+shift+z", "shift+down"] { tab.press(key) }
-  expect ink_in_row(tab, 14) == "....###."
+  expect ink_in_row(tab, 15) == "....###."
 }
 
 test "a reload keeps an unfinished stroke" {
   tab = open_mid_stroke()
   tab.reload()
   tab.click("Draw")
-  expect ink_in_row(tab, 14) == "....###."
+  expect ink_in_row(tab, 15) == "....###."
 }
 
 test "a stroke that was called off stays gone after a reload" {
@@ -208,26 +208,26 @@ test "a stroke that was called off stays gone after a reload" {
   tab.press(each("escape", "ctrl+z"))
   tab.reload()
   tab.click("Draw")
-  expect ink_in_row(tab, 14) == "........"
+  expect ink_in_row(tab, 15) == "........"
 }
 
 test "nudging the mouse doesn't bend the keyboard's stroke" {
   tab = open_mid_stroke()
-  point_at(tab, 6, 2)
+  point_at(tab, 7, 3)
   for key in ["right", "enter", "shift+down"] { tab.press(key) }
-  expect [8, 14].map(y => ink_in_row(tab, y)) == ["........", "....####"]
+  expect [9, 15].map(y => ink_in_row(tab, y)) == ["........", "....####"]
 }
 
 test "the keys for Undo and Redo work wherever the focus is, but only on the Draw screen" {
   tab = open_blank()
-  drag(tab, [(1, 1)])
+  drag(tab, [(2, 2)])
   tab.click("Duel")
   tab.press("ctrl+z")
   tab.click("Draw")
   for control in ["Draw", "Copy a link to this picture", "New duel", "Eraser", "Blue's delay"] {
-    expect ink_in_row(tab, 1) == ".#......"
+    expect ink_in_row(tab, 2) == ".#......"
     tab.press_in(control, "ctrl+z")
-    expect ink_in_row(tab, 1) == "........"
+    expect ink_in_row(tab, 2) == "........"
     tab.press_in(control, "ctrl+shift+z")
   }
 }
