@@ -187,8 +187,11 @@ class Tab:
         expect(lambda: self.read("!!window.copied"), True)
         return self.read("new URL(window.copied).search")
 
+    def edits_made(self):
+        return len(self.texts(".pips .spent"))
+
     def duel(self):
-        return f"{' to '.join(self.texts('.figures strong'))}, edits: {len(self.texts('.pips .spent'))}"
+        return f"{' to '.join(self.texts('.figures strong'))}, edits: {self.edits_made()}"
 
     def balance(self):
         return "".join(self.texts(".balance h2"))

@@ -11,7 +11,7 @@ def a_frozen_tab_takes_up_the_duel_that_another_has_finished(browser):
     tab.set_frozen(True)
     other = browser.open_tab()
     for turn, column in enumerate([1, 8, 15, 28], 1):
-        expect(lambda: len(other.texts(".pips .spent")), 2 * turn)
+        expect(other.edits_made, 2 * turn)
         other.edit(column, 28)
     expect(lambda: len(other.texts(".history li")), 10)
     other.close()

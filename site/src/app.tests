@@ -1,6 +1,7 @@
 import test_tabs { css, open_blank_tab, open_tab }
-import ./by_link/playing { change_pixel, go_to, start }
-import ./looking { seen_row, sheet }
+import ./testing/links { start_by_link }
+import ./testing/looking { seen_row, sheet }
+import ./testing/playing { change_pixel, go_to }
 
 with test_tabs
 
@@ -46,7 +47,7 @@ test "on a phone held sideways, all of the sheet is in view on each screen" {
   tab.add_touch_screen()
   tab.resize(width, height)
   tab.visit("/")
-  start(tab, "Cottage", "Red")
+  start_by_link(tab, "Cottage", "Red")
   for screen in ["Duel", "Draw", "By link"] {
     go_to(tab, screen)
     box = tab.bounding_box(css(".easel"))
@@ -64,7 +65,7 @@ test "on an upright phone the header's controls share a row, and nothing scrolls
   width = each(390, 360)
   tab.resize(width, 844)
   tab.visit("/")
-  start(tab, "Cottage", "Red")
+  start_by_link(tab, "Cottage", "Red")
   change_pixel(tab, 11, 4)
   for button in ["Copy the link for Blue", "All duels", "New duel"] {
     tab.click(button)

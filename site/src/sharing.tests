@@ -1,9 +1,14 @@
-import test_tabs { BrowserTab, css, open_blank_tab, open_tab, role, wait }
+import test_tabs { BrowserTab, css, open_blank_tab, open_tab, wait }
 import ./duel/seats { Seats }
-import ./looking { click_at, draw_wall, figures, open_for_two, save_of, turn }
 import ./rules/gallery { Exhibit }
 import ./rules/grid { Paint }
 import ./rules/sketches { close_race }
+import ./testing/looking {
+  chosen_tiles, edits_left, edits_made, edits_to_come, figures, shows_new_duel, turn,
+  warns_of_start,
+}
+import ./testing/playing { click_at, copied_link, decline, draw_wall, open_for_two }
+import ./testing/saves { home_save }
 
 with test_tabs
 
@@ -11,16 +16,15 @@ test "a link opens its picture in another browser, and a reload there keeps the 
   tab = open_tab("/")
   for button in ["Draw", "Clear"] { tab.click(button) }
   click_at(tab, 1, 1)
-  balance = tab.texts(css(".balance b"))
+  drawn = tab.texts(css(".balance b"))
   tab.click("Copy a link to this picture")
   expect tab.is_visible("Copied a link to this picture.")
-  (_, query) = (tab.copied() else "").cut('?')
 
-  friend = open_tab("/?{query else ""}", browser: "friend")
-  expect figures(friend) == balance and not friend.address().contains("picture")
+  friend = open_tab(copied_link(tab), browser: "friend")
+  expect figures(friend) == drawn and not friend.address().contains("picture")
   click_at(friend, 6, 6)
   friend.reload()
-  expect friend.name_of(css(".paint-red .pips")) == "4 edits left"
+  expect edits_left(friend)[0] == "4 edits left"
 }
 
 test "a damaged link says so, and the page still opens" {
@@ -34,8 +38,7 @@ fn wall_link() -> Text {
   tab = open_tab("/", browser: "friend")
   draw_wall(tab)
   tab.click("Copy a link to this picture")
-  (_, query) = (tab.copied() else "").cut('?')
-  "/?{query else ""}"
+  copied_link(tab)
 }
 
 // Makes one edit on the cottage, and then opens the link in that tab, or in a new one without it.
@@ -51,19 +54,16 @@ fn open_over_unfinished(link: Str) -> BrowserTab {
   open_tab(link)
 }
 
-fn is_asking(tab: BrowserTab) -> Bool { tab.is_visible(role(:dialog, "New duel")) }
-fn chosen(tab: BrowserTab) -> List<Text> { tab.texts(css(".picture[aria-pressed=true]")) }
-
 test "a link asks before it ends an unfinished duel, and declining keeps that for good" {
   set_time_limit(120s)
   tab = open_over_unfinished(wall_link())
-  expect is_asking(tab) and chosen(tab) == ["From the link"]
-  expect tab.is_visible("Start ends your unfinished duel.")
-  if each(true, false) { tab.click("Cancel") } else { tab.press("escape") }
+  expect shows_new_duel(tab) and chosen_tiles(tab) == ["From the link"]
+  expect warns_of_start(tab)
+  decline(tab)
   expect figures(tab) == ["207", "262"] and turn(tab).starts_with("Blue's turn")
   tab.reload()
   for later in [tab, open_tab("/")] {
-    expect not is_asking(later)
+    expect not shows_new_duel(later)
     expect figures(later) == ["207", "262"] and turn(later).starts_with("Blue's turn")
   }
 }
@@ -74,7 +74,7 @@ test "Start opens the link's picture, and a reload keeps it" {
   tab.click("Start")
   for _ in 0..2 {
     expect figures(tab) == ["476", "280"] and turn(tab).starts_with("Red's turn")
-    expect tab.count(css(".pips i:not(.spent)")) == 10 and not is_asking(tab)
+    expect edits_to_come(tab) == 10 and not shows_new_duel(tab)
     tab.reload()
   }
 }
@@ -83,25 +83,25 @@ test "a link's picture that already has a tile is offered on that one" {
   tab = open_for_two()
   click_at(tab, 22, 1)
   tab.visit("/?picture={encode(Exhibit.cat.picture())}")
-  expect chosen(tab) == ["Cat"] and not tab.is_visible("From the link")
-  expect tab.is_visible("Start ends your unfinished duel.")
+  expect chosen_tiles(tab) == ["Cat"] and not tab.is_visible("From the link")
+  expect warns_of_start(tab)
 }
 
 test "the dialog only speaks of the link while it's offering that" {
   set_time_limit(120s)
   tab = open_over_unfinished("/?picture={close_race}")
   tab.click("Shuffle")
-  expect chosen(tab) == ["Random"]
+  expect chosen_tiles(tab) == ["Random"]
   for button in ["Cancel", "New duel"] { tab.click(button) }
-  expect chosen(tab) == ["Cottage"] and not tab.is_visible("From the link")
-  expect tab.is_visible("Start ends your unfinished duel.")
+  expect chosen_tiles(tab) == ["Cottage"] and not tab.is_visible("From the link")
+  expect warns_of_start(tab)
 }
 
 test "a damaged link only says so, even over an unfinished duel" {
   set_time_limit(120s)
   tab = open_over_unfinished("/?picture=0-100-5-abc")
   expect tab.is_visible("That link's picture is damaged, so it wasn't opened.")
-  expect figures(tab) == ["207", "262"] and not is_asking(tab)
+  expect figures(tab) == ["207", "262"] and not shows_new_duel(tab)
 }
 
 test "a link opens at once if there's no duel, or it has no edit, or it's over" {
@@ -114,46 +114,46 @@ test "a link opens at once if there's no duel, or it has no edit, or it's over" 
   }
 
   tab = open_tab(link)
-  expect figures(tab) == ["476", "280"] and not is_asking(tab)
+  expect figures(tab) == ["476", "280"] and not shows_new_duel(tab)
 }
 
 test "a link changes nothing exactly when this tab's duel or the last one played is unfinished" {
   set_time_limit(5m)
   (own, latest) = (each(none, some(0), some(1), some(9), some(10)), each(0, 1, 9, 10))
   tab = open_blank_tab()
-  tab.store(:session, "own_duel", own.map(edits => save_of(:cat, edits)))
-  tab.store(:local, "duel", save_of(:fish, latest))
+  tab.store(:session, "own_duel", own.map(edits => home_save(:cat, edits)))
+  tab.store(:local, "duel", home_save(:fish, latest))
   tab.visit("/?picture={close_race}")
   if own is some(1..=9) or latest is 1..=9 {
-    expect is_asking(tab)
+    expect shows_new_duel(tab)
     tab.reload()
-    expect tab.count(css(".pips .spent")) == (own else latest)
-    expect tab.stored(:local, "duel") == save_of(:fish, latest)
+    expect edits_made(tab) == (own else latest)
+    expect tab.stored(:local, "duel") == home_save(:fish, latest)
   } else {
-    expect figures(tab) == ["253", "222"] and not is_asking(tab)
+    expect figures(tab) == ["253", "222"] and not shows_new_duel(tab)
   }
 }
 
 test "a computer that edits while a link asks doesn't replace another unfinished duel" {
   set_time_limit(120s)
   (edits, side) = each((0, Paint.blue), (1, Paint.red), (9, Paint.red))
-  own = save_of(:cat, edits, seats: Seats { side })
-  latest = each(save_of(:fish, 3), save_of(:fish, 10), own)
+  own = home_save(:cat, edits, seats: Seats { side })
+  latest = each(home_save(:fish, 3), home_save(:fish, 10), own)
   tab = open_blank_tab()
   tab.store(:session, "own_duel", own)
   tab.store(:local, "duel", latest)
-  tab.visit(if latest == save_of(:fish, 3) { "/?picture={close_race}" } else { "/" })
+  tab.visit(if latest == home_save(:fish, 3) { "/?picture={close_race}" } else { "/" })
   wait(3s)
-  expect tab.count(css(".pips .spent")) == edits + 1
+  expect edits_made(tab) == edits + 1
   expect tab.stored(:local, "duel")
-    == if latest == save_of(:fish, 3) { some(latest) } else { tab.stored(:session, "own_duel") }
+    == if latest == home_save(:fish, 3) { some(latest) } else { tab.stored(:session, "own_duel") }
 }
 
 test "when a link asks first, the focus begins on the chosen tile, and Shuffle then keeps it" {
   set_time_limit(120s)
   (code, tile) = each(("{close_race}", "From the link"), (encode(Exhibit.fish.picture()), "Fish"))
   tab = open_over_unfinished("/?picture={code}")
-  expect chosen(tab) == [tile] and tab.is_focused(tile)
+  expect chosen_tiles(tab) == [tile] and tab.is_focused(tile)
   tab.press_in("Shuffle", "enter")
-  expect chosen(tab) == ["Random"] and tab.is_focused("Shuffle")
+  expect chosen_tiles(tab) == ["Random"] and tab.is_focused("Shuffle")
 }

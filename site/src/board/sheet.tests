@@ -3,7 +3,6 @@ import json
 import test_tabs { BrowserTab, css, open_blank_tab, wait }
 import ../duel/saved { SavedDuel }
 import ../duel/seats { Seats }
-import ../looking { click_at, figures, point_at, sheet, sight_of }
 import ../rules/drops { Drops }
 import ../rules/duel { Duel, edit_count }
 import ../rules/flood { slow_pour }
@@ -12,6 +11,8 @@ import ../rules/grid { Paint, at }
 import ../rules/picture { Picture }
 import ../rules/rival { decide }
 import ../rules/sketches { random_duel }
+import ../testing/looking { figures, sheet, sight_of }
+import ../testing/playing { click_at, point_at }
 
 with test_tabs
 

@@ -1,9 +1,10 @@
 import test_tabs { becomes_true, css, open_tab, role }
-import ../looking { seen_row, sheet, sight_of }
-import ./playing {
-  Opening, change_pixel, copy_for, go_to, kept, notices, open_list, open_row, play_opening,
-  play_opening_in, rows, start, state,
+import ../testing/links {
+  Opening, copy_for, kept, open_list, open_row, play_opening, play_opening_in, rows, start_by_link,
 }
+import ../testing/looking { edits_made, edits_to_come, notices, seen_row, sheet, sight_of, state }
+import ../testing/playing { change_pixel, go_to }
+import ../testing/saves { home_save }
 import ./saved { save_of }
 
 with test_tabs
@@ -37,7 +38,7 @@ test "duels by link are listed, and leave an unfinished duel on the Duel screen 
     and not a.is_visible(role(:dialog))
   go_to(a, "Duel")
   for tab in [a, open_tab("/", browser: "A")] { expect state(tab) == "207 to 262, Blue's turn" }
-  start(a, "Cat", "Blue")
+  start_by_link(a, "Cat", "Blue")
   expect state(a) == "321 to 287, Waiting for Red"
   a.click("All duels")
   expect rows(a) == ["Your turn You're Red", "Waiting You're Blue"]
@@ -59,7 +60,7 @@ test "each group has the duel that was last started or edited first, by me or by
   tab.click("All duels")
   expect rows(tab) == ["Your turn You're Red", "Your turn You're Blue"] + results
 
-  start(tab, "Cat", "Red")
+  start_by_link(tab, "Cat", "Red")
   change_pixel(tab, 1, 28)
   tab.click("All duels")
   open_row(tab, 2)
@@ -85,7 +86,7 @@ test "a double click hides just one row, and one that opens a duel makes no edit
   tab.double_click(css(".duels :nth-child(1 of .duel) .small"))
   expect rows(tab).size == 2
   tab.double_click(css(".duels :nth-child(2 of .duel) .thumbnail"))
-  expect tab.count(css(".pips i:not(.spent)")) == 10
+  expect edits_to_come(tab) == 10
 }
 
 test "a long list only draws the rows in view, and its last opens with the sheet in view" {
@@ -95,7 +96,7 @@ test "a long list only draws the rows in view, and its last opens with the sheet
   expect 4 <= rows(tab).size < 30
   tab.scroll_by(css(".duels :nth-child(1 of .duel)"), 0.0, 9000.0)
   tab.click(css(".duel[aria-posinset='60'] .plain"))
-  expect tab.count(css(".pips .spent")) == 2
+  expect edits_made(tab) == 2
   expect tab.bounding_box(css("h1")).y >= 0.0 and tab.bounding_box(sheet()).y > 0.0
 }
 
@@ -160,7 +161,7 @@ test "each duel has a race of its own, which runs again after a reload" {
   set_time_limit(120s)
   racing = "0 to 0, The paints are racing…"
   tab = open_list([kept(1, 10, :blue)])
-  tab.store(:session, "own_duel", looking.save_of(:cottage, 10))
+  tab.store(:session, "own_duel", home_save(:cottage, 10))
   tab.reload()
   go_to(tab, "Duel")
   tab.click("Skip to the end")

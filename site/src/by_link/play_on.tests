@@ -1,9 +1,12 @@
 import test_tabs { BrowserTab, becomes_true, css, open_blank_tab, open_tab, wait }
-import ../looking { save_of, sheet, turn }
-import ./playing {
-  Opening, change_pixel, copy_for, go_to, kept, notices, open_list, open_row, play_opening, rows,
-  start, state,
+import ../testing/links {
+  Opening, copy_for, kept, open_list, open_row, play_opening, rows, start_by_link,
 }
+import ../testing/looking {
+  asks_to_play_on, edits_left, edits_made, notices, players, sheet, shown_screen, state, turn,
+}
+import ../testing/playing { change_pixel, decline, go_to }
+import ../testing/saves { home_save }
 
 with test_tabs
 
@@ -12,12 +15,10 @@ const button = "Play on against the Inker"
 // A starts a duel by link on the Cottage as Red, erases (11, 4) and copies the link.
 fn first_edit() -> (BrowserTab, Text) {
   a = open_tab("/", browser: "A")
-  start(a, "Cottage", "Red")
+  start_by_link(a, "Cottage", "Red")
   change_pixel(a, 11, 4)
   (a, copy_for(a, "Blue"))
 }
-
-fn players(tab: BrowserTab) -> Text { tab.texts(css(".player h2")).join(", ") }
 
 fn wait_for_inker() { wait(3s) }
 
@@ -25,18 +26,17 @@ test "the Inker takes over from the edits so far, and a reload or a new tab keep
   set_time_limit(120s)
   (a, _) = first_edit()
   a.click(button)
-  expect a.texts(css("[role=tab][aria-selected=true]")) == ["Duel"]
+  expect shown_screen(a) == "Duel"
   expect state(a) == "240 to 197, The Inker is thinking…"
   wait_for_inker()
   change_pixel(a, 12, 5)
   expect state(a) == "240 to 344, Your turn"
   a.reload()
   for tab in [a, open_tab("/", browser: "A")] {
-    expect state(tab) == "240 to 344, Your turn" and players(tab) == "Red · You, Blue · The Inker"
+    expect state(tab) == "240 to 344, Your turn"
+      and players(tab) == ["Red · You", "Blue · The Inker"]
     expect turn(tab).contains("The Inker erased (7, 17)")
-    for side in ["red", "blue"] {
-      expect tab.name_of(css(".paint-{side} .pips")) == "4 edits left"
-    }
+    expect edits_left(tab) == ["4 edits left", "4 edits left"]
   }
 }
 
@@ -52,7 +52,7 @@ test "Blue keeps its bucket, and it's the Inker whoever the Duel screen's oppone
   change_pixel(b, 7, 17)
   b.click(button)
   wait_for_inker()
-  expect state(b) == "294 to 145, Your turn" and players(b) == "Red · The Inker, Blue · You"
+  expect state(b) == "294 to 145, Your turn" and players(b) == ["Red · The Inker", "Blue · You"]
   expect turn(b).contains("The Inker erased (13, 13)")
   go_to(b, "By link")
   expect state(b) == "240 to 344, Waiting for Red"
@@ -104,13 +104,13 @@ test "the Inker makes the tenth edit, the account lists all ten, and a swap star
   go_to(a, "Duel")
   a.click("Swap buckets")
   expect state(a) == "180 to 262, The Inker is thinking…"
-  expect players(a) == "Red · The Inker, Blue · You" and a.count(css(".pips .spent")) == 0
+  expect players(a) == ["Red · The Inker", "Blue · You"] and edits_made(a) == 0
 }
 
 test "a duel with no edit yet can be played on" {
   set_time_limit(120s)
   a = open_tab("/")
-  start(a, "Cat", "Blue")
+  start_by_link(a, "Cat", "Blue")
   a.click(button)
   wait_for_inker()
   expect state(a) == "341 to 266, Your turn" and turn(a).contains("The Inker drew (5, 14)")
@@ -121,7 +121,7 @@ test "a duel with no edit yet can be played on" {
 test "the button is only offered on a waiting duel, after the one that copies the link" {
   set_time_limit(120s)
   a = open_tab("/", browser: "A")
-  start(a, "Cottage", "Red")
+  start_by_link(a, "Cottage", "Red")
   expect not a.is_visible(button)
   change_pixel(a, 11, 4)
   expect a.texts(css(".panel > button")) == ["All duels", "Copy the link for Blue", button]
@@ -152,11 +152,11 @@ test "the duel by link keeps its save and its place, and the Inker may edit whil
   tab.click(button)
   go_to(tab, "By link")
   wait_for_inker()
-  expect tab.count(css(".pips .spent")) == 3 and tab.stored(:local, "link_duel/1") == save
+  expect edits_made(tab) == 3 and tab.stored(:local, "link_duel/1") == save
   tab.click("All duels")
   expect rows(tab) == ["Waiting You're Blue", "Waiting You're Red"]
   go_to(tab, "Duel")
-  expect tab.count(css(".pips .spent")) == 4
+  expect edits_made(tab) == 4
 }
 
 test "playing on goes ahead when storage is full, as any duel on the Duel screen does" {
@@ -170,16 +170,12 @@ test "playing on goes ahead when storage is full, as any duel on the Duel screen
   expect state(a) == "240 to 197, Waiting for Blue"
 }
 
-fn is_asking(tab: BrowserTab) -> Bool {
-  tab.is_visible("That ends your unfinished duel on the Duel screen.")
-}
-
 // Shows a duel by link with three edits. The Duel screen's saves have this many.
 fn open_waiting(own: Int, latest: Int) -> BrowserTab {
   tab = open_list([kept(1, 3, :red)])
   open_row(tab, 1)
-  tab.store(:session, "own_duel", save_of(:cat, own))
-  tab.store(:local, "duel", save_of(:fish, latest))
+  tab.store(:session, "own_duel", home_save(:cat, own))
+  tab.store(:local, "duel", home_save(:fish, latest))
   tab.reload()
   tab
 }
@@ -189,10 +185,10 @@ test "it asks exactly when this tab's duel or the last one played is unfinished"
   (own, latest) = each((0, 0), (10, 10), (1, 0), (9, 10), (0, 1), (10, 9))
   tab = open_waiting(own, latest)
   tab.click(button)
-  expect is_asking(tab) == (own is 1..=9 or latest is 1..=9)
-  if is_asking(tab) { tab.click("Play on") }
+  expect asks_to_play_on(tab) == (own is 1..=9 or latest is 1..=9)
+  if asks_to_play_on(tab) { tab.click("Play on") }
   for later in [tab, open_tab("/")] {
-    expect players(later) == "Red · You, Blue · The Inker" and later.count(css(".pips .spent")) == 3
+    expect players(later) == ["Red · You", "Blue · The Inker"] and edits_made(later) == 3
   }
 }
 
@@ -201,13 +197,13 @@ test "declining keeps both unfinished duels, and the button can be pressed again
   tab = open_waiting(2, 5)
   tab.click(button)
   expect tab.is_focused("Cancel")
-  if each(true, false) { tab.click("Cancel") } else { tab.press("escape") }
+  decline(tab)
   wait_for_inker()
-  expect not is_asking(tab) and state(tab).ends_with("Waiting for Blue")
-  expect tab.stored(:session, "own_duel") == save_of(:cat, 2)
-  expect tab.stored(:local, "duel") == save_of(:fish, 5)
+  expect not asks_to_play_on(tab) and state(tab).ends_with("Waiting for Blue")
+  expect tab.stored(:session, "own_duel") == home_save(:cat, 2)
+  expect tab.stored(:local, "duel") == home_save(:fish, 5)
   tab.click(button)
-  expect is_asking(tab)
+  expect asks_to_play_on(tab)
 }
 
 test "playing on a second time asks, and then begins again from the duel by link" {
@@ -220,7 +216,7 @@ test "playing on a second time asks, and then begins again from the duel by link
   for step in [button, "Play on"] { a.click(step) }
   a.reload()
   wait_for_inker()
-  expect state(a) == "240 to 344, Your turn" and a.count(css(".pips .spent")) == 2
+  expect state(a) == "240 to 344, Your turn" and edits_made(a) == 2
 }
 
 test "the question goes if another tab adds edits, even if the duel is then waiting again" {
@@ -229,8 +225,8 @@ test "the question goes if another tab adds edits, even if the duel is then wait
   tab.click(button)
   edits = each(4, 5)
   _ = open_tab("/?duel={kept(1, edits, :red).link().code()}")
-  expect not is_asking(tab) and tab.count(css(".pips .spent")) == edits
-  expect tab.stored(:session, "own_duel") == save_of(:cat, 2)
+  expect not asks_to_play_on(tab) and edits_made(tab) == edits
+  expect tab.stored(:session, "own_duel") == home_save(:cat, 2)
 }
 
 test "a phone shows the whole sheet and the link's button, and playing on goes back to the top" {
@@ -240,7 +236,7 @@ test "a phone shows the whole sheet and the link's button, and playing on goes b
   if each(true, false) { tab.add_touch_screen() }
   tab.resize(width, height)
   tab.visit("/")
-  start(tab, "Cottage", "Red")
+  start_by_link(tab, "Cottage", "Red")
   change_pixel(tab, 11, 4)
   for part in [css("h1"), sheet(), "Copy the link for Blue"] {
     box = tab.bounding_box(part)
@@ -251,7 +247,7 @@ test "a phone shows the whole sheet and the link's button, and playing on goes b
   tab.scroll_by(css(".turn"), 0.0, 200.0)
   expect tab.bounding_box(css("h1")).y < 0.0
   tab.click(button)
-  expect tab.bounding_box(css("h1")).y >= 0.0 and players(tab) == "Red · You, Blue · The Inker"
+  expect tab.bounding_box(css("h1")).y >= 0.0 and players(tab) == ["Red · You", "Blue · The Inker"]
 }
 
 test "a double click on the button does just what a click does, whether or not it asks" {
@@ -261,7 +257,7 @@ test "a double click on the button does just what a click does, whether or not i
     tab = open_waiting(edits, edits)
     tab.resize(width, height)
     if is_double { tab.double_click(button) } else { tab.click(button) }
-    expect is_asking(tab) == (edits > 0)
+    expect asks_to_play_on(tab) == (edits > 0)
     seen = tab.screen()
     tab.close()
     seen

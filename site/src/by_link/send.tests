@@ -1,10 +1,9 @@
 import test_tabs { css, open_tab, role }
-import ../looking { turn }
 import ../rules/code { encode }
 import ../rules/gallery { Exhibit }
-import ./playing {
-  Opening, change_pixel, copy_for, go_to, notices, play_opening, rows, start, state,
-}
+import ../testing/links { Opening, copy_for, play_opening, rows, start_by_link }
+import ../testing/looking { edits_to_come, notices, players, state, turn }
+import ../testing/playing { change_pixel, go_to, link_to }
 
 with test_tabs
 
@@ -13,12 +12,12 @@ const damaged = "That link's duel is damaged, so it wasn't opened."
 test "each link gives the friend their turn, and a reload keeps it" {
   set_time_limit(120s)
   a = open_tab("/", browser: "A")
-  start(a, "Cottage", "Red")
+  start_by_link(a, "Cottage", "Red")
   expect not a.has_text(css("main"), "Copy the link for")
   change_pixel(a, 11, 4)
   b = open_tab(copy_for(a, "Blue"), browser: "B")
   expect notices(a) == ["Copied. Now send it to your friend."]
-  expect b.texts(css(".player h2")) == ["Red · Your friend", "Blue · You"]
+  expect players(b) == ["Red · Your friend", "Blue · You"]
   expect turn(b) == "Your turn / Your friend erased (11, 4), a swing of 125 to Red."
   expect notices(b) == [] and not b.is_visible(role(:dialog)) and not b.address().contains("duel")
   change_pixel(b, 12, 5)
@@ -33,10 +32,10 @@ test "each link gives the friend their turn, and a reload keeps it" {
 
 test "a duel that Blue starts is sent with no edit, and opens for Red" {
   a = open_tab("/", browser: "A")
-  start(a, "Cat", "Blue")
+  start_by_link(a, "Cat", "Blue")
   c = open_tab(copy_for(a, "Red"), browser: "C")
-  expect state(c) == "321 to 287, Your turn" and c.texts(css(".player h2"))[0] == "Red · You"
-  expect c.count(css(".pips i:not(.spent)")) == 10
+  expect state(c) == "321 to 287, Your turn" and players(c)[0] == "Red · You"
+  expect edits_to_come(c) == 10
 }
 
 test "a link that differs names the edit, and leaves the duel as it was" {
@@ -86,7 +85,7 @@ test "a link that's cut short, breaks the rules or has another picture only says
 
 test "the header's button still copies just the starting picture" {
   tab = open_tab("/")
-  start(tab, "Cat", "Red")
+  start_by_link(tab, "Cat", "Red")
   change_pixel(tab, 1, 28)
   tab.click("Copy a link to this picture")
   expect (tab.copied() else "").ends_with("/?picture={encode(Exhibit.cat.picture())}")
@@ -100,12 +99,11 @@ Refusing is Copier {
 
 test "if copying fails the address is shown, and it opens the duel" with Copier = Refusing {} {
   a = open_tab("/", browser: "A")
-  start(a, "Cottage", "Red")
+  start_by_link(a, "Cottage", "Red")
   change_pixel(a, 11, 4)
   expect a.count(css(".uncopied")) == 0
   a.click("Copy the link for Blue")
   expect a.copied() is none and notices(a) == []
-  (_, query) = a.texts(css(".uncopied code"))[0].cut('?')
-  b = open_tab("/?{query else ""}", browser: "B")
+  b = open_tab(link_to(a.texts(css(".uncopied code"))[0]), browser: "B")
   expect state(b) == "240 to 197, Your turn"
 }

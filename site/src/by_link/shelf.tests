@@ -1,14 +1,14 @@
 import random
 import test_tabs { css, open_tab, wait }
-import ../looking { click_at, open_for_two, sheet, turn }
-import ../rules/gallery { Exhibit }
 import ../rules/duel { replay }
+import ../rules/gallery { Exhibit }
 import ../rules/grid { at }
 import ../rules/sketches { close_race }
-import ./playing {
-  Opening, change_pixel, copy_for, go_to, kept, notices, open_list, open_row, play_opening, rows,
-  start, state,
+import ../testing/links {
+  Opening, copy_for, kept, open_list, open_row, play_opening, rows, start_by_link,
 }
+import ../testing/looking { edits_made, notices, players, sheet, state, turn, warns_of_start }
+import ../testing/playing { change_pixel, click_at, go_to, open_for_two }
 
 with test_tabs
 
@@ -17,8 +17,8 @@ const not_saved = "This browser couldn't save that, so nothing has changed."
 test "a duel by link takes my edit and then waits, even after a reload" {
   set_time_limit(120s)
   tab = open_tab("/")
-  start(tab, "Cottage", "Red")
-  expect tab.texts(css(".player h2")) == ["Red · You", "Blue · Your friend"]
+  start_by_link(tab, "Cottage", "Red")
+  expect players(tab) == ["Red · You", "Blue · Your friend"]
   expect state(tab) == "180 to 262, Your turn"
   change_pixel(tab, 11, 4)
   for _ in 0..2 {
@@ -35,7 +35,7 @@ test "the Duel screen keeps its duel and its players, and a reload there stays t
   set_time_limit(120s)
   tab = open_for_two()
   change_pixel(tab, 22, 1)
-  start(tab, "Cat", "Blue")
+  start_by_link(tab, "Cat", "Blue")
   expect state(tab) == "321 to 287, Waiting for Red"
   go_to(tab, "Duel")
   expect state(tab) == "207 to 262, Blue's turn"
@@ -49,7 +49,7 @@ test "the computer plays on in its own duel, and never aims or edits in a duel b
   set_time_limit(120s)
   tab = open_tab("/")
   click_at(tab, 22, 1)
-  start(tab, "Cottage", "Blue")
+  start_by_link(tab, "Cottage", "Blue")
   for _ in 0..3 {
     wait(800ms)
     expect state(tab) == "180 to 262, Waiting for Red"
@@ -61,7 +61,7 @@ test "the computer plays on in its own duel, and never aims or edits in a duel b
 
 test "an aim isn't carried from one screen's duel to the other's" {
   tab = open_tab("/")
-  start(tab, "Cottage", "Red")
+  start_by_link(tab, "Cottage", "Red")
   tab.press_in(sheet(), "left")
   expect tab.is_visible("Draw (14, 15)")
   go_to(tab, "Duel")
@@ -71,16 +71,16 @@ test "an aim isn't carried from one screen's duel to the other's" {
 test "a picture's link goes to the Duel screen, and only warns of a Start that ends a duel" {
   set_time_limit(120s)
   tab = open_for_two()
-  start(tab, "Cat", "Red")
+  start_by_link(tab, "Cat", "Red")
   change_pixel(tab, 1, 28)
   tab.visit("/?picture={close_race}")
   expect state(tab) == "253 to 222, Red's turn"
   change_pixel(tab, 3, 11)
   go_to(tab, "By link")
   tab.visit("/?picture={close_race}")
-  expect tab.is_visible("Start ends your unfinished duel.")
+  expect warns_of_start(tab)
   tab.click(css("dialog button", text: "By link"))
-  expect not tab.is_visible("Start ends your unfinished duel.")
+  expect not warns_of_start(tab)
   tab.click("Start")
   expect state(tab) == "253 to 222, Your turn"
   go_to(tab, "Duel")
@@ -89,7 +89,7 @@ test "a picture's link goes to the Duel screen, and only warns of a Start that e
 
 test "New duel offers the opponent and the bucket of the duel that's shown" {
   tab = open_tab("/")
-  start(tab, "Cat", "Blue")
+  start_by_link(tab, "Cat", "Blue")
   for (screen, due) in [("By link", "Cat By link Blue"), ("Duel", "Cottage Inker Red")] {
     go_to(tab, screen)
     tab.click("New duel")
@@ -101,9 +101,9 @@ test "New duel offers the opponent and the bucket of the duel that's shown" {
 test "an edit or a start that can't be saved is refused, so a reload takes nothing back" {
   set_time_limit(120s)
   tab = open_tab("/")
-  start(tab, "Cottage", "Red")
+  start_by_link(tab, "Cottage", "Red")
   tab.set_storage_full(true)
-  if each(true, false) { change_pixel(tab, 11, 4) } else { start(tab, "Cat", "Red") }
+  if each(true, false) { change_pixel(tab, 11, 4) } else { start_by_link(tab, "Cat", "Red") }
   expect tab.is_visible(not_saved)
   expect state(tab) == "180 to 262, Your turn"
   tab.set_storage_full(false)
@@ -138,7 +138,7 @@ test "two tabs keep in step, and a second duel on the same picture is separate" 
     expect state(tab) == "294 to 145, Waiting for Blue"
   }
 
-  start(a, "Cottage", "Red")
+  start_by_link(a, "Cottage", "Red")
   change_pixel(a, 22, 1)
   expect state(other) == "294 to 145, Waiting for Blue"
   b.visit(copy_for(a, "Blue"))
@@ -155,7 +155,7 @@ test "a tab that has missed another's edits can't take them back, or edit a duel
   tab.store(:local, "link_duel/1", save_of(ahead), is_heard: false)
   if step == "edit" {
     change_pixel(tab, 11, 4)
-    expect tab.count(css(".pips .spent")) == ahead.duel.edits.size
+    expect edits_made(tab) == ahead.duel.edits.size
   } else {
     tab.click("Hide")
   }
@@ -179,7 +179,7 @@ test "when two tabs open links at the same moment, the older link doesn't undo t
   // This is what a tab saves if it hasn't yet seen the first one's save.
   tab.store(:local, "link_duel/1", save_of(kept(1, 1, :blue)))
   for later in [tab, open_tab("/?duel={kept(1, 1, :blue).link().code()}")] {
-    expect later.count(css(".pips .spent")) == 3
+    expect edits_made(later) == 3
   }
 }
 
@@ -240,7 +240,7 @@ test "random links, edits and reloads in two tabs go as a model does" {
 
     for i, each_tab in tabs {
       model = duels[shown[i] else continue]
-      expect each_tab.count(css(".pips .spent")) == model.columns.size
+      expect edits_made(each_tab) == model.columns.size
       expect each_tab.is_visible("{model.side.title} · You")
       if model.columns.last() is some(last) { expect turn(each_tab).contains("({last}, 28)") }
     }

@@ -1,18 +1,13 @@
 import random
-import test_tabs { BrowserTab, css, open_blank_tab, role }
-import ../by_link/playing { start }
-import ../looking {
-  click_at, figures, open_for_two, point_at, seen_at, seen_row, sheet, touch_at, turn,
-}
+import test_tabs { BrowserTab, css, open_blank_tab }
+import ../testing/links { start_by_link }
+import ../testing/looking { edits_left, edits_made, figures, seen_at, seen_row, sheet, turn }
+import ../testing/playing { click_at, open_for_two, point_at, touch_at }
 
 with test_tabs
 
 // These play on the cottage, where Red starts with 180 pixels and Blue with 262. The sun in its top
 // right corner has 26 pixels, and (22, 1) is part of its rim.
-
-fn edits_left(tab: BrowserTab) -> List<Text> {
-  ["red", "blue"].map(name => tab.name_of(css(".paint-{name} .pips")))
-}
 
 test "aiming previews an edit, and leaving the sheet puts everything back" {
   tab = open_for_two()
@@ -78,7 +73,7 @@ test "on an upright phone, two taps on one spot at a pixel's top edge edit that 
   tab.add_touch_screen()
   tab.resize(width, height)
   tab.visit("/")
-  if each(true, false) { start(tab, "Cottage", "Red") }
+  if each(true, false) { start_by_link(tab, "Cottage", "Red") }
 
   // Otherwise the test's own finger would scroll all of the sheet into view.
   if height == 568 { tab.scroll_by(css(".scoreboard"), 0.0, 100.0) }
@@ -168,7 +163,7 @@ test "each gesture makes just the edits that it means, in any order" {
   tab.resize(1920, 1080)
   for i, gesture in gestures {
     made += make(tab, gesture, 2 * i + 1)
-    expect tab.count(css(".pips .spent")) == made
+    expect edits_made(tab) == made
   }
 }
 

@@ -1,9 +1,10 @@
 import test_tabs { BrowserTab, becomes_true, css, open_tab, wait }
-import ../looking { click_at, figures, open_for_two, point_at, sheet, turn }
 import ../rules/duel { Duel }
 import ../rules/gallery { Exhibit }
 import ../rules/rival { Thought, decide }
 import ../rules/sketches { close_race }
+import ../testing/looking { edits_left, figures, players, sheet, turn }
+import ../testing/playing { click_at, open_for_two, point_at }
 import ./wording { place }
 
 with test_tabs
@@ -14,7 +15,7 @@ fn begin_against(tab: BrowserTab, rival: Str, side: Str) {
 
 test "the computer shows its edit, makes it, and says what it did" {
   tab = open_tab("/")
-  expect tab.texts(css(".player h2")) == ["Red · You", "Blue · The Inker"]
+  expect players(tab) == ["Red · You", "Blue · The Inker"]
   click_at(tab, 22, 1)
   expect turn(tab) == "The Inker is thinking… / You erased (22, 1), a swing of 27 to Red."
   wait(800ms)
@@ -30,12 +31,12 @@ test "a person can't edit in the computer's turn, even with a press that outlast
   click_at(tab, 11, 4)
   wait(800ms)
   tab.press_in(sheet(), "enter")
-  expect tab.name_of(css(".paint-blue .pips")) == "5 edits left"
+  expect edits_left(tab)[1] == "5 edits left"
   point_at(tab, 11, 4)
   tab.pointer_down()
   wait(1s)
   tab.pointer_up()
-  expect figures(tab) == ["207", "409"] and tab.name_of(css(".paint-red .pips")) == "4 edits left"
+  expect figures(tab) == ["207", "409"] and edits_left(tab)[0] == "4 edits left"
 }
 
 test "a new duel stops the computer's thinking about the last one" {
@@ -61,7 +62,7 @@ test "a whole duel can be played as Blue, and then again with the buckets swappe
   tab.click("Skip to the end")
   expect tab.texts(css(".result h2"))[0].starts_with("The ") and tab.count(css(".history li")) == 10
   tab.click("Swap buckets")
-  expect figures(tab) == ["180", "262"] and tab.texts(css(".player h2"))[0] == "Red · You"
+  expect figures(tab) == ["180", "262"] and players(tab)[0] == "Red · You"
 }
 
 test "a leak that the other paint blocks is explained" {

@@ -1,25 +1,19 @@
 // The Duel screen's duel, when another tab has played.
 import random
 import test_tabs { BrowserTab, css, open_blank_tab, open_tab, wait }
-import ../by_link/playing { change_pixel, start, state }
-import ../looking { click_at, open_for_two, point_at, save_of, sheet, tap_at, turn }
 import ../rules/grid { Paint }
 import ../rules/rival { Level }
+import ../testing/links { start_by_link }
+import ../testing/looking { asks_to_replace, edits_made, sheet, state, turn }
+import ../testing/playing { change_pixel, click_at, decline, open_for_two, point_at, tap_at }
+import ../testing/saves { home_save }
 
 with test_tabs
-
-fn is_asking(tab: BrowserTab) -> Bool {
-  tab.count(css("dialog"), showing: "A new tab opens the other duel") == 1
-}
-
-fn decline(tab: BrowserTab) {
-  if each(true, false) { tab.click("Cancel") } else { tab.press("escape") }
-}
 
 // Plays on from a duel by link on the Cat in a tab of its own, and closes that.
 fn play_cat_elsewhere() {
   other = open_tab("/")
-  start(other, "Cat", "Blue")
+  start_by_link(other, "Cat", "Blue")
   other.click("Play on against the Inker")
   wait(3s)
   expect state(other) == "341 to 266, Your turn"
@@ -42,12 +36,12 @@ test "a tab takes up the edits that another has added to its duel" {
 test "a tab that was asleep takes them up when it's next shown, and a reload keeps them" {
   tab = open_for_two()
   tab.hide()
-  tab.store(:local, "duel", save_of(:cottage, 2), is_heard: false)
+  tab.store(:local, "duel", home_save(:cottage, 2), is_heard: false)
   tab.show()
-  expect tab.count(css(".pips .spent")) == 2
-  tab.store(:local, "duel", save_of(:cat, 1))
+  expect edits_made(tab) == 2
+  tab.store(:local, "duel", home_save(:cat, 1))
   tab.reload()
-  expect tab.count(css(".pips .spent")) == 2
+  expect edits_made(tab) == 2
 }
 
 test "an aim at the older position makes no edit, however it's followed up" {
@@ -56,7 +50,7 @@ test "an aim at the older position makes no edit, however it's followed up" {
   tab = open_for_two()
   tab.focus(sheet())
   if way == "finger" { tap_at(tab, 22, 1) } else { point_at(tab, 22, 1) }
-  tab.store(:local, "duel", save_of(:cottage, 2), is_heard: is_heard)
+  tab.store(:local, "duel", home_save(:cottage, 2), is_heard: is_heard)
   match way {
     "mouse" => {
       tab.pointer_down()
@@ -66,9 +60,9 @@ test "an aim at the older position makes no edit, however it's followed up" {
     else => tab.press("enter")
   }
 
-  expect tab.count(css(".pips .spent")) == 2
+  expect edits_made(tab) == 2
   click_at(tab, 11, 4)
-  expect tab.count(css(".pips .spent")) == 3
+  expect edits_made(tab) == 3
 }
 
 test "the tab that's played in answers first, and another only if that one has gone" {
@@ -92,10 +86,10 @@ test "a tab keeps the edits that it couldn't save, and still takes up further on
   click_at(tab, 1, 28)
   tab.hide()
   tab.show()
-  expect tab.count(css(".pips .spent")) == 1
+  expect edits_made(tab) == 1
   tab.set_storage_full(false)
-  tab.store(:local, "duel", save_of(:cottage, 3))
-  expect tab.count(css(".pips .spent")) == 3
+  tab.store(:local, "duel", home_save(:cottage, 3))
+  expect edits_made(tab) == 3
 }
 
 test "an edit asks before it replaces another unfinished duel, and declining changes nothing" {
@@ -103,13 +97,13 @@ test "an edit asks before it replaces another unfinished duel, and declining cha
   tab = open_tab("/")
   play_cat_elsewhere()
   click_at(tab, 22, 1)
-  expect is_asking(tab)
+  expect asks_to_replace(tab)
   decline(tab)
   wait(3s)
-  expect state(tab) == "180 to 262, Your turn" and tab.count(css(".pips .spent")) == 0
+  expect state(tab) == "180 to 262, Your turn" and edits_made(tab) == 0
   expect state(open_tab("/")) == "341 to 266, Your turn"
   click_at(tab, 22, 1)
-  expect is_asking(tab)
+  expect asks_to_replace(tab)
 }
 
 test "agreeing makes the edit, and the next one doesn't ask" {
@@ -121,7 +115,7 @@ test "agreeing makes the edit, and the next one doesn't ask" {
   wait(3s)
   expect state(tab) == "207 to 409, Your turn" and turn(tab).contains("The Inker erased (7, 17)")
   click_at(tab, 1, 28)
-  expect not is_asking(tab) and open_tab("/").count(css(".pips .spent")) == 3
+  expect not asks_to_replace(tab) and edits_made(open_tab("/")) == 3
 }
 
 test "an edit by Enter or by the turn's button asks too, with the focus on Cancel" {
@@ -136,14 +130,16 @@ test "an edit by Enter or by the turn's button asks too, with the focus on Cance
 
   point_at(tab, 7, 17)
   tab.press_in(sheet(), "enter")
-  expect is_asking(tab) and tab.is_visible("Replace your other duel?") and tab.is_focused("Cancel")
+  expect asks_to_replace(tab)
+    and tab.is_visible("Replace your other duel?")
+    and tab.is_focused("Cancel")
   tab.click("Cancel")
   tab.hover(css("h1"))
   expect state(tab) == "240 to 197, Blue's turn"
 
   tap_at(tab, 7, 17)
   tab.tap("Erase (7, 17)")
-  expect is_asking(tab)
+  expect asks_to_replace(tab)
   tab.tap("Replace it")
   for later in [tab, open_tab("/")] { expect state(later) == "240 to 344, Red's turn" }
 }
@@ -152,24 +148,24 @@ test "the buttons after a duel ask in the same way" {
   set_time_limit(120s)
   (button, rival) =
     each(("Swap buckets", some(Level.inker)), ("Rematch", none), ("New picture", some(Level.inker)))
-  finished = save_of(:cottage, 10, seats: Seats { rival })
+  finished = home_save(:cottage, 10, seats: Seats { rival })
   tab = open_blank_tab()
   tab.store(:session, "own_duel", finished)
-  tab.store(:local, "duel", save_of(:cat, 1))
+  tab.store(:local, "duel", home_save(:cat, 1))
   tab.visit("/")
   for step in ["Skip to the end", button] { tab.click(step) }
-  expect is_asking(tab)
+  expect asks_to_replace(tab)
   tab.click("Cancel")
   expect tab.stored(:session, "own_duel") == finished
-  expect tab.stored(:local, "duel") == save_of(:cat, 1)
+  expect tab.stored(:local, "duel") == home_save(:cat, 1)
   for step in [button, "Replace it"] { tab.click(step) }
-  for later in [tab, open_tab("/")] { expect later.count(css(".pips .spent")) == 0 }
+  for later in [tab, open_tab("/")] { expect edits_made(later) == 0 }
 }
 
 // Opens a duel for two on the Cottage, with one edit, while the Cat is the one played last.
 fn open_beside_cat(tab: BrowserTab) {
-  tab.store(:session, "own_duel", save_of(:cottage, 1))
-  tab.store(:local, "duel", save_of(:cat, 1))
+  tab.store(:session, "own_duel", home_save(:cottage, 1))
+  tab.store(:local, "duel", home_save(:cat, 1))
   tab.visit("/")
 }
 
@@ -181,11 +177,11 @@ test "a yes lasts until another tab plays, even if storage is full" {
   click_at(tab, 3, 28)
   tab.click("Replace it")
   click_at(tab, 5, 28)
-  expect not is_asking(tab) and tab.count(css(".pips .spent")) == 3
+  expect not asks_to_replace(tab) and edits_made(tab) == 3
   tab.set_storage_full(false)
-  tab.store(:local, "duel", save_of(:cat, 2))
+  tab.store(:local, "duel", home_save(:cat, 2))
   click_at(tab, 7, 28)
-  expect is_asking(tab) and tab.stored(:local, "duel") == save_of(:cat, 2)
+  expect asks_to_replace(tab) and tab.stored(:local, "duel") == home_save(:cat, 2)
 }
 
 test "a duel that's begun again when storage is full doesn't take its old edits back up" {
@@ -202,10 +198,10 @@ test "an edit isn't made if its duel gains others while it's asking" {
   open_beside_cat(tab)
   click_at(tab, 22, 1)
   is_heard = each(true, false)
-  tab.store(:local, "duel", save_of(:cottage, 3), is_heard: is_heard)
+  tab.store(:local, "duel", home_save(:cottage, 3), is_heard: is_heard)
   if not is_heard { tab.click("Replace it") }
-  expect not is_asking(tab) and tab.count(css(".pips .spent")) == 3
-  expect tab.stored(:local, "duel") == save_of(:cottage, 3)
+  expect not asks_to_replace(tab) and edits_made(tab) == 3
+  expect tab.stored(:local, "duel") == home_save(:cottage, 3)
 }
 
 test "the tap or the double click that brings up the question doesn't answer it" {
@@ -231,7 +227,7 @@ test "the tap or the double click that brings up the question doesn't answer it"
     tab.double_click(sheet())
   }
 
-  expect is_asking(tab) and tab.stored(:local, "duel") == save_of(:cat, 1)
+  expect asks_to_replace(tab) and tab.stored(:local, "duel") == home_save(:cat, 1)
 }
 
 // A duel for two people, whose edits are in these columns of the bottom row.
@@ -242,8 +238,8 @@ fn Model.leads_to(self, later: Model) -> Bool {
 }
 
 fn is_showing(tab: BrowserTab, duel: Model) -> Bool {
-  last = duel.columns.last() else return tab.count(css(".pips .spent")) == 0
-  tab.count(css(".pips .spent")) == duel.columns.size and turn(tab).contains("({last}, 28)")
+  last = duel.columns.last() else return edits_made(tab) == 0
+  edits_made(tab) == duel.columns.size and turn(tab).contains("({last}, 28)")
 }
 
 test "random edits, new duels and reloads in three tabs lose no duel without a yes" {
@@ -267,7 +263,7 @@ test "random edits, new duels and reloads in three tabs lose no duel without a y
       column = 3 * next.columns.size + 1 + rng.below(2)
       click_at(tab, column, 28)
       is_at_stake = not last_played.columns.is_empty() and not last_played.leads_to(next)
-      expect is_asking(tab) == is_at_stake
+      expect asks_to_replace(tab) == is_at_stake
       is_made = not is_at_stake or rng.chance(0.5)
       if is_at_stake {
         tab.click(if is_made { "Replace it" } else { "Cancel" })
@@ -301,13 +297,13 @@ type Rival =
   | other_over
 
 table rivals_save(rival: Rival, seats: Seats) -> Text {
-  :further        | _ => save_of(:cottage, 4, seats: seats)
-  :finished       | _ => save_of(:cottage, 10, seats: seats)
-  :earlier        | _ => save_of(:cottage, 2, seats: seats)
-  :other_seats    | _ => save_of(:cottage, 4, seats: Seats { rival: :master })
-  :other_picture  | _ => save_of(:cat, 9, seats: seats)
-  :other_unedited | _ => save_of(:cat, 0, seats: seats)
-  :other_over     | _ => save_of(:cat, 10, seats: seats)
+  :further        | _ => home_save(:cottage, 4, seats: seats)
+  :finished       | _ => home_save(:cottage, 10, seats: seats)
+  :earlier        | _ => home_save(:cottage, 2, seats: seats)
+  :other_seats    | _ => home_save(:cottage, 4, seats: Seats { rival: :master })
+  :other_picture  | _ => home_save(:cat, 9, seats: seats)
+  :other_unedited | _ => home_save(:cat, 0, seats: seats)
+  :other_over     | _ => home_save(:cat, 10, seats: seats)
 }
 
 test "no edit, mine or a computer's, takes one back or replaces an unfinished duel unasked" {
@@ -316,7 +312,7 @@ test "no edit, mine or a computer's, takes one back or replaces an unfinished du
   save = rivals_save(rival, Seats { side })
   tab = open_blank_tab()
   tab.set_frame_rate(4)
-  tab.store(:local, "duel", save_of(:cottage, 3, seats: Seats { side }))
+  tab.store(:local, "duel", home_save(:cottage, 3, seats: Seats { side }))
   tab.visit("/")
 
   // The fourth edit is Blue's. It's under way when the other tab saves.
@@ -333,9 +329,9 @@ test "no edit, mine or a computer's, takes one back or replaces an unfinished du
 
   (mine, last_played) = (tab.stored(:session, "own_duel"), tab.stored(:local, "duel"))
   is_at_stake = rival is :other_seats | :other_picture
-  expect is_asking(tab) == (is_at_stake and side == :blue)
-  expect tab.count(css(".pips .spent"))
-    == if rival == :finished { 10 } else if is_asking(tab) { 3 } else { 4 }
+  expect asks_to_replace(tab) == (is_at_stake and side == :blue)
+  expect edits_made(tab)
+    == if rival == :finished { 10 } else if asks_to_replace(tab) { 3 } else { 4 }
   expect (last_played == save) == (is_at_stake or rival is :further | :finished)
   expect (last_played == mine) == not is_at_stake
 }

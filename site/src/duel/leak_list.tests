@@ -1,6 +1,7 @@
 import test_tabs { BrowserTab, css, open_tab, role }
-import ../looking { click_at, figures, open_for_two, point_at, seen_at, sheet, spot }
 import ../rules/sketches { close_race }
+import ../testing/looking { figures, seen_at, sheet, spot }
+import ../testing/playing { click_at, open_for_two, point_at }
 
 with test_tabs
 

@@ -1,9 +1,10 @@
 import test_tabs { BrowserTab, becomes_true, css, wait }
-import ../looking { click_at, figures, open_for_two, point_at, seen_row }
 import ../rules/code { encode }
 import ../rules/grid { at, blank, column, pixel_count, row, side }
 import ../rules/picture { Picture }
 import ../rules/sketches { sketch }
+import ../testing/looking { figures, seen_row }
+import ../testing/playing { click_at, open_for_two, point_at }
 
 with test_tabs
 

@@ -1,8 +1,9 @@
 import random
-import test_tabs { BrowserTab, css, open_blank_tab, open_tab, wait }
-import ../looking { click_at, figures, open_for_two, turn }
+import test_tabs { css, open_blank_tab, open_tab, wait }
 import ../rules/gallery { Exhibit }
 import ../rules/sketches { close_race }
+import ../testing/looking { edits_made, figures, turn }
+import ../testing/playing { click_at, open_for_two }
 
 test "a reload keeps the edits and the players" with test_tabs {
   tab = open_for_two()
@@ -65,8 +66,6 @@ test "a tab also keeps a duel that it has resumed and not yet edited" with test_
   tab.reload()
   expect figures(tab) == ["207", "262"]
 }
-
-fn edits_made(tab: BrowserTab) -> Int { tab.count(css(".pips .spent")) }
 
 test "a reload never takes an edit back, whatever other tabs have done" with test_tabs {
   set_time_limit(5m)

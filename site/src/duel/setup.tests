@@ -1,7 +1,8 @@
-import test_tabs { BrowserTab, css, open_blank_tab, open_tab, wait }
-import ../by_link/playing { go_to }
-import ../looking { click_at, figures, save_of, turn }
+import test_tabs { css, open_blank_tab, open_tab }
 import ../rules/gallery { Exhibit }
+import ../testing/looking { chosen_tiles, edits_left, figures, warns_of_start }
+import ../testing/playing { click_at, decline, go_to }
+import ../testing/saves { home_save }
 
 with test_tabs
 
@@ -12,7 +13,7 @@ test "a new duel starts afresh on the chosen picture" {
   tab.click("Cat")
   tab.click("Start")
   expect figures(tab) == ["321", "287"] and tab.has_text(css(".scoreboard"), "7 ticks late")
-  expect tab.name_of(css(".paint-red .pips")) == "5 edits left"
+  expect edits_left(tab)[0] == "5 edits left"
 }
 
 test "canceling keeps the duel that's under way" {
@@ -20,7 +21,7 @@ test "canceling keeps the duel that's under way" {
   click_at(tab, 22, 1)
   tab.click("New duel")
   tab.click("Cat")
-  if each(true, false) { tab.click("Cancel") } else { tab.press("escape") }
+  decline(tab)
   expect figures(tab) == ["207", "262"] and not tab.is_visible("Start")
 }
 
@@ -29,12 +30,12 @@ test "shuffling picks a new random picture, which can then be played again" {
   tab.click("New duel")
   expect not tab.is_visible("Same again")
   tab.click("Shuffle")
-  expect tab.texts(css(".picture[aria-pressed=true]")) == ["Random"]
+  expect chosen_tiles(tab) == ["Random"]
   tab.click("Start")
   opening = figures(tab)
   expect opening != ["180", "262"]
   tab.click("New duel")
-  expect tab.texts(css(".picture[aria-pressed=true]")) == ["Same again"]
+  expect chosen_tiles(tab) == ["Same again"]
   tab.click("Start")
   expect figures(tab) == opening
 }
@@ -49,16 +50,14 @@ test "the bucket that's chosen outlasts any change of opponent" {
   }
 }
 
-fn warns(tab: BrowserTab) -> Bool { tab.is_visible("Start ends your unfinished duel.") }
-
 test "New duel warns of an unfinished duel that's on another screen" {
   tab = open_tab("/")
   click_at(tab, 11, 4)
   go_to(tab, "By link")
   tab.click("New duel")
-  expect not warns(tab)
+  expect not warns_of_start(tab)
   tab.click("Inker")
-  expect warns(tab)
+  expect warns_of_start(tab)
 }
 
 test "the dialog warns exactly when Start would end an unfinished duel, however it's opened" {
@@ -78,9 +77,9 @@ test "the dialog warns exactly when Start would end an unfinished duel, however 
   )
   tab = open_blank_tab()
   tab.set_frame_rate(4)
-  tab.store(:session, "own_duel", save_of(:cat, own))
+  tab.store(:session, "own_duel", home_save(:cat, own))
   tab.visit("/")
-  tab.store(:local, "duel", save_of(exhibit, latest), is_heard: each(true, false))
+  tab.store(:local, "duel", home_save(exhibit, latest), is_heard: each(true, false))
   for (screen, button) in [
     ("Duel", "New duel"),
     ("Draw", "Duel on this drawing"),
@@ -88,11 +87,11 @@ test "the dialog warns exactly when Start would end an unfinished duel, however 
   ] {
     go_to(tab, screen)
     tab.click(button)
-    expect warns(tab) == (is_at_stake and screen != "By link")
+    expect warns_of_start(tab) == (is_at_stake and screen != "By link")
     tab.click(css("dialog button", text: "By link"))
-    expect not warns(tab)
+    expect not warns_of_start(tab)
     tab.click("Master")
-    expect warns(tab) == is_at_stake
+    expect warns_of_start(tab) == is_at_stake
     tab.click("Cancel")
   }
 }
@@ -100,9 +99,9 @@ test "the dialog warns exactly when Start would end an unfinished duel, however 
 test "Start warns first of a duel that was played, unheard, while the dialog was open" {
   tab = open_tab("/")
   tab.click("New duel")
-  tab.store(:local, "duel", save_of(:cat, 1), is_heard: false)
+  tab.store(:local, "duel", home_save(:cat, 1), is_heard: false)
   tab.click("Start")
-  expect warns(tab) and tab.stored(:local, "duel") == save_of(:cat, 1)
+  expect warns_of_start(tab) and tab.stored(:local, "duel") == home_save(:cat, 1)
   tab.click("Start")
   expect figures(open_tab("/")) == ["180", "262"]
 }
@@ -113,7 +112,7 @@ test "on a small phone, the warning is in view along with Start" {
   tab = open_blank_tab()
   tab.add_touch_screen()
   tab.resize(width, height)
-  tab.store(:local, "duel", save_of(:cat, 1))
+  tab.store(:local, "duel", home_save(:cat, 1))
   tab.visit("/")
   go_to(tab, "By link")
   for button in ["New duel", "Inker"] { tab.click(button) }

@@ -1,10 +1,11 @@
 import test_tabs { open_tab }
-import ../looking { point_at, turn }
 import ../rules/code { encode }
 import ../rules/duel { Duel }
 import ../rules/fill { Fill }
 import ../rules/gallery { Exhibit }
 import ../rules/grid { column, row }
+import ../testing/looking { turn }
+import ../testing/playing { point_at }
 
 with test_tabs
 

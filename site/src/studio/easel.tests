@@ -1,7 +1,8 @@
 // Draws by keys and mouse in any order, and compares the sheet with a plain model of a pencil.
 import random
 import test_tabs { BrowserTab, css, open_tab }
-import ../looking { click_at, point_at, seen_at, sheet }
+import ../testing/looking { seen_at, sheet }
+import ../testing/playing { click_at, point_at }
 
 with test_tabs
 

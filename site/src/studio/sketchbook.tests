@@ -2,9 +2,10 @@
 import json
 import random
 import test_tabs { BrowserTab, css, open_blank_tab, open_tab }
-import ../looking { balance, click_at, draw_wall, sheet }
 import ../rules/drops { max_delay }
 import ../rules/sketches { close_race }
+import ../testing/looking { balance, sheet }
+import ../testing/playing { click_at, draw_wall }
 
 with test_tabs
 

@@ -1,9 +1,10 @@
 import json
 import test_tabs { BrowserTab, css, open_tab }
-import ../by_link/playing { start }
 import ../rules/code { decode_draft }
 import ../rules/grid { column, pixel_count, row }
-import ../looking { balance, drag, figures, point_at, seen_row, sheet, spot, touch_at }
+import ../testing/links { start_by_link }
+import ../testing/looking { balance, chosen_tiles, figures, seen_row, sheet, shown_screen, spot }
+import ../testing/playing { drag, point_at, touch_at }
 
 with test_tabs
 
@@ -36,7 +37,7 @@ test "a wall across the sheet splits it, and can be dueled on" {
   drag(tab, [(1, 11), (28, 11)])
   expect balance(tab) == "Red 476, Blue 280"
   tab.click("Duel on this drawing")
-  expect tab.texts(css(".picture[aria-pressed=true]")) == ["Your drawing"]
+  expect chosen_tiles(tab) == ["Your drawing"]
   tab.click("Start")
   expect figures(tab) == ["476", "280"]
 }
@@ -120,13 +121,13 @@ test "Space starts and ends a stroke too, which is one step" {
 test "the duel's picture is the Duel screen's, and a reload goes there with the leaks back on" {
   set_time_limit(120s)
   tab = open_tab("/")
-  start(tab, "Cat", "Red")
+  start_by_link(tab, "Cat", "Red")
   tab.click("Show leaks")
   expect tab.count(css(".leaks li")) == 0
   for button in ["Draw", "Start from the duel's picture"] { tab.click(button) }
   expect balance(tab) == "Red 180, Blue 262"
   tab.reload()
-  expect tab.texts(css("[role=tab][aria-selected=true]")) == ["Duel"]
+  expect shown_screen(tab) == "Duel"
   expect figures(tab) == ["180", "262"]
   expect tab.is_checked("Show leaks") and tab.count(css(".leaks li")) == 6
 }

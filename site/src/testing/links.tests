@@ -1,40 +1,22 @@
-// Ways for a page test to play by link.
-import test_tabs { BrowserTab, css, open_blank_tab, open_tab, role }
-import ../looking { click_at, figures }
+// Ways for a page test to play duels by link.
+import test_tabs { BrowserTab, css, open_blank_tab, open_tab }
+import ../by_link/saved { save_of }
 import ../rules/duel { replay }
 import ../rules/gallery { Exhibit }
 import ../rules/grid { Paint, at }
 import ../rules/link { DuelId }
 import ../rules/link_duel { LinkDuel }
-import ./saved { save_of }
+import ./playing { change_pixel, copied_link, go_to }
 
-pub fn start(tab: BrowserTab, picture: Str, side: Str) {
+pub fn start_by_link(tab: BrowserTab, picture: Str, side: Str) {
   for button in ["New duel", picture] { tab.click(button) }
   tab.click(css("dialog button", text: "By link"))
   for button in [side, "Start"] { tab.click(button) }
 }
 
-pub fn change_pixel(tab: BrowserTab, column: Int, row: Int) {
-  click_at(tab, column, row)
-  tab.hover(css("h1"))
-}
-
-pub fn go_to(tab: BrowserTab, screen: Str) { tab.click(role(:tab, screen)) }
-
-// The score, and whose turn it is or who has won.
-pub fn state(tab: BrowserTab) -> Text {
-  "{figures(tab).join(" to ")}, {tab.texts(css(".turn h2, .result h2")).join("")}"
-}
-
-pub fn notices(tab: BrowserTab) -> List<Text> {
-  tab.texts(css(".toast")).map(text => text.replace(" ×", ""))
-}
-
-// The address that the button copies, from its path on.
 pub fn copy_for(tab: BrowserTab, side: Str) -> Text {
   tab.click("Copy the link for {side}")
-  (_, query) = (tab.copied() else "").cut('?')
-  "/?{query else ""}"
+  copied_link(tab)
 }
 
 pub data Opening { a: BrowserTab, b: BrowserTab, first: Text, second: Text }
@@ -43,7 +25,7 @@ pub data Opening { a: BrowserTab, b: BrowserTab, first: Text, second: Text }
 pub fn play_opening() -> Opening { play_opening_in(open_tab("/", browser: "A")) }
 
 pub fn play_opening_in(a: BrowserTab) -> Opening {
-  start(a, "Cottage", "Red")
+  start_by_link(a, "Cottage", "Red")
   change_pixel(a, 11, 4)
   first = copy_for(a, "Blue")
   b = open_tab(first, browser: "B")
