@@ -1,5 +1,5 @@
 import test_tabs { BrowserTab, css, open_blank_tab, role, wait }
-import ./testing/saves { home_save }
+import ./testing/saves { home_save, store_own }
 
 with test_tabs
 
@@ -8,7 +8,7 @@ fn open_after(buttons: [Str], size: (Int, Int)) -> BrowserTab {
   tab = open_blank_tab()
   tab.resize(size.0, size.1)
   tab.set_frame_rate(4)
-  tab.store(:session, "own_duel", home_save(:cottage, 10))
+  store_own(tab, home_save(:cottage, 10))
   tab.visit("/")
   for button in buttons { tab.click(button) }
   tab

@@ -7,8 +7,10 @@ import ./testing/looking {
   chosen_tiles, edits_left, edits_made, edits_to_come, figures, shows_new_duel, turn,
   warns_of_start,
 }
-import ./testing/playing { click_at, copied_link, decline, draw_wall, open_for_two }
-import ./testing/saves { home_save }
+import ./testing/playing {
+  click_along_bottom, click_at, copied_link, decline, draw_wall, open_for_two,
+}
+import ./testing/saves { home_save, store_last_played, store_own, stored_last_played, stored_own }
 
 with test_tabs
 
@@ -109,7 +111,7 @@ test "a link opens at once if there's no duel, or it has no edit, or it's over" 
   link = wall_link()
   if each(none, some(0), some(10)) is some(edits) {
     earlier = open_for_two()
-    for x in 0..edits { click_at(earlier, 2 * x + 1, 28) }
+    click_along_bottom(earlier, edits)
     earlier.close()
   }
 
@@ -121,14 +123,14 @@ test "a link changes nothing exactly when this tab's duel or the last one played
   set_time_limit(5m)
   (own, latest) = (each(none, some(0), some(1), some(9), some(10)), each(0, 1, 9, 10))
   tab = open_blank_tab()
-  tab.store(:session, "own_duel", own.map(edits => home_save(:cat, edits)))
-  tab.store(:local, "duel", home_save(:fish, latest))
+  store_own(tab, own.map(edits => home_save(:cat, edits)))
+  store_last_played(tab, home_save(:fish, latest))
   tab.visit("/?picture={close_race}")
   if own is some(1..=9) or latest is 1..=9 {
     expect shows_new_duel(tab)
     tab.reload()
     expect edits_made(tab) == (own else latest)
-    expect tab.stored(:local, "duel") == home_save(:fish, latest)
+    expect stored_last_played(tab) == home_save(:fish, latest)
   } else {
     expect figures(tab) == ["253", "222"] and not shows_new_duel(tab)
   }
@@ -140,13 +142,13 @@ test "a computer that edits while a link asks doesn't replace another unfinished
   own = home_save(:cat, edits, seats: Seats { side })
   latest = each(home_save(:fish, 3), home_save(:fish, 10), own)
   tab = open_blank_tab()
-  tab.store(:session, "own_duel", own)
-  tab.store(:local, "duel", latest)
+  store_own(tab, own)
+  store_last_played(tab, latest)
   tab.visit(if latest == home_save(:fish, 3) { "/?picture={close_race}" } else { "/" })
   wait(3s)
   expect edits_made(tab) == edits + 1
-  expect tab.stored(:local, "duel")
-    == if latest == home_save(:fish, 3) { some(latest) } else { tab.stored(:session, "own_duel") }
+  expect stored_last_played(tab)
+    == if latest == home_save(:fish, 3) { some(latest) } else { stored_own(tab) }
 }
 
 test "when a link asks first, the focus begins on the chosen tile, and Shuffle then keeps it" {

@@ -13,6 +13,7 @@ import ../rules/rival { decide }
 import ../rules/sketches { random_duel }
 import ../testing/looking { figures, sheet, sight_of }
 import ../testing/playing { click_at, point_at }
+import ../testing/saves { store_last_played }
 
 with test_tabs
 
@@ -27,7 +28,7 @@ fn open_after(duel: Duel, edits: Size) -> BrowserTab {
   var save = SavedDuel.of(duel, Seats { rival: none })
   save.edits.truncate(edits)
   tab = open_blank_tab()
-  tab.store(:local, "duel", json.encode(save))
+  store_last_played(tab, json.encode(save))
   tab.visit("/")
   tab.set_frame_rate(20)
   tab

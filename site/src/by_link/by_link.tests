@@ -1,10 +1,11 @@
 import test_tabs { becomes_true, css, open_tab, role }
 import ../testing/links {
-  Opening, copy_for, kept, open_list, open_row, play_opening, play_opening_in, rows, start_by_link,
+  Opening, copy_for, cottage_link, open_list, open_row, play_opening, play_opening_in, rows,
+  start_by_link,
 }
 import ../testing/looking { edits_made, edits_to_come, notices, seen_row, sheet, sight_of, state }
 import ../testing/playing { change_pixel, go_to }
-import ../testing/saves { home_save }
+import ../testing/saves { cottage_by_link, home_save, link_duel_key, store_own, stored_last_played }
 import ./saved { save_of }
 
 with test_tabs
@@ -48,15 +49,18 @@ test "duels by link are listed, and leave an unfinished duel on the Duel screen 
 
 test "each group has the duel that was last started or edited first, by me or by a link" {
   set_time_limit(120s)
-  tab = open_list([kept(1, 1, :red), kept(2, 10, :red), kept(3, 10, :blue), kept(4, 1, :blue)])
+  tab = open_list([
+    cottage_by_link(1, 1, :red), cottage_by_link(2, 10, :red), cottage_by_link(3, 10, :blue),
+    cottage_by_link(4, 1, :blue),
+  ])
   results: List<Text> = [
     "You win by 82 pixels You're Blue",
     "Your friend wins by 82 pixels You're Red",
   ]
   expect rows(tab) == ["Your turn You're Blue", "Waiting You're Red"] + results
 
-  tab.visit("/?duel={kept(1, 2, :red).link().code()}")
-  tab.visit("/?duel={kept(4, 1, :blue).link().code()}")
+  tab.visit(cottage_link(1, 2))
+  tab.visit(cottage_link(4, 1))
   tab.click("All duels")
   expect rows(tab) == ["Your turn You're Red", "Your turn You're Blue"] + results
 
@@ -72,7 +76,7 @@ test "each group has the duel that was last started or edited first, by me or by
 }
 
 test "a row shows its picture as edited" {
-  tab = open_list([kept(1, 2, :red)])
+  tab = open_list([cottage_by_link(1, 2, :red)])
   zoom = tab.bounding_box(css(".thumbnail")).width / 28.0
   is_ink = [0.5, 2.5, 3.5, 4.5].map(
     x => sight_of(tab.color_at(css(".thumbnail"), 2.0 + x * (zoom - 4.0 / 28.0), 27.0 * zoom))
@@ -82,7 +86,9 @@ test "a row shows its picture as edited" {
 }
 
 test "a double click hides just one row, and one that opens a duel makes no edit" {
-  tab = open_list([kept(1, 0, :red), kept(2, 0, :red), kept(3, 0, :red)])
+  tab = open_list([
+    cottage_by_link(1, 0, :red), cottage_by_link(2, 0, :red), cottage_by_link(3, 0, :red),
+  ])
   tab.double_click(css(".duels :nth-child(1 of .duel) .small"))
   expect rows(tab).size == 2
   tab.double_click(css(".duels :nth-child(2 of .duel) .thumbnail"))
@@ -91,7 +97,7 @@ test "a double click hides just one row, and one that opens a duel makes no edit
 
 test "a long list only draws the rows in view, and its last opens with the sheet in view" {
   set_time_limit(120s)
-  tab = open_list(List.filled_by(60, id => kept(id, if id == 0 { 2 } else { 0 }, :red)))
+  tab = open_list(List.filled_by(60, id => cottage_by_link(id, if id == 0 { 2 } else { 0 }, :red)))
   tab.resize(390, 600)
   expect 4 <= rows(tab).size < 30
   tab.scroll_by(css(".duels :nth-child(1 of .duel)"), 0.0, 9000.0)
@@ -101,11 +107,11 @@ test "a long list only draws the rows in view, and its last opens with the sheet
 }
 
 test "a save that can't be read costs no other duel, and its link opens it afresh" {
-  tab = open_list([kept(1, 1, :red), kept(2, 1, :blue)])
-  tab.store(:local, "link_duel/2", each("\{\"code\": 7}", save_of(kept(1, 3, :blue))))
+  tab = open_list([cottage_by_link(1, 1, :red), cottage_by_link(2, 1, :blue)])
+  tab.store(:local, link_duel_key(2), each("\{\"code\": 7}", save_of(cottage_by_link(1, 3, :blue))))
   tab.reload()
   expect rows(tab) == ["Waiting You're Red"]
-  tab.visit("/?duel={kept(2, 1, :blue).link().code()}")
+  tab.visit(cottage_link(2, 1))
   tab.click("All duels")
   expect rows(tab) == ["Your turn You're Blue", "Waiting You're Red"]
 }
@@ -143,7 +149,7 @@ test "a whole duel is played by link, and each browser's race ends in the same f
 
 test "Swap buckets and New picture each start another duel by link" {
   set_time_limit(120s)
-  tab = open_list([kept(1, 10, :blue)])
+  tab = open_list([cottage_by_link(1, 10, :blue)])
   open_row(tab, 1)
   for button in ["Skip to the end", "Swap buckets"] { tab.click(button) }
   expect state(tab) == "180 to 262, Your turn"
@@ -154,14 +160,14 @@ test "Swap buckets and New picture each start another duel by link" {
   tab.click("All duels")
   expect rows(tab)
     == ["Your turn You're Red", "Waiting You're Blue", "You win by 82 pixels You're Blue"]
-  expect tab.stored(:local, "duel") is none
+  expect stored_last_played(tab) is none
 }
 
 test "each duel has a race of its own, which runs again after a reload" {
   set_time_limit(120s)
   racing = "0 to 0, The paints are racing…"
-  tab = open_list([kept(1, 10, :blue)])
-  tab.store(:session, "own_duel", home_save(:cottage, 10))
+  tab = open_list([cottage_by_link(1, 10, :blue)])
+  store_own(tab, home_save(:cottage, 10))
   tab.reload()
   go_to(tab, "Duel")
   tab.click("Skip to the end")

@@ -1,12 +1,15 @@
 import test_tabs { BrowserTab, becomes_true, css, open_blank_tab, open_tab, wait }
 import ../testing/links {
-  Opening, copy_for, kept, open_list, open_row, play_opening, rows, start_by_link,
+  Opening, copy_for, cottage_link, open_list, open_row, play_opening, rows, start_by_link,
 }
 import ../testing/looking {
   asks_to_play_on, edits_left, edits_made, notices, players, sheet, shown_screen, state, turn,
 }
 import ../testing/playing { change_pixel, decline, go_to }
-import ../testing/saves { home_save }
+import ../testing/saves {
+  cottage_by_link, home_save, store_last_played, store_own, stored_last_played, stored_link_duel,
+  stored_own,
+}
 
 with test_tabs
 
@@ -139,20 +142,20 @@ test "the button is only offered on a waiting duel, after the one that copies th
 test "the button is offered up to the friend's last turn, and to neither side after ten edits" {
   set_time_limit(120s)
   (edits, is_red) = (each(8, 9, 10), each(true, false))
-  tab = open_list([kept(1, edits, if is_red { :red } else { :blue })])
+  tab = open_list([cottage_by_link(1, edits, if is_red { :red } else { :blue })])
   open_row(tab, 1)
   expect tab.is_visible(button) == (edits == if is_red { 9 } else { 8 })
 }
 
 test "the duel by link keeps its save and its place, and the Inker may edit while it's shown" {
   set_time_limit(120s)
-  tab = open_list([kept(1, 3, :red), kept(2, 2, :blue)])
-  save = tab.stored(:local, "link_duel/1")
+  tab = open_list([cottage_by_link(1, 3, :red), cottage_by_link(2, 2, :blue)])
+  save = stored_link_duel(tab, 1)
   open_row(tab, 2)
   tab.click(button)
   go_to(tab, "By link")
   wait_for_inker()
-  expect edits_made(tab) == 3 and tab.stored(:local, "link_duel/1") == save
+  expect edits_made(tab) == 3 and stored_link_duel(tab, 1) == save
   tab.click("All duels")
   expect rows(tab) == ["Waiting You're Blue", "Waiting You're Red"]
   go_to(tab, "Duel")
@@ -172,10 +175,10 @@ test "playing on goes ahead when storage is full, as any duel on the Duel screen
 
 // Shows a duel by link with three edits. The Duel screen's saves have this many.
 fn open_waiting(own: Int, latest: Int) -> BrowserTab {
-  tab = open_list([kept(1, 3, :red)])
+  tab = open_list([cottage_by_link(1, 3, :red)])
   open_row(tab, 1)
-  tab.store(:session, "own_duel", home_save(:cat, own))
-  tab.store(:local, "duel", home_save(:fish, latest))
+  store_own(tab, home_save(:cat, own))
+  store_last_played(tab, home_save(:fish, latest))
   tab.reload()
   tab
 }
@@ -200,8 +203,8 @@ test "declining keeps both unfinished duels, and the button can be pressed again
   decline(tab)
   wait_for_inker()
   expect not asks_to_play_on(tab) and state(tab).ends_with("Waiting for Blue")
-  expect tab.stored(:session, "own_duel") == home_save(:cat, 2)
-  expect tab.stored(:local, "duel") == home_save(:fish, 5)
+  expect stored_own(tab) == home_save(:cat, 2)
+  expect stored_last_played(tab) == home_save(:fish, 5)
   tab.click(button)
   expect asks_to_play_on(tab)
 }
@@ -224,9 +227,9 @@ test "the question goes if another tab adds edits, even if the duel is then wait
   tab = open_waiting(2, 5)
   tab.click(button)
   edits = each(4, 5)
-  _ = open_tab("/?duel={kept(1, edits, :red).link().code()}")
+  _ = open_tab(cottage_link(1, edits))
   expect not asks_to_play_on(tab) and edits_made(tab) == edits
-  expect tab.stored(:session, "own_duel") == home_save(:cat, 2)
+  expect stored_own(tab) == home_save(:cat, 2)
 }
 
 test "a phone shows the whole sheet and the link's button, and playing on goes back to the top" {

@@ -1,14 +1,12 @@
 import random
 import test_tabs { css, open_tab, wait }
-import ../rules/duel { replay }
-import ../rules/gallery { Exhibit }
-import ../rules/grid { at }
-import ../rules/sketches { close_race }
+import ../rules/sketches { along_bottom, close_race }
 import ../testing/links {
-  Opening, copy_for, kept, open_list, open_row, play_opening, rows, start_by_link,
+  Opening, copy_for, cottage_link, open_list, open_row, play_opening, rows, start_by_link,
 }
 import ../testing/looking { edits_made, notices, players, sheet, state, turn, warns_of_start }
 import ../testing/playing { change_pixel, click_at, go_to, open_for_two }
+import ../testing/saves { cottage_by_link, store_link_duel, stored_link_duel }
 
 with test_tabs
 
@@ -149,10 +147,10 @@ test "two tabs keep in step, and a second duel on the same picture is separate" 
 
 test "a tab that has missed another's edits can't take them back, or edit a duel it hasn't seen" {
   set_time_limit(120s)
-  (ahead, step) = (kept(1, each(1, 2), :red), each("edit", "hide"))
-  tab = open_list([kept(1, 0, :red)])
+  (ahead, step) = (cottage_by_link(1, each(1, 2), :red), each("edit", "hide"))
+  tab = open_list([cottage_by_link(1, 0, :red)])
   if step == "edit" { open_row(tab, 1) }
-  tab.store(:local, "link_duel/1", save_of(ahead), is_heard: false)
+  store_link_duel(tab, ahead, is_heard: false)
   if step == "edit" {
     change_pixel(tab, 11, 4)
     expect edits_made(tab) == ahead.duel.edits.size
@@ -160,27 +158,24 @@ test "a tab that has missed another's edits can't take them back, or edit a duel
     tab.click("Hide")
   }
 
-  expect tab.stored(:local, "link_duel/1")
-    == save_of(LinkDuel { ..ahead, is_hidden: step == "hide" })
+  expect stored_link_duel(tab, 1) == save_of(LinkDuel { ..ahead, is_hidden: step == "hide" })
 }
 
 test "a tab that was asleep catches up when it's next shown" {
-  tab = open_list([kept(1, 0, :red)])
+  tab = open_list([cottage_by_link(1, 0, :red)])
   open_row(tab, 1)
   tab.hide()
-  tab.store(:local, "link_duel/1", save_of(kept(1, 1, :red)), is_heard: false)
+  store_link_duel(tab, cottage_by_link(1, 1, :red), is_heard: false)
   tab.show()
   expect state(tab).ends_with("Waiting for Blue")
 }
 
 test "when two tabs open links at the same moment, the older link doesn't undo the newer" {
-  tab = open_tab("/?duel={kept(1, 3, :blue).link().code()}")
+  tab = open_tab(cottage_link(1, 3))
 
   // This is what a tab saves if it hasn't yet seen the first one's save.
-  tab.store(:local, "link_duel/1", save_of(kept(1, 1, :blue)))
-  for later in [tab, open_tab("/?duel={kept(1, 1, :blue).link().code()}")] {
-    expect edits_made(later) == 3
-  }
+  store_link_duel(tab, cottage_by_link(1, 1, :blue))
+  for later in [tab, open_tab(cottage_link(1, 1))] { expect edits_made(later) == 3 }
 }
 
 // A duel as the ticket tells it. Its edits are in these columns of the bottom row.
@@ -215,9 +210,7 @@ test "random links, edits and reloads in two tabs go as a model does" {
       // Each edit has two places where it may be, and a link mostly agrees with what's known.
       id = rng.below(2)
       columns = List.filled_by(rng.below(9), i => 3 * i + if rng.chance(0.1) { 2 } else { 1 })
-      duel =
-        replay(Exhibit.cottage.picture(), columns.map(x => at(x - 1, 27))) else panic("refused")
-      tab.visit("/?duel={Link { id, duel }.code()}")
+      tab.visit("/?duel={Link { id, duel: along_bottom(columns) }.code()}")
       shown[number] = id
 
       var due: List<Text> = []

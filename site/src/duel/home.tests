@@ -5,8 +5,10 @@ import ../rules/grid { Paint }
 import ../rules/rival { Level }
 import ../testing/links { start_by_link }
 import ../testing/looking { asks_to_replace, edits_made, sheet, state, turn }
-import ../testing/playing { change_pixel, click_at, decline, open_for_two, point_at, tap_at }
-import ../testing/saves { home_save }
+import ../testing/playing {
+  change_pixel, click_along_bottom, click_at, decline, open_for_two, point_at, tap_at,
+}
+import ../testing/saves { home_save, store_last_played, store_own, stored_last_played, stored_own }
 
 with test_tabs
 
@@ -36,10 +38,10 @@ test "a tab takes up the edits that another has added to its duel" {
 test "a tab that was asleep takes them up when it's next shown, and a reload keeps them" {
   tab = open_for_two()
   tab.hide()
-  tab.store(:local, "duel", home_save(:cottage, 2), is_heard: false)
+  store_last_played(tab, home_save(:cottage, 2), is_heard: false)
   tab.show()
   expect edits_made(tab) == 2
-  tab.store(:local, "duel", home_save(:cat, 1))
+  store_last_played(tab, home_save(:cat, 1))
   tab.reload()
   expect edits_made(tab) == 2
 }
@@ -50,7 +52,7 @@ test "an aim at the older position makes no edit, however it's followed up" {
   tab = open_for_two()
   tab.focus(sheet())
   if way == "finger" { tap_at(tab, 22, 1) } else { point_at(tab, 22, 1) }
-  tab.store(:local, "duel", home_save(:cottage, 2), is_heard: is_heard)
+  store_last_played(tab, home_save(:cottage, 2), is_heard: is_heard)
   match way {
     "mouse" => {
       tab.pointer_down()
@@ -88,7 +90,7 @@ test "a tab keeps the edits that it couldn't save, and still takes up further on
   tab.show()
   expect edits_made(tab) == 1
   tab.set_storage_full(false)
-  tab.store(:local, "duel", home_save(:cottage, 3))
+  store_last_played(tab, home_save(:cottage, 3))
   expect edits_made(tab) == 3
 }
 
@@ -150,22 +152,22 @@ test "the buttons after a duel ask in the same way" {
     each(("Swap buckets", some(Level.inker)), ("Rematch", none), ("New picture", some(Level.inker)))
   finished = home_save(:cottage, 10, seats: Seats { rival })
   tab = open_blank_tab()
-  tab.store(:session, "own_duel", finished)
-  tab.store(:local, "duel", home_save(:cat, 1))
+  store_own(tab, finished)
+  store_last_played(tab, home_save(:cat, 1))
   tab.visit("/")
   for step in ["Skip to the end", button] { tab.click(step) }
   expect asks_to_replace(tab)
   tab.click("Cancel")
-  expect tab.stored(:session, "own_duel") == finished
-  expect tab.stored(:local, "duel") == home_save(:cat, 1)
+  expect stored_own(tab) == finished
+  expect stored_last_played(tab) == home_save(:cat, 1)
   for step in [button, "Replace it"] { tab.click(step) }
   for later in [tab, open_tab("/")] { expect edits_made(later) == 0 }
 }
 
 // Opens a duel for two on the Cottage, with one edit, while the Cat is the one played last.
 fn open_beside_cat(tab: BrowserTab) {
-  tab.store(:session, "own_duel", home_save(:cottage, 1))
-  tab.store(:local, "duel", home_save(:cat, 1))
+  store_own(tab, home_save(:cottage, 1))
+  store_last_played(tab, home_save(:cat, 1))
   tab.visit("/")
 }
 
@@ -179,14 +181,14 @@ test "a yes lasts until another tab plays, even if storage is full" {
   click_at(tab, 5, 28)
   expect not asks_to_replace(tab) and edits_made(tab) == 3
   tab.set_storage_full(false)
-  tab.store(:local, "duel", home_save(:cat, 2))
+  store_last_played(tab, home_save(:cat, 2))
   click_at(tab, 7, 28)
-  expect asks_to_replace(tab) and tab.stored(:local, "duel") == home_save(:cat, 2)
+  expect asks_to_replace(tab) and stored_last_played(tab) == home_save(:cat, 2)
 }
 
 test "a duel that's begun again when storage is full doesn't take its old edits back up" {
   tab = open_for_two()
-  for column in [1, 3] { click_at(tab, column, 28) }
+  click_along_bottom(tab, 2)
   tab.set_storage_full(true)
   for button in ["New duel", "Start"] { tab.click(button) }
   click_at(tab, 22, 1)
@@ -198,10 +200,10 @@ test "an edit isn't made if its duel gains others while it's asking" {
   open_beside_cat(tab)
   click_at(tab, 22, 1)
   is_heard = each(true, false)
-  tab.store(:local, "duel", home_save(:cottage, 3), is_heard: is_heard)
+  store_last_played(tab, home_save(:cottage, 3), is_heard: is_heard)
   if not is_heard { tab.click("Replace it") }
   expect not asks_to_replace(tab) and edits_made(tab) == 3
-  expect tab.stored(:local, "duel") == home_save(:cottage, 3)
+  expect stored_last_played(tab) == home_save(:cottage, 3)
 }
 
 test "the tap or the double click that brings up the question doesn't answer it" {
@@ -227,7 +229,7 @@ test "the tap or the double click that brings up the question doesn't answer it"
     tab.double_click(sheet())
   }
 
-  expect asks_to_replace(tab) and tab.stored(:local, "duel") == home_save(:cat, 1)
+  expect asks_to_replace(tab) and stored_last_played(tab) == home_save(:cat, 1)
 }
 
 // A duel for two people, whose edits are in these columns of the bottom row.
@@ -312,22 +314,22 @@ test "no edit, mine or a computer's, takes one back or replaces an unfinished du
   save = rivals_save(rival, Seats { side })
   tab = open_blank_tab()
   tab.set_frame_rate(4)
-  tab.store(:local, "duel", home_save(:cottage, 3, seats: Seats { side }))
+  store_last_played(tab, home_save(:cottage, 3, seats: Seats { side }))
   tab.visit("/")
 
   // The fourth edit is Blue's. It's under way when the other tab saves.
   if side == :blue {
     point_at(tab, 22, 1)
     tab.pointer_down()
-    tab.store(:local, "duel", save, is_heard: is_heard)
+    store_last_played(tab, save, is_heard: is_heard)
     tab.pointer_up()
   } else {
     wait(800ms)
-    tab.store(:local, "duel", save, is_heard: is_heard)
+    store_last_played(tab, save, is_heard: is_heard)
     wait(700ms)
   }
 
-  (mine, last_played) = (tab.stored(:session, "own_duel"), tab.stored(:local, "duel"))
+  (mine, last_played) = (stored_own(tab), stored_last_played(tab))
   is_at_stake = rival is :other_seats | :other_picture
   expect asks_to_replace(tab) == (is_at_stake and side == :blue)
   expect edits_made(tab)

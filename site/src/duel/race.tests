@@ -4,7 +4,7 @@ import ../rules/grid { at, blank, column, pixel_count, row, side }
 import ../rules/picture { Picture }
 import ../rules/sketches { sketch }
 import ../testing/looking { figures, seen_row }
-import ../testing/playing { click_at, open_for_two, point_at }
+import ../testing/playing { click_along_bottom, click_at, open_for_two, point_at }
 
 with test_tabs
 
@@ -93,7 +93,7 @@ fn play_along_bottom(picture: Picture) -> BrowserTab {
   tab = open_for_two()
   tab.visit("/?picture={encode(picture)}")
   tab.set_frame_rate(20)
-  for x in 0..10 { click_at(tab, 2 * x + 1, 28) }
+  click_along_bottom(tab, 10)
   tab
 }
 
@@ -128,7 +128,7 @@ test "a race down a long winding passage runs to its end" {
 test "a double click on Skip to the end shows the final score" {
   set_time_limit(120s)
   tab = open_for_two()
-  for x in 0..10 { click_at(tab, 2 * x + 1, 28) }
+  click_along_bottom(tab, 10)
   tab.double_click("Skip to the end")
   expect tab.is_visible("Blue wins by 82 pixels") and figures(tab) == ["180", "262"]
   expect tab.value("Tick") == tab.attribute("Tick", "max")

@@ -4,6 +4,7 @@ import ../rules/gallery { Exhibit }
 import ../rules/sketches { close_race }
 import ../testing/looking { edits_made, figures, turn }
 import ../testing/playing { click_at, open_for_two }
+import ../testing/saves { store_last_played }
 
 test "a reload keeps the edits and the players" with test_tabs {
   tab = open_for_two()
@@ -24,11 +25,7 @@ test "the computer goes on with its turn after a reload" with test_tabs {
 test "a save from an earlier visit opens with its picture, edits and players" with test_tabs {
   tab = open_blank_tab()
   seats = `{"rival": "master", "side": "blue"}`
-  tab.store(
-    :local,
-    "duel",
-    "\{\"picture\": \"{close_race}\", \"edits\": [282], \"seats\": {seats}}",
-  )
+  store_last_played(tab, "\{\"picture\": \"{close_race}\", \"edits\": [282], \"seats\": {seats}}")
   tab.visit("/")
   expect figures(tab) == ["270", "134"]
     and turn(tab).starts_with("Your turn / The Master drew (3, 11)")
@@ -36,7 +33,7 @@ test "a save from an earlier visit opens with its picture, edits and players" wi
 
 test "a save that can't be read gives way to a new duel" with test_tabs {
   tab = open_blank_tab()
-  tab.store(:local, "duel", "\{\"picture\": \"nonsense\", \"edits\": [1]}")
+  store_last_played(tab, "\{\"picture\": \"nonsense\", \"edits\": [1]}")
   tab.visit("/")
   expect figures(tab) == ["180", "262"]
 }

@@ -2,7 +2,7 @@ import test_tabs { css, open_blank_tab, open_tab }
 import ../rules/gallery { Exhibit }
 import ../testing/looking { chosen_tiles, edits_left, figures, warns_of_start }
 import ../testing/playing { click_at, decline, go_to }
-import ../testing/saves { home_save }
+import ../testing/saves { home_save, store_last_played, store_own, stored_last_played }
 
 with test_tabs
 
@@ -77,9 +77,9 @@ test "the dialog warns exactly when Start would end an unfinished duel, however 
   )
   tab = open_blank_tab()
   tab.set_frame_rate(4)
-  tab.store(:session, "own_duel", home_save(:cat, own))
+  store_own(tab, home_save(:cat, own))
   tab.visit("/")
-  tab.store(:local, "duel", home_save(exhibit, latest), is_heard: each(true, false))
+  store_last_played(tab, home_save(exhibit, latest), is_heard: each(true, false))
   for (screen, button) in [
     ("Duel", "New duel"),
     ("Draw", "Duel on this drawing"),
@@ -99,9 +99,9 @@ test "the dialog warns exactly when Start would end an unfinished duel, however 
 test "Start warns first of a duel that was played, unheard, while the dialog was open" {
   tab = open_tab("/")
   tab.click("New duel")
-  tab.store(:local, "duel", home_save(:cat, 1), is_heard: false)
+  store_last_played(tab, home_save(:cat, 1), is_heard: false)
   tab.click("Start")
-  expect warns_of_start(tab) and tab.stored(:local, "duel") == home_save(:cat, 1)
+  expect warns_of_start(tab) and stored_last_played(tab) == home_save(:cat, 1)
   tab.click("Start")
   expect figures(open_tab("/")) == ["180", "262"]
 }
@@ -112,7 +112,7 @@ test "on a small phone, the warning is in view along with Start" {
   tab = open_blank_tab()
   tab.add_touch_screen()
   tab.resize(width, height)
-  tab.store(:local, "duel", home_save(:cat, 1))
+  store_last_played(tab, home_save(:cat, 1))
   tab.visit("/")
   go_to(tab, "By link")
   for button in ["New duel", "Inker"] { tab.click(button) }

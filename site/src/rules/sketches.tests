@@ -2,8 +2,9 @@
 import random
 import ./doodle { doodle }
 import ./drops { Delay, Drops }
-import ./duel { Duel }
-import ./grid { Drawing, Pixel, at, pixel_count }
+import ./duel { Duel, replay }
+import ./gallery { Exhibit }
+import ./grid { Drawing, Pixel, at, pixel_count, side }
 import ./picture { Picture }
 
 // Puts the rows in the top left corner of a sheet that's otherwise solid ink. A # is ink.
@@ -59,6 +60,17 @@ pub fn random_duel(seed: Int, edits: Int) -> Duel {
 
   while duel.edits.size < edits { _ = duel.play(rng.below(pixel_count)) }
   duel
+}
+
+// Columns count from 1 here, as they do on the page.
+pub fn on_bottom_row(column: Int) -> Pixel { at(column - 1, side - 1) }
+
+// Edits in these columns are far enough apart to be allowed.
+pub fn odd_columns(count: Int) -> List<Int> { List.filled_by(count, i => 2 * i + 1) }
+
+// A duel whose edits are in these columns of the bottom row. On the cottage, Blue stays 82 ahead.
+pub fn along_bottom(columns: [Int], exhibit: Exhibit = :cottage) -> Duel {
+  replay(exhibit.picture(), columns.map(column => on_bottom_row(column))) else panic("refused")
 }
 
 // The code of a picture whose best edits win a race, and don't open or shut an area for the winner.

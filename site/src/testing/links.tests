@@ -1,12 +1,9 @@
 // Ways for a page test to play duels by link.
 import test_tabs { BrowserTab, css, open_blank_tab, open_tab }
-import ../by_link/saved { save_of }
-import ../rules/duel { replay }
-import ../rules/gallery { Exhibit }
-import ../rules/grid { Paint, at }
 import ../rules/link { DuelId }
 import ../rules/link_duel { LinkDuel }
 import ./playing { change_pixel, copied_link, go_to }
+import ./saves { cottage_by_link, store_link_duel }
 
 pub fn start_by_link(tab: BrowserTab, picture: Str, side: Str) {
   for button in ["New duel", picture] { tab.click(button) }
@@ -33,6 +30,11 @@ pub fn play_opening_in(a: BrowserTab) -> Opening {
   Opening { a, b, first, second: copy_for(b, "Red") }
 }
 
+// The link to `cottage_by_link` with this many edits. A link doesn't hold a side.
+pub fn cottage_link(id: DuelId, edits: Int) -> Text {
+  "/?duel={cottage_by_link(id, edits, :red).link().code()}"
+}
+
 // The list's rows, each with its status and my bucket.
 pub fn rows(tab: BrowserTab) -> List<Text> { tab.texts(css(".duels li .plain")) }
 
@@ -40,17 +42,9 @@ pub fn open_row(tab: BrowserTab, number: Int) {
   tab.click(css(".duels :nth-child({number} of .duel) .plain"))
 }
 
-// A duel on the cottage whose edits were made along the bottom row, which leaves Blue 82 ahead.
-pub fn kept(id: DuelId, edits: Int, side: Paint) -> LinkDuel {
-  pixels = List.filled_by(edits, x => at(2 * x, 27))
-  duel = replay(Exhibit.cottage.picture(), pixels) else panic("refused")
-  LinkDuel { id, duel, side, stamp: id }
-}
-
 pub fn open_list(duels: [LinkDuel]) -> BrowserTab {
   tab = open_blank_tab()
-  for duel in duels { tab.store(:local, "link_duel/{duel.id}", save_of(duel)) }
-
+  for duel in duels { store_link_duel(tab, duel) }
   tab.visit("/")
   go_to(tab, "By link")
   tab

@@ -1,5 +1,6 @@
 // What a page test can do, on any screen.
 import test_tabs { BrowserTab, css, open_tab, role }
+import ../rules/sketches { odd_columns }
 import ./looking { sheet, spot }
 
 // Opens a duel on the cottage between two people.
@@ -41,6 +42,11 @@ pub fn click_at(tab: BrowserTab, column: Int, row: Int) {
 pub fn change_pixel(tab: BrowserTab, column: Int, row: Int) {
   click_at(tab, column, row)
   tab.hover(css("h1"))
+}
+
+// Makes the edits that `along_bottom` has in the odd columns.
+pub fn click_along_bottom(tab: BrowserTab, edits: Int) {
+  for column in odd_columns(edits) { click_at(tab, column, 28) }
 }
 
 pub fn drag(tab: BrowserTab, path: [(Int, Int)]) {
