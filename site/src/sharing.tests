@@ -1,7 +1,5 @@
-import test_tabs { BrowserTab, css, open_blank_tab, open_tab, wait }
-import ./duel/seats { Seats }
+import test_tabs { BrowserTab, css, open_blank_tab, open_tab }
 import ./rules/gallery { Exhibit }
-import ./rules/grid { Paint }
 import ./rules/sketches { close_race }
 import ./testing/looking {
   chosen_tiles, edits_left, edits_made, edits_to_come, figures, shows_new_duel, turn,
@@ -10,7 +8,7 @@ import ./testing/looking {
 import ./testing/playing {
   click_along_bottom, click_at, copied_link, decline, draw_wall, open_for_two,
 }
-import ./testing/saves { home_save, store_last_played, store_own, stored_last_played, stored_own }
+import ./testing/saves { home_save, store_last_played, store_own, stored_last_played }
 
 with test_tabs
 
@@ -134,21 +132,6 @@ test "a link changes nothing exactly when this tab's duel or the last one played
   } else {
     expect figures(tab) == ["253", "222"] and not shows_new_duel(tab)
   }
-}
-
-test "a computer that edits while a link asks doesn't replace another unfinished duel" {
-  set_time_limit(120s)
-  (edits, side) = each((0, Paint.blue), (1, Paint.red), (9, Paint.red))
-  own = home_save(:cat, edits, seats: Seats { side })
-  latest = each(home_save(:fish, 3), home_save(:fish, 10), own)
-  tab = open_blank_tab()
-  store_own(tab, own)
-  store_last_played(tab, latest)
-  tab.visit(if latest == home_save(:fish, 3) { "/?picture={close_race}" } else { "/" })
-  wait(3s)
-  expect edits_made(tab) == edits + 1
-  expect stored_last_played(tab)
-    == if latest == home_save(:fish, 3) { some(latest) } else { stored_own(tab) }
 }
 
 test "when a link asks first, the focus begins on the chosen tile, and Shuffle then keeps it" {

@@ -5,7 +5,7 @@ import ../testing/links {
 }
 import ../testing/looking { edits_made, edits_to_come, notices, seen_row, sheet, sight_of, state }
 import ../testing/playing { change_pixel, go_to }
-import ../testing/saves { cottage_by_link, home_save, link_duel_key, store_own, stored_last_played }
+import ../testing/saves { cottage_by_link, home_save, link_duel_key, store_own }
 import ./saved { save_of }
 
 with test_tabs
@@ -145,22 +145,6 @@ test "a whole duel is played by link, and each browser's race ends in the same f
   }
 
   expect c.screen() == a.screen() and not a.has_text(css("main"), "Copy the link for")
-}
-
-test "Swap buckets and New picture each start another duel by link" {
-  set_time_limit(120s)
-  tab = open_list([cottage_by_link(1, 10, :blue)])
-  open_row(tab, 1)
-  for button in ["Skip to the end", "Swap buckets"] { tab.click(button) }
-  expect state(tab) == "180 to 262, Your turn"
-  tab.click("All duels")
-  open_row(tab, 2)
-  tab.click("New picture")
-  expect state(tab).ends_with("Waiting for Red") and not state(tab).starts_with("180 to 262")
-  tab.click("All duels")
-  expect rows(tab)
-    == ["Your turn You're Red", "Waiting You're Blue", "You win by 82 pixels You're Blue"]
-  expect stored_last_played(tab) is none
 }
 
 test "each duel has a race of its own, which runs again after a reload" {

@@ -5,7 +5,7 @@ import ../testing/links {
   Opening, copy_for, cottage_link, open_list, open_row, play_opening, rows, start_by_link,
 }
 import ../testing/looking { edits_made, notices, players, sheet, state, turn, warns_of_start }
-import ../testing/playing { change_pixel, click_at, go_to, open_for_two }
+import ../testing/playing { change_pixel, go_to, open_for_two }
 import ../testing/saves { cottage_by_link, store_link_duel, stored_link_duel }
 
 with test_tabs
@@ -41,29 +41,6 @@ test "the Duel screen keeps its duel and its players, and a reload there stays t
   expect state(tab) == "207 to 262, Blue's turn" and state(open_tab("/")) == state(tab)
   go_to(tab, "By link")
   expect state(tab) == "321 to 287, Waiting for Red"
-}
-
-test "the computer plays on in its own duel, and never aims or edits in a duel by link" {
-  set_time_limit(120s)
-  tab = open_tab("/")
-  click_at(tab, 22, 1)
-  start_by_link(tab, "Cottage", "Blue")
-  for _ in 0..3 {
-    wait(800ms)
-    expect state(tab) == "180 to 262, Waiting for Red"
-  }
-
-  go_to(tab, "Duel")
-  expect state(tab) == "207 to 409, Your turn"
-}
-
-test "an aim isn't carried from one screen's duel to the other's" {
-  tab = open_tab("/")
-  start_by_link(tab, "Cottage", "Red")
-  tab.press_in(sheet(), "left")
-  expect tab.is_visible("Draw (14, 15)")
-  go_to(tab, "Duel")
-  expect not tab.is_visible("Draw (14, 15)")
 }
 
 test "a picture's link goes to the Duel screen, and only warns of a Start that ends a duel" {

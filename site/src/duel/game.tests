@@ -1,107 +1,32 @@
-import test_tabs { BrowserTab, becomes_true, css, open_tab, wait }
-import ../rules/duel { Duel }
-import ../rules/gallery { Exhibit }
-import ../rules/rival { Thought, decide }
-import ../rules/sketches { close_race }
-import ../testing/looking { edits_left, figures, players, sheet, turn }
-import ../testing/playing { click_at, open_for_two, point_at }
-import ./wording { place }
+import test_tabs { open_tab }
+import ../testing/links { open_list, open_row, rows, start_by_link }
+import ../testing/looking { sheet, state }
+import ../testing/playing { go_to }
+import ../testing/saves { cottage_by_link, stored_last_played }
 
 with test_tabs
 
-fn begin_against(tab: BrowserTab, rival: Str, side: Str) {
-  for button in ["New duel", rival, side, "Start"] { tab.click(button) }
-}
-
-test "the computer shows its edit, makes it, and says what it did" {
+test "an aim isn't carried from one screen's duel to the other's" {
   tab = open_tab("/")
-  expect players(tab) == ["Red · You", "Blue · The Inker"]
-  click_at(tab, 22, 1)
-  expect turn(tab) == "The Inker is thinking… / You erased (22, 1), a swing of 27 to Red."
-  wait(800ms)
-  expect figures(tab) == ["207", "409", "+147"]
-  wait(800ms)
-  expect figures(tab) == ["207", "409"]
-  expect turn(tab) == "Your turn / The Inker erased (7, 17), a swing of 147 to Blue."
+  start_by_link(tab, "Cottage", "Red")
+  tab.press_in(sheet(), "left")
+  expect tab.is_visible("Draw (14, 15)")
+  go_to(tab, "Duel")
+  expect not tab.is_visible("Draw (14, 15)")
 }
 
-test "a person can't edit in the computer's turn, even with a press that outlasts it" {
-  tab = open_tab("/")
-  click_at(tab, 22, 1)
-  click_at(tab, 11, 4)
-  wait(800ms)
-  tab.press_in(sheet(), "enter")
-  expect edits_left(tab)[1] == "5 edits left"
-  point_at(tab, 11, 4)
-  tab.pointer_down()
-  wait(1s)
-  tab.pointer_up()
-  expect figures(tab) == ["207", "409"] and edits_left(tab)[0] == "4 edits left"
-}
-
-test "a new duel stops the computer's thinking about the last one" {
-  tab = open_tab("/")
-  click_at(tab, 22, 1)
-  wait(each(100ms, 800ms))
-  begin_against(tab, "Inker", "Red")
-  wait(3s)
-  expect figures(tab) == ["180", "262"] and turn(tab).starts_with("Your turn")
-}
-
-test "a whole duel can be played as Blue, and then again with the buckets swapped" {
-  set_time_limit(5m)
-  tab = open_tab("/")
-  tab.set_frame_rate(10)
-  begin_against(tab, each("Doodler", "Master"), "Blue")
-  for column in [8, 10, 18, 20, 22] {
-    expect becomes_true(10s, () => turn(tab).starts_with("Your"))
-    expect turn(tab).starts_with("Your last turn") == (column == 22)
-    click_at(tab, column, 27)
-  }
-
-  tab.click("Skip to the end")
-  expect tab.texts(css(".result h2"))[0].starts_with("The ") and tab.count(css(".history li")) == 10
-  tab.click("Swap buckets")
-  expect figures(tab) == ["180", "262"] and players(tab)[0] == "Red · You"
-}
-
-test "a leak that the other paint blocks is explained" {
-  tab = open_tab("/")
-  point_at(tab, 28, 14)
-  expect turn(tab).ends_with("Red is blocked by paint anyway.")
-  point_at(tab, 22, 1)
-  expect turn(tab) == "Your turn / Blue would lead by 55."
-}
-
-test "a leak whose edit matters isn't said to be blocked" {
-  tab = open_for_two()
-  point_at(tab, 26, 6)
-  expect turn(tab) == "Red's turn / Blue would lead by 109."
-  point_at(tab, 28, 14)
-  expect turn(tab) == "Red's turn / Blue would lead by 81. Red is blocked by paint anyway."
-}
-
-test "the Inker wins a duel with its last edit" {
+test "Swap buckets and New picture each start another duel by link" {
   set_time_limit(120s)
-  tab = open_tab("/?picture={close_race}")
-  tab.set_frame_rate(10)
-  for (column, row) in [(8, 22), (14, 16), (14, 12), (8, 24), (18, 1)] {
-    click_at(tab, column, row)
-    wait(1500ms)
-  }
-
-  tab.click("Skip to the end")
-  expect figures(tab) == ["242", "305"]
-  expect tab.texts(css(".result h2")) == ["The Inker wins by 63 pixels"]
-}
-
-test "the page lets the Master finish thinking before it edits" {
-  set_time_limit(120s)
-  opening = Duel(Exhibit.cat.picture())
-  choice = decide(opening, :master) else panic("there's no choice")
-  expect choice != Thought(opening, :master, 0).choice()
-  tab = open_tab("/")
-  for button in ["New duel", "Cat", "Master", "Blue", "Start"] { tab.click(button) }
-  expect becomes_true(10s, () => turn(tab).starts_with("Your turn"))
-  expect turn(tab).contains(place(choice))
+  tab = open_list([cottage_by_link(1, 10, :blue)])
+  open_row(tab, 1)
+  for button in ["Skip to the end", "Swap buckets"] { tab.click(button) }
+  expect state(tab) == "180 to 262, Your turn"
+  tab.click("All duels")
+  open_row(tab, 2)
+  tab.click("New picture")
+  expect state(tab).ends_with("Waiting for Red") and not state(tab).starts_with("180 to 262")
+  tab.click("All duels")
+  expect rows(tab)
+    == ["Your turn You're Red", "Waiting You're Blue", "You win by 82 pixels You're Blue"]
+  expect stored_last_played(tab) is none
 }

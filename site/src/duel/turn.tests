@@ -5,9 +5,25 @@ import ../rules/fill { Fill }
 import ../rules/gallery { Exhibit }
 import ../rules/grid { column, row }
 import ../testing/looking { turn }
-import ../testing/playing { point_at }
+import ../testing/playing { open_for_two, point_at }
 
 with test_tabs
+
+test "a leak that the other paint blocks is explained" {
+  tab = open_tab("/")
+  point_at(tab, 28, 14)
+  expect turn(tab).ends_with("Red is blocked by paint anyway.")
+  point_at(tab, 22, 1)
+  expect turn(tab) == "Your turn / Blue would lead by 55."
+}
+
+test "a leak whose edit matters isn't said to be blocked" {
+  tab = open_for_two()
+  point_at(tab, 26, 6)
+  expect turn(tab) == "Red's turn / Blue would lead by 109."
+  point_at(tab, 28, 14)
+  expect turn(tab) == "Red's turn / Blue would lead by 81. Red is blocked by paint anyway."
+}
 
 test "a paint is said to be blocked just where the edit gains neither side 2, and it is blocked" {
   set_time_limit(5m)
