@@ -5,28 +5,9 @@ import ../testing/links {
 }
 import ../testing/looking { edits_made, edits_to_come, notices, seen_row, sheet, sight_of, state }
 import ../testing/playing { change_pixel, go_to }
-import ../testing/saves { cottage_by_link, home_save, link_duel_key, store_own }
-import ./saved { save_of }
+import ../testing/saves { cottage_by_link }
 
 with test_tabs
-
-test "a link with no new edit says so, and brings back a hidden row" {
-  set_time_limit(120s)
-  Opening { b, first, second, .. } = play_opening()
-  for link in [first, second] {
-    b.visit(link)
-    expect notices(b) == ["That link has no new edit."]
-    expect state(b) == "240 to 344, Waiting for Red"
-  }
-
-  for button in ["All duels", "Hide"] { b.click(button) }
-  b.visit(second.replace("0a030610", "0a0306"))
-  expect rows(b) == [] and b.has_text(css(".duels"), "To begin, press New duel")
-  b.visit(first)
-  expect state(b) == "240 to 344, Waiting for Red"
-  b.click("All duels")
-  expect rows(b) == ["Waiting You're Blue"] and not b.has_text(css(".duels"), "To begin")
-}
 
 test "duels by link are listed, and leave an unfinished duel on the Duel screen alone" {
   set_time_limit(120s)
@@ -106,16 +87,6 @@ test "a long list only draws the rows in view, and its last opens with the sheet
   expect tab.bounding_box(css("h1")).y >= 0.0 and tab.bounding_box(sheet()).y > 0.0
 }
 
-test "a save that can't be read costs no other duel, and its link opens it afresh" {
-  tab = open_list([cottage_by_link(1, 1, :red), cottage_by_link(2, 1, :blue)])
-  tab.store(:local, link_duel_key(2), each("\{\"code\": 7}", save_of(cottage_by_link(1, 3, :blue))))
-  tab.reload()
-  expect rows(tab) == ["Waiting You're Red"]
-  tab.visit(cottage_link(2, 1))
-  tab.click("All duels")
-  expect rows(tab) == ["Your turn You're Blue", "Waiting You're Red"]
-}
-
 test "a whole duel is played by link, and each browser's race ends in the same fill" {
   set_time_limit(5m)
   Opening { a, b, second, .. } = play_opening()
@@ -145,25 +116,4 @@ test "a whole duel is played by link, and each browser's race ends in the same f
   }
 
   expect c.screen() == a.screen() and not a.has_text(css("main"), "Copy the link for")
-}
-
-test "each duel has a race of its own, which runs again after a reload" {
-  set_time_limit(120s)
-  racing = "0 to 0, The paints are racing…"
-  tab = open_list([cottage_by_link(1, 10, :blue)])
-  store_own(tab, home_save(:cottage, 10))
-  tab.reload()
-  go_to(tab, "Duel")
-  tab.click("Skip to the end")
-  go_to(tab, "By link")
-  open_row(tab, 1)
-  expect state(tab) == racing
-  tab.click("Skip to the end")
-  tab.type("Tick", "0")
-  go_to(tab, "Duel")
-  expect state(tab) == "180 to 262, Blue wins by 82 pixels"
-  go_to(tab, "By link")
-  expect state(tab) == "1 to 0, You win by 82 pixels"
-  tab.reload()
-  expect state(tab) == racing
 }

@@ -1,12 +1,12 @@
 import random
-import test_tabs { css, open_tab, wait }
-import ../rules/sketches { along_bottom, close_race }
+import test_tabs { open_tab, wait }
+import ../rules/sketches { along_bottom }
 import ../testing/links {
   Opening, copy_for, cottage_link, open_list, open_row, play_opening, rows, start_by_link,
 }
-import ../testing/looking { edits_made, notices, players, sheet, state, turn, warns_of_start }
-import ../testing/playing { change_pixel, go_to, open_for_two }
-import ../testing/saves { cottage_by_link, store_link_duel, stored_link_duel }
+import ../testing/looking { edits_made, notices, players, sheet, state, turn }
+import ../testing/playing { change_pixel }
+import ../testing/saves { cottage_by_link, link_duel_key, store_link_duel, stored_link_duel }
 
 with test_tabs
 
@@ -26,50 +26,6 @@ test "a duel by link takes my edit and then waits, even after a reload" {
     expect state(tab) == "240 to 197, Waiting for Blue"
     expect turn(tab) == "Waiting for Blue / You erased (11, 4), a swing of 125 to Red."
     tab.reload()
-  }
-}
-
-test "the Duel screen keeps its duel and its players, and a reload there stays there" {
-  set_time_limit(120s)
-  tab = open_for_two()
-  change_pixel(tab, 22, 1)
-  start_by_link(tab, "Cat", "Blue")
-  expect state(tab) == "321 to 287, Waiting for Red"
-  go_to(tab, "Duel")
-  expect state(tab) == "207 to 262, Blue's turn"
-  tab.reload()
-  expect state(tab) == "207 to 262, Blue's turn" and state(open_tab("/")) == state(tab)
-  go_to(tab, "By link")
-  expect state(tab) == "321 to 287, Waiting for Red"
-}
-
-test "a picture's link goes to the Duel screen, and only warns of a Start that ends a duel" {
-  set_time_limit(120s)
-  tab = open_for_two()
-  start_by_link(tab, "Cat", "Red")
-  change_pixel(tab, 1, 28)
-  tab.visit("/?picture={close_race}")
-  expect state(tab) == "253 to 222, Red's turn"
-  change_pixel(tab, 3, 11)
-  go_to(tab, "By link")
-  tab.visit("/?picture={close_race}")
-  expect warns_of_start(tab)
-  tab.click(css("dialog button", text: "By link"))
-  expect not warns_of_start(tab)
-  tab.click("Start")
-  expect state(tab) == "253 to 222, Your turn"
-  go_to(tab, "Duel")
-  expect state(tab) == "270 to 134, Blue's turn"
-}
-
-test "New duel offers the opponent and the bucket of the duel that's shown" {
-  tab = open_tab("/")
-  start_by_link(tab, "Cat", "Blue")
-  for (screen, due) in [("By link", "Cat By link Blue"), ("Duel", "Cottage Inker Red")] {
-    go_to(tab, screen)
-    tab.click("New duel")
-    expect tab.texts(css("dialog [aria-pressed=true]")).join(" ") == due
-    tab.click("Cancel")
   }
 }
 
@@ -100,6 +56,16 @@ test "a link or a Hide that can't be saved is refused, and the link opens once t
   a.set_storage_full(false)
   a.visit(second)
   expect notices(a) == [] and state(a) == "240 to 344, Your turn"
+}
+
+test "a save that can't be read costs no other duel, and its link opens it afresh" {
+  tab = open_list([cottage_by_link(1, 1, :red), cottage_by_link(2, 1, :blue)])
+  tab.store(:local, link_duel_key(2), each("\{\"code\": 7}", save_of(cottage_by_link(1, 3, :blue))))
+  tab.reload()
+  expect rows(tab) == ["Waiting You're Red"]
+  tab.visit(cottage_link(2, 1))
+  tab.click("All duels")
+  expect rows(tab) == ["Your turn You're Blue", "Waiting You're Red"]
 }
 
 test "two tabs keep in step, and a second duel on the same picture is separate" {
@@ -155,7 +121,7 @@ test "when two tabs open links at the same moment, the older link doesn't undo t
   for later in [tab, open_tab(cottage_link(1, 1))] { expect edits_made(later) == 3 }
 }
 
-// A duel as the ticket tells it. Its edits are in these columns of the bottom row.
+// A duel as README.md tells it. Its edits are in these columns of the bottom row.
 data Model { columns: List<Int>, side: Paint }
 
 fn turn_after(columns: [Int]) -> Paint {

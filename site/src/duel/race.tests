@@ -3,8 +3,10 @@ import ../rules/code { encode }
 import ../rules/grid { at, blank, column, pixel_count, row, side }
 import ../rules/picture { Picture }
 import ../rules/sketches { sketch }
-import ../testing/looking { figures, seen_row }
-import ../testing/playing { click_along_bottom, click_at, open_for_two, point_at }
+import ../testing/links { open_list, open_row }
+import ../testing/looking { figures, seen_row, state }
+import ../testing/playing { click_along_bottom, click_at, go_to, open_for_two, point_at }
+import ../testing/saves { cottage_by_link, home_save, store_own }
 
 with test_tabs
 
@@ -132,4 +134,25 @@ test "a double click on Skip to the end shows the final score" {
   tab.double_click("Skip to the end")
   expect tab.is_visible("Blue wins by 82 pixels") and figures(tab) == ["180", "262"]
   expect tab.value("Tick") == tab.attribute("Tick", "max")
+}
+
+test "each duel has a race of its own, which runs again after a reload" {
+  set_time_limit(120s)
+  racing = "0 to 0, The paints are racing…"
+  tab = open_list([cottage_by_link(1, 10, :blue)])
+  store_own(tab, home_save(:cottage, 10))
+  tab.reload()
+  go_to(tab, "Duel")
+  tab.click("Skip to the end")
+  go_to(tab, "By link")
+  open_row(tab, 1)
+  expect state(tab) == racing
+  tab.click("Skip to the end")
+  tab.type("Tick", "0")
+  go_to(tab, "Duel")
+  expect state(tab) == "180 to 262, Blue wins by 82 pixels"
+  go_to(tab, "By link")
+  expect state(tab) == "1 to 0, You win by 82 pixels"
+  tab.reload()
+  expect state(tab) == racing
 }

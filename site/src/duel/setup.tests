@@ -1,7 +1,10 @@
 import test_tabs { css, open_blank_tab, open_tab }
+import ../rules/code { encode }
 import ../rules/gallery { Exhibit }
+import ../rules/sketches { close_race }
+import ../testing/links { start_by_link }
 import ../testing/looking { chosen_tiles, edits_left, figures, warns_of_start }
-import ../testing/playing { click_at, decline, go_to }
+import ../testing/playing { click_at, decline, go_to, open_for_two, open_over_unfinished }
 import ../testing/saves { home_save, store_last_played, store_own, stored_last_played }
 
 with test_tabs
@@ -38,6 +41,17 @@ test "shuffling picks a new random picture, which can then be played again" {
   expect chosen_tiles(tab) == ["Same again"]
   tab.click("Start")
   expect figures(tab) == opening
+}
+
+test "New duel offers the opponent and the bucket of the duel that's shown" {
+  tab = open_tab("/")
+  start_by_link(tab, "Cat", "Blue")
+  for (screen, due) in [("By link", "Cat By link Blue"), ("Duel", "Cottage Inker Red")] {
+    go_to(tab, screen)
+    tab.click("New duel")
+    expect tab.texts(css("dialog [aria-pressed=true]")).join(" ") == due
+    tab.click("Cancel")
+  }
 }
 
 test "the bucket that's chosen outlasts any change of opponent" {
@@ -119,4 +133,31 @@ test "on a small phone, the warning is in view along with Start" {
   tab.hover("Start")
   warning = tab.bounding_box(css("dialog p", text: "Start ends your unfinished duel."))
   expect warning.y >= tab.bounding_box(css("dialog")).y
+}
+
+test "a link's picture that already has a tile is offered on that one" {
+  tab = open_for_two()
+  click_at(tab, 22, 1)
+  tab.visit("/?picture={encode(Exhibit.cat.picture())}")
+  expect chosen_tiles(tab) == ["Cat"] and not tab.is_visible("From the link")
+  expect warns_of_start(tab)
+}
+
+test "the dialog only speaks of the link while it's offering that" {
+  set_time_limit(120s)
+  tab = open_over_unfinished("/?picture={close_race}")
+  tab.click("Shuffle")
+  expect chosen_tiles(tab) == ["Random"]
+  for button in ["Cancel", "New duel"] { tab.click(button) }
+  expect chosen_tiles(tab) == ["Cottage"] and not tab.is_visible("From the link")
+  expect warns_of_start(tab)
+}
+
+test "when a link asks first, the focus begins on the chosen tile, and Shuffle then keeps it" {
+  set_time_limit(120s)
+  (code, tile) = each(("{close_race}", "From the link"), (encode(Exhibit.fish.picture()), "Fish"))
+  tab = open_over_unfinished("/?picture={code}")
+  expect chosen_tiles(tab) == [tile] and tab.is_focused(tile)
+  tab.press_in("Shuffle", "enter")
+  expect chosen_tiles(tab) == ["Random"] and tab.is_focused("Shuffle")
 }

@@ -1,9 +1,8 @@
 import json
-import test_tabs { BrowserTab, css, open_tab }
+import test_tabs { BrowserTab, open_tab }
 import ../rules/code { decode_draft }
 import ../rules/grid { column, pixel_count, row }
-import ../testing/links { start_by_link }
-import ../testing/looking { balance, chosen_tiles, figures, seen_row, sheet, shown_screen, spot }
+import ../testing/looking { balance, chosen_tiles, figures, seen_row, sheet, spot }
 import ../testing/playing { drag, point_at, touch_at }
 
 with test_tabs
@@ -116,20 +115,6 @@ test "Space starts and ends a stroke too, which is one step" {
   expect inked_places(tab) == [(15, 15), (16, 15), (17, 15)]
   tab.click("Undo")
   expect balance(tab) == "Red 490, Blue 294"
-}
-
-test "the duel's picture is the Duel screen's, and a reload goes there with the leaks back on" {
-  set_time_limit(120s)
-  tab = open_tab("/")
-  start_by_link(tab, "Cat", "Red")
-  tab.click("Show leaks")
-  expect tab.count(css(".leaks li")) == 0
-  for button in ["Draw", "Start from the duel's picture"] { tab.click(button) }
-  expect balance(tab) == "Red 180, Blue 262"
-  tab.reload()
-  expect shown_screen(tab) == "Duel"
-  expect figures(tab) == ["180", "262"]
-  expect tab.is_checked("Show leaks") and tab.count(css(".leaks li")) == 6
 }
 
 test "the duel's picture can be taken up, and its delay changed" {

@@ -74,3 +74,16 @@ pub fn tap_at(tab: BrowserTab, column: Int, row: Int) {
   touch_at(tab, column, row)
   tab.finger_up()
 }
+
+// Makes one edit on the cottage, and then opens the link in that tab, or in a new one without it.
+pub fn open_over_unfinished(link: Str) -> BrowserTab {
+  tab = open_for_two()
+  click_at(tab, 22, 1)
+  if each(true, false) {
+    tab.visit(link)
+    return tab
+  }
+
+  tab.close()
+  open_tab(link)
+}
