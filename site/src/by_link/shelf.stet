@@ -2,9 +2,9 @@
 //
 // A change starts from what's saved now, since this tab may have missed another's. It only shows
 // once it's saved too, or a reload would take back an edit that a friend may already have.
-import browser
 import storage
 import widgets/toasts
+import ../comeback
 import ../rules/duel { Duel }
 import ../rules/grid { Paint, Pixel }
 import ../rules/link { DuelId, Link, id_count }
@@ -17,10 +17,8 @@ const prefix = "link_duel/"
 pub var all = read_all()
 live other_tabs = storage.watch(prefix, on.outside_change: catch_up())
 
-// A tab that's asleep doesn't hear of other tabs' saves.
-task watch_waking {
-  document.on_visibilitychange(_ => if Window.is_visible() { catch_up() })
-}
+// No duel by link is one tab's own, so catching up on waking does for Back and Forward too.
+live comebacks = comeback.watch(on.wake: catch_up())
 
 fn catch_up() {
   seen = replace(edit @all, read_all())

@@ -1,7 +1,7 @@
 // This tab's duel on the Duel screen, which it saves and keeps in step with other tabs. The
 // player's edits come by way of consent.stet, and a computer's from computer.stet.
-import browser
 import storage
+import ../comeback
 import ../rules/duel { Duel }
 import ../rules/gallery { Exhibit }
 import ../rules/grid { Pixel }
@@ -14,6 +14,11 @@ const own_key = "own_duel"
 // Each tab keeps its own duel, apart from the one that was played last.
 live own = storage.slot(own_key, SavedDuel {}, area: :session)
 live other_tabs = storage.watch(last_played.storage_key, on.outside_change: _ = catch_up())
+
+// No edit may be made on an older copy of the duel, so waking catches up. And since each tab has
+// its own save, Back and Forward open that again.
+live comebacks = comeback.watch(on.wake: _ = catch_up(), on.restore: reopen())
+
 live resumed = save_to_open(@own.found, last_played.save)
 
 pub var duel = @resumed?.resume() else Duel(Exhibit.cottage.picture())
@@ -92,11 +97,4 @@ fn follow_saves(mine: SavedDuel?) -> Bool {
 // A duel that this tab has resumed is its own, even before its next edit.
 task adopt_duel {
   if @resumed is some(save) { @own.set(save) }
-}
-
-// A tab that's asleep doesn't hear of other tabs' saves. And Back or Forward may bring this page
-// back as it was left, after the tab has played on another.
-task watch_waking {
-  document.on_visibilitychange(_ => if Window.is_visible() { _ = catch_up() })
-  window.on_pageshow(event => if event.persisted { reopen() })
 }

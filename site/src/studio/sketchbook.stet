@@ -1,6 +1,6 @@
 // The picture that's being drawn by hand, with its undo history and the stroke that's under way.
-import browser
 import storage
+import ../comeback
 import ../rules/code { decode_draft, encode_draft }
 import ../rules/draft { Draft, Tool }
 import ../rules/grid { Paint, at, blank, find }
@@ -20,15 +20,16 @@ live own_steps =
 
 live latest_steps = storage.slot("steps", Steps(first_draft()), shows_notice: false)
 
-pub var draft = saved_draft()
-pub var tool = Tool.pencil
-var stroke: Stroke? = none
+// Each tab has its own steps, so Back and Forward open them again. Waking does nothing, since
+// following another tab costs this one its steps, and so waits until `saved` hears of a change.
+live comebacks = comeback.watch(on.restore: reopen())
 
 // These don't yet include a stroke, or a drag of the delay, that's under way.
-var steps = steps_to_open(@draft, @own_steps.found, @latest_steps.found)
+var steps = saved_steps()
 
-// Whether the tab has left this page, which Back or Forward may bring back as it was.
-var is_away = false
+pub var draft = @steps.draft()
+pub var tool = Tool.pencil
+var stroke: Stroke? = none
 
 pub live picture = @draft.picture()
 pub live is_drawing = @stroke is not none
@@ -37,46 +38,55 @@ pub live can_redo = @steps.can_redo()
 
 fn saved_draft() -> Draft { decode_draft(@saved.value) else first_draft() }
 
+// The steps that a page opens with, which lead to the saved drawing.
+fn saved_steps() -> Steps {
+  steps_to_open(saved_draft(), @own_steps.found, @latest_steps.found)
+}
+
+// Shows the drawing that these steps lead to.
+fn take_up(steps: Steps) {
+  @stroke = none
+  @steps = steps
+  @draft = steps.draft()
+}
+
 // The steps go too, or Undo would erase the other tab's work.
 fn follow_other_tab() {
-  if @is_away { return }
-  @stroke = none
-  @draft = saved_draft()
-  @steps = Steps(@draft)
+  // A change that comes while the page is away may be this tab's own, so it's left to `reopen`.
+  if @comebacks.is_away { return }
+  take_up(Steps(saved_draft()))
   @own_steps.set(@steps)
 }
 
-task watch_history {
-  window.on_pagehide(_ => @is_away = true)
-  window.on_pageshow(event => if event.persisted { reopen() })
-}
-
-// What was drawn meanwhile may be this tab's own work, so this opens it as a reload does.
 fn reopen() {
   @saved.read_again()
   @own_steps.read_again()
   @latest_steps.read_again()
-  @is_away = false
-  @stroke = none
-  @draft = saved_draft()
-  @steps = steps_to_open(@draft, @own_steps.found, @latest_steps.found)
+  take_up(saved_steps())
 }
 
 fn save() {
   is_changed = @draft != saved_draft()
-  @saved.set(encode_draft(@draft))
+  save_drawing()
 
   // A tab that has changed nothing mustn't replace the steps of the one that drew last.
   if not is_changed { return }
+  save_steps()
+  if @saved.has_failed { save_drawing_in_place_of_steps() }
+}
+
+fn save_drawing() { @saved.set(encode_draft(@draft)) }
+
+fn save_steps() {
   kept = @steps.recorded(@draft)
   @own_steps.set(kept)
   @latest_steps.set(kept)
+}
 
-  // The steps give up their room if the drawing needs it.
-  if @saved.has_failed {
-    @latest_steps.set(Steps(@draft))
-    @saved.set(encode_draft(@draft))
-  }
+// The browser's steps give up their room if the drawing needs it.
+fn save_drawing_in_place_of_steps() {
+  @latest_steps.set(Steps(@draft))
+  save_drawing()
 }
 
 fn first_draft() -> Draft {
@@ -132,8 +142,7 @@ pub fn end_step() {
 }
 
 fn go_to(steps: Steps) {
-  @steps = steps
-  @draft = steps.draft()
+  take_up(steps)
   save()
 }
 
