@@ -6,8 +6,8 @@ import widgets/tabs
 import widgets/toasts
 import widgets/tooltips
 import ./by_link/by_link { ByLink }
-import ./by_link/send { BrowserCopier, Copier }
 import ./by_link/shelf
+import ./copier { BrowserCopier, Copier }
 import ./duel/computer  // Nothing calls it, but this starts its task.
 import ./duel/game
 import ./duel/home
@@ -51,7 +51,7 @@ view Page() {
 
   task open_link {
     sharing.follow_duel_link()
-    if sharing.follow_link() is some(linked) {
+    if sharing.follow_picture_link() is some(linked) {
       @offer = Offer { picture: linked, is_from_link: true }
     }
   }
@@ -72,7 +72,7 @@ view Page() {
         class="icon"
         aria-label="Copy a link to this picture"
         data-tip="Copy a link to this picture"
-        on.click={sharing.copy_link(@picture)}
+        on.click={sharing.copy_picture_link(@picture)}
       >
         <Icon name={icons.link}/>
       </button>

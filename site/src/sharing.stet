@@ -3,6 +3,7 @@ import browser
 import router
 import widgets/toasts
 import ./by_link/shelf
+import ./copier { Copier }
 import ./duel/consent
 import ./duel/home
 import ./rules/code { decode, encode }
@@ -15,10 +16,10 @@ fn address(query: Str) -> Text { "{window.location.origin}{window.location.pathn
 
 pub fn address_of(link: Link) -> Text { address("duel={link.code()}") }
 
-pub action copy_link(picture: Picture) {
+pub action copy_picture_link(picture: Picture) {
   skip if running
 
-  if await Clipboard.write(address("picture={encode(picture)}")) {
+  if await Copier.write(address("picture={encode(picture)}")) is :copied {
     toasts.show("Copied a link to this picture.", kind: :success)
   } else {
     toasts.show("This browser wouldn't copy the link.", kind: :error)
@@ -26,7 +27,7 @@ pub action copy_link(picture: Picture) {
 }
 
 // Opens the address's picture, or returns it if the person has to be asked first.
-pub fn follow_link() -> Picture? {
+pub fn follow_picture_link() -> Picture? {
   claim before home.replace_unasked(_, _) { home.is_clear_for_new_duel() }
 
   code = try router.query("picture")

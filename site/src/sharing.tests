@@ -1,7 +1,7 @@
 import test_tabs { css, open_blank_tab, open_tab, role }
 import ./rules/gallery { Exhibit }
 import ./rules/sketches { close_race }
-import ./testing/links { Opening, copy_for, play_opening, rows, start_by_link }
+import ./testing/links { Opening, RefusingCopier, copy_for, play_opening, rows, start_by_link }
 import ./testing/looking {
   chosen_tiles, edits_left, edits_made, edits_to_come, figures, notices, players, shows_new_duel,
   state, turn, warns_of_start,
@@ -35,6 +35,14 @@ test "the header's button copies just the starting picture of a duel by link" {
   change_pixel(tab, 1, 28)
   tab.click("Copy a link to this picture")
   expect (tab.copied() else "").ends_with("/?picture={encode(Exhibit.cat.picture())}")
+}
+
+test "if copying a picture's link fails, the page says so and shows no address"
+    with Copier = RefusingCopier {} {
+  tab = open_tab("/")
+  tab.click("Copy a link to this picture")
+  expect notices(tab) == ["This browser wouldn't copy the link."]
+  expect tab.copied() is none and not tab.screen().contains("?picture=")
 }
 
 test "a damaged link says so, and the page still opens" {

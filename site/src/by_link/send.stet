@@ -1,21 +1,9 @@
 // The button that copies a link for the friend, whenever there's something to send.
 import icons { Icon }
 import widgets/toasts
+import ../copier { Copier }
 import ../rules/link { Link }
 import ../sharing
-
-// The clipboard is behind a port of our own, so that a test can have it refuse.
-pub port Copier {
-  write(text: Str) within forever -> copied | refused
-}
-
-pub data BrowserCopier {}
-
-pub BrowserCopier is Copier {
-  fn write(self, text: Str) -> Copier.write {
-    if await Clipboard.write(text) { :copied } else { :refused }
-  }
-}
 
 pub view Send(link: Link) {
   var uncopied: Text? = none

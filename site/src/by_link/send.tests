@@ -1,5 +1,5 @@
 import test_tabs { css, open_tab }
-import ../testing/links { copy_for, start_by_link }
+import ../testing/links { RefusingCopier, copy_for, start_by_link }
 import ../testing/looking { edits_to_come, notices, players, state }
 import ../testing/playing { change_pixel, link_to }
 
@@ -13,13 +13,8 @@ test "a duel that Blue starts is sent with no edit, and opens for Red" {
   expect edits_to_come(c) == 10
 }
 
-type Refusing {}
-
-Refusing is Copier {
-  fn write(self, _text: Str) -> Copier.write { :refused }
-}
-
-test "if copying fails the address is shown, and it opens the duel" with Copier = Refusing {} {
+test "if copying fails the address is shown, and it opens the duel"
+    with Copier = RefusingCopier {} {
   a = open_tab("/", browser: "A")
   start_by_link(a, "Cottage", "Red")
   change_pixel(a, 11, 4)

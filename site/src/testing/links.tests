@@ -1,5 +1,6 @@
-// Ways for a page test to play duels by link.
+// Ways for a page test to copy links, and to play duels by link.
 import test_tabs { BrowserTab, css, open_blank_tab, open_tab }
+import ../copier { Copier }
 import ../rules/link { DuelId }
 import ../rules/link_duel { LinkDuel }
 import ./playing { change_pixel, copied_link, go_to }
@@ -48,4 +49,10 @@ pub fn open_list(duels: [LinkDuel]) -> BrowserTab {
   tab.visit("/")
   go_to(tab, "By link")
   tab
+}
+
+pub data RefusingCopier {}
+
+pub RefusingCopier is Copier {
+  fn write(self, _text: Str) -> Copier.write { :refused }
 }
