@@ -3,7 +3,7 @@ import browser
 import ../rules/grid { Paint, Pixel, find, side }
 import ./buckets { draw_bucket }
 import ./leak_marks { draw_leaks }
-import ./marks { draw_cursor, draw_fences, draw_numbers }
+import ./overlays { draw_cursor, draw_fences, draw_numbers }
 import ./scene { Scene }
 import ./sheet { Pen, draw_ink, draw_paper, draw_ruling, draw_wash }
 

@@ -6,7 +6,7 @@ import ../rules/leaks { Leak }
 import ../rules/survey { Mark }
 import ../rules/tips { Tip }
 import ./colors
-import ./marks { draw_label }
+import ./overlays { draw_label }
 import ./scene { Scene, letter }
 import ./sheet { Pen, left, sides, top }
 

@@ -1,9 +1,9 @@
 // What shows beside the race, and who won it.
+import ../rules/doodle { random_doodle }
 import ../rules/grid { Paint }
 import ../rules/recap { deciding_move }
 import ./game
 import ./race
-import ./setup { random_doodle }
 import ./wording { hindsight, verdict }
 
 pub view Result() {

@@ -3,7 +3,7 @@ import icons { Icon }
 import widgets/dialog
 import ../board/board { Board }
 import ../board/scene { Scene }
-import ../rules/doodle { doodle }
+import ../rules/doodle { random_doodle }
 import ../rules/gallery { Exhibit }
 import ../rules/grid { Paint }
 import ../rules/picture { Picture }
@@ -14,8 +14,6 @@ import ./game
 import ./home
 import ./players { Players }
 import ./seats { Seats }
-
-pub fn random_doodle() -> Picture { doodle(Random.below(1_000_000_000)) }
 
 pub data Offer { picture: Picture, is_from_link: Bool = false }
 

@@ -13,6 +13,8 @@ const missing_pixels = 5
 const ideal_painted = 510
 const worst_flaw = 150
 
+pub fn random_doodle() -> Picture { doodle(Random.below(1_000_000_000)) }
+
 // The same seed always gives the same picture.
 pub fn doodle(seed: Int) -> Picture {
   var rng = random.new(seed)

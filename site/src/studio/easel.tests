@@ -6,12 +6,12 @@ import ../testing/playing { click_at, point_at }
 
 with test_tabs
 
-// The steps stay on this stretch of the row where the cursor starts.
+// The inputs stay on this stretch of the row where the cursor starts.
 const center = 15
 const first = center - 6
 const last = center + 6
 
-type Step = enter | left | right | escape | redo | click | hover | leave | look_away | reload
+type Input = enter | left | right | escape | redo | click | hover | leave | look_away | reload
 
 // Ink only goes when Escape calls off the stroke that's under way.
 data Pencil { x: Int = center, dry: List<Int> = [], wet: List<Int> = [] }
@@ -28,9 +28,9 @@ fn Pencil.slide(edit self, tab: BrowserTab, key: Str, dx: Int) {
   if not @wet.is_empty() { @wet.push(@x) }
 }
 
-// Takes the step on the page and in the model. The mouse's steps are at column `x`.
-fn Pencil.follow(edit self, tab: BrowserTab, step: Step, x: Int) {
-  match step {
+// Gives the input to the page and to the model. The mouse's inputs are at column `x`.
+fn Pencil.follow(edit self, tab: BrowserTab, input: Input, x: Int) {
+  match input {
     :enter => {
       tab.press_in(sheet(), "enter")
       if @wet.is_empty() { @wet.push(@x) } else { @lift() }
@@ -82,13 +82,13 @@ test "the sheet has just the ink that was drawn and not called off, whatever com
   columns = List.filled_by(last - first + 1, i => first + i)
   for _ in 0..20 {
     // Most mistakes need a stroke to be under way.
-    step = if pencil.wet.is_empty() and rng.chance(0.5) {
-      Step.enter
+    input = if pencil.wet.is_empty() and rng.chance(0.5) {
+      Input.enter
     } else {
-      Step.all[rng.below(Step.all.size)]
+      Input.all[rng.below(Input.all.size)]
     }
 
-    pencil.follow(tab, step, rng.between(first, last))
+    pencil.follow(tab, input, rng.between(first, last))
     expect columns.filter(x => seen_at(tab, x, center) == "#")
       == columns.filter(x => pencil.dry.has(x) or pencil.wet.has(x))
   }

@@ -8,11 +8,11 @@ import ../rules/fill { Fill }
 import ./easel { Easel }
 import ./sketchbook
 
-type Step = back | forward
+type Direction = back | forward
 
 const commands = [
-  shortcuts.Command { id: Step.back, label: "Undo", keys: "mod+z" },
-  shortcuts.Command { id: Step.forward, label: "Redo", keys: "mod+shift+z" },
+  shortcuts.Command { id: Direction.back, label: "Undo", keys: "mod+z" },
+  shortcuts.Command { id: Direction.forward, label: "Redo", keys: "mod+shift+z" },
 ]
 
 var listener = shortcuts.Listener()

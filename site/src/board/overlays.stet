@@ -1,4 +1,4 @@
-// The marks that go on top of a picture.
+// What goes on top of a picture: the edits' fences and numbers, labels and the cursor.
 import browser
 import ../rules/duel { author }
 import ../rules/grid { Drawing, Pixel }
