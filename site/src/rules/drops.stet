@@ -1,6 +1,8 @@
 // What a sheet holds after paint has been poured on it, and the rules that this has to obey.
 import ./grid { Drawing, Paint, Pixel, pixel_count, touches }
 
+part one_fill
+
 pub const max_delay = 20
 
 pub type Delay = Int where 0 <= it <= max_delay
@@ -24,6 +26,20 @@ pub spec fn has_red_first(buckets: [Bucket]) -> Bool {
   every i in 0..buckets.size {
     every j in 0..i { buckets[j].paint == :red or buckets[i].paint == :blue }
   }
+}
+
+// All the rules of a finished fill. one_fill.stet proves that only one fill obeys them.
+pub spec fn obeys_every_rule(drawing: Drawing, buckets: [Bucket], drops: Drops) -> Bool {
+  obeys_rules_of_flow(drawing, buckets, drops) and every pixel: Pixel {
+    has_spread(drawing, drops, pixel) and yields_only_to_first(buckets, drops, pixel)
+  }
+}
+
+// Those of the rules that say where paint may be, and so hold partway through the race too.
+pub spec fn obeys_rules_of_flow(drawing: Drawing, buckets: [Bucket], drops: Drops) -> Bool {
+  never_crosses_ink(drawing, drops)
+    and starts_at(buckets, drops)
+    and obeys_adjacency(buckets, drops)
 }
 
 pub spec fn never_crosses_ink(drawing: Drawing, drops: Drops) -> Bool {

@@ -1,10 +1,7 @@
 // The race between a picture's two paints, from its first tick to its last.
-import ./drops {
-  Drop, Drops, has_spread, never_crosses_ink, obeys_adjacency, starts_at, yields_only_to_first,
-}
+import ./drops { Drop, Drops, obeys_every_rule }
 import ./flood { pour }
 import ./grid { Paint, Pixel, pixel_count }
-import ./one_fill { obeys_every_rule }
 import ./picture { Picture }
 import ./reach { can_reach, stays_in_reach }
 
@@ -17,14 +14,6 @@ pub type Fill { pub readonly drops: Drops, pub readonly last_tick: Int }
 
 pub fn Fill.of(picture: Picture) -> Fill {
   spec buckets = [picture.bucket(:red), picture.bucket(:blue)]
-  claim never_crosses_ink(picture.drawing, result.drops)
-  claim starts_at(buckets, result.drops) and obeys_adjacency(buckets, result.drops)
-  claim every pixel: Pixel { has_spread(picture.drawing, result.drops, pixel) }
-
-  // The paint that arrives first gets a pixel, and Red wins a dead heat.
-  claim every pixel: Pixel { yields_only_to_first(buckets, result.drops, pixel) }
-
-  // Those are all the rules, and no other fill obeys them.
   claim obeys_every_rule(picture.drawing, buckets, result.drops)
 
   // No paint ever turns up in a place that's sealed off from its bucket.

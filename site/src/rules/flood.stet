@@ -1,7 +1,7 @@
 // Pouring paint. The preview, the final race and the search for leaks all use this one flood.
 import ./drops {
-  Bucket, Drop, Drops, are_apart, has_red_first, has_spread, is_source, max_delay,
-  never_crosses_ink, obeys_adjacency, starts_at, yields_only_to_first,
+  Bucket, Drop, Drops, are_apart, has_red_first, has_spread, is_source, max_delay, obeys_every_rule,
+  obeys_rules_of_flow, starts_at, yields_only_to_first,
 }
 import ./grid { Drawing, Pixel, neighbors, pixel_count }
 
@@ -13,11 +13,7 @@ pub fn pour(drawing: Drawing, buckets: [Bucket]) -> Drops {
   proved require every bucket in buckets { not drawing[bucket.pixel] }
   proved require are_apart(buckets) and has_red_first(buckets)
 
-  claim never_crosses_ink(drawing, result)
-  claim starts_at(buckets, result)
-  claim obeys_adjacency(buckets, result)
-  claim every pixel: Pixel { has_spread(drawing, result, pixel) }
-  claim every pixel: Pixel { yields_only_to_first(buckets, result, pixel) }
+  claim obeys_every_rule(drawing, buckets, result)
   claim terminates
   claim never panics
 
@@ -46,12 +42,6 @@ pub fn pour(drawing: Drawing, buckets: [Bucket]) -> Drops {
   }
 
   drops
-}
-
-spec fn is_lawful(drawing: Drawing, buckets: [Bucket], drops: Drops) -> Bool {
-  never_crosses_ink(drawing, drops)
-    and starts_at(buckets, drops)
-    and obeys_adjacency(buckets, drops)
 }
 
 spec fn is_waiting(buckets: [Bucket], pixel: Pixel, tick: Int) -> Bool {
@@ -121,10 +111,10 @@ fn advance(
   edit drops: Drops,
   tick: ProofOnly<Int>,
 ) -> List<Pixel> {
-  proved require is_lawful(drawing, buckets, drops)
+  proved require obeys_rules_of_flow(drawing, buckets, drops)
   proved require 0 <= tick <= most_ticks
   proved require is_front(drops, wet, tick) and is_up_to(buckets, drops, 2 * tick + 1)
-  claim is_lawful(drawing, buckets, drops)
+  claim obeys_rules_of_flow(drawing, buckets, drops)
   claim only_adds(old drops, drops, result)
   claim bare_count(drops) + result.size == bare_count(old drops)
   claim every pixel in wet { is_settled(drawing, buckets, drops, pixel) }
@@ -163,8 +153,9 @@ fn spread(
   edit drops: Drops,
   edit fresh: List<Pixel>,
 ) {
-  proved require is_lawful(drawing, buckets, drops) and beat(drops, pixel) <= 2 * most_ticks + 1
-  claim is_lawful(drawing, buckets, drops)
+  proved require obeys_rules_of_flow(drawing, buckets, drops)
+    and beat(drops, pixel) <= 2 * most_ticks + 1
+  claim obeys_rules_of_flow(drawing, buckets, drops)
   claim only_adds(old drops, drops, fresh)
   claim bare_count(drops) + fresh.size == old (bare_count(drops) + fresh.size)
   claim every other: Pixel {

@@ -1,18 +1,6 @@
 // Why the paints' rules leave no choice: only one fill obeys them all. So a flood that gave any
 // pixel to another paint, or at another tick, would break one of its claims.
-import ./drops {
-  Bucket, Drops, has_spread, never_crosses_ink, obeys_adjacency, starts_at, yields_only_to_first,
-}
-import ./grid { Drawing, Pixel }
-
-pub spec fn obeys_every_rule(drawing: Drawing, buckets: [Bucket], drops: Drops) -> Bool {
-  never_crosses_ink(drawing, drops)
-    and starts_at(buckets, drops)
-    and obeys_adjacency(buckets, drops)
-    and every pixel: Pixel {
-      has_spread(drawing, drops, pixel) and yields_only_to_first(buckets, drops, pixel)
-    }
-}
+part of drops
 
 pub proof fn rules_allow_one_fill(drawing: Drawing, buckets: [Bucket], a: Drops, b: Drops) {
   require obeys_every_rule(drawing, buckets, a) and obeys_every_rule(drawing, buckets, b)

@@ -1,7 +1,5 @@
 // What one bucket could paint if it had the sheet to itself.
-import ./drops {
-  Bucket, Drops, has_parent, has_spread, never_crosses_ink, obeys_adjacency, starts_at,
-}
+import ./drops { Bucket, Drops, has_spread, obeys_rules_of_flow }
 import ./flood { pour }
 import ./grid { Drawing, Pixel, pixel_count, touches }
 

@@ -1,15 +1,9 @@
 // Why paint only gets to pixels that there's a way to, and gets to them all if it pours alone.
 part of reach
 
-spec fn is_poured(drawing: Drawing, buckets: [Bucket], drops: Drops) -> Bool {
-  never_crosses_ink(drawing, drops)
-    and starts_at(buckets, drops)
-    and obeys_adjacency(buckets, drops)
-    and every pixel: Pixel { has_spread(drawing, drops, pixel) }
-}
-
 proof fn fills_its_reach(drawing: Drawing, bucket: Bucket, drops: Drops) {
-  require is_poured(drawing, [bucket], drops)
+  require obeys_rules_of_flow(drawing, [bucket], drops)
+  require every pixel: Pixel { has_spread(drawing, drops, pixel) }
   claim every pixel: Pixel {
     (drops[pixel] is not none) == can_reach(drawing, bucket, pixel)
   }
@@ -36,7 +30,7 @@ proof fn fills_its_reach(drawing: Drawing, bucket: Bucket, drops: Drops) {
 
 // Each drop has its parent's color, and so the bucket's.
 proof fn has_one_color(drawing: Drawing, bucket: Bucket, drops: Drops, tick: Int) {
-  require is_poured(drawing, [bucket], drops)
+  require obeys_rules_of_flow(drawing, [bucket], drops)
   claim every pixel: Pixel {
     if drops[pixel] is some(drop) and drop.tick == tick { drop.paint == bucket.paint }
   }
@@ -48,7 +42,8 @@ proof fn has_one_color(drawing: Drawing, bucket: Bucket, drops: Drops, tick: Int
 
 // Paint that has stopped spreading has gone down every way that's open to it.
 proof fn follows_every_way(drawing: Drawing, bucket: Bucket, drops: Drops, steps: Int) {
-  require is_poured(drawing, [bucket], drops)
+  require obeys_rules_of_flow(drawing, [bucket], drops)
+  require every pixel: Pixel { has_spread(drawing, drops, pixel) }
   require every pixel: Pixel {
     if drops[pixel] is some(drop) { drop.paint == bucket.paint }
   }
@@ -64,7 +59,7 @@ proof fn follows_every_way(drawing: Drawing, bucket: Bucket, drops: Drops, steps
 
 // In a race too, a paint that has only one bucket stays within that bucket's reach.
 pub proof fn stays_in_reach(drawing: Drawing, buckets: [Bucket], bucket: Bucket, drops: Drops) {
-  require is_poured(drawing, buckets, drops)
+  require obeys_rules_of_flow(drawing, buckets, drops)
   require every other in buckets { other.paint != bucket.paint or other.pixel == bucket.pixel }
   claim every pixel: Pixel {
     if drops[pixel] is some(drop) and drop.paint == bucket.paint {
@@ -83,7 +78,7 @@ pub proof fn stays_in_reach(drawing: Drawing, buckets: [Bucket], bucket: Bucket,
 
 // Going from each drop to its parent leads back to the bucket.
 proof fn leads_home(drawing: Drawing, buckets: [Bucket], bucket: Bucket, drops: Drops, tick: Int) {
-  require is_poured(drawing, buckets, drops)
+  require obeys_rules_of_flow(drawing, buckets, drops)
   require every other in buckets { other.paint != bucket.paint or other.pixel == bucket.pixel }
   claim every pixel: Pixel {
     if drops[pixel] is some(drop) and drop.paint == bucket.paint and drop.tick == tick {
