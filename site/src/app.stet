@@ -8,7 +8,7 @@ import widgets/tooltips
 import ./by_link/by_link { ByLink }
 import ./by_link/shelf
 import ./copier { BrowserCopier, Copier }
-import ./duel/computer  // Nothing calls it, but this starts its task.
+import ./duel/computer
 import ./duel/game
 import ./duel/home
 import ./duel/last_played
@@ -29,6 +29,16 @@ claim never uses shelf.save except [shelf.begin, shelf.play, shelf.take_in, shel
 // A duel by link only gains an edit that's aimed on it, or that comes from a link to it.
 claim never uses shelf.play except [game.play_aimed]
 claim never uses shelf.take_in except [sharing.follow_duel_link, shelf.catch_up]
+
+// Claims about the Duel screen's duel name `replace_unasked`, so only catching up and a computer
+// may go around that.
+claim never uses last_played.replace_with except [home.replace_unasked]
+
+claim never uses home.replace_in_this_tab except [
+  home.replace_unasked,
+  home.follow_saves,
+  computer.play,
+]
 
 // The duel that was played last is only replaced after a check has found nothing at stake, after
 // the player's yes, or under New duel's warning.
