@@ -1,6 +1,6 @@
-import test_tabs { css, open_blank_tab, open_tab }
+import test_tabs { becomes_true, css, open_blank_tab, open_tab }
 import ./testing/links { start_by_link }
-import ./testing/looking { seen_row, sheet }
+import ./testing/looking { seen_row, sheet, state }
 import ./testing/playing { change_pixel, go_to }
 
 with test_tabs
@@ -9,6 +9,32 @@ test "the page opens on the cottage, with a pale preview of the fill" {
   tab = open_tab("/")
   expect seen_row(tab, 15, to: 27) == "rrr#bbbbbbbbbbbbb#bb#bbbbb#"
   expect seen_row(tab, 25) == "....#.......#..............."
+}
+
+test "README.md's first duel goes as it's shown there" {
+  set_time_limit(120s)
+  tab = open_tab("/")
+  tab.set_frame_rate(10)
+  expect state(tab) == "180 to 262, Your turn"
+  for (order, mine, answered) in [
+    ("Erase (11, 4)", "240 to 197", "240 to 344"),
+    ("Draw (18, 21)", "240 to 125", "240 to 344"),
+    ("Draw (9, 23)", "240 to 213", "240 to 344"),
+    ("Erase (1, 23)", "257 to 213", "211 to 373"),
+    ("Erase (22, 1)", "238 to 373", "180 to 436"),
+  ] {
+    tab.click(css(".leaks li:first-child button"))
+    tab.click(order)
+    expect state(tab) == "{mine}, The Inker is thinking…"
+    expect becomes_true(
+      15s,
+      () => state(tab).starts_with(answered) and not state(tab).ends_with("…"),
+    )
+  }
+
+  expect state(tab) == "180 to 436, The Inker wins by 256 pixels"
+  expect tab.texts(css(".history .paint-blue span"))
+    == ["Erased (7, 17)", "Erased (18, 14)", "Erased (4, 23)", "Drew (1, 12)", "Drew (11, 6)"]
 }
 
 test "the help shows Red kept inside a diamond that Blue escapes" {
