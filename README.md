@@ -208,10 +208,11 @@ a double tap, but for the rule that tells one. Both have only been tried as Chro
 
 ### The race
 
-**Proved:** The fill obeys the rules of the race, and no other fill does. So no paint is on ink or anywhere
-that's sealed off from its bucket, and no pixel is left dry where a paint could flow in. A pixel has one
-owner at most, from its own tick on, and never changes hands. The race ends with its last drop, on the
-preview's fill. Each score is the count of its paint's pixels, and whoever has more wins.
+**Proved:** Each paint spreads in its own way, and gets just the pixels that the race's first rule gives it.
+No other fill obeys those rules. So no paint is on ink or anywhere that's sealed off from its bucket, and no
+pixel is left dry where a paint could flow in. A pixel has one owner at most, from its own tick on, and
+never changes hands. The race ends with its last drop, on the preview's fill. Each score is the count of its
+paint's pixels, whoever has more wins, and equal scores are a draw.
 
 **Only tested:** The canvas's preview and final fill are read back in seven duels, and compared with a slow
 model of the race at every pixel but the pads. The canvas and the figures are also read partway through two
