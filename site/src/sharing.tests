@@ -2,8 +2,14 @@ import test_tabs { css, open_blank_tab, open_tab, role }
 import ./rules/gallery { Exhibit }
 import ./rules/sketches { close_race }
 import ./testing/links { Opening, RefusingCopier, copy_for, play_opening, rows, start_by_link }
-import ./testing/looking { chosen_tiles, edits_left, edits_made, edits_to_come, figures, notices, players, shows_new_duel, state, turn, warns_of_start }
-import ./testing/playing { change_pixel, click_along_bottom, click_at, copied_link, decline, draw_wall, go_to, open_for_two, open_over_unfinished }
+import ./testing/looking {
+  chosen_tiles, edits_left, edits_made, edits_to_come, figures, notices, players, shows_new_duel,
+  state, turn, warns_of_start,
+}
+import ./testing/playing {
+  change_pixel, click_along_bottom, click_at, copied_link, decline, draw_wall, go_to, open_for_two,
+  open_over_unfinished,
+}
 import ./testing/saves { home_save, store_last_played, store_own, stored_last_played }
 
 with test_tabs

@@ -1,5 +1,8 @@
 import test_tabs { becomes_true, css, open_tab, role }
-import ../testing/links { Opening, copy_for, cottage_link, open_list, open_row, play_opening, play_opening_in, rows, start_by_link }
+import ../testing/links {
+  Opening, copy_for, cottage_link, open_list, open_row, play_opening, play_opening_in, rows,
+  start_by_link,
+}
 import ../testing/looking { edits_made, edits_to_come, notices, seen_row, sheet, sight_of, state }
 import ../testing/playing { change_pixel, go_to }
 import ../testing/saves { cottage_by_link }

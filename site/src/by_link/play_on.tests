@@ -1,8 +1,15 @@
 import test_tabs { BrowserTab, becomes_true, css, open_blank_tab, open_tab, wait }
-import ../testing/links { Opening, copy_for, cottage_link, open_list, open_row, play_opening, rows, start_by_link }
-import ../testing/looking { asks_to_play_on, edits_left, edits_made, notices, players, sheet, shown_screen, state, turn }
+import ../testing/links {
+  Opening, copy_for, cottage_link, open_list, open_row, play_opening, rows, start_by_link,
+}
+import ../testing/looking {
+  asks_to_play_on, edits_left, edits_made, notices, players, sheet, shown_screen, state, turn,
+}
 import ../testing/playing { change_pixel, decline, go_to }
-import ../testing/saves { cottage_by_link, home_save, store_last_played, store_own, stored_last_played, stored_link_duel, stored_own }
+import ../testing/saves {
+  cottage_by_link, home_save, store_last_played, store_own, stored_last_played, stored_link_duel,
+  stored_own,
+}
 
 with test_tabs
 

@@ -1,7 +1,9 @@
 import random
 import test_tabs { open_tab, wait }
 import ../rules/sketches { along_bottom }
-import ../testing/links { Opening, copy_for, cottage_link, open_list, open_row, play_opening, rows, start_by_link }
+import ../testing/links {
+  Opening, copy_for, cottage_link, open_list, open_row, play_opening, rows, start_by_link,
+}
 import ../testing/looking { edits_made, notices, players, sheet, state, turn }
 import ../testing/playing { change_pixel }
 import ../testing/saves { cottage_by_link, link_duel_key, store_link_duel, stored_link_duel }

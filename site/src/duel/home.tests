@@ -4,7 +4,9 @@ import test_tabs { BrowserTab, css, open_blank_tab, open_tab, wait }
 import ../rules/grid { Paint }
 import ../rules/sketches { close_race }
 import ../testing/looking { asks_to_replace, edits_made, figures, sheet, state, turn }
-import ../testing/playing { change_pixel, click_along_bottom, click_at, open_for_two, point_at, tap_at }
+import ../testing/playing {
+  change_pixel, click_along_bottom, click_at, open_for_two, point_at, tap_at,
+}
 import ../testing/saves { home_save, store_last_played, stored_last_played, stored_own }
 
 with test_tabs
