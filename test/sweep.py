@@ -1,6 +1,4 @@
-#!/usr/bin/env -S python3 -B
 """Aims at every pixel, in windows of many sizes. A page test would take too long over so many."""
-from chromium import expect, run
 
 PHONES = [(320, 568), (340, 600), (360, 640), (390, 844), (430, 932), (768, 1024), (667, 375), (844, 390)]
 WINDOWS = [(320, 568), (833, 568), (1280, 800)]
@@ -36,21 +34,3 @@ def sweep_each_size(tab):
         assert sayings > 500, "the page didn't follow the aim"
         assert len(layouts) == 1, f"at {width} by {height}, the sheet is {' or '.join(layouts)}"
         assert not cut, f"at {width} by {height}, there's no room for {cut[0]!r}"
-
-
-def aiming_never_moves_the_sheet_in_a_duel_by_link(browser):
-    tab = browser.open_tab()
-    tab.press("New duel", "By link", "Start")
-    sweep_each_size(tab)
-
-
-def aiming_never_moves_the_sheet_on_the_last_turn(browser):
-    tab = browser.open_tab()
-    tab.press("New duel", "A friend", "Start")
-    for column in range(1, 19, 2):
-        tab.edit(column, 28)
-    expect(lambda: tab.texts(".turn h2"), ["Blue's last turn"])
-    sweep_each_size(tab)
-
-
-run(aiming_never_moves_the_sheet_in_a_duel_by_link, aiming_never_moves_the_sheet_on_the_last_turn)
